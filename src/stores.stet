@@ -1,0 +1,41 @@
+// Reads the list of stores.
+import json { Json }
+import unicode
+import ./counts { Policy }
+
+// A name becomes a file's name, and a column of the report.
+type Name = Text where is_name(it), "must be made of letters, digits, - and _"
+
+fn is_name(name: Str) -> Bool {
+  not name.is_empty()
+    and name.chars.all(c => unicode.is_letter(c) or unicode.is_digit(c) or c is '-' | '_')
+}
+
+// No field has a default, since a wrong guess would put a sample over its limit.
+pub data Store { name: Name, limit: Size, punctuation: Bool, notes: Bool, guides: Bool }
+
+Store is Json
+
+pub fn Store.policy(self) -> Policy {
+  Policy { punctuation: @punctuation, notes: @notes, guides: @guides }
+}
+
+pub data InvalidStores { message: Text }
+
+pub fn parse(source: [u8]) -> List<Store> {
+  stores = json.decode_strict<List<Store>>(source) catch e { fail InvalidStores { message: "{e}" } }
+  if stores.is_empty() { fail InvalidStores { message: "it lists no store" } }
+
+  // On some disks, two names that differ only in case would share one file.
+  var seen = Set<Text>()
+  for store in stores {
+    key = unicode.name_key(store.name)
+    if seen.has(key) {
+      fail InvalidStores { message: "{store.name} is listed twice" }
+    }
+
+    seen.add(key)
+  }
+
+  stores
+}
