@@ -1,0 +1,57 @@
+// What each character means to a count and to a sentence.
+import unicode
+
+// Marks that come in pairs.
+pub table Pair        | is_quote: Bool {
+  double_quotes       | true
+  single_quotes       | true
+  straight_quotes     | true
+  corner_quotes       | true
+  white_corner_quotes | true
+  prime_quotes        | true
+  guillemets          | true
+  parentheses         | false
+  square_brackets     | false
+  title_marks         | false
+}
+
+pub type Kind =
+  | space
+  | letter
+  | full_stop
+  | question_or_exclamation
+  | ellipsis
+  | opener(Pair)
+  | closer(Pair)
+  | straight_quote  // It looks the same at both ends of a quotation.
+  | pause           // This is any other punctuation.
+
+pub fn kind_of(character: Char) -> Kind {
+  match character {
+    '。' | '｡' | '︒' => :full_stop
+    '！' | '？' | '﹗' | '﹖' | '︕' | '︖' => :question_or_exclamation
+    '…' | '︙' => :ellipsis
+    '"' | '\u{ff02}' => :straight_quote
+    '“' => :opener(:double_quotes)
+    '”' => :closer(:double_quotes)
+    '‘' => :opener(:single_quotes)
+    '’' => :closer(:single_quotes)
+    '「' | '｢' | '﹁' => :opener(:corner_quotes)
+    '」' | '｣' | '﹂' => :closer(:corner_quotes)
+    '『' | '﹃' => :opener(:white_corner_quotes)
+    '』' | '﹄' => :closer(:white_corner_quotes)
+    '\u{301d}' => :opener(:prime_quotes)
+    '\u{301e}' | '\u{301f}' => :closer(:prime_quotes)
+    '«' => :opener(:guillemets)
+    '»' => :closer(:guillemets)
+    '（' | '(' | '︵' => :opener(:parentheses)
+    '）' | ')' | '︶' => :closer(:parentheses)
+    '【' | '〖' | '〔' | '［' | '[' => :opener(:square_brackets)
+    '】' | '〗' | '〕' | '］' | ']' => :closer(:square_brackets)
+    '《' | '〈' | '︽' | '︿' => :opener(:title_marks)
+    '》' | '〉' | '︾' | '﹀' => :closer(:title_marks)
+    _ if character.is_space() => :space
+    _ if unicode.category(character).label.starts_with("P") => :pause
+    else => :letter
+  }
+}
