@@ -1,0 +1,29 @@
+// What can be wrong with a book, and where.
+
+pub table Problem    | message: Str {
+  not_utf8           | "this isn't UTF-8"
+  malformed_tag      | "this tag is malformed or unfinished"
+  unsupported_markup | "CDATA sections and DTD declarations aren't supported"
+  unknown_entity     | "expected &amp; &lt; &gt; &quot; &apos; or a character's number"
+  no_root            | "expected the book's root element"
+  after_root         | "nothing may follow the root element"
+  wrong_end_tag      | "this end tag doesn't match the element that's open"
+  unclosed_element   | "this element is never closed"
+}
+
+// `at` is an offset in bytes.
+pub data InvalidBook { problem: Problem, at: Size }
+
+// Returns "line:column: message". Both start at 1, and a column counts characters.
+pub fn InvalidBook.describe(self, source: [u8]) -> Text {
+  require @at <= source.size
+
+  before = source[..@at]
+  line_start = if before.find_last('\n') is some(newline) { newline + 1 } else { 0 }
+  line = 1 + before.count(byte => byte == '\n')
+  column = 1 + before[line_start..].count(byte => byte is not 0x80..=0xbf)
+  "{line}:{column}: {@problem.message}"
+}
+
+expect InvalidBook { problem: :not_utf8, at: 0 }.describe("") == "1:1: this isn't UTF-8"
+expect InvalidBook { problem: :not_utf8, at: 8 }.describe("一\n二a三") == "2:3: this isn't UTF-8"

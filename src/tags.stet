@@ -1,0 +1,160 @@
+// Reads one piece of markup: a tag, a comment or an entity.
+must not panic
+
+import ./problems { InvalidBook }
+
+pub const blank = ascii_set(" \t\r\n")
+
+// In each case, `end` is the offset after the closing `>`.
+pub type Tag =
+  | start(StartTag)
+  | end(name: [u8], end: Size)
+  | remark(end: Size)  // This is a comment, a processing instruction or a DOCTYPE.
+
+pub data StartTag { name: [u8], attributes: [u8], is_self_closing: Bool, end: Size }
+
+// Reads the tag whose `<` is at `at`.
+pub fn read_tag(text: [u8], at: Size) -> Tag {
+  require at < text.size
+
+  match text.get(at + 1) {
+    some('/') => read_end_tag(text, at) else fail InvalidBook { problem: :malformed_tag, at }
+    some('!' | '?') => :remark(remark_end(text, at))
+    else => :start(read_start_tag(text, at) else fail InvalidBook { problem: :malformed_tag, at })
+  }
+}
+
+fn read_start_tag(text: [u8], at: Size) -> StartTag? {
+  require at < text.size
+
+  after_name = try name_end(text, at + 1)
+  var after_attributes = after_name
+  while read_attribute(text, after_attributes) is some(attribute) {
+    after_attributes = attribute.end
+  }
+
+  slash = text.skip(after_attributes, blank)
+  is_self_closing = text.get(slash) == '/'
+  bracket = slash + Int(is_self_closing)
+  if text.get(bracket) != '>' { return none }
+
+  StartTag {
+    name: text[at + 1..after_name],
+    attributes: text[after_name..after_attributes],
+    is_self_closing,
+    end: bracket + 1,
+  }
+}
+
+fn read_end_tag(text: [u8], at: Size) -> Tag? {
+  require at + 2 <= text.size
+
+  after_name = try name_end(text, at + 2)
+  bracket = text.skip(after_name, blank)
+  if text.get(bracket) != '>' { return none }
+  :end(text[at + 2..after_name], bracket + 1)
+}
+
+// Returns where the name that starts at `from` ends, or none if no name starts there.
+fn name_end(text: [u8], from: Size) -> Size? {
+  require from <= text.size
+  claim if result is some(end) { from < end <= text.size }
+
+  if text.get(from) is some('0'..='9' | '-' | '.') { return none }
+  var at = from
+  while at < text.size and is_name_byte(text[at]) { at += 1 }
+  if at > from { at } else { none }
+}
+
+fn is_name_byte(byte: u8) -> Bool {
+  byte is 'a'..='z' | 'A'..='Z' | '0'..='9' | '-' | '.' | '_' | ':' | 0x80..=0xff
+}
+
+data Attribute { name: [u8], value: [u8], end: Size }
+
+// Reads white space and then name="value", or returns none if something else is at `from`.
+fn read_attribute(text: [u8], from: Size) -> Attribute? {
+  require from <= text.size
+  claim if result is some(attribute) { from < attribute.end <= text.size }
+
+  start = text.skip(from, blank)
+  if start == from { return none }
+  after_name = try name_end(text, start)
+  equals = text.skip(after_name, blank)
+  if text.get(equals) != '=' { return none }
+
+  open = text.skip(equals + 1, blank)
+  quote = try text.get(open)
+  if quote is not '"' | '\'' { return none }
+  close = open + 1 + (try text[open + 1..].find(quote))
+
+  // XML forbids this, so that a missing quote can't swallow the text that follows.
+  value = text[open + 1..close]
+  if value.has('<') { return none }
+  Attribute { name: text[start..after_name], value, end: close + 1 }
+}
+
+// Returns an attribute's value as it's written, with any entities left in it.
+pub fn StartTag.attribute(self, name: Str) -> [u8]? {
+  var at: Size = 0
+  while read_attribute(@attributes, at) is some(attribute) {
+    if attribute.name == name.bytes { return attribute.value }
+    at = attribute.end
+  }
+
+  none
+}
+
+fn remark_end(text: [u8], at: Size) -> Size {
+  require at < text.size
+
+  if text[at..].starts_with("<!--") { return end_of_delimited(text, at, "<!--", "-->") }
+  if text[at..].starts_with("<?") { return end_of_delimited(text, at, "<?", "?>") }
+  if text[at..].starts_with("<!DOCTYPE") {
+    end = end_of_delimited(text, at, "<!DOCTYPE", ">")
+    if not text[at..end].has('[') { return end }
+  }
+
+  fail InvalidBook { problem: :unsupported_markup, at }
+}
+
+fn end_of_delimited(text: [u8], at: Size, opener: Str, closer: Str) -> Size {
+  require at + opener.size <= text.size
+
+  inside = at + opener.size
+  size = text[inside..].find_bytes(closer) else fail InvalidBook { problem: :malformed_tag, at }
+  inside + size + closer.size
+}
+
+const entity_bytes = ascii_set_where(c => c.is_letter() or c.is_digit() or c == '#')
+
+// Reads the entity whose `&` is at `at`. Returns its character, and the offset after it.
+pub fn read_entity(text: [u8], at: Size) -> (Char, Size) {
+  require at < text.size
+
+  semicolon = text.skip(at + 1, entity_bytes)
+  if text.get(semicolon) == ';' and entity_named(text[at + 1..semicolon]) is some(character) {
+    return (character, semicolon + 1)
+  }
+
+  fail InvalidBook { problem: :unknown_entity, at }
+}
+
+fn entity_named(name: [u8]) -> Char? {
+  if name.strip_prefix("#x") is some(digits) { return numbered(digits, 16) }
+  if name.strip_prefix("#") is some(digits) { return numbered(digits, 10) }
+  match try name.utf8() {
+    "amp" => '&'
+    "lt" => '<'
+    "gt" => '>'
+    "quot" => '"'
+    "apos" => '\''
+    else => none
+  }
+}
+
+fn numbered(digits: [u8], radix: Int) -> Char? {
+  require radix is 10 | 16
+
+  Char.of(try u32.of(try digits.parse_digits(radix)))
+}
