@@ -9,6 +9,8 @@ pub table Problem    | message: Str {
   after_root         | "nothing may follow the root element"
   wrong_end_tag      | "this end tag doesn't match the element that's open"
   unclosed_element   | "this element is never closed"
+  misplaced_root     | "this element can't be the root"
+  misplaced_guide    | "a pronunciation guide has to be inside <ruby>"
 }
 
 // `at` is an offset in bytes.

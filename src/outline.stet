@@ -1,0 +1,73 @@
+// Follows which elements are open, and remembers that for each place where a sample may end.
+import ./problems { InvalidBook, Problem }
+
+pub type Role = paragraph | ruby | guide | other
+
+fn role_of(name: [u8]) -> Role {
+  match name {
+    ['p'] => :paragraph
+    ['r', 't' | 'p'] | ['r', 't', 'c'] => :guide
+    _ if name == "ruby".bytes => :ruby
+    else => :other
+  }
+}
+
+// What kinds of element a piece of text is inside.
+pub data Context { in_ruby: Bool = false, in_guide: Bool = false }
+
+pub fn Context.allows_cut(self) -> Bool { not @in_ruby }
+
+fn Context.entering(self, role: Role) -> Context {
+  Context { in_ruby: @in_ruby or role is :ruby, in_guide: @in_guide or role is :guide }
+}
+
+fn misplacement(role: Role, around: Context, is_root: Bool) -> Problem? {
+  match role {
+    :paragraph | :other => none
+    _ if is_root => :misplaced_root
+    :guide if not around.in_ruby => :misplaced_guide
+    else => none
+  }
+}
+
+pub type ElementId = Size
+
+// `at` is the offset of its start tag.
+pub data Element { at: Size, name_size: Size, role: Role, around: Context, parent: ElementId? }
+
+pub fn Element.name(self, text: [u8]) -> [u8] { text[@at + 1..@at + 1 + @name_size] }
+
+// Each element links to its parent, so one id stands for a whole stack of open tags.
+pub type Outline {
+  elements: List<Element> = [],
+  pub readonly innermost: ElementId? = none,
+  pub readonly context: Context = Context {},
+}
+
+pub fn Outline.new() -> Outline { Outline {} }
+
+pub fn Outline.element(self, id: ElementId) -> Element { @elements[id] }
+
+pub fn Outline.open(edit self, name: [u8], at: Size) -> Role {
+  role = role_of(name)
+  if misplacement(role, @context, @innermost is none) is some(problem) {
+    fail InvalidBook { problem, at }
+  }
+
+  @elements.push(Element { at, name_size: name.size, role, around: @context, parent: @innermost })
+  @innermost = @elements.size - 1
+  @context = @context.entering(role)
+  role
+}
+
+// Closes the innermost element, and returns it.
+pub fn Outline.close(edit self, text: [u8], name: [u8], at: Size) -> Element {
+  element = @elements[@innermost else fail InvalidBook { problem: :wrong_end_tag, at }]
+  if element.name(text) != name { fail InvalidBook { problem: :wrong_end_tag, at } }
+
+  // No sample ends in such an element, so it's forgotten. It's the last, as its children were too.
+  if not @context.allows_cut() { _ = @elements.pop() }
+  @innermost = element.parent
+  @context = element.around
+  element
+}

@@ -1,0 +1,121 @@
+// The one scan of a book. Runs of letters and commas are counted from their masks, and only markup,
+// sentence endings and rare characters are visited one at a time.
+import masks
+import ./blocks { block_size }
+import ./characters
+import ./counts { Passage }
+import ./outline { Outline }
+import ./problems { InvalidBook }
+import ./tags
+
+pub data Book { text: [u8], outline: Outline, body: Passage }
+
+pub fn scan(text: [u8]) -> Book {
+  if text.utf8() is none {
+    fail InvalidBook { problem: :not_utf8, at: valid_size(text) }
+  }
+
+  root_at =
+    skip_remarks(text, if text.starts_with(byte_order_mark) { byte_order_mark.size } else { 0 })
+  if text.get(root_at) != '<' { fail InvalidBook { problem: :no_root, at: root_at } }
+
+  var scanner = Scanner { text }
+  root_end = scanner.read_content(scanner.read_tag(root_at))
+  end = skip_remarks(text, root_end)
+  if end < text.size { fail InvalidBook { problem: :after_root, at: end } }
+
+  Book { text, outline: take scanner.outline, body: scanner.passage }
+}
+
+const byte_order_mark = "\u{feff}"
+
+// Returns how many bytes at the start of the text are valid UTF-8.
+fn valid_size(text: [u8]) -> Size {
+  var at: Size = 0
+  while text.decode_char(at) is some((_, size)) { at += size }
+  at
+}
+
+// Passes over what may come before and after the root element.
+fn skip_remarks(text: [u8], from: Size) -> Size {
+  var at = text.skip(from, tags.blank)
+  while text.get(at) == '<' and tags.read_tag(text, at) is :remark(end) {
+    at = text.skip(end, tags.blank)
+  }
+
+  at
+}
+
+type Scanner { text: [u8], outline: Outline = Outline(), passage: Passage = Passage {} }
+
+// Reads until the root element closes. Like the other `read_` methods, it returns where it ended.
+simd fn Scanner.read_content(edit self, from: Size) -> Size {
+  var at = from
+  while @outline.innermost is some(open) {
+    if at >= @text.size {
+      fail InvalidBook { problem: :unclosed_element, at: @outline.element(open).at }
+    }
+
+    at = @read_block(at)
+  }
+
+  at
+}
+
+// Reads everything that starts in the block at `base`. The last of it may end far past the block.
+inline fn Scanner.read_block(edit self, base: Size) -> Size {
+  block = blocks.classify(@text, base)
+  events = block.markup | block.endings | block.others
+  var unread = blocks.lanes_from(0)
+  loop {
+    next = events & unread
+    run = unread & blocks.lanes_before_first(next)
+    @add_run(block.letters & run, block.pauses & run)
+    if next == 0 { return base + block_size }
+
+    at = base + masks.first_set_bit(next)
+    end = if @text[at] == '<' { @read_tag(at) } else { @read_character(at) }
+    if end >= base + block_size or @outline.innermost is none { return end }
+    unread = blocks.lanes_from(end - base)
+  }
+}
+
+inline fn Scanner.add_run(edit self, letters: u64, pauses: u64) {
+  @count(letters.count_ones(), pauses.count_ones())
+}
+
+inline fn Scanner.count(edit self, letters: Size, punctuation: Size) {
+  edit counted = if @outline.context.in_guide { @passage.guides } else { @passage.text }
+  counted.letters += letters
+  counted.punctuation += punctuation
+}
+
+fn Scanner.read_character(edit self, at: Size) -> Size {
+  (character, end) = decode(@text, at)
+  kind = characters.kind_of(character)
+  @count(Int(kind is :letter), Int(kind is not :letter | :space))
+  end
+}
+
+// Returns the character or the entity that starts at `at`, and the offset after it.
+fn decode(text: [u8], at: Size) -> (Char, Size) {
+  if text[at] == '&' { return tags.read_entity(text, at) }
+  (character, size) = text.decode_char(at) else panic("the book is valid UTF-8")
+  (character, at + size)
+}
+
+fn Scanner.read_tag(edit self, at: Size) -> Size {
+  text = @text
+  match tags.read_tag(text, at) {
+    :start(tag) => {
+      _ = @outline.open(tag.name, at)
+      if tag.is_self_closing { _ = @outline.close(text, tag.name, at) }
+      tag.end
+    }
+    :end(name, end) => {
+      _ = @outline.close(text, name, at)
+      end
+    }
+    :remark(end) => end
+  }
+}

@@ -1,0 +1,43 @@
+// Returns the letters and punctuation of the text, and then of the guides.
+fn counts_of(content: Str) -> [Int; 4] {
+  source = "<book>{content}</book>"
+  body = scan(source).body
+  [body.text.letters, body.text.punctuation, body.guides.letters, body.guides.punctuation]
+}
+
+test counts_of {
+  "春眠不觉晓，处处闻啼鸟。"                => [10, 2, 0, 0]
+  "\u{3000}\u{3000}A4 纸\r\n\u{a0}𠮷——好。" => [5, 3, 0, 0]
+  `<img alt="图，注。>"/><!-- 删。 -->书。` => [1, 1, 0, 0]
+  "&#x4e66;&amp;&#32;&lt;&#x3002;"          => [2, 2, 0, 0]
+  "<ruby>汉<rp>(</rp><rt><i>hàn</i></rt><rp>)</rp>字<rt>ㄗ\u{02cb}</rt></ruby>。" => [2, 1, 5, 2]
+}
+
+test "the counts don't depend on where the blocks fall" {
+  content = "一，𠮷<a title='{"长".repeat(50)}'>二</a>&amp;<ruby>三<rt>sān</rt></ruby>。"
+  for shift in 0..2 * block_size {
+    expect counts_of("x".repeat(shift) + content) == [shift + 4, 3, 3, 0]
+  }
+}
+
+fn refusal(source: [u8]) -> Text {
+  _ = scan(source) catch e { return "{e.problem.name} at {e.at}" }
+  "accepted"
+}
+
+test refusal {
+  "\u{feff}<?xml version='1.0'?>\n<!DOCTYPE b><b/> <!-- end -->\n" => "accepted"
+  ""                      => "no_root at 0"
+  " 书<b/>"               => "no_root at 1"
+  "<b></b>书"             => "after_root at 7"
+  "<b/><b/>"              => "after_root at 4"
+  "</b>"                  => "wrong_end_tag at 0"
+  "<b><i></b></i>"        => "wrong_end_tag at 6"
+  "<b><i>书"              => "unclosed_element at 3"
+  "<b>1 < 2</b>"          => "malformed_tag at 5"
+  "<b>R&D</b>"            => "unknown_entity at 4"
+  "<ruby></ruby>"         => "misplaced_root at 0"
+  "<b>书<rt>shū</rt></b>" => "misplaced_guide at 6"
+}
+
+expect refusal(['<', 'b', '>', 0xe4, 0xb9, '<', '/', 'b', '>']) == "not_utf8 at 3"
