@@ -15,6 +15,9 @@ fn role_of(name: [u8]) -> Role {
 // What kinds of element a piece of text is inside.
 pub data Context { in_ruby: Bool = false, in_guide: Bool = false }
 
+// Prose is the text that the book's sentences are made of.
+pub fn Context.is_prose(self) -> Bool { not @in_guide }
+
 pub fn Context.allows_cut(self) -> Bool { not @in_ruby }
 
 fn Context.entering(self, role: Role) -> Context {

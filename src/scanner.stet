@@ -3,12 +3,13 @@
 import masks
 import ./blocks { block_size }
 import ./characters
-import ./counts { Passage }
+import ./counts { Passage, Tally }
 import ./outline { Outline }
 import ./problems { InvalidBook }
-import ./tags
+import ./sentences { Sentences, Stop }
+import ./tags { StartTag }
 
-pub data Book { text: [u8], outline: Outline, body: Passage }
+pub data Book { text: [u8], outline: Outline, stops: List<Stop> }
 
 pub fn scan(text: [u8]) -> Book {
   if text.utf8() is none {
@@ -24,7 +25,7 @@ pub fn scan(text: [u8]) -> Book {
   end = skip_remarks(text, root_end)
   if end < text.size { fail InvalidBook { problem: :after_root, at: end } }
 
-  Book { text, outline: take scanner.outline, body: scanner.passage }
+  Book { text, outline: take scanner.outline, stops: (take scanner.sentences).finish() }
 }
 
 const byte_order_mark = "\u{feff}"
@@ -46,7 +47,12 @@ fn skip_remarks(text: [u8], from: Size) -> Size {
   at
 }
 
-type Scanner { text: [u8], outline: Outline = Outline(), passage: Passage = Passage {} }
+type Scanner {
+  text: [u8],
+  outline: Outline = Outline(),
+  sentences: Sentences = Sentences(),
+  passage: Passage = Passage {},
+}
 
 // Reads until the root element closes. Like the other `read_` methods, it returns where it ended.
 simd fn Scanner.read_content(edit self, from: Size) -> Size {
@@ -82,6 +88,14 @@ inline fn Scanner.read_block(edit self, base: Size) -> Size {
 
 inline fn Scanner.add_run(edit self, letters: u64, pauses: u64) {
   @count(letters.count_ones(), pauses.count_ones())
+
+  // Only the first character of a run can change how the sentence before it ended.
+  if (letters | pauses) == 0 or not @outline.context.is_prose() { return }
+  if masks.first_set_bit(letters) < masks.first_set_bit(pauses) {
+    @sentences.add_letter()
+  } else {
+    @sentences.add_pause()
+  }
 }
 
 inline fn Scanner.count(edit self, letters: Size, punctuation: Size) {
@@ -94,7 +108,14 @@ fn Scanner.read_character(edit self, at: Size) -> Size {
   (character, end) = decode(@text, at)
   kind = characters.kind_of(character)
   @count(Int(kind is :letter), Int(kind is not :letter | :space))
+  if @outline.context.is_prose() { @sentences.add(kind, @stop_at(end)) }
   end
+}
+
+// Describes the place that the scan has reached, or returns none if no sample may end there.
+inline fn Scanner.stop_at(self, at: Size) -> Stop? {
+  if not @outline.context.allows_cut() { return none }
+  Stop { at, innermost: try @outline.innermost, tally: Tally { body: @passage } }
 }
 
 // Returns the character or the entity that starts at `at`, and the offset after it.
@@ -108,14 +129,31 @@ fn Scanner.read_tag(edit self, at: Size) -> Size {
   text = @text
   match tags.read_tag(text, at) {
     :start(tag) => {
-      _ = @outline.open(tag.name, at)
-      if tag.is_self_closing { _ = @outline.close(text, tag.name, at) }
+      @open(tag, at)
+      if tag.is_self_closing { @close(tag.name, at, tag.end) }
       tag.end
     }
     :end(name, end) => {
-      _ = @outline.close(text, name, at)
+      @close(name, at, end)
       end
     }
     :remark(end) => end
+  }
+}
+
+fn Scanner.open(edit self, tag: StartTag, at: Size) {
+  match @outline.open(tag.name, at) {
+    :paragraph => if @outline.context.is_prose() { @sentences.break_paragraph() }
+    :ruby | :guide | :other => {}
+  }
+}
+
+fn Scanner.close(edit self, name: [u8], at: Size, end: Size) {
+  element = @outline.close(@text, name, at)
+  is_prose = @outline.context.is_prose()
+  match element.role {
+    :paragraph => if is_prose { @sentences.break_paragraph() }
+    :ruby => if is_prose { @sentences.end_ruby(@stop_at(end)) }
+    :guide | :other => {}
   }
 }

@@ -1,7 +1,7 @@
-// Returns the letters and punctuation of the text, and then of the guides.
+// Returns the letters and punctuation of the text, and then of the guides, up to the last stop.
 fn counts_of(content: Str) -> [Int; 4] {
   source = "<book>{content}</book>"
-  body = scan(source).body
+  body = (scan(source).stops.last() else panic("it has a sentence")).tally.body
   [body.text.letters, body.text.punctuation, body.guides.letters, body.guides.punctuation]
 }
 
