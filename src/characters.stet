@@ -55,3 +55,8 @@ pub fn kind_of(character: Char) -> Kind {
     else => :letter
   }
 }
+
+// Unicode uses one character for the closing single quote and for the apostrophe in Xi’an.
+pub fn is_apostrophe(byte_before: u8, character: Char, byte_after: u8?) -> Bool {
+  character == '’' and byte_before.is_letter() and byte_after is some(byte) and byte.is_letter()
+}

@@ -2,7 +2,7 @@
 // sentence endings and rare characters are visited one at a time.
 import masks
 import ./blocks { block_size }
-import ./characters
+import ./characters { Kind, is_apostrophe }
 import ./counts { Passage, Tally }
 import ./outline { Outline }
 import ./problems { InvalidBook }
@@ -25,7 +25,7 @@ pub fn scan(text: [u8]) -> Book {
   end = skip_remarks(text, root_end)
   if end < text.size { fail InvalidBook { problem: :after_root, at: end } }
 
-  Book { text, outline: take scanner.outline, stops: (take scanner.sentences).finish() }
+  Book { text, outline: take scanner.outline, stops: (take scanner.sentences).finish(root_end) }
 }
 
 const byte_order_mark = "\u{feff}"
@@ -106,9 +106,14 @@ inline fn Scanner.count(edit self, letters: Size, punctuation: Size) {
 
 fn Scanner.read_character(edit self, at: Size) -> Size {
   (character, end) = decode(@text, at)
-  kind = characters.kind_of(character)
+  kind: Kind = if is_apostrophe(@text[at - 1], character, @text.get(end)) {
+    :pause
+  } else {
+    characters.kind_of(character)
+  }
+
   @count(Int(kind is :letter), Int(kind is not :letter | :space))
-  if @outline.context.is_prose() { @sentences.add(kind, @stop_at(end)) }
+  if @outline.context.is_prose() { @sentences.add(kind, at, @stop_at(end)) }
   end
 }
 
@@ -143,7 +148,7 @@ fn Scanner.read_tag(edit self, at: Size) -> Size {
 
 fn Scanner.open(edit self, tag: StartTag, at: Size) {
   match @outline.open(tag.name, at) {
-    :paragraph => if @outline.context.is_prose() { @sentences.break_paragraph() }
+    :paragraph => if @outline.context.is_prose() { @sentences.break_paragraph(at) }
     :ruby | :guide | :other => {}
   }
 }
@@ -152,7 +157,7 @@ fn Scanner.close(edit self, name: [u8], at: Size, end: Size) {
   element = @outline.close(@text, name, at)
   is_prose = @outline.context.is_prose()
   match element.role {
-    :paragraph => if is_prose { @sentences.break_paragraph() }
+    :paragraph => if is_prose { @sentences.break_paragraph(at) }
     :ruby => if is_prose { @sentences.end_ruby(@stop_at(end)) }
     :guide | :other => {}
   }

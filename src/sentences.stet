@@ -1,5 +1,5 @@
 // Finds the places where a sample may end, from the characters of the book's prose in order.
-import ./characters { Kind }
+import ./characters { Kind, Pair }
 import ./counts { Tally }
 import ./outline { ElementId }
 
@@ -15,31 +15,42 @@ type Ending =
 
 // A sentence's stop isn't known at its ending, since more marks may belong to it. It's kept as a
 // candidate until the next sentence begins.
-pub type Sentences { stops: List<Stop> = [], ending: Ending = :unfinished, candidate: Stop? = none }
+pub type Sentences {
+  stops: List<Stop> = [],
+  ending: Ending = :unfinished,
+  candidate: Stop? = none,
+  // For each Pair, these are the offsets of the marks that are still open.
+  openers: List<List<Size>>,
+  paragraph_at: Size = 0,
+  has_only_openers: Bool = true,  // This is about the paragraph so far.
+}
 
-pub fn Sentences.new() -> Sentences { Sentences {} }
+pub fn Sentences.new() -> Sentences { Sentences { openers: Pair.all.map(_ => List<Size>()) } }
 
 // `after` is the place just after the character, or none if no sample may end there.
-pub fn Sentences.add(edit self, kind: Kind, after: Stop?) {
+pub fn Sentences.add(edit self, kind: Kind, at: Size, after: Stop?) {
   match kind {
     :space => return
     :letter => @add_letter()
-    :pause | :opener(_) | :closer(_) | :straight_quote => @add_pause()
-    :full_stop => @ending = :full_stop
-    :question_or_exclamation => @ending = :question_or_exclamation
-    :ellipsis => if @ending is :unfinished { @ending = :doubtful }
+    :pause => @add_pause()
+    :full_stop => @advance(:full_stop)
+    :question_or_exclamation => @advance(:question_or_exclamation)
+    :ellipsis => @advance(if @ending is :unfinished { :doubtful } else { @ending })
+    :opener(pair) => @open(pair, at)
+    :closer(pair) => @close(pair)
+    :straight_quote => @add_straight_quote(at)
   }
 
   @extend_to(after)
 }
 
 pub inline fn Sentences.add_letter(edit self) {
-  if @ending is :full_stop | :question_or_exclamation { @accept_candidate() }
-  @ending = :unfinished
+  @begin_text()
+  @advance(:unfinished)
 }
 
 // A comma or the like shows that the sentence goes on, even after an ending.
-pub inline fn Sentences.add_pause(edit self) { @ending = :unfinished }
+pub inline fn Sentences.add_pause(edit self) { @advance(:unfinished) }
 
 // If a sentence has just ended, all that's before `place` belongs to it.
 pub inline fn Sentences.extend_to(edit self, place: Stop?) {
@@ -51,16 +62,68 @@ pub inline fn Sentences.end_ruby(edit self, after: Stop?) {
   if @candidate is none { @extend_to(after) }
 }
 
-pub fn Sentences.break_paragraph(edit self) {
+pub fn Sentences.break_paragraph(edit self, at: Size) {
   if @ending is not :unfinished { @accept_candidate() }
   @ending = :unfinished
+  @paragraph_at = at
+  @has_only_openers = true
 }
 
-pub fn Sentences.finish(take self) -> List<Stop> {
-  @break_paragraph()
+pub fn Sentences.finish(take self, end: Size) -> List<Stop> {
+  @break_paragraph(end)
   take @stops
+}
+
+// Takes in any character but an opener or a space.
+inline fn Sentences.advance(edit self, ending: Ending) {
+  @ending = ending
+  @has_only_openers = false
+}
+
+// A letter or an opener begins a new sentence, if the last one has ended beyond doubt.
+inline fn Sentences.begin_text(edit self) {
+  if @ending is :full_stop | :question_or_exclamation { @accept_candidate() }
+  @ending = :unfinished
 }
 
 fn Sentences.accept_candidate(edit self) {
   if @candidate is some(stop) { @stops.push(stop) }
+}
+
+fn Sentences.open(edit self, pair: Pair, at: Size) {
+  @begin_text()
+
+  // A quotation of several paragraphs repeats its opener in each, and is closed only once.
+  edit openers = @openers[Int(pair)]
+  is_repeat =
+    pair.is_quote and @has_only_openers and openers.last() is some(last) and last < @paragraph_at
+  if not is_repeat { openers.push(at) }
+}
+
+// The stops inside a pair are withdrawn here, and not refused as they come, so that an opener which
+// is never closed doesn't rule out the rest of the book.
+fn Sentences.close(edit self, pair: Pair) {
+  opener = @openers[Int(pair)].pop()
+  if pair.is_quote {
+    @withdraw_stops_after(opener else @paragraph_at)
+  } else if opener is some(at) and at >= @paragraph_at {
+    @withdraw_stops_after(at)
+  }
+
+  // A quoted cry or question is often part of a longer sentence, as in 「救命！」他喊道。
+  @advance(if @ending is :question_or_exclamation { :doubtful } else { @ending })
+}
+
+fn Sentences.add_straight_quote(edit self, at: Size) {
+  if @has_only_openers or @openers[Int(Pair.straight_quotes)].is_empty() {
+    // One missing mark makes every later closer look like an opener, so don't stop just before one.
+    @ending = :unfinished
+    @open(:straight_quotes, at)
+  } else {
+    @close(:straight_quotes)
+  }
+}
+
+fn Sentences.withdraw_stops_after(edit self, at: Size) {
+  while @stops.last() is some(stop) and stop.at > at { _ = @stops.pop() }
 }

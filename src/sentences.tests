@@ -27,3 +27,41 @@ test "no stop parts a character from its guide" {
   expect_stops("<ruby>好。再<rt>hǎo。zài。</rt></ruby>见。|")
   expect_stops("一。|<ruby><img/><rt>èr</rt></ruby>三")
 }
+
+test "a sentence keeps its closing quotes" {
+  expect_stops("他来了。|「好。走吧。」|他说：“她说：‘好。’”|完")
+  expect_stops("<p>「<em>好。</em>\n<b>」|</b></p>")
+  expect_stops("<p>「好。</p><p>」走。|</p>")
+  expect_stops("<ruby>「好。」<rt>hǎo</rt></ruby>|「<ruby>好。<rt>hǎo</rt></ruby>」|")
+}
+
+test "no stop is inside a quotation, however it nests" {
+  expect_stops("“一。‘二。“三。”四。’五。”|六。|")
+  expect_stops("<p>「「一。」二。三。」|</p>")
+  expect_stops("<p>‘去Xi’an。</p><p>好。’|</p><p>一。|去Xi’an。|</p>")
+}
+
+test "a quoted cry or question only ends a paragraph" {
+  expect_stops("<p>「救命！」他喊道。|《为什么？》是书名。|「真的？」|</p><p>是</p>")
+}
+
+test "a quotation may run over several paragraphs" {
+  expect_stops("<p>一。|“二。</p><p>\u{3000}“三。</p><p>“四。”|</p><p>五。|</p>")
+  expect_stops("<p>“‘一。</p><p>“‘二。’”|三。|</p>")
+  expect_stops("<p>「一。</p><p>二。</p><p>三。」|</p>")
+}
+
+test "a missing quote costs no more than its paragraph" {
+  expect_stops("<p>「一。|</p><p>二。|他说「三。四。」|</p>")
+  expect_stops("<p>一。|</p><p>二。三。」|四。|</p>")
+}
+
+test "brackets pair only inside a paragraph" {
+  expect_stops("一。|（二。三。）|1）四。|2）五。|")
+  expect_stops("<p>:(一。|</p><p>1)二。|</p>")
+}
+
+test "straight quotes take turns to open and close" {
+  expect_stops(`他说："一。二。"|三。"四。&quot;|`)
+  expect_stops(`<p>"一。</p><p>"二。"|</p><p>"三。"|</p>`)
+}
