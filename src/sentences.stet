@@ -92,12 +92,13 @@ fn Sentences.accept_candidate(edit self) {
 
 fn Sentences.open(edit self, pair: Pair, at: Size) {
   @begin_text()
+  if not @continues_quotation(pair) { @openers[Int(pair)].push(at) }
+}
 
-  // A quotation of several paragraphs repeats its opener in each, and is closed only once.
-  edit openers = @openers[Int(pair)]
-  is_repeat =
-    pair.is_quote and @has_only_openers and openers.last() is some(last) and last < @paragraph_at
-  if not is_repeat { openers.push(at) }
+// A quotation of several paragraphs repeats its opener in each, and is closed only once.
+fn Sentences.continues_quotation(self, pair: Pair) -> Bool {
+  opener = @openers[Int(pair)].last() else return false
+  pair.is_quote and @has_only_openers and opener < @paragraph_at
 }
 
 // The stops inside a pair are withdrawn here, and not refused as they come, so that an opener which
@@ -115,7 +116,7 @@ fn Sentences.close(edit self, pair: Pair) {
 }
 
 fn Sentences.add_straight_quote(edit self, at: Size) {
-  if @has_only_openers or @openers[Int(Pair.straight_quotes)].is_empty() {
+  if @openers[Int(Pair.straight_quotes)].is_empty() or @continues_quotation(:straight_quotes) {
     // One missing mark makes every later closer look like an opener, so don't stop just before one.
     @ending = :unfinished
     @open(:straight_quotes, at)

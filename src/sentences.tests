@@ -64,4 +64,5 @@ test "brackets pair only inside a paragraph" {
 test "straight quotes take turns to open and close" {
   expect_stops(`他说："一。二。"|三。"四。&quot;|`)
   expect_stops(`<p>"一。</p><p>"二。"|</p><p>"三。"|</p>`)
+  expect_stops(`<p>""一。|他说："二。三。"|</p>`)
 }
