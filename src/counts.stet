@@ -12,6 +12,16 @@ pub data Tally { body: Passage = Passage {}, notes: Passage = Passage {} }
 // What a store counts besides the letters of the body.
 pub data Policy { punctuation: Bool, notes: Bool, guides: Bool }
 
+fn Characters.add(edit self, more: Characters) {
+  @letters += more.letters
+  @punctuation += more.punctuation
+}
+
+pub fn Passage.add(edit self, more: Passage) {
+  @text.add(more.text)
+  @guides.add(more.guides)
+}
+
 fn Characters.count(self, policy: Policy) -> Int {
   @letters + if policy.punctuation { @punctuation } else { 0 }
 }

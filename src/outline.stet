@@ -1,27 +1,39 @@
 // Follows which elements are open, and remembers that for each place where a sample may end.
 import ./problems { InvalidBook, Problem }
 
-pub type Role = paragraph | ruby | guide | other
+pub type Role = paragraph | ruby | guide | note | reference | other
 
 fn role_of(name: [u8]) -> Role {
   match name {
     ['p'] => :paragraph
     ['r', 't' | 'p'] | ['r', 't', 'c'] => :guide
     _ if name == "ruby".bytes => :ruby
+    _ if name == "note".bytes => :note
+    _ if name == "noteref".bytes => :reference
     else => :other
   }
 }
 
 // What kinds of element a piece of text is inside.
-pub data Context { in_ruby: Bool = false, in_guide: Bool = false }
+pub data Context {
+  in_ruby: Bool = false,
+  in_guide: Bool = false,
+  in_note: Bool = false,
+  in_reference: Bool = false,
+}
 
 // Prose is the text that the book's sentences are made of.
-pub fn Context.is_prose(self) -> Bool { not @in_guide }
+pub fn Context.is_prose(self) -> Bool { not (@in_guide or @in_note or @in_reference) }
 
-pub fn Context.allows_cut(self) -> Bool { not @in_ruby }
+pub fn Context.allows_cut(self) -> Bool { not (@in_ruby or @in_note or @in_reference) }
 
 fn Context.entering(self, role: Role) -> Context {
-  Context { in_ruby: @in_ruby or role is :ruby, in_guide: @in_guide or role is :guide }
+  Context {
+    in_ruby: @in_ruby or role is :ruby,
+    in_guide: @in_guide or role is :guide,
+    in_note: @in_note or role is :note,
+    in_reference: @in_reference or role is :reference,
+  }
 }
 
 fn misplacement(role: Role, around: Context, is_root: Bool) -> Problem? {
@@ -29,6 +41,7 @@ fn misplacement(role: Role, around: Context, is_root: Bool) -> Problem? {
     :paragraph | :other => none
     _ if is_root => :misplaced_root
     :guide if not around.in_ruby => :misplaced_guide
+    :note if not around.allows_cut() => :misplaced_note
     else => none
   }
 }

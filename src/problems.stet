@@ -11,6 +11,11 @@ pub table Problem    | message: Str {
   unclosed_element   | "this element is never closed"
   misplaced_root     | "this element can't be the root"
   misplaced_guide    | "a pronunciation guide has to be inside <ruby>"
+  misplaced_note     | "a note can't be inside <note>, <noteref> or <ruby>"
+  missing_id         | "a note needs the attribute 'id'"
+  missing_target     | "a note reference needs the attribute 'to'"
+  repeated_note      | "an earlier note has the same id"
+  unknown_note       | "this refers to a note that isn't in the book"
 }
 
 // `at` is an offset in bytes.

@@ -4,12 +4,13 @@ import masks
 import ./blocks { block_size }
 import ./characters { Kind, is_apostrophe }
 import ./counts { Passage, Tally }
+import ./notes { Note, Notes }
 import ./outline { Outline }
 import ./problems { InvalidBook }
 import ./sentences { Sentences, Stop }
 import ./tags { StartTag }
 
-pub data Book { text: [u8], outline: Outline, stops: List<Stop> }
+pub data Book { text: [u8], outline: Outline, stops: List<Stop>, notes: List<Note> }
 
 pub fn scan(text: [u8]) -> Book {
   if text.utf8() is none {
@@ -25,7 +26,9 @@ pub fn scan(text: [u8]) -> Book {
   end = skip_remarks(text, root_end)
   if end < text.size { fail InvalidBook { problem: :after_root, at: end } }
 
-  Book { text, outline: take scanner.outline, stops: (take scanner.sentences).finish(root_end) }
+  var stops = (take scanner.sentences).finish(root_end)
+  all_notes = (take scanner.notes).resolve(edit stops)
+  Book { text, outline: take scanner.outline, stops, notes: all_notes }
 }
 
 const byte_order_mark = "\u{feff}"
@@ -51,7 +54,9 @@ type Scanner {
   text: [u8],
   outline: Outline = Outline(),
   sentences: Sentences = Sentences(),
-  passage: Passage = Passage {},
+  notes: Notes = Notes(),
+  passage: Passage = Passage {},  // This counts the open note, or else the body.
+  body_before_note: Passage = Passage {},
 }
 
 // Reads until the root element closes. Like the other `read_` methods, it returns where it ended.
@@ -149,6 +154,14 @@ fn Scanner.read_tag(edit self, at: Size) -> Size {
 fn Scanner.open(edit self, tag: StartTag, at: Size) {
   match @outline.open(tag.name, at) {
     :paragraph => if @outline.context.is_prose() { @sentences.break_paragraph(at) }
+    :note => {
+      @notes.open(tag.attribute("id") else fail InvalidBook { problem: :missing_id, at }, at)
+      @body_before_note = replace(edit @passage, Passage {})
+    }
+    :reference => {
+      id = tag.attribute("to") else fail InvalidBook { problem: :missing_target, at }
+      @notes.add_reference(id, at, @outline.context.in_note)
+    }
     :ruby | :guide | :other => {}
   }
 }
@@ -159,6 +172,8 @@ fn Scanner.close(edit self, name: [u8], at: Size, end: Size) {
   match element.role {
     :paragraph => if is_prose { @sentences.break_paragraph(at) }
     :ruby => if is_prose { @sentences.end_ruby(@stop_at(end)) }
+    :reference => if is_prose { @sentences.extend_to(@stop_at(end)) }
+    :note => @notes.close(element.at, end, replace(edit @passage, @body_before_note))
     :guide | :other => {}
   }
 }

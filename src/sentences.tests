@@ -66,3 +66,10 @@ test "straight quotes take turns to open and close" {
   expect_stops(`<p>"一。</p><p>"二。"|</p><p>"三。"|</p>`)
   expect_stops(`<p>""一。|他说："二。三。"|</p>`)
 }
+
+test "a sentence keeps the note references that follow it" {
+  note = "<note id='a'><p>「注。再注。</p></note>"
+  expect_stops("一。<noteref to='a'/> <sup><noteref to='a'>[注。]</noteref>|</sup>二。|{note}")
+  expect_stops("「一。<noteref to='a'/>{note}」<noteref to='a'/>|二")
+  expect_stops("<p>一。|</p><p><noteref to='a'/>二。|</p>{note}")
+}
