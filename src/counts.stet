@@ -22,6 +22,18 @@ pub fn Passage.add(edit self, more: Passage) {
   @guides.add(more.guides)
 }
 
+fn Characters.is_within(self, other: Characters) -> Bool {
+  @letters <= other.letters and @punctuation <= other.punctuation
+}
+
+fn Passage.is_within(self, other: Passage) -> Bool {
+  @text.is_within(other.text) and @guides.is_within(other.guides)
+}
+
+pub fn Tally.is_within(self, other: Tally) -> Bool {
+  @body.is_within(other.body) and @notes.is_within(other.notes)
+}
+
 fn Characters.count(self, policy: Policy) -> Int {
   @letters + if policy.punctuation { @punctuation } else { 0 }
 }

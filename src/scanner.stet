@@ -7,10 +7,10 @@ import ./counts { Passage, Tally }
 import ./notes { Note, Notes }
 import ./outline { Outline }
 import ./problems { InvalidBook }
-import ./sentences { Sentences, Stop }
+import ./sentences { Sentences, Stop, Stops }
 import ./tags { StartTag }
 
-pub data Book { text: [u8], outline: Outline, stops: List<Stop>, notes: List<Note> }
+pub data Book { text: [u8], outline: Outline, stops: Stops, notes: List<Note> }
 
 pub fn scan(text: [u8]) -> Book {
   if text.utf8() is none {

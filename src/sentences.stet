@@ -6,6 +6,9 @@ import ./outline { ElementId }
 // A place where a sample may end, with all that's needed to count and to write that sample.
 pub data Stop { at: Size, innermost: ElementId, tally: Tally }
 
+// No count falls from one stop to the next, so a binary search can find the last that fits.
+pub type Stops = List<Stop> where every i in 1..it.size { it[i - 1].tally.is_within(it[i].tally) }
+
 // How the sentence that's being read has ended.
 type Ending =
   | unfinished
