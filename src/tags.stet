@@ -14,7 +14,7 @@ pub type Tag =
 pub data StartTag { name: [u8], attributes: [u8], is_self_closing: Bool, end: Size }
 
 // Reads the tag whose `<` is at `at`.
-pub fn read_tag(text: [u8], at: Size) -> Tag {
+pub inline fn read_tag(text: [u8], at: Size) -> Tag {
   require at < text.size
 
   match text.get(at + 1) {
@@ -24,16 +24,17 @@ pub fn read_tag(text: [u8], at: Size) -> Tag {
   }
 }
 
-fn read_start_tag(text: [u8], at: Size) -> StartTag? {
+inline fn read_start_tag(text: [u8], at: Size) -> StartTag? {
   require at < text.size
 
   after_name = try name_end(text, at + 1)
   var after_attributes = after_name
-  while read_attribute(text, after_attributes) is some(attribute) {
+  while text.get(after_attributes) != '>'
+      and read_attribute(text, after_attributes) is some(attribute) {
     after_attributes = attribute.end
   }
 
-  slash = text.skip(after_attributes, blank)
+  slash = skip_blanks_to_bracket(text, after_attributes)
   is_self_closing = text.get(slash) == '/'
   bracket = slash + Int(is_self_closing)
   if text.get(bracket) != '>' { return none }
@@ -46,13 +47,20 @@ fn read_start_tag(text: [u8], at: Size) -> StartTag? {
   }
 }
 
-fn read_end_tag(text: [u8], at: Size) -> Tag? {
+inline fn read_end_tag(text: [u8], at: Size) -> Tag? {
   require at + 2 <= text.size
 
   after_name = try name_end(text, at + 2)
-  bracket = text.skip(after_name, blank)
+  bracket = skip_blanks_to_bracket(text, after_name)
   if text.get(bracket) != '>' { return none }
   :end(text[at + 2..after_name], bracket + 1)
+}
+
+// Few tags have white space before their `>`, so this looks for that first.
+inline fn skip_blanks_to_bracket(text: [u8], from: Size) -> Size {
+  require from <= text.size
+
+  if text.get(from) == '>' { from } else { text.skip(from, blank) }
 }
 
 // Returns where the name that starts at `from` ends, or none if no name starts there.
