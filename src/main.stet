@@ -30,6 +30,16 @@ data Cut { store: Store, stop: Stop }
 
 fn Cut.count(self) -> Int { @stop.tally.count(@store.policy()) }
 
+spec fn has_no_room(stops: [Stop], store: Store) -> Bool {
+  every stop in stops { stop.tally.count(store.policy()) > store.limit }
+}
+
+spec fn is_latest_that_fits(stops: [Stop], cut: Cut) -> Bool {
+  any i in 0..stops.size {
+    stops[i] == cut.stop and has_no_room(stops[i + 1..], cut.store)
+  }
+}
+
 // Chooses a cut for every store, or fails with a message for each store that can't have one.
 fn plan(book: Book, all_stores: [Store]) -> List<Cut> {
   claim if succeeds { result.size == all_stores.size }
@@ -37,6 +47,14 @@ fn plan(book: Book, all_stores: [Store]) -> List<Cut> {
     every i, cut in result {
       cut.store == all_stores[i] and cut.count() <= cut.store.limit
     }
+  }
+
+  claim if succeeds {
+    every cut in result { is_latest_that_fits(book.stops, cut) }
+  }
+
+  claim if fails {
+    book.stops.is_empty() or any store in all_stores { has_no_room(book.stops, store) }
   }
 
   first = book.stops.first() else fail failure(:no_sample, "the book has no sentence to end on")
