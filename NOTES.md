@@ -14,3 +14,27 @@
 5. Every tag in a sample is closed.
 6. Every note reference in a sample leads to its note, and no other note is given away.
 7. My book and my list of stores are never overwritten.
+
+## Other rules
+Counting
+- Punctuation is Unicode's category P. Every other character that isn't white space always counts, including symbols, combining marks, and each letter of a Latin word or of pinyin.
+- An entity counts as the character that it stands for.
+- A character in a guide in a note counts only if the store counts both, and so on for punctuation.
+- A note counts once, however often it's referred to. A reference's label counts as the text around it does.
+- Titles and other front matter count as body text, and the brackets in `<rp>` as part of a guide.
+
+Where a sample may end
+- A sentence ends at 。！？ or their small and vertical forms, or at ｡. ASCII `.!?` and ． end nothing, and nor does the end of a heading or a paragraph by itself.
+- Further endings, ellipses, closing marks and note references that follow in the same paragraph belong to the sentence. Any other punctuation but an opening mark means that the sentence goes on.
+- An ellipsis by itself, or ！ or ？ before a closing mark, ends a sentence only at the end of a paragraph. So 「救命！」他喊道。 is never cut in two.
+- A sample never ends inside `<ruby>`, a reference, a note, a quotation, or brackets that close in the same paragraph.
+- A quote that starts a paragraph while one of its kind is open continues that quotation. A quote that's never closed rules out nothing, and one that was never opened is taken to start with its paragraph.
+- Straight double quotes open and close in turn, and a sample never ends just before one. A ’ between two ASCII letters is an apostrophe.
+- If the whole book fits, the sample still ends at its last sentence.
+
+Notes and files
+- A needed note stays in place if it's before the cut. Later ones go at the end of the root element, in the book's order. A note also needs the notes that it refers to.
+- The whole book is checked, even past the last cut. Broken nesting, a repeated note id or a reference to no note is refused, with its line and column. It isn't a full XML validator.
+- CDATA, DTD declarations and named entities beyond XML's five are refused. Names and ids are compared as they're written, with no namespaces.
+- A store's name is made of letters, digits, - and _, and no two may differ only in case.
+- Each sample replaces OUT/NAME.xml whole. If saving fails partway, the stores after it keep their old samples. Other files in OUT are left alone.
