@@ -100,8 +100,7 @@ fn all_policies() -> List<Policy> {
 
 // Checks the sample that ends at a stop, and returns its count under each policy.
 fn checked_counts(book: Book, stop: Stop) -> List<Int> {
-  var bytes = List<u8>()
-  samples.write(book, stop, piece => bytes.extend(piece))
+  bytes = concat(samples.pieces(book, stop))
   sample = plain_reader.read(bytes.utf8() else panic("a cut split a character"))
   expect sample.open.is_empty()
   expect sample.notes == sample.references
@@ -166,6 +165,6 @@ test "a damaged book is refused or cut, without a panic" (seed: u32, byte: u8?) 
 
   expect byte is not none
   for stop in book.stops {
-    samples.write(book, stop, piece => { expect piece.utf8() is not none })
+    expect samples.pieces(book, stop).all(piece => piece.utf8() is not none)
   }
 }

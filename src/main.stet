@@ -3,6 +3,7 @@ import cli
 import io
 import system
 import ./samples
+import ./saving
 import ./scanner { Book }
 import ./sentences { Stop }
 import ./stores { Store }
@@ -74,20 +75,18 @@ fn plan(book: Book, all_stores: [Store]) -> List<Cut> {
   cuts
 }
 
-fn sample_path(options: Options, store: Store) -> Path { "{options.out.path()}/{store.name}.xml" }
-
 fn save(options: Options, book: Book, cuts: [Cut]) {
   io.make_folders(options.out.path())
   for cut in cuts {
-    path = sample_path(options, cut.store)
+    path: Path = "{options.out.path()}/{cut.store.file_name()}"
     if io.is_same_file(path, options.book.path()) or io.is_same_file(path, options.stores.path()) {
       fail failure(:bad_input, "{cut.store.name}: its sample would overwrite an input")
     }
   }
 
-  for cut in cuts {
-    io.save_with(sample_path(options, cut.store), add => samples.write(book, cut.stop, add))
-  }
+  folder = io.Folder.open_to_edit(options.out.path())
+  names = cuts.map(cut => cut.store.file_name())
+  saving.save_all(folder, names, i => samples.pieces(book, cuts[i].stop))
 }
 
 fn report(cuts: [Cut]) -> Text {

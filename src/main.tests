@@ -84,6 +84,25 @@ test "a sample that can't be saved is reported" with scenarios {
   })
 }
 
+test "if one sample can't be saved, the earlier ones are new and the later ones old"
+    with scenarios {
+  with_stores(["a", "b", "c"].map(name => store(name, 14, true)), () => {
+    for path in ["out/a.xml", "out/b.xml/in-the-way", "out/c.xml"] { write_file(path, "old") }
+    expect run_command("book.xml stores.json out").exit_code == 3
+    expect read_file("out/a.xml") == "{first_sentence}</p>\n{note}\n</book>\n"
+    expect read_file("out/c.xml") == "old"
+  })
+}
+
+test "there may be more stores than are saved at once" with scenarios {
+  with_stores(List.filled_by(70, i => store("s{i}", 14, true)), () => {
+    expect run_command("book.xml stores.json out").exit_code == 0
+    for i in 0..70 {
+      expect read_file("out/s{i}.xml") == "{first_sentence}</p>\n{note}\n</book>\n"
+    }
+  })
+}
+
 test "whatever fails, no part of a sample is left as if it were whole" with scenarios {
   with_stores([store("a", 99, true)], () => check_all_or_nothing("book.xml stores.json ."))
 }

@@ -24,35 +24,30 @@ pub fn choose(stops: Stops, policy: Policy, limit: Size) -> Size? {
   Size.of(fitting - 1)
 }
 
-// Passes the sample to `add` in pieces. A note that it needs stays in place if that's before the
-// stop, and otherwise goes at the end of the root element.
-pub fn write<E>(book: Book, stop: Stop, add: fn([u8]) fails E) {
+// Returns the sample in pieces. A note that it needs stays in place if that's before the stop, and
+// otherwise goes at the end of the root element.
+pub fn pieces(book: Book, stop: Stop) -> List<[u8]> {
   notes_before = book.notes.partition_point(note => note.start < stop.at)
 
-  var from: Size = 0
+  var sample = List<[u8]>(), from: Size = 0
   for note in book.notes[..notes_before] {
     if note.is_needed_by(stop) { continue }
-    add(book.text[from..note.start])
+    sample.push(book.text[from..note.start])
     from = note.end
   }
 
-  add(book.text[from..stop.at])
+  sample.push(book.text[from..stop.at])
 
   var element = book.outline.element(stop.innermost)
   while element.parent is some(parent) {
-    add(end_tag(element.name(book.text)))
+    sample.extend(["</".bytes, element.name(book.text), ">".bytes])
     element = book.outline.element(parent)
   }
 
   for note in book.notes[notes_before..] {
-    if not note.is_needed_by(stop) { continue }
-    add("\n")
-    add(book.text[note.start..note.end])
+    if note.is_needed_by(stop) { sample.extend(["\n".bytes, book.text[note.start..note.end]]) }
   }
 
-  add("\n")
-  add(end_tag(element.name(book.text)))
-  add("\n")
+  sample.extend(["\n</".bytes, element.name(book.text), ">\n".bytes])
+  sample
 }
-
-fn end_tag(name: [u8]) -> List<u8> { concat(["</", name, ">"]) }

@@ -2,8 +2,7 @@ const letters_only = Policy { punctuation: false, notes: false, guides: false }
 
 fn sample(source: Str, limit: Size, policy: Policy = letters_only) -> Text? {
   book = scanner.scan(source)
-  var bytes = List<u8>()
-  write(book, book.stops[try choose(book.stops, policy, limit)], piece => bytes.extend(piece))
+  bytes = concat(pieces(book, book.stops[try choose(book.stops, policy, limit)]))
   bytes.into_text() else panic("a sample is valid UTF-8")
 }
 

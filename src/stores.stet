@@ -20,6 +20,8 @@ pub fn Store.policy(self) -> Policy {
   Policy { punctuation: @punctuation, notes: @notes, guides: @guides }
 }
 
+pub fn Store.file_name(self) -> Text { "{@name}.xml" }
+
 pub data InvalidStores { message: Text }
 
 pub fn parse(source: [u8]) -> List<Store> {
