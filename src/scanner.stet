@@ -17,21 +17,16 @@ pub fn scan(text: [u8]) -> Book {
     fail InvalidBook { problem: :not_utf8, at: valid_size(text) }
   }
 
-  root_at =
-    skip_remarks(text, if text.starts_with(byte_order_mark) { byte_order_mark.size } else { 0 })
-  if text.get(root_at) != '<' { fail InvalidBook { problem: :no_root, at: root_at } }
+  var scanner = Scanner(text)
+  scanner.read(text)
+  if scanner.outline.innermost is some(open) {
+    fail InvalidBook { problem: :unclosed_element, at: scanner.outline.element(open).at }
+  }
 
-  var scanner = Scanner { text }
-  root_end = scanner.read_content(scanner.read_tag(root_at))
-  end = skip_remarks(text, root_end)
+  end = tags.skip_remarks(text, scanner.at)
   if end < text.size { fail InvalidBook { problem: :after_root, at: end } }
-
-  var stops = (take scanner.sentences).finish(root_end)
-  all_notes = (take scanner.notes).resolve(edit stops)
-  Book { text, outline: take scanner.outline, stops, notes: all_notes }
+  scanner.finish(text)
 }
-
-const byte_order_mark = "\u{feff}"
 
 // Returns how many bytes at the start of the text are valid UTF-8.
 fn valid_size(text: [u8]) -> Size {
@@ -40,18 +35,9 @@ fn valid_size(text: [u8]) -> Size {
   at
 }
 
-// Passes over what may come before and after the root element.
-fn skip_remarks(text: [u8], from: Size) -> Size {
-  var at = text.skip(from, tags.blank)
-  while text.get(at) == '<' and tags.read_tag(text, at) is :remark(end) {
-    at = text.skip(end, tags.blank)
-  }
-
-  at
-}
-
-type Scanner {
-  text: [u8],
+// Its methods are given the book from its start, and may be given more of it each time.
+pub type Scanner {
+  pub readonly at: Size = 0,
   outline: Outline = Outline(),
   sentences: Sentences = Sentences(),
   notes: Notes = Notes(),
@@ -59,35 +45,41 @@ type Scanner {
   body_before_note: Passage = Passage {},
 }
 
-// Reads until the root element closes. Like the other `read_` methods, it returns where it ended.
-simd fn Scanner.read_content(edit self, from: Size) -> Size {
-  var at = from
-  while @outline.innermost is some(open) {
-    if at >= @text.size {
-      fail InvalidBook { problem: :unclosed_element, at: @outline.element(open).at }
-    }
-
-    at = @read_block(at)
-  }
-
-  at
+// Reads as far as the end of the root element's start tag.
+pub fn Scanner.new(text: [u8]) -> Scanner {
+  var scanner = Scanner {}
+  scanner.at = scanner.read_tag(text, tags.find_root(text))
+  scanner
 }
 
-// Reads everything that starts in the block at `base`. The last of it may end far past the block.
-inline fn Scanner.read_block(edit self, base: Size) -> Size {
-  block = blocks.classify(@text, base)
+pub fn Scanner.is_done(self) -> Bool { @outline.innermost is none }
+
+pub fn Scanner.finish(take self, text: [u8]) -> Book {
+  var stops = (take @sentences).finish(@at)
+  all_notes = (take @notes).resolve(edit stops)
+  Book { text, outline: take @outline, stops, notes: all_notes }
+}
+
+// Reads until the root element closes or the text ends. If the book goes on, it has to be with a
+// `<`. That may cut a comment short, which is then malformed, but is read again by the next call.
+pub simd fn Scanner.read(edit self, text: [u8]) {
+  while @at < text.size and not @is_done() { @read_block(text) }
+}
+
+// Reads everything that starts in the next block. The last of it may end far past the block.
+inline fn Scanner.read_block(edit self, text: [u8]) {
+  base = @at
+  block = blocks.classify(text, base)
   events = block.markup | block.endings | block.others
-  var unread = blocks.lanes_from(0)
-  loop {
+  while @at < base + block_size and not @is_done() {
+    unread = blocks.lanes_from(@at - base)
     next = events & unread
     run = unread & blocks.lanes_before_first(next)
     @add_run(block.letters & run, block.pauses & run)
-    if next == 0 { return base + block_size }
+    @at = min(base + masks.first_set_bit(next), text.size)
+    if next == 0 { return }
 
-    at = base + masks.first_set_bit(next)
-    end = if @text[at] == '<' { @read_tag(at) } else { @read_character(at) }
-    if end >= base + block_size or @outline.innermost is none { return end }
-    unread = blocks.lanes_from(end - base)
+    @at = if text[@at] == '<' { @read_tag(text, @at) } else { @read_character(text, @at) }
   }
 }
 
@@ -109,9 +101,10 @@ inline fn Scanner.count(edit self, letters: Size, punctuation: Size) {
   counted.punctuation += punctuation
 }
 
-fn Scanner.read_character(edit self, at: Size) -> Size {
-  (character, end) = decode(@text, at)
-  kind: Kind = if is_apostrophe(@text[at - 1], character, @text.get(end)) {
+// Like `read_tag`, this returns where it ended.
+fn Scanner.read_character(edit self, text: [u8], at: Size) -> Size {
+  (character, end) = decode(text, at)
+  kind: Kind = if is_apostrophe(text[at - 1], character, text.get(end)) {
     :pause
   } else {
     characters.kind_of(character)
@@ -131,20 +124,19 @@ inline fn Scanner.stop_at(self, at: Size) -> Stop? {
 // Returns the character or the entity that starts at `at`, and the offset after it.
 fn decode(text: [u8], at: Size) -> (Char, Size) {
   if text[at] == '&' { return tags.read_entity(text, at) }
-  (character, size) = text.decode_char(at) else panic("the book is valid UTF-8")
+  (character, size) = text.decode_char(at) else fail InvalidBook { problem: :not_utf8, at }
   (character, at + size)
 }
 
-fn Scanner.read_tag(edit self, at: Size) -> Size {
-  text = @text
+fn Scanner.read_tag(edit self, text: [u8], at: Size) -> Size {
   match tags.read_tag(text, at) {
     :start(tag) => {
       @open(tag, at)
-      if tag.is_self_closing { @close(tag.name, at, tag.end) }
+      if tag.is_self_closing { @close(text, tag.name, at, tag.end) }
       tag.end
     }
     :end(name, end) => {
-      @close(name, at, end)
+      @close(text, name, at, end)
       end
     }
     :remark(end) => end
@@ -166,8 +158,8 @@ fn Scanner.open(edit self, tag: StartTag, at: Size) {
   }
 }
 
-fn Scanner.close(edit self, name: [u8], at: Size, end: Size) {
-  element = @outline.close(@text, name, at)
+fn Scanner.close(edit self, text: [u8], name: [u8], at: Size, end: Size) {
+  element = @outline.close(text, name, at)
   is_prose = @outline.context.is_prose()
   match element.role {
     :paragraph => if is_prose { @sentences.break_paragraph(at) }

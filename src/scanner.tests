@@ -41,3 +41,17 @@ test refusal {
 }
 
 expect refusal(['<', 'b', '>', 0xe4, 0xb9, '<', '/', 'b', '>']) == "not_utf8 at 3"
+
+test "a book may be given a tag at a time, even if that cuts a comment short" {
+  source = "<b><p>一。<!-- <i>二。</i> -->「三<noteref to='a'/>。」</p><note id='a'>甲</note></b>"
+  var scanner = Scanner(source), failures = 0
+  for end, byte in source.bytes {
+    if byte == '<' {
+      scanner.read(source[..end]) catch _ { failures += 1 }
+    }
+  }
+
+  scanner.read(source)
+  expect failures == 2 and scanner.is_done()
+  expect scanner.finish(source).stops == scan(source).stops
+}

@@ -3,7 +3,7 @@ must not panic
 
 import ./problems { InvalidBook }
 
-pub const blank = ascii_set(" \t\r\n")
+const blank = ascii_set(" \t\r\n")
 
 // In each case, `end` is the offset after the closing `>`.
 pub type Tag =
@@ -111,6 +111,24 @@ pub fn StartTag.attribute(self, name: Str) -> [u8]? {
   }
 
   none
+}
+
+const byte_order_mark = "\u{feff}"
+
+// Returns the offset of the book's first tag that isn't a remark.
+pub fn find_root(text: [u8]) -> Size {
+  at = skip_remarks(text, if text.starts_with(byte_order_mark) { byte_order_mark.size } else { 0 })
+  if text.get(at) != '<' { fail InvalidBook { problem: :no_root, at } }
+  at
+}
+
+// Passes over what may come before and after the root element.
+pub fn skip_remarks(text: [u8], from: Size) -> Size {
+  require from <= text.size
+
+  var at = text.skip(from, blank)
+  while text.get(at) == '<' and read_tag(text, at) is :remark(end) { at = text.skip(end, blank) }
+  at
 }
 
 fn remark_end(text: [u8], at: Size) -> Size {
