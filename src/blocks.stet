@@ -8,6 +8,7 @@ const window_size = block_size + 2
 
 // Bit k of each mask is about the character that starts at the block's byte k.
 pub data Block {
+  starts: u64,  // The other masks divide these between them.
   markup: u64,  // These start a tag or an entity.
   letters: u64,
   spaces: u64,
@@ -68,7 +69,7 @@ inline fn classify_window(window: [u8]) -> Block {
     | (full_width & (equal(window, 2, 0x81) | equal(window, 2, 0x9f)))  // ！？
 
   others = starts & ~(markup | letters | spaces | pauses | endings)
-  Block { markup, letters, spaces, pauses, endings, others }
+  Block { starts, markup, letters, spaces, pauses, endings, others }
 }
 
 // Which byte of a character to test.

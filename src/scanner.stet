@@ -7,6 +7,7 @@ import ./counts { Passage, Tally }
 import ./notes { Note, Notes }
 import ./outline { Outline }
 import ./problems { InvalidBook }
+import ./rubies
 import ./sentences { Sentences, Stop, Stops }
 import ./tags { StartTag }
 
@@ -79,8 +80,30 @@ inline fn Scanner.read_block(edit self, text: [u8]) {
     @at = min(base + masks.first_set_bit(next), text.size)
     if next == 0 { return }
 
-    @at = if text[@at] == '<' { @read_tag(text, @at) } else { @read_character(text, @at) }
+    if text[@at] != '<' {
+      @at = @read_character(text, @at)
+    } else if not @read_plain_rubies(text) {
+      @at = @read_tag(text, @at)
+    }
   }
+}
+
+// Returns false if none starts here. Such a ruby leaves the outline as it was, and to a sentence
+// it's just a letter.
+inline fn Scanner.read_plain_rubies(edit self, text: [u8]) -> Bool {
+  var at = @at, letters: Size = 0, guide_letters: Size = 0
+  while rubies.read_plain(text, at) is some(ruby) {
+    at += ruby.size
+    letters += ruby.letters
+    guide_letters += ruby.guide_letters
+  }
+
+  if at == @at { return false }
+  @at = at
+  @count(letters, 0)
+  @passage.guides.letters += guide_letters
+  if letters > 0 and @outline.context.is_prose() { @sentences.add_letter() }
+  true
 }
 
 inline fn Scanner.add_run(edit self, letters: u64, pauses: u64) {

@@ -1,3 +1,6 @@
+import random
+import ./any_book
+
 // Returns the letters and punctuation of the text, and then of the guides, up to the last stop.
 fn counts_of(content: Str) -> [Int; 4] {
   source = "<book>{content}</book>"
@@ -54,4 +57,25 @@ test "a book may be given a tag at a time, even if that cuts a comment short" {
   scanner.read(source)
   expect failures == 2 and scanner.is_done()
   expect scanner.finish(source).stops == scan(source).stops
+}
+
+// Reads a book's content with no masks and no shortcuts.
+fn plain_scan(text: [u8]) -> Book {
+  var scanner = Scanner(text)
+  while not scanner.is_done() {
+    at = scanner.at
+    scanner.at = if text[at] == '<' {
+      scanner.read_tag(text, at)
+    } else {
+      scanner.read_character(text, at)
+    }
+  }
+
+  scanner.finish(text)
+}
+
+test "the scan finds the stops that one character at a time does" (seed: u32) {
+  var rng = random.new(seed)
+  source = any_book.jumbled(edit rng)
+  expect scan(source).stops == plain_scan(source).stops
 }

@@ -1,0 +1,94 @@
+// Writes random books, for the tests of several modules.
+import random { Rng }
+
+const words: List<Text> = [
+  "春",
+  "花开了",
+  "𠮷",
+  "㐀",
+  "A4",
+  "é",
+  "&#x4e66;",
+  "山 水",
+  "一\u{3000}二",
+  "天地玄黄宇宙洪荒日月盈昃辰宿列张寒来暑往秋收冬藏",
+  "图<img alt='好。>'/>",
+  "字<!-- 删。 -->",
+  "<ruby>春<rt>chūn</rt></ruby><ruby>天空<rt>tiānkōng</rt></ruby>",
+  "<ruby>汉<rp>(</rp><rt>hàn。</rt><rp>)</rp></ruby>",
+]
+
+const pauses: List<Text> = ["，", "、", "；", "：", "——", "&amp;", "·", ""]
+
+const endings: List<Text> = [
+  "。", "！", "？", "？！", "。……", "&#x3002;", "<ruby>好。<rt>ㄏㄠ</rt></ruby>",
+]
+
+const marks: List<Text> = [
+  "「", "」", "“", "”", "’", "\"", "（", "）", "……", "\n", "<ruby><rt>kōng</rt></ruby>",
+]
+
+fn pick(edit rng: Rng, choices: [Text]) -> Text { choices[rng.below(choices.size)] }
+
+fn phrase(edit rng: Rng) -> Text {
+  pick(edit rng, words) + pick(edit rng, pauses) + pick(edit rng, words)
+}
+
+// The notes are numbered 0 to 4, and nothing refers to the last.
+fn maybe_reference(edit rng: Rng) -> Text {
+  match rng.below(8) {
+    0 => "<noteref to='{rng.below(4)}'/>"
+    1 => "<noteref to='{rng.below(4)}'>[注]</noteref>"
+    else => ""
+  }
+}
+
+// Scatters the notes among the parts.
+pub fn book_of(edit rng: Rng, take parts: List<Text>) -> Text {
+  for id in 0..5 {
+    note = "<note id='{id}'><p>「{phrase(edit rng)}。{maybe_reference(edit rng)}</p></note>"
+    parts.insert(rng.below(parts.size + 1), note)
+  }
+
+  "<book>{parts.join("")}</book>"
+}
+
+// Writes whole sentences, with a | wherever a sample may end.
+pub fn prose(edit rng: Rng, depth: Int) -> Text {
+  match if depth == 0 { 0 } else { rng.below(6) } {
+    0 => "{phrase(edit rng)}{maybe_reference(edit rng)}{pick(edit rng, endings)}{maybe_reference(edit rng)}|"
+    1 => "<em>{prose(edit rng, depth - 1)}</em>"
+    2 => {
+      speech = prose(edit rng, depth - 1).replace("|", "") + "完。"
+      pick(edit rng, ["「_」", "他说：“_”", "『_』", "（_）"]).replace("_", speech)
+        + "{maybe_reference(edit rng)}|"
+    }
+    else => prose(edit rng, depth - 1) + prose(edit rng, depth - 1)
+  }
+}
+
+// Writes well-formed markup that makes no sense as Chinese.
+pub fn jumble(edit rng: Rng, depth: Int) -> Text {
+  match if depth == 0 { rng.below(5) } else { 5 + rng.below(4) } {
+    0 => pick(edit rng, words)
+    1 => pick(edit rng, pauses)
+    2 => pick(edit rng, endings)
+    3 => pick(edit rng, marks)
+    4 => maybe_reference(edit rng)
+    5 => {
+      wrapper = pick(edit rng, [
+        "<p>_</p>",
+        "<i>_</i>",
+        "<ruby>_<rt>_</rt></ruby>",
+        "<noteref to='0'>_</noteref>",
+      ])
+      wrapper.replace("_", jumble(edit rng, depth - 1))
+    }
+    else => jumble(edit rng, depth - 1) + jumble(edit rng, depth - 1)
+  }
+}
+
+pub fn jumbled(edit rng: Rng) -> Text {
+  parts = List.filled_by(6, _ => jumble(edit rng, 4))
+  book_of(edit rng, parts)
+}
