@@ -34,3 +34,6 @@ pub fn InvalidBook.describe(self, source: [u8]) -> Text {
 
 expect InvalidBook { problem: :not_utf8, at: 0 }.describe("") == "1:1: this isn't UTF-8"
 expect InvalidBook { problem: :not_utf8, at: 8 }.describe("一\n二a三") == "2:3: this isn't UTF-8"
+
+// The quick check fails with this. It leaves it to a scan of the whole book to say what's wrong.
+pub data Doubt {}
