@@ -3,7 +3,7 @@ import ./problems { InvalidBook, Problem }
 
 pub type Role = paragraph | ruby | guide | note | reference | other
 
-fn role_of(name: [u8]) -> Role {
+pub fn role_of(name: [u8]) -> Role {
   match name {
     ['p'] => :paragraph
     ['r', 't' | 'p'] | ['r', 't', 'c'] => :guide
@@ -27,7 +27,7 @@ pub fn Context.is_prose(self) -> Bool { not (@in_guide or @in_note or @in_refere
 
 pub fn Context.allows_cut(self) -> Bool { not (@in_ruby or @in_note or @in_reference) }
 
-fn Context.entering(self, role: Role) -> Context {
+pub fn Context.entering(self, role: Role) -> Context {
   Context {
     in_ruby: @in_ruby or role is :ruby,
     in_guide: @in_guide or role is :guide,

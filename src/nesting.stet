@@ -1,0 +1,80 @@
+// Checks the nesting of a stretch of a book, without knowing what's open where it starts. What it
+// had to assume about that is checked when it's joined to the stretch before it.
+import ./outline { Context, Role }
+import ./problems { Doubt }
+
+// What some tags need of the elements that were opened before the stretch.
+data Needs { ruby: Bool = false, room_for_note: Bool = false }
+
+// The end tag of an element that was opened before the stretch, with the needs of the tags that
+// came since the last such one.
+data OuterEnd { name: List<u8>, end: Size, needs: Needs }
+
+// Its name starts at `name_at` in the Nesting's `names`.
+data Open { name_at: Size, role: Role, around: Context }
+
+pub type Nesting {
+  outer_ends: List<OuterEnd> = [],
+  needs: Needs = Needs {},
+  opened: List<Open> = [],
+  names: List<u8> = [],
+  context: Context = Context {},  // This only knows the elements in `opened`.
+}
+
+pub fn Nesting.new() -> Nesting { Nesting {} }
+
+pub inline fn Nesting.is_in_paragraph(self) -> Bool {
+  @opened.last() is some(open) and open.role is :paragraph
+}
+
+// Checks that an element may start here.
+pub inline fn Nesting.admit(edit self, role: Role) {
+  @meet(Needs { ruby: role is :guide, room_for_note: role is :note })
+}
+
+inline fn Nesting.meet(edit self, needs: Needs) {
+  if needs.ruby and not @context.in_ruby { @needs.ruby = true }
+  if needs.room_for_note {
+    if not @context.allows_cut() { fail Doubt {} }
+    @needs.room_for_note = true
+  }
+}
+
+pub inline fn Nesting.open(edit self, name: [u8], role: Role) {
+  @admit(role)
+  @opened.push(Open { name_at: @names.size, role, around: @context })
+  @names.extend(name)
+  @context = @context.entering(role)
+}
+
+// `end` is the offset after the end tag.
+pub inline fn Nesting.close(edit self, name: [u8], end: Size) {
+  open = @opened.pop() else {
+    @outer_ends.push(OuterEnd { name, end, needs: replace(edit @needs, Needs {}) })
+    return
+  }
+
+  if @names[open.name_at..] != name { fail Doubt {} }
+  @names.truncate(open.name_at)
+  @context = open.around
+}
+
+pub fn Nesting.join(edit self, later: Nesting) {
+  for outer in later.outer_ends {
+    @meet(outer.needs)
+    @close(outer.name, outer.end)
+  }
+
+  @meet(later.needs)
+  for i, open in later.opened {
+    name_end = later.opened.get(i + 1)?.name_at else later.names.size
+    @open(later.names[open.name_at..name_end], open.role)
+  }
+}
+
+// For the stretch from the root's start tag to the end of the book, returns where the root ends.
+pub fn Nesting.root_end(self, name: [u8]) -> Size {
+  root = @outer_ends.first() else fail Doubt {}
+  if root.name != name or root.needs.ruby { fail Doubt {} }
+  root.end
+}
