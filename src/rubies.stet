@@ -2,9 +2,9 @@
 import masks
 import ./blocks { block_size }
 
-const opening = "<ruby>"
-const middle = "<rt>"
-const closing = "</rt></ruby>"
+pub const opening = "<ruby>"
+pub const middle = "<rt>"
+pub const closing = "</rt></ruby>"
 
 pub data PlainRuby { size: Size, letters: Size, guide_letters: Size }
 

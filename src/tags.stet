@@ -103,10 +103,13 @@ fn read_attribute(text: [u8], from: Size) -> Attribute? {
 }
 
 // Returns an attribute's value as it's written, with any entities left in it.
-pub fn StartTag.attribute(self, name: Str) -> [u8]? {
+pub fn StartTag.attribute(self, name: Str) -> [u8]? { (try @find_attribute(name)).0 }
+
+// Also returns where the value ends, counting from the tag's `<`.
+pub fn StartTag.find_attribute(self, name: Str) -> ([u8], Int)? {
   var at: Size = 0
   while read_attribute(@attributes, at) is some(attribute) {
-    if attribute.name == name.bytes { return attribute.value }
+    if attribute.name == name.bytes { return (attribute.value, @name.size + attribute.end) }
     at = attribute.end
   }
 
