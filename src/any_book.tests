@@ -92,3 +92,23 @@ pub fn jumbled(edit rng: Rng) -> Text {
   parts = List.filled_by(6, _ => jumble(edit rng, 4))
   book_of(edit rng, parts)
 }
+
+const stray_markup: List<Text> = [
+  "<p>", "</p>", "</p><p>", "<ruby>", "</ruby>", "</ruby><ruby>", "<rt>", "</rt>", "<rt></rt>",
+  "</note>", "<note id='2'/>", "<note id='5'/>", "<noteref to='5'/>", "<!--", "<!--<ruby>-->", "<?",
+  "&", "&lt;",
+]
+
+// Changes a byte, removes some bytes or adds markup, after the root's start tag. That may do no
+// harm.
+pub fn damaged(edit rng: Rng, source: [u8]) -> List<u8> {
+  at = "<book>".size + rng.below(source.size - "<book>".size)
+  match rng.below(4) {
+    0 => concat([source[..at], [u8(rng.below(256))], source[at + 1..]])
+    1 => concat([source[..at], source[min(at + rng.below(30), source.size)..]])
+    else => {
+      tag_at = at + source[at..].find_or_end('<')
+      concat([source[..tag_at], pick(edit rng, stray_markup), source[tag_at..]])
+    }
+  }
+}

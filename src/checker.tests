@@ -1,0 +1,69 @@
+import random
+import system { FakeDisk }
+import ./any_book
+import ./book_files { book_file }
+import ./scanner
+
+with Fs, Disk, FileInfo, FileControl = FakeDisk.new()
+
+// These are small, so that a short book has many windows and parts.
+type WindowSize = Int where 8 <= it <= 700
+
+fn is_accepted(source: [u8], window_size: Size) -> Bool {
+  _ = check(book_file(source, window_size)) catch _ { return false }
+  true
+}
+
+fn scanner_accepts(source: [u8]) -> Bool {
+  _ = scanner.scan(source) catch _ { return false }
+  true
+}
+
+test "a sound book is accepted" (seed: u32, window_size: WindowSize) {
+  var rng = random.new(seed)
+  expect is_accepted(any_book.jumbled(edit rng), window_size)
+}
+
+test "a damaged book is accepted just if the scanner accepts it" (
+  seed: u32,
+  window_size: WindowSize,
+) {
+  var rng = random.new(seed)
+  sound = any_book.jumbled(edit rng)
+  for _ in 0..10 {
+    source = any_book.damaged(edit rng, sound)
+    expect is_accepted(source, window_size) == scanner_accepts(source)
+  }
+}
+
+test "a comment may hold tags, and be longer than a part" {
+  comment = "<!--{"<p><?&</ruby>".repeat(200)}-->"
+  expect is_accepted("<b>{comment}一{comment}</b>", each(8, 100, 512))
+  expect not is_accepted("<b>{comment}一<!--</b>", each(8, 100, 512))
+}
+
+test "what's around the root is checked too" {
+  source = each(
+    "\u{feff}<?xml version='1.0'?>\n<!DOCTYPE b><b></b> <!-- </b> -->\n",
+    "",
+    "书<b></b>",
+    "<b>",
+    "<b></i>",
+    "<b></b>书",
+    "<b></b></b>",
+    "<b></b><b></b>",
+    "<p></p><p></p><!----><!---->",
+    "<b></b><ruby></ruby>",
+    "<ruby></ruby>",
+  )
+  expect is_accepted(source, 64) == scanner_accepts(source)
+  expect not is_accepted(concat(["<!--", [u8(0xff)], "--><b></b>"]), 64)
+}
+
+test "the cores may finish their parts in any order" {
+  paragraphs = "<p>一<noteref to='a'/>。</p>".repeat(4)
+  simulate(only: [], () => {
+    expect is_accepted("<b><i>{paragraphs}</i><note id='a'/></b>", 16)
+    expect not is_accepted("<b></i>{paragraphs}<i><note id='a'/></b>", 16)
+  })
+}
