@@ -1,8 +1,8 @@
 // Checks a whole book on all cores, with only a window of it in memory for each. It accepts no book
 // that the scanner would refuse.
 import cores
-import io
 import ./blocks { block_size }
+import ./book_files { BookFile }
 import ./markup { Finder, padding }
 import ./nesting { Nesting }
 import ./note_ids { Ids, Index }
@@ -10,23 +10,6 @@ import ./problems { Doubt, InvalidBook }
 import ./survey { Survey, Window }
 import ./tags
 import ./outline
-
-// A book in a regular file. The window is small enough to stay in a core's own cache.
-pub data BookFile { file: io.File, size: Size, window_size: Size = 128 * 1024 }
-  where window_size > 0
-
-// Fails if the file has shrunk.
-pub fn BookFile.read_into(self, at: Size, edit bytes: [u8]) {
-  count = @file.read_at(at, edit bytes) catch _ { fail Doubt {} }
-  if count < bytes.size { fail Doubt {} }
-}
-
-// Returns at most `size` bytes.
-pub fn BookFile.read(self, at: Size, size: Size) -> List<u8> {
-  var bytes = List.filled(min(size, @size - at), u8(0))
-  @read_into(at, edit bytes)
-  bytes
-}
 
 // What's known about the book from `start` to `end`. `references` may lead outside that.
 data Part {

@@ -1,7 +1,7 @@
 import random
 import system { FakeDisk }
 import ./any_book
-import ./book_files { book_file }
+import ./fake_files { book_file }
 import ./scanner
 
 with Fs, Disk, FileInfo, FileControl = FakeDisk.new()

@@ -2,6 +2,10 @@
 import cli
 import io
 import system
+import ./book_files { BookFile }
+import ./checker
+import ./excerpts
+import ./problems { Doubt, InvalidBook }
 import ./samples
 import ./saving
 import ./scanner { Book }
@@ -102,18 +106,43 @@ fn read(file: cli.File) -> List<u8> {
   io.read(file.path()) catch e { fail failure(:bad_input, "{e}") }
 }
 
-fn run(options: Options) {
-  all_stores = stores.parse(read(options.stores)) catch stores.InvalidStores(e) {
-    fail failure(:bad_input, "{options.stores.text()}: {e.message}")
-  }
+fn cut_and_save(options: Options, book: Book, all_stores: [Store]) -> List<Cut> {
+  cuts = plan(book, all_stores)
+  save(options, book, cuts) catch io.Error(e) { fail failure(:lost_output, "{e}") }
+  cuts
+}
 
+// This serves for any book, and says what's wrong with a bad one.
+fn cut_whole(options: Options, all_stores: [Store]) -> List<Cut> {
   text = read(options.book)
   book = scanner.scan(text) catch e {
     fail failure(:bad_input, "{options.book.text()}:{e.describe(text)}")
   }
 
-  cuts = plan(book, all_stores)
-  save(options, book, cuts) catch io.Error(e) { fail failure(:lost_output, "{e}") }
+  cut_and_save(options, book, all_stores)
+}
+
+// This is far quicker for a long book. If it fails with a Doubt, it has saved nothing.
+fn cut_excerpt(options: Options, all_stores: [Store]) -> List<Cut> {
+  file = BookFile.open(options.book.path())
+  index = checker.check(file)
+  var text = List<u8>()
+  book = excerpts
+      .read(file, all_stores, edit text, id => index.find(id) else fail Doubt {})
+      .finish(text) catch InvalidBook(_) {
+    fail Doubt {}
+  }
+
+  file.check_unchanged()
+  cut_and_save(options, book, all_stores)
+}
+
+fn run(options: Options) {
+  all_stores = stores.parse(read(options.stores)) catch stores.InvalidStores(e) {
+    fail failure(:bad_input, "{options.stores.text()}: {e.message}")
+  }
+
+  cuts = cut_excerpt(options, all_stores) catch Doubt(_) { cut_whole(options, all_stores) }
   io.write_stdout(report(cuts)) catch e { fail failure(:lost_output, "{e}") }
 }
 

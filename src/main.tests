@@ -64,6 +64,25 @@ test "a bad input is named" with scenarios {
   })
 }
 
+// This is long enough that only its start is scanned.
+fn long_book(ending: Str) -> Text {
+  filler = "<p>{"书".repeat(1000)}。</p>".repeat(150)
+  "{first_sentence}</p>{filler}\n{ending}</book>"
+}
+
+test "a long book is checked to its end, and its notes are found there" with scenarios {
+  with_stores([store("a", 14, true)], () => {
+    write_file("book.xml", long_book(note + note))
+    expect run_command("book.xml stores.json out")
+      == refused(2, "book.xml:2:24: an earlier note has the same id")
+    expect read_file("out/a.xml") is none
+
+    write_file("book.xml", long_book(note))
+    expect run_command("book.xml stores.json out").exit_code == 0
+    expect read_file("out/a.xml") == "{first_sentence}</p>\n{note}\n</book>\n"
+  })
+}
+
 test "an input is never overwritten" with scenarios {
   with_stores([store("a", 99, true), store("book", 14, true)], () => {
     expect run_command("book.xml stores.json .")

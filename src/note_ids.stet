@@ -59,24 +59,24 @@ inline fn Ids.first(self, run: Run) -> Id { Id { stem: @stem(run), serial: run.f
 inline fn Ids.last(self, run: Run) -> Id { Id { stem: @stem(run), serial: run.last } }
 
 pub fn Ids.add(edit self, id: [u8], at: Size) {
-  first = split(id)
-  @add_run(first, first.serial, at)
+  next = split(id)
+  if @runs.last() is some(run) and run.last + 1 == next.serial and @stem(run) == next.stem {
+    @add_next()
+  } else {
+    @add_run(next, next.serial, at)
+  }
 }
 
 // Adds the id that's numbered one higher than the last, which has to have room after it.
 pub inline fn Ids.add_next(edit self) { @runs[@runs.size - 1].last += 1 }
 
+// It joins no runs, since those that have been sorted needn't be neighbors in the book.
 pub fn Ids.add_all(edit self, later: Ids) {
   for run in later.runs { @add_run(later.first(run), run.last, run.at) }
 }
 
 fn Ids.add_run(edit self, first: Id, last: Serial, at: Size) {
-  if @runs.last() is some(latest) and @stem(latest) == first.stem {
-    if latest.last + 1 == first.serial {
-      @runs[@runs.size - 1].last = last
-      return
-    }
-  } else {
+  if not (@runs.last() is some(latest) and @stem(latest) == first.stem) {
     @stem_bytes.extend(first.stem)
     @stem_starts.push(@stem_bytes.size)
   }

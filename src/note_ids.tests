@@ -10,6 +10,12 @@ test "notes that are numbered in order take few runs, and no sorting" {
   expect Index(ids).find("n2345") is some(run) and (run.at, run.size()) == (2000, 1000)
 }
 
+test "notes that came out of order stay in separate runs" {
+  var ids = Ids()
+  ids.add_all(Index(ids_of(["2", "1"])).ids)
+  expect Index(ids).find("2") is some(run) and (run.at, run.size()) == (0, 1)
+}
+
 test room_after {
   "n"     => 0
   "n7"    => 2

@@ -39,6 +39,28 @@ pub fn Notes.close(edit self, start: Size, end: Size, passage: Passage) {
   @notes.push(Note { start, end, passage, references: replace(edit @open_note_references, []) })
 }
 
+pub fn Notes.has(self, id: [u8]) -> Bool { @index_by_id.has(id) }
+
+// Returns the ids that haven't come yet, of those that a note or the body before `end` refers to.
+pub fn Notes.missing(self, end: Size) -> List<List<u8>> {
+  var ids = List<List<u8>>()
+  for reference in @body_references {
+    if reference.at < end and not @has(reference.id) { ids.push(reference.id) }
+  }
+
+  for note in @notes {
+    for reference in note.references {
+      if not @has(reference.id) { ids.push(reference.id) }
+    }
+  }
+
+  ids
+}
+
+pub fn Notes.forget_references_from(edit self, at: Size) {
+  @body_references.retain(reference => reference.at < at)
+}
+
 // Gives each stop the counts of the notes that it needs. Returns all the notes, in the book's
 // order.
 pub fn Notes.resolve(take self, edit stops: [Stop]) -> List<Note> {

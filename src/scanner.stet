@@ -55,6 +55,24 @@ pub fn Scanner.new(text: [u8]) -> Scanner {
 
 pub fn Scanner.is_done(self) -> Bool { @outline.innermost is none }
 
+// Returns the first stop whose body counts too much, once no later text can withdraw it. It also
+// waits for the scan to be at a place where a note could come.
+pub fn Scanner.firm_stop(self, is_too_much: fn(Tally) -> Bool) -> Stop? {
+  if not @outline.context.allows_cut() { return none }
+  stops = @sentences.firm_stops()
+  stops.get(stops.partition_point(stop => not is_too_much(stop.tally)))
+}
+
+pub fn Scanner.has_note(self, id: [u8]) -> Bool { @notes.has(id) }
+
+pub fn Scanner.missing_notes(self, last: Stop) -> List<List<u8>> { @notes.missing(last.at) }
+
+// Drops the later stops and references. Only notes may be read after this.
+pub fn Scanner.forget_after(edit self, last: Stop) {
+  @sentences.forget_after(last.at)
+  @notes.forget_references_from(last.at)
+}
+
 pub fn Scanner.finish(take self, text: [u8]) -> Book {
   var stops = (take @sentences).finish(@at)
   all_notes = (take @notes).resolve(edit stops)

@@ -72,6 +72,22 @@ pub fn Sentences.break_paragraph(edit self, at: Size) {
   @has_only_openers = true
 }
 
+// Returns the stops that no closing mark can withdraw any more. They're those before this
+// paragraph, and before every quote that's still open.
+pub fn Sentences.firm_stops(self) -> [Stop] {
+  var end = @paragraph_at
+  for pair in Pair.all {
+    if pair.is_quote and @openers[Int(pair)].first() is some(opener) { end = min(end, opener) }
+  }
+
+  @stops[..@stops.partition_point(stop => stop.at <= end)]
+}
+
+pub fn Sentences.forget_after(edit self, at: Size) {
+  @withdraw_stops_after(at)
+  @ending = :unfinished
+}
+
 pub fn Sentences.finish(take self, end: Size) -> List<Stop> {
   @break_paragraph(end)
   take @stops

@@ -1,0 +1,65 @@
+import random
+import system { FakeDisk }
+import ./any_book { book_of, jumble, prose }
+import ./fake_files { book_file }
+import ./samples
+import ./scanner { Book }
+
+with Fs, Disk, FileInfo, FileControl = FakeDisk.new()
+
+type WindowSize = Int where 8 <= it <= 200
+
+fn store_with(limit: Size, policy: Int = 0) -> Store {
+  Store {
+    name: "a",
+    limit,
+    punctuation: policy % 2 == 1,
+    notes: policy / 2 % 2 == 1,
+    guides: policy >= 4,
+  }
+}
+
+// Returns the count and the sample, or else the count of the shortest sample.
+fn outcome(book: Book, store: Store) -> (Int?, Text?) {
+  index = samples.choose(book.stops, store.policy(), store.limit)
+    else return (book.stops.first()?.tally.count(store.policy()), none)
+
+  stop = book.stops[index]
+  (stop.tally.count(store.policy()), concat(samples.pieces(book, stop)).utf8_lossy())
+}
+
+// Expects the excerpt to serve as the whole book does, and returns its size.
+fn checked_size(source: Str, store: Store, window_size: Size) -> Size {
+  file = book_file(source, window_size)
+  index = checker.check(file)
+  var text = List<u8>()
+  excerpt = read(file, [store], edit text, id => index.find(id) else panic("the book has it"))
+  expect outcome(excerpt.finish(text), store) == outcome(scanner.scan(source), store)
+  text.size
+}
+
+test "an excerpt gives the sample that the whole book does" (seed: u32, window_size: WindowSize) {
+  var rng = random.new(seed)
+  paragraphs = List.filled_by(16, _ => {
+    "<p>{if rng.below(4) == 0 { jumble(edit rng, 3) } else { prose(edit rng, 1) }}</p>"
+  })
+
+  source = book_of(edit rng, paragraphs)
+  for policy in 0..8 {
+    _ = checked_size(source, store_with(rng.below(120), policy), window_size)
+  }
+}
+
+const filler = "<p>天地玄黄。</p>".repeat(100)
+
+test "notes at the end are fetched without the text before them" {
+  notes = "<note id='1'/><i><note id='2'>乙<noteref to='1'/></note></i>{filler}<note id='3'>丙<noteref to='2'/></note>"
+  expect checked_size("<b><p>一<noteref to='3'/>。</p>{filler}{notes}</b>", store_with(9), 32) < 400
+}
+
+test "a quote that closes long after the limit still rules out the stops in it" {
+  expect checked_size("<b><p>一。「二。</p>{filler}<p>」</p>{filler}</b>", store_with(9), 32)
+    < 2 * filler.size
+  _ = checked_size("<b><p>一。「二。</p>{filler}</b>", store_with(9), 32)
+  _ = checked_size("<b><p>一。</p><p>{"<i>二。</i>".repeat(100)}」</p></b>", store_with(9), 32)
+}
