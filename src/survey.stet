@@ -53,7 +53,7 @@ simd fn has_many_rubies(text: [u8]) -> Bool {
 simd fn Survey.read_markup(
   edit self,
   window: Window,
-  offsets: [Size],
+  offsets: [Int],
   stops_at_remarks: Bool,
 ) -> Size? {
   text = window.text
@@ -79,7 +79,7 @@ simd fn Survey.read_markup(
 
 // Reads the first few tags if they make a common pattern, and returns how many. Each pattern leaves
 // the same elements open.
-inline fn Survey.read_common(edit self, text: [u8], offsets: [Size]) -> Size {
+inline fn Survey.read_common(edit self, text: [u8], offsets: [Int]) -> Size {
   [at, second, third, ..] = offsets else return 0
   if has(text, at, "</p>") {
     return if has(text, second, "<p>") and @nesting.is_in_paragraph() { 2 } else { 0 }
@@ -99,7 +99,7 @@ inline fn Survey.read_common(edit self, text: [u8], offsets: [Size]) -> Size {
   if @references.add_if_expected(text, at) { 1 + Int(has_label) } else { 0 }
 }
 
-inline fn has(text: [u8], at: Size, tag: Str) -> Bool { text[at..at + tag.size] == tag.bytes }
+inline fn has(text: [u8], at: Int, tag: Str) -> Bool { text[at..at + tag.size] == tag.bytes }
 
 // Reads one tag or entity, and returns where it ends.
 inline fn Survey.read_any(edit self, window: Window, at: Size) -> Size {
