@@ -1,7 +1,9 @@
 // cut-samples BOOK STORES OUT
 import cli
+import file_details
 import io
 import system
+import tasks
 import ./book_files { BookFile }
 import ./checker
 import ./excerpts
@@ -11,6 +13,7 @@ import ./saving
 import ./scanner { Book }
 import ./sentences { Stop }
 import ./stores { Store }
+import ./verdicts { Acceptance, Verdict }
 
 // Cuts a free sample from a book for each store, and prints each sample's count.
 data Options {
@@ -79,7 +82,12 @@ fn plan(book: Book, all_stores: [Store]) -> List<Cut> {
   cuts
 }
 
-fn save(options: Options, book: Book, cuts: [Cut]) {
+fn save<E>(options: Options, book: Book, cuts: [Cut], confirm_book: concurrent fn() fails E) {
+  // One new folder can be removed again if the book is bad. Those above it have to wait.
+  file_details.make_folder(options.out.path(), 0o777, durable: false) catch e {
+    if e.reason is not :exists { confirm_book() }
+  }
+
   io.make_folders(options.out.path())
   for cut in cuts {
     path: Path = "{options.out.path()}/{cut.store.file_name()}"
@@ -90,7 +98,7 @@ fn save(options: Options, book: Book, cuts: [Cut]) {
 
   folder = io.Folder.open_to_edit(options.out.path())
   names = cuts.map(cut => cut.store.file_name())
-  saving.save_all(folder, names, i => samples.pieces(book, cuts[i].stop))
+  saving.save_all(folder, names, i => samples.pieces(book, cuts[i].stop), confirm_book)
 }
 
 fn report(cuts: [Cut]) -> Text {
@@ -106,9 +114,15 @@ fn read(file: cli.File) -> List<u8> {
   io.read(file.path()) catch e { fail failure(:bad_input, "{e}") }
 }
 
-fn cut_and_save(options: Options, book: Book, all_stores: [Store]) -> List<Cut> {
+// No sample takes its name until `confirm_book` has returned.
+fn cut_and_save<E>(
+  options: Options,
+  book: Book,
+  all_stores: [Store],
+  confirm_book: concurrent fn() fails E,
+) -> List<Cut> {
   cuts = plan(book, all_stores)
-  save(options, book, cuts) catch io.Error(e) { fail failure(:lost_output, "{e}") }
+  save(options, book, cuts, confirm_book) catch io.Error(e) { fail failure(:lost_output, "{e}") }
   cuts
 }
 
@@ -119,22 +133,45 @@ fn cut_whole(options: Options, all_stores: [Store]) -> List<Cut> {
     fail failure(:bad_input, "{options.book.text()}:{e.describe(text)}")
   }
 
-  cut_and_save(options, book, all_stores)
+  cut_and_save(options, book, all_stores, () => {})
 }
 
-// This is far quicker for a long book. If it fails with a Doubt, it has saved nothing.
-fn cut_excerpt(options: Options, all_stores: [Store]) -> List<Cut> {
+// This is far quicker for a long book. If it fails with a Doubt, it has left nothing behind.
+fn cut_while_checking(options: Options, all_stores: [Store]) -> List<Cut> {
   file = BookFile.open(options.book.path())
-  index = checker.check(file)
+  had_folder = io.exists(options.out.path()) catch _ { fail Doubt {} }
+  with Verdict = Acceptance() {
+    tasks.all(
+      () => Verdict.accept(checker.check(file)),
+      () => cut_excerpt(options, file, all_stores),
+    ).1 catch Doubt(doubt) {
+      // If this fails, what's wrong with the book is still the thing to report.
+      if not had_folder {
+        _ = io.remove_folder_if_empty(options.out.path()) catch _ { false }
+      }
+
+      fail doubt
+    }
+  }
+}
+
+fn cut_excerpt(options: Options, file: BookFile, all_stores: [Store]) -> List<Cut> {
+  _ = tasks.sleep(0s)  // This lets the check start the other cores.
   var text = List<u8>()
-  book = excerpts
-      .read(file, all_stores, edit text, id => index.find(id) else fail Doubt {})
+  book = excerpts.read(file, all_stores, edit text, verdicts.locate_note)
       .finish(text) catch InvalidBook(_) {
     fail Doubt {}
   }
 
+  cut_and_save(options, book, all_stores, () => confirm(file)) catch Failure(e) {
+    confirm(file)  // A bad book is reported ahead of any other failure.
+    fail e
+  }
+}
+
+fn confirm(file: BookFile) {
+  verdicts.wait()
   file.check_unchanged()
-  cut_and_save(options, book, all_stores)
 }
 
 fn run(options: Options) {
@@ -142,7 +179,7 @@ fn run(options: Options) {
     fail failure(:bad_input, "{options.stores.text()}: {e.message}")
   }
 
-  cuts = cut_excerpt(options, all_stores) catch Doubt(_) { cut_whole(options, all_stores) }
+  cuts = cut_while_checking(options, all_stores) catch Doubt(_) { cut_whole(options, all_stores) }
   io.write_stdout(report(cuts)) catch e { fail failure(:lost_output, "{e}") }
 }
 

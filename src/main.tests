@@ -83,6 +83,17 @@ test "a long book is checked to its end, and its notes are found there" with sce
   })
 }
 
+test "a bad long book leaves the old samples, and is reported ahead of other failures"
+    with scenarios {
+  with_stores([store("a", 14, true), store("b", each(1, 14), true)], () => {
+    write_file("book.xml", long_book("&").replace("<book>", "<book>{note}"))
+    write_file("out/a.xml", "old")
+    expect run_command("book.xml stores.json {each("out", "out/a.xml")}").stderr
+      .contains("book.xml:2:1: ")
+    expect read_file("out/a.xml") == "old" and read_file("out/b.xml") is none
+  })
+}
+
 test "an input is never overwritten" with scenarios {
   with_stores([store("a", 99, true), store("book", 14, true)], () => {
     expect run_command("book.xml stores.json .")

@@ -24,12 +24,19 @@ fn Progress.add_one(edit self, turns: Notify) {
 }
 
 // Replaces each named file with the pieces that `pieces_of` returns for its index. If one can't be
-// saved, those before it still are, and those after it keep their old contents.
-pub fn save_all(folder: io.Folder, names: [Text], pieces_of: concurrent fn(Size) -> List<[u8]>) {
+// saved, those before it still are, and those after it keep their old contents. They all do if
+// `approve` fails, which is called once the first has been written.
+pub fn save_all<E>(
+  folder: io.Folder,
+  names: [Text],
+  pieces_of: concurrent fn(Size) -> List<[u8]>,
+  approve: concurrent fn() fails E,
+) {
   turns = Notify.new()
   with Saved = Progress {} {
     _ = tasks.map_index(names.size, max_tasks: most_at_once, i => {
       save_in_turn(folder, names[i], pieces_of(i), () => {
+        if i == 0 { approve() }
         if not turns.derive(i).wait_until(forever, () => Saved.count() == i) {
           fail folder.error(names[i], :canceled)
         }
@@ -45,7 +52,12 @@ pub fn save_all(folder: io.Folder, names: [Text], pieces_of: concurrent fn(Size)
   folder.sync()
 }
 
-fn save_in_turn(folder: io.Folder, name: Str, pieces: [[u8]], wait_for_turn: fn() fails io.Error) {
+fn save_in_turn<E>(
+  folder: io.Folder,
+  name: Str,
+  pieces: [[u8]],
+  wait_for_turn: fn() fails E | io.Error,
+) {
   file_changes.with_uncommitted_file_in(folder, name, SaveOptions { mode: 0o666 }, draft => {
     write_durably(draft.file, pieces) catch reason { fail folder.error(name, reason) }
     wait_for_turn()

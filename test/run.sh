@@ -15,4 +15,18 @@ ln -sf ../book.xml out/a.xml
 if "$PROGRAM" book.xml stores.json out; then exit 1; fi
 cmp book.xml original
 
+# Samples are drafted while a long book is checked. If it's bad, no draft or new folder is left.
+{ echo '<book>'; yes '<p>一。</p>' | head -n 2000000; echo '</bok>'; } > bad.xml
+mkdir empty
+for out in empty empty/new empty/new/deeper; do
+  "$PROGRAM" bad.xml stores.json "$out" 2>&1 | grep -q 'bad.xml:2000002:1: '
+  test -z "$(ls -A empty)"
+done
+
+# A long book may come through a pipe.
+mkfifo pipe
+sed 's/bok/book/' bad.xml > pipe &
+"$PROGRAM" pipe stores.json piped > report
+printf 'store\tcount\tlimit\na\t6\t7\n' | diff - report
+
 "$PROGRAM" --help | grep -q 'BOOK STORES OUT'
