@@ -6,7 +6,7 @@ import ./checker
 import ./counts { Tally }
 import ./far_notes
 import ./note_ids { Run }
-import ./problems { InvalidBook }
+import ./problems { Doubt, InvalidBook }
 import ./scanner { Scanner }
 import ./stores { Store }
 
@@ -51,6 +51,7 @@ fn scan_on(edit scanner: Scanner, book: BookFile, edit text: List<u8>) -> Bool {
   book.read_into(at, edit text[at..])
   if text.size == book.size {
     scanner.read(text)
+    if not scanner.is_done() { fail Doubt {} }
     return false
   }
 

@@ -63,3 +63,26 @@ test "a quote that closes long after the limit still rules out the stops in it" 
   _ = checked_size("<b><p>一。「二。</p>{filler}</b>", store_with(9), 32)
   _ = checked_size("<b><p>一。</p><p>{"<i>二。</i>".repeat(100)}」</p></b>", store_with(9), 32)
 }
+
+// An excerpt is read before the checker has had its say.
+fn try_unchecked(source: [u8], limit: Size, window_size: Size) -> Bool {
+  var text = List<u8>()
+  file = book_file(source, window_size)
+  excerpt = read(file, [store_with(limit)], edit text, _ => fail Doubt {}) catch _ { return false }
+  _ = excerpt.finish(text) catch _ { return false }
+  true
+}
+
+test "a book that ends inside a note has no excerpt" {
+  expect not try_unchecked("<b>一<noteref to='a'/>。<note id='a'>甲", 9, 8)
+}
+
+test "a damaged book causes no panic" (seed: u32, window_size: WindowSize) {
+  var rng = random.new(seed)
+  sound = any_book.jumbled(edit rng)
+  for _ in 0..10 {
+    source = any_book.damaged(edit rng, sound)
+    _ = try_unchecked(source, rng.below(120), window_size)
+    expect not try_unchecked(sound.bytes[..rng.below(sound.size)], sound.size, window_size)
+  }
+}
