@@ -1,0 +1,44 @@
+import system { FakeDisk }
+
+const names: List<Text> = ["a", "b", "c"]
+
+fn disk_with_old_files() -> FakeDisk {
+  var disk = FakeDisk.new()
+  for name in names { disk.files["out/{name}"] = "old".bytes }
+  disk
+}
+
+with Fs, Disk, FileInfo, FileControl = disk_with_old_files()
+
+fn contents() -> Text {
+  names.map(name => (Fs.files.get("out/{name}") else []).utf8_lossy()).join(" ")
+}
+
+fn save_new() {
+  save_all(io.Folder.open_to_edit("out"), names, _ => ["n".bytes, "ew".bytes], () => {})
+}
+
+test "whatever fails and however the saves overlap, the new files come before the old" {
+  simulate(() => {
+    save_new() catch _ {}
+  })
+
+  expect contents() is "old old old" | "new old old" | "new new old" | "new new new"
+}
+
+test "files that were saved survive a power cut" (lost: u8) {
+  save_new()
+  Disk.restart(lost % 9)
+  expect contents() == "new new new"
+}
+
+test "short and long pieces stay in order" {
+  long = "长".repeat(gathered_size)
+  save_all(
+    io.Folder.open_to_edit("out"),
+    ["a"],
+    _ => ["<".bytes, long.bytes, "|".bytes, long.bytes, ">".bytes],
+    () => {},
+  )
+  expect io.read_text("out/a") == "<{long}|{long}>"
+}
