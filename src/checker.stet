@@ -6,10 +6,10 @@ import ./book_files { BookFile }
 import ./markup { Finder, padding }
 import ./nesting { Nesting }
 import ./note_ids { Ids, Index }
+import ./outline
 import ./problems { Doubt, InvalidBook }
 import ./survey { Survey, Window }
 import ./tags
-import ./outline
 
 // What's known about the book from `start` to `end`. `references` may lead outside that.
 data Part {
@@ -20,32 +20,41 @@ data Part {
   references: Ids = Ids(),
 }
 
+// A part's check from a start that was guessed, so its failure doesn't yet mean that the book is
+// bad.
+data Attempt { until: Size, checked: Part? }
+
 // Returns an index of the book's notes.
 pub fn check(book: BookFile) -> Index {
   (root_name, content_at) = read_root(book) catch InvalidBook(_) { fail Doubt {} }
+  whole = check_content(book, content_at)
+  check_epilog(book, whole.nesting.root_end(root_name)) catch InvalidBook(_) { fail Doubt {} }
+  index = Index(take whole.notes)
+  if not index.unresolved(whole.references).is_empty() { fail Doubt {} }
+  index
+}
+
+fn check_content(book: BookFile, content_at: Size) -> Part {
+  // A short book still has enough parts to share out, and a long one's cost little to start.
   part_size = book.window_size * (book.size / book.window_size / 16).clamp(2, 32)
-  whole = cores.fold(
+  cores.fold(
     List.filled_by(book.size.ceil_div(part_size), i => i * part_size),
     :in_order,
     Part { start: content_at, end: content_at },
     near => {
       start = if near == 0 { content_at } else { guess_start(book, near) }
-      (near + part_size, some(check_part(book, start, near + part_size)) catch _ { none })
+      until = near + part_size
+      Attempt { until, checked: some(check_part(book, start, until)) catch _ { none } }
     },
-    (edit earlier, take checked) => {
+    (edit earlier, take attempt) => {
       // The guess was wrong if the part before ended elsewhere, as when it fell inside a comment.
-      if checked.1 is some(later) and later.start == earlier.end {
+      if attempt.checked is some(later) and later.start == earlier.end {
         earlier.join(later)
       } else {
-        earlier.join(check_part(book, earlier.end, checked.0))
+        earlier.join(check_part(book, earlier.end, attempt.until))
       }
     },
   )
-
-  check_epilog(book, whole.nesting.root_end(root_name)) catch InvalidBook(_) { fail Doubt {} }
-  index = Index(take whole.notes)
-  if not index.unresolved(whole.references).is_empty() { fail Doubt {} }
-  index
 }
 
 // Returns the root's name, and the end of its start tag.
@@ -83,11 +92,9 @@ pub fn last_tag(text: [u8]) -> Size? {
 }
 
 fn window_end(text: [u8]) -> Size {
-  near = max(text.size - lookback, 0)
-  near
-    + (last_tag(text[near..])
-      else text[near..].find_last('&')
-      else text[near..].trim_partial_char().size)
+  tail = text.last_items(lookback)
+  kept = last_tag(tail) else tail.find_last('&') else tail.trim_partial_char().size
+  text.size - tail.size + kept
 }
 
 // Returns where a window that's read as far as `near` is likely to end.
@@ -103,30 +110,28 @@ fn check_part(book: BookFile, start: Size, until: Size) -> Part {
   loop {
     // Markup that's longer than a window is read again, with twice as much each time.
     read_to = min(read_to + max(read_to - at, 1).round_up(book.window_size), book.size)
-
-    // Copying is quickest if each byte has the same place in a block as it has in the file.
-    margin = padding + at % block_size
-    buffer.grow_to(max(read_to - at, book.window_size + lookback) + 3 * padding, ' ')
-    book.read_into(at, edit buffer[margin..margin + read_to - at])
-    size = if read_to == book.size {
-      read_to - at
-    } else {
-      window_end(buffer[margin..margin + read_to - at])
-    }
-
-    buffer[..margin].fill(' ')
-    buffer[margin + size..margin + size + padding].fill(' ')
-
-    end = at + size
-    at = survey.read(
-      Window { text: buffer[..margin + size + padding], origin: at - margin },
-      edit finder,
-    )
-    if at == end and read_to >= min(until, book.size) { break }
+    (origin, size) = load_window(book, at, read_to, edit buffer)
+    window = Window { text: buffer[..size], origin }
+    at = survey.read(window, edit finder)
+    if at == window.end() and read_to >= min(until, book.size) { break }
     if read_to == book.size { fail Doubt {} }
   }
 
   index = Index(take survey.notes.ids)
   references = index.unresolved(survey.references.ids)
   Part { start, end: at, nesting: take survey.nesting, notes: index.ids, references }
+}
+
+// Puts a Window's text at the start of the buffer, and returns its origin and size.
+fn load_window(book: BookFile, from: Size, to: Size, edit buffer: List<u8>) -> (Int, Size) {
+  // Copying is quickest if each byte has the same place in a block as it has in the file.
+  margin = padding + from % block_size
+  buffer.grow_to(max(to - from, book.window_size + lookback) + 3 * padding, ' ')
+  edit bytes = buffer[margin..margin + to - from]
+  book.read_into(from, edit bytes)
+  end = margin + if to == book.size { bytes.size } else { window_end(bytes) }
+
+  buffer[..margin].fill(' ')
+  buffer[end..end + padding].fill(' ')
+  (from - margin, end + padding)
 }

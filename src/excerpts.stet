@@ -56,6 +56,8 @@ fn scan_on(edit scanner: Scanner, book: BookFile, edit text: List<u8>) -> Bool {
   }
 
   end = scanner.at + (checker.last_tag(text[scanner.at..]) else 0)
+
+  // This may be a comment that goes on in the next window. If it isn't, the checker will fail.
   scanner.read(text[..end]) catch InvalidBook { problem: :malformed_tag, .. } {}
   not scanner.is_done()
 }

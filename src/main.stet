@@ -158,8 +158,9 @@ fn cut_while_checking(options: Options, all_stores: [Store]) -> List<Cut> {
 fn cut_excerpt(options: Options, file: BookFile, all_stores: [Store]) -> List<Cut> {
   _ = tasks.sleep(0s)  // This lets the check start the other cores.
   var text = List<u8>()
-  book = excerpts.read(file, all_stores, edit text, verdicts.locate_note)
-      .finish(text) catch InvalidBook(_) {
+  book = {
+    excerpts.read(file, all_stores, edit text, verdicts.locate_note).finish(text)
+  } catch InvalidBook(_) {
     fail Doubt {}
   }
 

@@ -33,7 +33,7 @@ pub fn Survey.read(edit self, window: Window, edit finder: Finder) -> Size {
   window.origin + unfinished
 }
 
-fn Window.end(self) -> Size { @origin + @text.size - padding }
+pub fn Window.end(self) -> Size { @origin + @text.size - padding }
 
 // Following rubies in masks doubles the cost of a block, which pays if one block in eight has a
 // ruby. That's two tags that start with <r.
