@@ -38,3 +38,4 @@ Notes and files
 - CDATA, DTD declarations and named entities beyond XML's five are refused. Names and ids are compared as they're written, with no namespaces.
 - A store's name is made of letters, digits, - and _, and no two may differ only in case.
 - Each sample replaces OUT/NAME.xml whole. If saving fails partway, the stores after it keep their old samples. Other files in OUT are left alone.
+- Hidden drafts may appear in OUT while a long book is still being checked. If it's refused they're removed, and so is OUT if this run made it. A run that's killed may leave them.

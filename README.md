@@ -40,19 +40,38 @@ A book is XML in UTF-8, with one root element. These elements have a meaning, an
 NOTES.md says exactly where a sample may end.
 
 ## How it works
-After the UTF-8 is checked, one scan serves all the stores. src/blocks.stet turns each 64 bytes into SIMD masks of tags, character starts and sentence endings. src/scanner.stet counts runs of text from those masks, and records the counts at each *stop*, a place where a sample may end. Each store then needs only a binary search, in src/samples.stet.
+One scan serves all the stores. src/blocks.stet turns each 64 bytes into SIMD masks of tags, character starts and sentence endings. src/scanner.stet counts runs of text from those masks, and records the counts at each *stop*, a place where a sample may end. Each store then needs only a binary search, in src/samples.stet.
 
-On one core of an AMD EPYC, cutting eight samples from a 100 MB novel took 0.11 s and 200 MB of memory. With a guide on every character, 100 MB took 0.21 s. The whole book is kept in memory.
+For a long book, three jobs overlap:
+- **The excerpt** (src/excerpts.stet). The scan ends once it's past every limit, and no closing quote can still withdraw a stop. Notes from further on are fetched by their ids.
+- **The check** (src/checker.stet). All the cores go through the whole file in windows of 128 KB, looking only at its UTF-8, its markup and its notes' ids. If they have any doubt, the whole book is scanned, which says what's wrong and where.
+- **The saves** (src/saving.stet). The samples are written and synced side by side as hidden drafts, and take their names in order once the check has passed.
+
+These are the times and peak memory for 40 stores with limits up to 200,000, on four cores of a Xeon with AVX-512, with the book in the page cache. Up to 30 MB, most of the time goes on writing and syncing the samples.
+
+| Book | 3 MB | 30 MB | 1 GB |
+|-|-|-|-|
+| A novel | 14 ms, 8 MB | 19 ms, 8 MB | 0.10 s, 11 MB |
+| A classic with a note on every paragraph | 24 ms, 9 MB | 27 ms, 10 MB | 0.10 s, 11 MB |
+| A learner's edition with a guide on every character | 38 ms, 8 MB | 48 ms, 11 MB | 0.10 s, 13 MB |
+
+    mkdir -p tmp/load
+    python3 bench/make_load.py tmp/load 3 30 1000
+    python3 bench/time_load.py tmp/load tmp/cut-samples
+
+Some books are still scanned whole, on one core, which takes about 2.5 s and 2.3 GB for each GB. That's so if a book is bad, comes through a pipe, has no `<p>`, or leaves a quotation within a sample's reach open to its end.
 
 ## What's proved and what's tested
 Proved:
 - Of the stops that the scan found, each store gets the latest whose recorded count is within its limit. A run is refused for lack of room only if some store has no such stop. This relies on counts never falling from one stop to the next, which is checked on every run.
 - A store that counts everything gets the sum of all the recorded counts, and no store's count leaves out the body's letters.
-- In each block, a character's first byte is in exactly one mask, and its other bytes are in none.
+- In each block, a character's first byte is in the mask of exactly one kind, and its other bytes are in none of those.
 - Reading a tag or an entity can't crash, whatever its bytes.
 
 Only tested:
 - That the counts are right under each policy, and that a sample is the start of the book with its tags closed and just the notes that it needs. Generated books are cut at every stop and checked by a plain reader, and large ones by Python's XML parser.
 - That the stops are the ends of sentences, and keep guides and closing quotes.
 - That each character is in the right mask, which is tried for all of Unicode.
+- That an excerpt gives the samples that the whole book would, and that the check accepts no book that a whole scan refuses. Both are compared with a whole scan on generated books, and the check on damaged ones too.
+- That a bad book changes no sample, and that samples are replaced in order whatever fails.
 - That no input is overwritten, and that a crash leaves no half-written sample.
