@@ -9,23 +9,70 @@ const words: List<Text> = [
   "A4",
   "é",
   "&#x4e66;",
+  "&#20070;&lt;&gt;",
+  "a>b",
+  "Xi’an",
   "山 水",
   "一\u{3000}二",
   "天地玄黄宇宙洪荒日月盈昃辰宿列张寒来暑往秋收冬藏",
   "图<img alt='好。>'/>",
+  `图<img alt="it's。/>" src = '"&amp;'	/>`,
+  "<章\n号='/'>节</章 >",
   "字<!-- 删。 -->",
+  "字<!-->it's <note id='0'>删。&-->",
+  "页<?page n='1>。?>",
   "<ruby>春<rt>chūn</rt></ruby><ruby>天空<rt>tiānkōng</rt></ruby>",
   "<ruby>汉<rp>(</rp><rt>hàn。</rt><rp>)</rp></ruby>",
+  "<ruby><rb>旧</rb><rt>jiù</rt><rtc lang='en'>old！<rt>San</rt>, F</rtc></ruby>",
+  "<ruby>注<rt><ruby>音<rt>yīn</rt></ruby></rt></ruby >",
 ]
 
-const pauses: List<Text> = ["，", "、", "；", "：", "——", "&amp;", "·", ""]
+const pauses: List<Text> = [
+  "，", "、", "；", "：", "——", "&amp;", "&apos;", "·", "︐", "︑", "﹐", "﹒", "?", "",
+]
 
 const endings: List<Text> = [
-  "。", "！", "？", "？！", "。……", "&#x3002;", "<ruby>好。<rt>ㄏㄠ</rt></ruby>",
+  "。", "！", "？", "？！", "。……", "&#x3002;", "&#65281;", "<ruby>好。<rt>ㄏㄠ</rt></ruby>", "｡",
+  "︒", "︒︙", "︕", "︖", "﹗", "﹖",
 ]
 
 const marks: List<Text> = [
-  "「", "」", "“", "”", "’", "\"", "（", "）", "……", "\n", "<ruby><rt>kōng</rt></ruby>",
+  "「",
+  "」",
+  "“",
+  "”",
+  "’",
+  "\"",
+  "（",
+  "）",
+  "……",
+  "\n",
+  "<ruby><rt>kōng</rt></ruby>",
+  "‘",
+  "&quot;",
+  "\u{ff02}",
+  "﹁",
+  "﹂",
+  "﹃",
+  "﹄",
+  "︵",
+  "︶",
+  "︙",
+]
+
+const enclosures: List<Text> = [
+  "「_」",
+  "他说：“_”",
+  "『_』",
+  "（_）",
+  "﹁_﹂",
+  "﹃_﹄",
+  "｢_｣",
+  "\u{301d}_\u{301e}",
+  "«_»",
+  "︵_︶",
+  "︽_︾",
+  "【_】",
 ]
 
 fn pick(edit rng: Rng, choices: [Text]) -> Text { choices[rng.below(choices.size)] }
@@ -39,6 +86,7 @@ fn maybe_reference(edit rng: Rng) -> Text {
   match rng.below(8) {
     0 => "<noteref to='{rng.below(4)}'/>"
     1 => "<noteref to='{rng.below(4)}'>[注]</noteref>"
+    2 => "<noteref title=\" to='4'\" to = \"{rng.below(4)}\" />"
     else => ""
   }
 }
@@ -46,7 +94,8 @@ fn maybe_reference(edit rng: Rng) -> Text {
 // Scatters the notes among the parts.
 pub fn book_of(edit rng: Rng, take parts: List<Text>) -> Text {
   for id in 0..5 {
-    note = "<note id='{id}'><p>「{phrase(edit rng)}。{maybe_reference(edit rng)}</p></note>"
+    attributes = pick(edit rng, ["id='{id}'", "xml:id='4' id=\"{id}\""])
+    note = "<note {attributes}><p>「{phrase(edit rng)}。{maybe_reference(edit rng)}</p></note>"
     parts.insert(rng.below(parts.size + 1), note)
   }
 
@@ -60,8 +109,7 @@ pub fn prose(edit rng: Rng, depth: Int) -> Text {
     1 => "<em>{prose(edit rng, depth - 1)}</em>"
     2 => {
       speech = prose(edit rng, depth - 1).replace("|", "") + "完。"
-      pick(edit rng, ["「_」", "他说：“_”", "『_』", "（_）"]).replace("_", speech)
-        + "{maybe_reference(edit rng)}|"
+      pick(edit rng, enclosures).replace("_", speech) + "{maybe_reference(edit rng)}|"
     }
     else => prose(edit rng, depth - 1) + prose(edit rng, depth - 1)
   }

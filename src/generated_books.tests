@@ -16,17 +16,21 @@ fn all_policies() -> List<Policy> {
 }
 
 // Checks the sample that ends at a stop, and returns its count under each policy.
-fn checked_counts(book: Book, stop: Stop) -> List<Int> {
+fn checked_counts(book: Book, stop: Stop, all_notes: [Text]) -> List<Int> {
   bytes = concat(samples.pieces(book, stop))
   sample = plain_reader.read(bytes.utf8() else panic("a cut split a character"))
   expect sample.open.is_empty()
-  expect sample.notes == sample.references
+  reachable = sample.reachable_notes()
+  expect sample.notes.size == reachable.size
+  expect sample.notes == all_notes.filter(id => reachable.has(id))
 
   start = plain_reader.read(book.text[..stop.at].utf8_lossy())
   expect not start.open.any(name => name is "ruby" | "note" | "noteref")
   expect sample.body().strip_prefix(start.body()) is some(added)
     and added == "\n".repeat(added.size)
-  expect not ["」", "”", "’", "\""].any(closer => book.text[stop.at..].starts_with(closer))
+  expect not "」』”’\"\u{ff02}﹂﹄｣\u{301e}»".chars.any(
+    closer => book.text[stop.at..].starts_with("{closer}")
+  )
 
   all_policies().map(policy => {
     count = sample.count(policy.punctuation, policy.notes, policy.guides)
@@ -36,7 +40,8 @@ fn checked_counts(book: Book, stop: Stop) -> List<Int> {
 }
 
 fn check_samples(book: Book) {
-  counts_by_stop = book.stops.map(stop => checked_counts(book, stop))
+  all_notes = plain_reader.read(book.text.utf8_lossy()).notes
+  counts_by_stop = book.stops.map(stop => checked_counts(book, stop, all_notes))
   for i, policy in all_policies() {
     plain_counts = counts_by_stop.map(row => row[i])
     for count in plain_counts {

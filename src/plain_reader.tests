@@ -5,11 +5,14 @@ import unicode
 pub data Reading {
   open: List<Text> = [],  // the elements that are open at the end
   shown: List<Character> = [],
-  references: Set<Text> = Set(),
-  notes: Set<Text> = Set(),
+  references: List<Reference> = [],
+  notes: List<Text> = [],
 }
 
 pub data Character { character: Char, in_note: Bool, in_guide: Bool }
+
+// `from` is the note that it's in, if any.
+pub data Reference { from: Text?, to: Text }
 
 pub fn read(source: Str) -> Reading {
   var reading = Reading {}, markup = ""
@@ -21,41 +24,96 @@ pub fn read(source: Str) -> Reading {
 
     markup.push_char(character)
     if markup.starts_with("&") and character == ';' {
-      reading.show(entity(markup))
+      reading.show(entity(markup[1..markup.size - 1]))
       markup.clear()
-    } else if character == '>' and markup.count("'") % 2 == 0 {
+    } else if character == '>' and is_whole(markup) {
       reading.follow(markup)
       markup.clear()
     }
   }
 
+  expect markup.is_empty()
   reading
 }
 
-fn entity(markup: Str) -> Char {
-  if markup == "&amp;" { return '&' }
-  Char(u32(markup[3..markup.size - 1].parse_digits(16) else panic("it's a number in hex")))
+fn entity(name: Str) -> Char {
+  match name {
+    "amp" => '&'
+    "lt" => '<'
+    "gt" => '>'
+    "quot" => '"'
+    "apos" => '\''
+    else => {
+      code = if name[1] == 'x' { name[2..].parse_digits(16) } else { name[1..].parse_digits(10) }
+      Char(u32(code else panic("any other entity is a number")))
+    }
+  }
+}
+
+// Says whether some markup ends at its last `>`.
+fn is_whole(markup: Str) -> Bool {
+  if markup.starts_with("<!--") { return markup[4..].ends_with("-->") }
+  if markup.starts_with("<?") { return markup[2..].ends_with("?>") }
+  split_at_quotes(markup).size % 2 == 1
+}
+
+// The parts at odd indexes are the attributes' values.
+fn split_at_quotes(tag: Str) -> List<Text> {
+  var parts: List<Text> = [""], quote: Char? = none
+  for character in tag.chars {
+    if quote == character or (quote is none and character is '"' | '\'') {
+      quote = if quote is none { character } else { none }
+      parts.push("")
+    } else {
+      parts[parts.size - 1].push_char(character)
+    }
+  }
+
+  parts
+}
+
+fn attribute(tag: Str, name: Str) -> Text {
+  for pair in split_at_quotes(tag).chunks(2) {
+    if pair[0].replace("=", " ").words().last() == name { return pair[1] }
+  }
+
+  panic("notes and references have their attributes")
 }
 
 fn Reading.show(edit self, character: Char) {
+  if @open.is_empty() { return }
   in_guide = @open.has("rt") or @open.has("rp") or @open.has("rtc")
   @shown.push(Character { character, in_note: @open.has("note"), in_guide })
 }
 
 fn Reading.follow(edit self, tag: Str) {
-  if tag.starts_with("<!") { return }
+  if tag[1] is '!' | '?' { return }
+  name = tag[1..tag.size - 1].trim_chars("/").words().first() else panic("a tag has a name")
   if tag.starts_with("</") {
-    expect tag == "</{@open.pop() else ""}>"
+    expect @open.pop() == name
     return
   }
 
-  name = tag[1..tag.size - 1].trim_suffix("/").cut(' ').0
-  if tag.split('\'').get(1) is some(id) {
-    if name == "note" { @notes.add(id) }
-    if name == "noteref" { @references.add(id) }
+  if name == "note" { @notes.push(attribute(tag, "id")) }
+  if name == "noteref" {
+    from = if @open.has("note") { @notes.last() } else { none }
+    @references.push(Reference { from, to: attribute(tag, "to") })
   }
 
   if not tag.ends_with("/>") { @open.push(name) }
+}
+
+// Returns the ids that someone can get to from the body. Notes that only refer to each other aren't
+// among them.
+pub fn Reading.reachable_notes(self) -> Set<Text> {
+  var reached = Set<Text>()
+  while @references.first_where(reference => {
+    not reached.has(reference.to) and (reference.from.map(id => reached.has(id)) else true)
+  }) is some(next) {
+    reached.add(next.to)
+  }
+
+  reached
 }
 
 pub fn Reading.body(self) -> Text {

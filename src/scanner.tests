@@ -9,11 +9,13 @@ fn counts_of(content: Str) -> [Int; 4] {
 }
 
 test counts_of {
-  "春眠不觉晓，处处闻啼鸟。"                => [10, 2, 0, 0]
-  "\u{3000}\u{3000}A4 纸\r\n\u{a0}𠮷——好。" => [5, 3, 0, 0]
-  `<img alt="图，注。>"/><!-- 删。 -->书。` => [1, 1, 0, 0]
-  "&#x4e66;&amp;&#32;&lt;&#x3002;"          => [2, 2, 0, 0]
+  "春眠不觉晓，处处闻啼鸟。"                      => [10, 2, 0, 0]
+  "\u{3000}\u{3000}A4 纸\r\n\u{a0}𠮷——好。"       => [5, 3, 0, 0]
+  `<img alt="图，注。>"/><!-- 删。 -->书。`       => [1, 1, 0, 0]
+  "&#x4e66;&amp;&#32;&lt;&#x3002;"                => [2, 2, 0, 0]
   "<ruby>汉<rp>(</rp><rt><i>hàn</i></rt><rp>)</rp>字<rt>ㄗ\u{02cb}</rt></ruby>。" => [2, 1, 5, 2]
+  "<ruby>旧<rtc>old！<rt>jiù</rt></rtc></ruby>︒" => [1, 1, 6, 1]
+  "&gt;&apos;&quot;&quot;&#20070;﹗"              => [2, 4, 0, 0]
 }
 
 test "the counts don't depend on where the blocks fall" {
