@@ -75,7 +75,7 @@ const enclosures: List<Text> = [
   "【_】",
 ]
 
-fn pick(edit rng: Rng, choices: [Text]) -> Text { choices[rng.below(choices.size)] }
+pub fn pick(edit rng: Rng, choices: [Text]) -> Text { choices[rng.below(choices.size)] }
 
 fn phrase(edit rng: Rng) -> Text {
   pick(edit rng, words) + pick(edit rng, pauses) + pick(edit rng, words)

@@ -10,8 +10,10 @@ pub table Pair        | is_quote: Bool {
   white_corner_quotes | true
   prime_quotes        | true
   guillemets          | true
+  single_guillemets   | true
   parentheses         | false
   square_brackets     | false
+  braces              | false
   title_marks         | false
 }
 
@@ -44,10 +46,16 @@ pub fn kind_of(character: Char) -> Kind {
     '\u{301e}' | '\u{301f}' => :closer(:prime_quotes)
     '«' => :opener(:guillemets)
     '»' => :closer(:guillemets)
-    '（' | '(' | '︵' => :opener(:parentheses)
-    '）' | ')' | '︶' => :closer(:parentheses)
-    '【' | '〖' | '〔' | '［' | '[' => :opener(:square_brackets)
-    '】' | '〗' | '〕' | '］' | ']' => :closer(:square_brackets)
+    '‹' => :opener(:single_guillemets)
+    '›' => :closer(:single_guillemets)
+    '（' | '(' | '︵' | '﹙' | '｟' | '⦅' => :opener(:parentheses)
+    '）' | ')' | '︶' | '﹚' | '｠' | '⦆' => :closer(:parentheses)
+    '【' | '〖' | '〔' | '〘' | '〚' | '［' | '[' => :opener(:square_brackets)
+    '】' | '〗' | '〕' | '〙' | '〛' | '］' | ']' => :closer(:square_brackets)
+    '︻' | '︗' | '︹' | '﹝' | '﹇' => :opener(:square_brackets)
+    '︼' | '︘' | '︺' | '﹞' | '﹈' => :closer(:square_brackets)
+    '\u{ff5b}' | '{' | '︷' | '\u{fe5b}' => :opener(:braces)
+    '\u{ff5d}' | '}' | '︸' | '\u{fe5c}' => :closer(:braces)
     '《' | '〈' | '︽' | '︿' => :opener(:title_marks)
     '》' | '〉' | '︾' | '﹀' => :closer(:title_marks)
     _ if character.is_space() => :space

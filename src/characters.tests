@@ -29,3 +29,31 @@ test "every mark is punctuation to Unicode, and opens or closes as it does there
     }
   }
 }
+
+test "a small, vertical, narrow or wide form of a mark means what its usual form does" {
+  var misread = ""
+  for code in 0xfe10..=0xffef {
+    form = Char(u32(code))
+    [usual] = unicode.nfkc("{form}").char_list() else continue
+
+    // Of these forms, only ASCII's end nothing.
+    expected = if usual is '!' | '?' { Kind.question_or_exclamation } else { kind_of(usual) }
+    if kind_of(form) != expected { misread.push_char(form) }
+  }
+
+  expect misread == ""
+}
+
+test "every bracket and quote of CJK text has its closer" {
+  var unpaired = ""
+  for code in 0x3000..=0xffef {
+    character = Char.of(u32(code)) else continue
+    if unicode.category(character).label != "Ps" or code is 0x3040..0xfe10 { continue }
+    closer = kind_of(Char(u32(code + if character is '［' | '\u{ff5b}' { 2 } else { 1 })))
+    if not (kind_of(character) is :opener(pair) and closer == :closer(pair)) {
+      unpaired.push_char(character)
+    }
+  }
+
+  expect unpaired == ""
+}

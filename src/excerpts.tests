@@ -1,6 +1,6 @@
-import random
+import random { Rng }
 import system { FakeDisk }
-import ./any_book { book_of, jumble, prose }
+import ./any_book { book_of, jumble, pick, prose }
 import ./fake_files { book_file }
 import ./samples
 import ./scanner { Book }
@@ -28,14 +28,20 @@ fn outcome(book: Book, store: Store) -> (Int?, Text?) {
   (stop.tally.count(store.policy()), concat(samples.pieces(book, stop)).utf8_lossy())
 }
 
-// Expects the excerpt to serve as the whole book does, and returns its size.
-fn checked_size(source: Str, store: Store, window_size: Size) -> Size {
+// Expects the excerpt to serve each store as the whole book does, and returns its size.
+fn checked_size(source: Str, stores: [Store], window_size: Size) -> Size {
   file = book_file(source, window_size)
   index = checker.check(file)
   var text = List<u8>()
-  excerpt = read(file, [store], edit text, id => index.find(id) else panic("the book has it"))
-  expect outcome(excerpt.finish(text), store) == outcome(scanner.scan(source), store)
+  scanned = read(file, stores, edit text, id => index.find(id) else panic("the book has it"))
+  (excerpt, whole) = (scanned.finish(text), scanner.scan(source))
+  for store in stores { expect outcome(excerpt, store) == outcome(whole, store) }
+  expect excerpt.stops == whole.stops.first_items(excerpt.stops.size)
   text.size
+}
+
+fn any_stores(edit rng: Rng) -> List<Store> {
+  List.filled_by(2 + rng.below(4), _ => store_with(rng.below(120), rng.below(8)))
 }
 
 test "an excerpt gives the sample that the whole book does" (seed: u32, window_size: WindowSize) {
@@ -46,22 +52,105 @@ test "an excerpt gives the sample that the whole book does" (seed: u32, window_s
 
   source = book_of(edit rng, paragraphs)
   for policy in 0..8 {
-    _ = checked_size(source, store_with(rng.below(120), policy), window_size)
+    _ = checked_size(source, [store_with(rng.below(120), policy)], window_size)
   }
+
+  _ = checked_size(source, any_stores(edit rng), window_size)
+}
+
+test "the store that reads furthest needn't have the highest limit" {
+  source = "<b>{"<p><ruby>装<rt>zhuāng</rt></ruby>。</p>".repeat(100)}</b>"
+  var stores: List<Store> = [store_with(100, policy: 7), store_with(0)]
+  stores.insert(each(0..3), store_with(40))
+  expect checked_size(source, stores, 32) < source.size / 2
 }
 
 const filler = "<p>天地玄黄。</p>".repeat(100)
 
+// A # stands for a number, and a % for one with leading zeros.
+const id_shapes: List<Text> = [
+  "#",
+  "n#",
+  "n%",
+  "注#",
+  "#b",
+  "3.#",
+  "a&amp;#",
+  "{"long-".repeat(12)}#",
+]
+
+// Returns stretches of ids that count up. They often pass a number that needs another digit.
+fn numbered_ids(edit rng: Rng) -> List<Text> {
+  var ids = Set<Text>()
+  for _ in 0..4 {
+    shape = pick(edit rng, id_shapes)
+    first = [0, 85, 985, 1985, 9985][rng.below(5)] + rng.below(10)
+    ids.add(shape.replace("#", "").replace("%", ""))
+    for n in first..first + rng.below(30) {
+      ids.add(shape.replace("#", "{n}").replace("%", n.zero_pad(4)))
+    }
+  }
+
+  ids.keys()
+}
+
+// A # stands for the note's id, and a % for that of any note.
+const note_shapes: List<Text> = [
+  "<note id='#'>注#。</note>",
+  `<note n='1' id="#"/>`,
+  "<i><note id='#'>见<noteref to='%'/></note></i>",
+  "<!--<note id='%'>假</note>--><note id='#'>真<!--</note><noteref to='none'/>--></note >",
+  "<note id='#' n='9'><p>{"长".repeat(100)}<ruby>注<rt>zhù</rt></ruby></p></note>",
+]
+
+fn book_with_far_notes(edit rng: Rng) -> Text {
+  var ids = numbered_ids(edit rng), shape = pick(edit rng, note_shapes), source = "<b>"
+  if rng.below(4) == 0 { rng.shuffle(edit ids) }
+  for _ in 0..30 {
+    source.add("<p>天地玄黄。<noteref to='{pick(edit rng, ids)}'/></p>")
+  }
+
+  source.add(filler)
+  for id in ids {
+    if rng.below(8) == 0 { shape = pick(edit rng, note_shapes) }
+    source.add(shape.replace("#", id).replace("%", pick(edit rng, ids)))
+  }
+
+  source + "</b>"
+}
+
+// A run of notes ends with the checker's part, so long runs need large windows.
+type LargerWindowSize = Int where 32 <= it <= 600
+
+test "far notes are fetched whatever their ids and their order" (
+  seed: u32,
+  window_size: LargerWindowSize,
+) {
+  var rng = random.new(seed)
+  source = book_with_far_notes(edit rng)
+  _ = checked_size(source, any_stores(edit rng), window_size)
+}
+
+test "far notes are fetched from the ends and the middles of the longest runs" {
+  wanted = [0, 9, 10, 99, 100, 555, 999, 1000, 1999, 2000, 2099]
+  references = wanted.reversed().map(n => "<noteref to='n{n}'/>").join("")
+  notes = List.filled_by(2100, n => "<note id='n{n}'>{n}</note>").join("")
+  source = "<b><p>一{references}。</p>{filler.repeat(100)}{notes}</b>"
+  expect checked_size(source, [store_with(9), store_with(50, policy: 7)], 32 * 1024)
+    < 100 * filler.size
+}
+
 test "notes at the end are fetched without the text before them" {
   notes = "<note id='1'/><i><note id='2'>乙<noteref to='1'/></note></i>{filler}<note id='3'>丙<noteref to='2'/></note>"
-  expect checked_size("<b><p>一<noteref to='3'/>。</p>{filler}{notes}</b>", store_with(9), 32) < 400
+  expect checked_size("<b><p>一<noteref to='3'/>。</p>{filler}{notes}</b>", [store_with(9)], 32)
+    < 400
 }
 
 test "a quote that closes long after the limit still rules out the stops in it" {
-  expect checked_size("<b><p>一。「二。</p>{filler}<p>」</p>{filler}</b>", store_with(9), 32)
+  expect checked_size("<b><p>一。「二。</p>{filler}<p>」</p>{filler}</b>", [store_with(9)], 32)
     < 2 * filler.size
-  _ = checked_size("<b><p>一。「二。</p>{filler}</b>", store_with(9), 32)
-  _ = checked_size("<b><p>一。</p><p>{"<i>二。</i>".repeat(100)}」</p></b>", store_with(9), 32)
+  _ = checked_size("<b><p>一。「二。</p>{filler}</b>", [store_with(9)], 32)
+  _ = checked_size("<b><p>一。</p><p>{"<i>二。</i>".repeat(100)}」</p></b>", [store_with(9)], 32)
 }
 
 // An excerpt is read before the checker has had its say.

@@ -61,6 +61,11 @@ test "brackets pair only inside a paragraph" {
   expect_stops("<p>:(一。|</p><p>1)二。|</p>")
 }
 
+test "rarer quotes and brackets keep their sentences too" {
+  expect_stops("一︒|︻二︒三︒︼|﹙四﹗五。﹚|〘六。七。〙|\u{ff5b}八。九。\u{ff5d}|")
+  expect_stops("一。|他说：‹二。三。›|四")
+}
+
 test "straight quotes take turns to open and close" {
   expect_stops(`他说："一。二。"|三。"四。&quot;|`)
   expect_stops(`<p>"一。</p><p>"二。"|</p><p>"三。"|</p>`)
