@@ -65,8 +65,8 @@ test "a bad input is named" with scenarios {
 }
 
 // This is long enough that only its start is scanned.
-fn long_book(ending: Str) -> Text {
-  filler = "<p>{"书".repeat(1000)}。</p>".repeat(150)
+fn long_book(ending: Str, paragraphs: Size = 150) -> Text {
+  filler = "<p>{"书".repeat(1000)}。</p>".repeat(paragraphs)
   "{first_sentence}</p>{filler}\n{ending}</book>"
 }
 
@@ -80,6 +80,19 @@ test "a long book is checked to its end, and its notes are found there" with sce
     write_file("book.xml", long_book(note))
     expect run_command("book.xml stores.json out").exit_code == 0
     expect read_file("out/a.xml") == "{first_sentence}</p>\n{note}\n</book>\n"
+  })
+}
+
+test "a note that's too far to scan to is fetched, and counts toward the limit" with scenarios {
+  with_stores([store("a", 11, true), store("b", 2003, false)], () => {
+    write_file("book.xml", long_book(note, paragraphs: 250))
+    expect run_command("book.xml stores.json out")
+      == CommandResult { stdout: "store\tcount\tlimit\na\t11\t11\nb\t2003\t2003\n" }
+    expect read_file("out/a.xml") == "{first_sentence}</p>\n{note}\n</book>\n"
+
+    write_file("stores.json", "[{store("c", 10, true)}]")
+    expect run_command("book.xml stores.json out")
+      == refused(1, "c: the limit is 10, but the shortest sample counts 11")
   })
 }
 
