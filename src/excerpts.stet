@@ -8,6 +8,7 @@ import ./far_notes
 import ./note_ids { Run }
 import ./problems { Doubt, InvalidBook }
 import ./scanner { Scanner }
+import ./sentences { Sentences }
 import ./stores { Store }
 
 // Notes at a chapter's end are found by scanning on, for at most this many windows.
@@ -21,6 +22,15 @@ pub fn read<E>(
   edit text: List<u8>,
   locate: fn([u8]) -> Run fails E,
 ) -> Scanner {
+  // The scan only ends early once a stop that can't be withdrawn is over every store's limit.
+  claim if succeeds and not result.is_done() {
+    any stop in result.sentences.stops {
+      result.sentences.is_firm(stop.at) and is_over_every_limit(stop.tally, stores)
+    }
+  }
+
+  claim if succeeds { result.is_behind(result.at) }
+
   text = book.read(0, book.window_size)
   var scanner = Scanner(text), searched = 0
   while scan_on(edit scanner, book, edit text) {
@@ -39,12 +49,35 @@ pub fn read<E>(
   scanner
 }
 
+pub spec fn is_over_every_limit(tally: Tally, stores: [Store]) -> Bool {
+  every store in stores { tally.count(store.policy()) > store.limit }
+}
+
+// Had the scan gone on from there, it would have kept every stop that fits, and found no other.
+pub proof fn reading_on_changes_no_sample(
+  excerpt: Sentences,
+  whole: Sentences,
+  stores: [Store],
+  last: Size,
+) {
+  require whole.keeps_firm_stops_of(excerpt), last < excerpt.stops.size
+  require excerpt.is_firm(excerpt.stops[last].at)
+  require is_over_every_limit(excerpt.stops[last].tally, stores)
+
+  claim excerpt.stops[..last].is_prefix_of(whole.stops)
+  claim every i in last..whole.stops.size { is_over_every_limit(whole.stops[i].tally, stores) }
+}
+
 fn is_too_much(tally: Tally, stores: [Store]) -> Bool {
   stores.all(store => tally.count(store.policy()) > store.limit)
 }
 
 // Scans another window, and returns false if that finished the book.
 fn scan_on(edit scanner: Scanner, book: BookFile, edit text: List<u8>) -> Bool {
+  proved require scanner.at <= text.size, scanner.is_behind(scanner.at)
+  claim if succeeds { scanner.at <= text.size and scanner.is_behind(scanner.at) }
+  claim if succeeds { result or scanner.is_done() }
+
   // This doubles what's left over, which may be a long comment.
   at = text.size
   text.grow_by(min(max(book.window_size, at - scanner.at), book.size - at), 0)

@@ -48,8 +48,14 @@ spec fn is_latest_that_fits(stops: [Stop], cut: Cut) -> Bool {
   }
 }
 
+// An excerpt has to reach past every limit, or a later stop might have fitted.
+spec fn is_long_enough(book: Book, all_stores: [Store]) -> Bool {
+  book.is_whole or any stop in book.stops { excerpts.is_over_every_limit(stop.tally, all_stores) }
+}
+
 // Chooses a cut for every store, or fails with a message for each store that can't have one.
 fn plan(book: Book, all_stores: [Store]) -> List<Cut> {
+  proved require is_long_enough(book, all_stores)
   claim if succeeds { result.size == all_stores.size }
   claim if succeeds {
     every i, cut in result {
@@ -121,6 +127,8 @@ fn cut_and_save<E>(
   all_stores: [Store],
   confirm_book: concurrent fn() fails E,
 ) -> List<Cut> {
+  proved require is_long_enough(book, all_stores)
+
   cuts = plan(book, all_stores)
   save(options, book, cuts, confirm_book) catch io.Error(e) { fail failure(:lost_output, "{e}") }
   cuts

@@ -1,5 +1,5 @@
 // Collects the notes and the references to them, and works out which notes each sample needs.
-import ./counts { Passage }
+import ./counts { Passage, Tally }
 import ./problems { InvalidBook }
 import ./sentences { Stop }
 
@@ -64,6 +64,11 @@ pub fn Notes.forget_references_from(edit self, at: Size) {
 // Gives each stop the counts of the notes that it needs. Returns all the notes, in the book's
 // order.
 pub fn Notes.resolve(take self, edit stops: [Stop]) -> List<Note> {
+  claim every i, stop in stops {
+    stop
+      == Stop { ..(old stops)[i], tally: Tally { ..(old stops)[i].tally, notes: stop.tally.notes } }
+  }
+
   for note in @notes {
     for reference in note.references { _ = @target(reference) }
   }

@@ -59,12 +59,33 @@ pub type Outline {
   pub readonly innermost: ElementId? = none,
   pub readonly context: Context = Context {},
 }
+  claim has_context(@elements, @innermost, @context, @elements.size)
+  claim every id, element in @elements {
+    has_context(@elements, element.parent, element.around, id)
+      and misplacement(element.role, element.around, element.parent is none) is none
+  }
+
+// Says that `context` is the one inside `parent`, which is among the first `count` elements. It's
+// the last of them if no sample can end in it.
+spec fn has_context(elements: [Element], parent: ElementId?, context: Context, count: Int) -> Bool {
+  id = parent else return context == Context {}
+  id < count <= elements.size
+    and context == elements[id].around.entering(elements[id].role)
+    and (context.allows_cut() or id == count - 1)
+    and (context.in_ruby or not context.in_guide)
+}
 
 pub fn Outline.new() -> Outline { Outline {} }
 
 pub fn Outline.element(self, id: ElementId) -> Element { @elements[id] }
 
 pub fn Outline.open(edit self, name: [u8], at: Size) -> Role {
+  claim if succeeds {
+    result == role_of(name) and @context == (old @context).entering(result)
+  }
+
+  claim if succeeds and result is :note { (old @context).allows_cut() }
+
   role = role_of(name)
   if misplacement(role, @context, @innermost is none) is some(problem) {
     fail InvalidBook { problem, at }
@@ -78,6 +99,9 @@ pub fn Outline.open(edit self, name: [u8], at: Size) -> Role {
 
 // Closes the innermost element, and returns it.
 pub fn Outline.close(edit self, text: [u8], name: [u8], at: Size) -> Element {
+  claim if succeeds { old @context == @context.entering(result.role) }
+  claim if succeeds and result.role is :note { @context.allows_cut() }
+
   element = @elements[@innermost else fail InvalidBook { problem: :wrong_end_tag, at }]
   if element.name(text) != name { fail InvalidBook { problem: :wrong_end_tag, at } }
 

@@ -11,9 +11,17 @@ import ./rubies
 import ./sentences { Sentences, Stop, Stops }
 import ./tags { StartTag }
 
-pub data Book { text: [u8], outline: Outline, stops: Stops, notes: List<Note> }
+pub data Book {
+  text: [u8],
+  outline: Outline,
+  stops: Stops,
+  notes: List<Note>,
+  is_whole: ProofOnly<Bool>,  // The scan reached the root's end tag.
+}
 
 pub fn scan(text: [u8]) -> Book {
+  claim if succeeds { result.is_whole }
+
   if text.utf8() is none {
     fail InvalidBook { problem: :not_utf8, at: valid_size(text) }
   }
@@ -40,14 +48,29 @@ fn valid_size(text: [u8]) -> Size {
 pub type Scanner {
   pub readonly at: Size = 0,
   outline: Outline = Outline(),
-  sentences: Sentences = Sentences(),
+  pub readonly sentences: Sentences = Sentences(),
   notes: Notes = Notes(),
   passage: Passage = Passage {},  // This counts the open note, or else the body.
   body_before_note: Passage = Passage {},
 }
+  // However the book goes on, a firm stop is never withdrawn.
+  claim every method except [forget_after] { @sentences.keeps_firm_stops_of(old @sentences) }
+
+spec fn Scanner.body(self) -> Passage {
+  if @outline.context.in_note { @body_before_note } else { @passage }
+}
+
+// Says that all it has recorded comes from the text before `at`.
+pub spec fn Scanner.is_behind(self, at: Int) -> Bool {
+  @sentences.has_no_mark_after(at) and every stop: Stop {
+    if @sentences.holds(stop) { stop.is_behind(at, Tally { body: @body() }) }
+  }
+}
 
 // Reads as far as the end of the root element's start tag.
 pub fn Scanner.new(text: [u8]) -> Scanner {
+  claim if succeeds { result.at <= text.size and result.is_behind(result.at) }
+
   var scanner = Scanner {}
   scanner.at = scanner.read_tag(text, tags.find_root(text))
   scanner
@@ -58,6 +81,10 @@ pub fn Scanner.is_done(self) -> Bool { @outline.innermost is none }
 // Returns the first stop whose body counts too much, once no later text can withdraw it. It also
 // waits for the scan to be at a place where a note could come.
 pub fn Scanner.firm_stop(self, is_too_much: fn(Tally) -> Bool) -> Stop? {
+  claim if result is some(stop) {
+    @sentences.stops.has(stop) and @sentences.is_firm(stop.at) and is_too_much(stop.tally)
+  }
+
   if not @outline.context.allows_cut() { return none }
   stops = @sentences.firm_stops()
   stops.get(stops.partition_point(stop => not is_too_much(stop.tally)))
@@ -69,24 +96,50 @@ pub fn Scanner.missing_notes(self, last: Stop) -> List<List<u8>> { @notes.missin
 
 // Drops the later stops and references. Only notes may be read after this.
 pub fn Scanner.forget_after(edit self, last: Stop) {
+  proved require @is_behind(@at)
+  proved require @sentences.stops.has(last), @sentences.is_firm(last.at)
+  claim @is_behind(@at)
+  claim @sentences.stops.has(last) and @sentences.is_firm(last.at)
+
   @sentences.forget_after(last.at)
   @notes.forget_references_from(last.at)
 }
 
 pub fn Scanner.finish(take self, text: [u8]) -> Book {
+  proved require @is_behind(@at)
+  claim if succeeds { result.is_whole == @is_done() }
+  claim if succeeds {
+    every i, stop in @sentences.stops {
+      if @sentences.is_firm(stop.at) {
+        i < result.stops.size and stop.tally.is_within(result.stops[i].tally)
+      }
+    }
+  }
+
+  is_whole: ProofOnly<Bool> = proof_only(@is_done())
   var stops = (take @sentences).finish(@at)
   all_notes = (take @notes).resolve(edit stops)
-  Book { text, outline: take @outline, stops, notes: all_notes }
+  Book { text, outline: take @outline, stops, notes: all_notes, is_whole }
 }
 
 // Reads until the root element closes or the text ends. If the book goes on, it has to be with a
 // `<`. That may cut a comment short, which is then malformed, but is read again by the next call.
 pub simd fn Scanner.read(edit self, text: [u8]) {
+  proved require @at <= text.size, @is_behind(@at)
+  claim if succeeds or fails InvalidBook { problem: :malformed_tag, .. } {
+    @at <= text.size and @is_behind(@at)
+  }
+
   while @at < text.size and not @is_done() { @read_block(text) }
 }
 
 // Reads everything that starts in the next block. The last of it may end far past the block.
 inline fn Scanner.read_block(edit self, text: [u8]) {
+  proved require @at <= text.size, @is_behind(@at)
+  claim if succeeds or fails InvalidBook { problem: :malformed_tag, .. } {
+    @at <= text.size and @is_behind(@at)
+  }
+
   base = @at
   block = blocks.classify(text, base)
   events = block.markup | block.endings | block.others
@@ -109,6 +162,9 @@ inline fn Scanner.read_block(edit self, text: [u8]) {
 // Returns false if none starts here. Such a ruby leaves the outline as it was, and to a sentence
 // it's just a letter.
 inline fn Scanner.read_plain_rubies(edit self, text: [u8]) -> Bool {
+  proved require @at <= text.size, @is_behind(@at)
+  claim @at <= text.size and @is_behind(@at)
+
   var at = @at, letters: Size = 0, guide_letters: Size = 0
   while rubies.read_plain(text, at) is some(ruby) {
     at += ruby.size
@@ -125,6 +181,9 @@ inline fn Scanner.read_plain_rubies(edit self, text: [u8]) -> Bool {
 }
 
 inline fn Scanner.add_run(edit self, letters: u64, pauses: u64) {
+  proved require @is_behind(@at)
+  claim @is_behind(@at)
+
   @count(letters.count_ones(), pauses.count_ones())
 
   // Only the first character of a run can change how the sentence before it ended.
@@ -144,6 +203,10 @@ inline fn Scanner.count(edit self, letters: Size, punctuation: Size) {
 
 // Like `read_tag`, this returns where it ended.
 fn Scanner.read_character(edit self, text: [u8], at: Size) -> Size {
+  proved require @is_behind(at)
+  claim if succeeds { at < result <= text.size and @is_behind(result) }
+  claim if fails { identical(self, old self) }
+
   (character, end) = decode(text, at)
   kind: Kind = if is_apostrophe(text[at - 1], character, text.get(end)) {
     :pause
@@ -170,6 +233,10 @@ fn decode(text: [u8], at: Size) -> (Char, Size) {
 }
 
 fn Scanner.read_tag(edit self, text: [u8], at: Size) -> Size {
+  proved require @is_behind(at)
+  claim if succeeds { at < result <= text.size and @is_behind(result) }
+  claim if fails InvalidBook { problem: :malformed_tag, .. } { identical(self, old self) }
+
   match tags.read_tag(text, at) {
     :start(tag) => {
       @open(tag, at)
@@ -185,6 +252,10 @@ fn Scanner.read_tag(edit self, text: [u8], at: Size) -> Size {
 }
 
 fn Scanner.open(edit self, tag: StartTag, at: Size) {
+  proved require @is_behind(at)
+  claim if succeeds { @is_behind(at) }
+  claim never fails InvalidBook { problem: :malformed_tag, .. }
+
   match @outline.open(tag.name, at) {
     :paragraph => if @outline.context.is_prose() { @sentences.break_paragraph(at) }
     :note => {
@@ -200,6 +271,10 @@ fn Scanner.open(edit self, tag: StartTag, at: Size) {
 }
 
 fn Scanner.close(edit self, text: [u8], name: [u8], at: Size, end: Size) {
+  proved require at < end, @is_behind(at)
+  claim if succeeds { @is_behind(end) }
+  claim never fails InvalidBook { problem: :malformed_tag, .. }
+
   element = @outline.close(text, name, at)
   is_prose = @outline.context.is_prose()
   match element.role {

@@ -6,6 +6,10 @@ import ./outline { ElementId }
 // A place where a sample may end, with all that's needed to count and to write that sample.
 pub data Stop { at: Size, innermost: ElementId, tally: Tally }
 
+pub spec fn Stop.is_behind(self, at: Int, tally: Tally) -> Bool {
+  @at <= at and @tally.is_within(tally)
+}
+
 // No count falls from one stop to the next, so a binary search can find the last that fits.
 pub type Stops = List<Stop> where every i in 1..it.size { it[i - 1].tally.is_within(it[i].tally) }
 
@@ -19,7 +23,7 @@ type Ending =
 // A sentence's stop isn't known at its ending, since more marks may belong to it. It's kept as a
 // candidate until the next sentence begins.
 pub type Sentences {
-  stops: List<Stop> = [],
+  pub readonly stops: List<Stop> = [],
   ending: Ending = :unfinished,
   candidate: Stop? = none,
   // For each Pair, these are the offsets of the marks that are still open.
@@ -27,11 +31,68 @@ pub type Sentences {
   paragraph_at: Size = 0,
   has_only_openers: Bool = true,  // This is about the paragraph so far.
 }
+  claim @openers.size == Pair.all.size
+  claim every marks in @openers {
+    every at in marks { marks[0] <= at }
+  }
+  claim every j, later in @stops {
+    every i in 0..j { @stops[i].is_behind(later.at, later.tally) }
+  }
+  claim if @candidate is some(next) {
+    every stop in @stops { stop.is_behind(next.at, next.tally) }
+  }
+  // Whatever text comes next, a firm stop is never withdrawn.
+  claim every pub method except [forget_after] { @keeps_firm_stops_of(old self) }
+
+// A closing mark reaches back no further than its paragraph, or a quote that's open.
+pub spec fn Sentences.is_firm(self, at: Int) -> Bool {
+  at <= @paragraph_at and every pair: Pair {
+    if pair.is_quote {
+      every opener in @openers[Int(pair)] { at <= opener }
+    }
+  }
+}
+
+pub spec fn Sentences.keeps_firm_stops_of(self, earlier: Sentences) -> Bool {
+  every i, stop in earlier.stops {
+    if earlier.is_firm(stop.at) { i < @stops.size and @stops[i] == stop and @is_firm(stop.at) }
+  }
+}
+
+// Says whether this is a stop, or may yet become one.
+pub spec fn Sentences.holds(self, stop: Stop) -> Bool { @stops.has(stop) or @candidate == stop }
+
+pub spec fn Sentences.has_no_mark_after(self, at: Int) -> Bool {
+  @paragraph_at <= at and every marks in @openers {
+    every opener in marks { opener <= at }
+  }
+}
+
+spec fn Sentences.may_reach(self, place: Stop?) -> Bool {
+  if place is some(next) {
+    every stop: Stop {
+      if @holds(stop) { stop.is_behind(next.at, next.tally) }
+    }
+  }
+}
+
+// Says that it has made up no stop and no mark, since it was given this place and offset.
+pub spec fn Sentences.follows(self, earlier: Sentences, place: Stop?, mark: Int) -> Bool {
+  (every stop: Stop {
+    if @holds(stop) { earlier.holds(stop) or place == stop }
+  })
+    and every at: Size {
+      if at >= mark and earlier.has_no_mark_after(at) { @has_no_mark_after(at) }
+    }
+}
 
 pub fn Sentences.new() -> Sentences { Sentences { openers: Pair.all.map(_ => List<Size>()) } }
 
 // `after` is the place just after the character, or none if no sample may end there.
 pub fn Sentences.add(edit self, kind: Kind, at: Size, after: Stop?) {
+  proved require @has_no_mark_after(at), @may_reach(after)
+  claim @follows(old self, after, at)
+
   match kind {
     :space => return
     :letter => @add_letter()
@@ -48,6 +109,8 @@ pub fn Sentences.add(edit self, kind: Kind, at: Size, after: Stop?) {
 }
 
 pub inline fn Sentences.add_letter(edit self) {
+  claim @follows(old self, none, 0)
+
   @begin_text()
   @advance(:unfinished)
 }
@@ -57,15 +120,24 @@ pub inline fn Sentences.add_pause(edit self) { @advance(:unfinished) }
 
 // If a sentence has just ended, all that's before `place` belongs to it.
 pub inline fn Sentences.extend_to(edit self, place: Stop?) {
+  proved require @may_reach(place)
+  claim @follows(old self, place, 0)
+
   if @ending is not :unfinished { @candidate = place }
 }
 
 // A sentence that ended inside a ruby element stops after it, so that it keeps its guide.
 pub inline fn Sentences.end_ruby(edit self, after: Stop?) {
+  proved require @may_reach(after)
+  claim @follows(old self, after, 0)
+
   if @candidate is none { @extend_to(after) }
 }
 
 pub fn Sentences.break_paragraph(edit self, at: Size) {
+  proved require @has_no_mark_after(at)
+  claim @follows(old self, none, at)
+
   if @ending is not :unfinished { @accept_candidate() }
   @ending = :unfinished
   @paragraph_at = at
@@ -75,6 +147,9 @@ pub fn Sentences.break_paragraph(edit self, at: Size) {
 // Returns the stops that no closing mark can withdraw any more. They're those before this
 // paragraph, and before every quote that's still open.
 pub fn Sentences.firm_stops(self) -> [Stop] {
+  claim result.is_prefix_of(@stops)
+  claim every stop in result { @is_firm(stop.at) }
+
   var end = @paragraph_at
   for pair in Pair.all {
     if pair.is_quote and @openers[Int(pair)].first() is some(opener) { end = min(end, opener) }
@@ -84,11 +159,28 @@ pub fn Sentences.firm_stops(self) -> [Stop] {
 }
 
 pub fn Sentences.forget_after(edit self, at: Size) {
+  claim @follows(old self, none, 0)
+  claim every i, stop in old @stops {
+    if stop.at <= at { @stops.get(i) == stop }
+  }
+
+  claim @is_firm(at) == (old self).is_firm(at)
+
   @withdraw_stops_after(at)
   @ending = :unfinished
 }
 
 pub fn Sentences.finish(take self, end: Size) -> List<Stop> {
+  proved require @has_no_mark_after(end)
+  claim every stop in result { @holds(stop) }
+  claim every j, later in result {
+    every i in 0..j { result[i].is_behind(later.at, later.tally) }
+  }
+
+  claim every i, stop in @stops {
+    if @is_firm(stop.at) { result.get(i) == stop }
+  }
+
   @break_paragraph(end)
   take @stops
 }
@@ -110,6 +202,9 @@ fn Sentences.accept_candidate(edit self) {
 }
 
 fn Sentences.open(edit self, pair: Pair, at: Size) {
+  proved require @has_no_mark_after(at)
+  claim @follows(old self, none, at)
+
   @begin_text()
   if not @continues_quotation(pair) { @openers[Int(pair)].push(at) }
 }
@@ -123,6 +218,8 @@ fn Sentences.continues_quotation(self, pair: Pair) -> Bool {
 // The stops inside a pair are withdrawn here, and not refused as they come, so that an opener which
 // is never closed doesn't rule out the rest of the book.
 fn Sentences.close(edit self, pair: Pair) {
+  claim @follows(old self, none, 0)
+
   opener = @openers[Int(pair)].pop()
   if pair.is_quote {
     @withdraw_stops_after(opener else @paragraph_at)
@@ -135,6 +232,9 @@ fn Sentences.close(edit self, pair: Pair) {
 }
 
 fn Sentences.add_straight_quote(edit self, at: Size) {
+  proved require @has_no_mark_after(at)
+  claim @follows(old self, none, at)
+
   if @openers[Int(Pair.straight_quotes)].is_empty() or @continues_quotation(:straight_quotes) {
     // One missing mark makes every later closer look like an opener, so don't stop just before one.
     @ending = :unfinished
@@ -145,5 +245,10 @@ fn Sentences.add_straight_quote(edit self, at: Size) {
 }
 
 fn Sentences.withdraw_stops_after(edit self, at: Size) {
+  claim @stops.is_prefix_of(old @stops)
+  claim every i, stop in old @stops {
+    if stop.at <= at { i < @stops.size }
+  }
+
   while @stops.last() is some(stop) and stop.at > at { _ = @stops.pop() }
 }

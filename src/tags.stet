@@ -13,9 +13,17 @@ pub type Tag =
 
 pub data StartTag { name: [u8], attributes: [u8], is_self_closing: Bool, end: Size }
 
+pub spec fn Tag.end_offset(self) -> Int {
+  match self {
+    :start(tag) => tag.end
+    :end(_, end) | :remark(end) => end
+  }
+}
+
 // Reads the tag whose `<` is at `at`.
 pub inline fn read_tag(text: [u8], at: Size) -> Tag {
   require at < text.size
+  claim if succeeds { at < result.end_offset() <= text.size }
 
   match text.get(at + 1) {
     some('/') => read_end_tag(text, at) else fail InvalidBook { problem: :malformed_tag, at }
