@@ -38,7 +38,7 @@ fn Characters.count(self, policy: Policy) -> Int {
   @letters + if policy.punctuation { @punctuation } else { 0 }
 }
 
-fn Passage.count(self, policy: Policy) -> Int {
+pub fn Passage.count(self, policy: Policy) -> Int {
   @text.count(policy) + if policy.guides { @guides.count(policy) } else { 0 }
 }
 

@@ -1,5 +1,7 @@
 // Collects the notes and the references to them, and works out which notes each sample needs.
-import ./counts { Passage, Tally }
+part proofs/notes
+
+import ./counts { Passage, Policy, Tally }
 import ./problems { InvalidBook }
 import ./sentences { Stop }
 
@@ -7,25 +9,77 @@ import ./sentences { Stop }
 pub type Note {
   pub readonly start: Size,
   pub readonly end: Size,
-  passage: Passage,
+  pub readonly passage: Passage,
   references: List<Reference>,
   needed_at: Size? = none,  // This is the body's first reference that leads here.
 }
 
 pub fn Note.is_needed_by(self, stop: Stop) -> Bool { @needed_at is some(at) and at < stop.at }
 
+pub spec fn Note.is_needed_before(self, end: Int) -> Bool { @needed_at is some(at) and at < end }
+
+// This is what the notes that are needed before `end` count between them.
+pub spec fn needed_count(notes: [Note], end: Int, policy: Policy) -> Int {
+  notes.sum(note => if note.is_needed_before(end) { note.passage.count(policy) } else { 0 })
+}
+
 type Reference { id: List<u8>, at: Size }
 
 pub type Notes {
-  notes: List<Note> = [],
+  pub readonly notes: List<Note> = [],
   index_by_id: Map<List<u8>, Size> = Map(),
   body_references: List<Reference> = [],
   open_note_references: List<Reference> = [],
+}
+  claim every j, later in @body_references {
+    every i in 0..j { @body_references[i].at <= later.at }
+  }
+
+spec fn Notes.leads_into(self, reference: Reference, kept: [Bool]) -> Bool {
+  @index_by_id.get(reference.id) is some(index) and kept.get(index) == true
+}
+
+// Says that no reference dangles in a sample that ends at `end`, and has the notes that are `kept`.
+spec fn Notes.is_enough(self, kept: [Bool], end: Int) -> Bool {
+  (every reference in @body_references {
+    if reference.at < end { @leads_into(reference, kept) }
+  }) and @is_closed(kept)
+}
+
+spec fn Notes.is_closed(self, kept: [Bool]) -> Bool {
+  every i, note in @notes {
+    if kept.get(i) == true {
+      every inner in note.references { @leads_into(inner, kept) }
+    }
+  }
+}
+
+pub spec fn Notes.has_no_reference_after(self, at: Int) -> Bool {
+  every reference in @body_references { reference.at <= at }
+}
+
+// Says that the only change is to mark some notes that weren't needed.
+pub spec fn only_marks(before: [Note], after: [Note]) -> Bool {
+  after.size == before.size and every i, note in after {
+    note == Note { ..before[i], needed_at: before[i].needed_at else note.needed_at }
+  }
+}
+
+pub spec fn differ_only_in_notes(before: [Stop], after: [Stop]) -> Bool {
+  after.size == before.size and every i, stop in after {
+    stop == Stop { ..before[i], tally: Tally { ..before[i].tally, notes: stop.tally.notes } }
+  }
+}
+
+pub spec fn Notes.is_unmarked(self) -> Bool {
+  every note in @notes { note.needed_at is none }
 }
 
 pub fn Notes.new() -> Notes { Notes {} }
 
 pub fn Notes.add_reference(edit self, id: [u8], at: Size, is_in_note: Bool) {
+  proved require @has_no_reference_after(at)
+
   edit references = if is_in_note { @open_note_references } else { @body_references }
   references.push(Reference { id, at })
 }
@@ -64,42 +118,165 @@ pub fn Notes.forget_references_from(edit self, at: Size) {
 // Gives each stop the counts of the notes that it needs. Returns all the notes, in the book's
 // order.
 pub fn Notes.resolve(take self, edit stops: [Stop]) -> List<Note> {
-  claim every i, stop in stops {
-    stop
-      == Stop { ..(old stops)[i], tally: Tally { ..(old stops)[i].tally, notes: stop.tally.notes } }
+  proved require @is_unmarked()
+  proved require every j, later in stops {
+    every i in 0..j { stops[i].at <= later.at }
   }
+
+  // Wherever a sample ends, its notes leave no reference dangling, and none could be left out.
+  claim if succeeds {
+    every end: Size {
+      @is_enough(result.map(note => note.is_needed_before(end)), end)
+    }
+  }
+
+  claim if succeeds {
+    every end: Size {
+      every kept: List<Bool> {
+        if @is_enough(kept, end) {
+          every i, note in result {
+            if note.is_needed_before(end) { kept.get(i) == true }
+          }
+        }
+      }
+    }
+  }
+
+  // Each of those notes counts once.
+  claim if succeeds {
+    every stop in stops {
+      every policy: Policy {
+        stop.tally.notes.count(policy) == needed_count(result, stop.at, policy)
+      }
+    }
+  }
+
+  claim if succeeds { only_marks(@notes, result) }
+  claim differ_only_in_notes(old stops, stops)
 
   for note in @notes {
     for reference in note.references { _ = @target(reference) }
   }
 
   references = replace(edit @body_references, [])
-  added = references.map(reference => @mark_needed(reference))
-  var total = Passage {}, next = 0
+  add_up(references, @mark_all(references), edit stops)
+  take @notes
+}
+
+fn add_up(references: [Reference], added: [Passage], edit stops: [Stop]) {
+  proved require added.size == references.size
+  proved require every j, later in references {
+    every i in 0..j { references[i].at <= later.at }
+  }
+
+  proved require every j, later in stops {
+    every i in 0..j { stops[i].at <= later.at }
+  }
+
+  claim every stop in stops {
+    every policy: Policy {
+      stop.tally.notes.count(policy) == added_count(references, added, stop.at, policy)
+    }
+  }
+
+  claim differ_only_in_notes(old stops, stops)
+
+  var total = Passage {}, next: Size = 0
   for edit stop in stops {
+    invariant every policy: Policy {
+      total.count(policy) == added[..next].sum(passage => passage.count(policy))
+    }
+
     while next < references.size and references[next].at < stop.at {
+      invariant next <= references.size
+      invariant every k in 0..next { references[k].at < stop.at }
+      invariant every policy: Policy {
+        total.count(policy) == added[..next].sum(passage => passage.count(policy))
+      }
+
       total.add(added[next])
       next += 1
     }
 
+    prove every policy: Policy {
+      total.count(policy) == added_count(references, added, stop.at, policy)
+    } by {
+      first_ones_are_added(references, added, next, stop.at, policy)
+    }
+
     stop.tally.notes = total
   }
+}
 
-  take @notes
+// Returns the counts that each reference adds.
+fn Notes.mark_all(edit self, references: [Reference]) -> List<Passage> {
+  proved require @is_unmarked()
+  proved require every j, later in references {
+    every i in 0..j { references[i].at <= later.at }
+  }
+
+  claim if succeeds {
+    result.size == references.size and only_marks(old @notes, @notes)
+  }
+
+  claim if succeeds {
+    @has_whole_marks(1 << 56)
+      and every reference in references { @is_marked(reference, reference.at) }
+  }
+
+  claim if succeeds { @has_only_marks_from(old self, references) }
+  claim if succeeds { accounts_for(references, result, @notes) }
+
+  var added = List<Passage>()
+  for done, reference in references {
+    invariant added.size == done and only_marks(old @notes, @notes)
+
+    added.push(@mark_needed(reference))
+  }
+
+  added
 }
 
 // Marks each note that a reference leads to, directly or through other notes. Returns the counts of
 // those that no earlier reference needed.
 fn Notes.mark_needed(edit self, reference: Reference) -> Passage {
+  proved require @has_whole_marks(reference.at)
+  claim if succeeds { only_marks(old @notes, @notes) }
+  claim if succeeds {
+    @has_whole_marks(reference.at) and @is_marked(reference, reference.at)
+  }
+
+  claim if succeeds { (old self).needs_new_marks(@notes, [], reference) }
+  claim if succeeds { adds_count(old @notes, @notes, reference.at, result) }
+
   var added = Passage {}, waiting: List<Size> = [@target(reference)]
   while waiting.pop() is some(index) {
+    invariant only_marks(old @notes, @notes)
+    invariant @is_marked(reference, reference.at) or @awaits(reference, waiting)
+    invariant every note in @notes {
+      if note.needed_at is some(at) {
+        at <= reference.at and every inner in note.references {
+          @is_marked(inner, at) or (at == reference.at and @awaits(inner, waiting))
+        }
+      }
+    }
+
+    invariant (old self).needs_new_marks(@notes, waiting, reference)
+    invariant adds_count(old @notes, @notes, reference.at, added)
+
     if @notes[index].needed_at is not none { continue }
     @notes[index].needed_at = reference.at
     added.add(@notes[index].passage)
-    for inner in @notes[index].references { waiting.push(@target(inner)) }
+    @push_targets(@notes[index].references, edit waiting)
   }
 
   added
+}
+
+fn Notes.push_targets(self, references: [Reference], edit waiting: List<Size>) {
+  claim if succeeds { @adds_targets(references, old waiting, waiting) }
+
+  for reference in references { waiting.push(@target(reference)) }
 }
 
 fn Notes.target(self, reference: Reference) -> Size {

@@ -62,9 +62,12 @@ spec fn Scanner.body(self) -> Passage {
 
 // Says that all it has recorded comes from the text before `at`.
 pub spec fn Scanner.is_behind(self, at: Int) -> Bool {
-  @sentences.has_no_mark_after(at) and every stop: Stop {
-    if @sentences.holds(stop) { stop.is_behind(at, Tally { body: @body() }) }
-  }
+  @notes.is_unmarked()
+    and @notes.has_no_reference_after(at)
+    and @sentences.has_no_mark_after(at)
+    and every stop: Stop {
+      if @sentences.holds(stop) { stop.is_behind(at, Tally { body: @body() }) }
+    }
 }
 
 // Reads as far as the end of the root element's start tag.
