@@ -188,7 +188,6 @@ fn add_up(references: [Reference], added: [Passage], edit stops: [Stop]) {
     }
 
     while next < references.size and references[next].at < stop.at {
-      invariant next <= references.size
       invariant every k in 0..next { references[k].at < stop.at }
       invariant every policy: Policy {
         total.count(policy) == added[..next].sum(passage => passage.count(policy))

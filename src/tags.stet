@@ -1,7 +1,10 @@
 // Reads one piece of markup: a tag, a comment or an entity.
 must not panic
 
+part proofs/tags
+
 import ./problems { InvalidBook }
+import ./plain_markup { effect_of, first_name, is_markup, open_quote }
 
 const blank = ascii_set(" \t\r\n")
 
@@ -20,10 +23,28 @@ pub spec fn Tag.end_offset(self) -> Int {
   }
 }
 
+// Says that the plain reader finds this same tag at `at`.
+pub spec fn Tag.is_at(self, text: [u8], at: Int) -> Bool {
+  if not (is_markup(text, at, @end_offset()) and text[at] == '<') { return false }
+  effect = effect_of(text[at..@end_offset()])
+  match self {
+    :start(tag) => is_name(tag.name)
+      and at + 1 + tag.name.size < tag.end
+      and text[at + 1..at + 1 + tag.name.size] == tag.name
+      and if tag.is_self_closing { effect is :neither } else { effect == :opens(tag.name) }
+    :end(name, _) => effect == :closes(name)
+    :remark(_) => effect is :neither
+  }
+}
+
+pub spec fn is_name(name: [u8]) -> Bool {
+  name.size > 0 and every byte in name { is_name_byte(byte) }
+}
+
 // Reads the tag whose `<` is at `at`.
 pub inline fn read_tag(text: [u8], at: Size) -> Tag {
-  require at < text.size
-  claim if succeeds { at < result.end_offset() <= text.size }
+  require at < text.size, text[at] == '<'
+  claim if succeeds { result.is_at(text, at) }
 
   match text.get(at + 1) {
     some('/') => read_end_tag(text, at) else fail InvalidBook { problem: :malformed_tag, at }
@@ -34,11 +55,17 @@ pub inline fn read_tag(text: [u8], at: Size) -> Tag {
 
 inline fn read_start_tag(text: [u8], at: Size) -> StartTag? {
   require at < text.size
+  proved require text[at] == '<'
+  claim if result is some(tag) { Tag.start(tag).is_at(text, at) }
 
   after_name = try name_end(text, at + 1)
+  proof passes_unquoted(text, at, at, after_name)
   var after_attributes = after_name
   while text.get(after_attributes) != '>'
       and read_attribute(text, after_attributes) is some(attribute) {
+    invariant text[after_attributes - 1] != '/'
+    invariant after_attributes == after_name or blank.has(text[after_name])
+
     after_attributes = attribute.end
   }
 
@@ -47,6 +74,8 @@ inline fn read_start_tag(text: [u8], at: Size) -> StartTag? {
   bracket = slash + Int(is_self_closing)
   if text.get(bracket) != '>' { return none }
 
+  proof ends_at_bracket(text, at, after_attributes, bracket)
+  proof name_is_first(text, at + 1, after_name, bracket + 1)
   StartTag {
     name: text[at + 1..after_name],
     attributes: text[after_name..after_attributes],
@@ -57,10 +86,14 @@ inline fn read_start_tag(text: [u8], at: Size) -> StartTag? {
 
 inline fn read_end_tag(text: [u8], at: Size) -> Tag? {
   require at + 2 <= text.size
+  proved require text[at] == '<', text[at + 1] == '/'
+  claim if result is some(tag) { tag.is_at(text, at) }
 
   after_name = try name_end(text, at + 2)
   bracket = skip_blanks_to_bracket(text, after_name)
   if text.get(bracket) != '>' { return none }
+
+  proof ends_at_bracket(text, at, at, bracket)
   :end(text[at + 2..after_name], bracket + 1)
 }
 
@@ -75,6 +108,9 @@ inline fn skip_blanks_to_bracket(text: [u8], from: Size) -> Size {
 fn name_end(text: [u8], from: Size) -> Size? {
   require from <= text.size
   claim if result is some(end) { from < end <= text.size }
+  claim if result is some(end) {
+    every i in from..end { is_name_byte(text[i]) }
+  }
 
   if text.get(from) is some('0'..='9' | '-' | '.') { return none }
   var at = from
@@ -92,6 +128,11 @@ data Attribute { name: [u8], value: [u8], end: Size }
 fn read_attribute(text: [u8], from: Size) -> Attribute? {
   require from <= text.size
   claim if result is some(attribute) { from < attribute.end <= text.size }
+  claim if result is some(attribute) {
+    blank.has(text[from]) and text[attribute.end - 1] != '/' and every at in 0..from + 1 {
+      if goes_on(text, at, from) { goes_on(text, at, attribute.end) }
+    }
+  }
 
   start = text.skip(from, blank)
   if start == from { return none }
@@ -107,6 +148,7 @@ fn read_attribute(text: [u8], from: Size) -> Attribute? {
   // XML forbids this, so that a missing quote can't swallow the text that follows.
   value = text[open + 1..close]
   if value.has('<') { return none }
+  proof passes_attribute(text, from, open, close)
   Attribute { name: text[start..after_name], value, end: close + 1 }
 }
 
@@ -144,6 +186,7 @@ pub fn skip_remarks(text: [u8], from: Size) -> Size {
 
 fn remark_end(text: [u8], at: Size) -> Size {
   require at < text.size
+  claim if succeeds { is_markup(text, at, result) }
 
   if text[at..].starts_with("<!--") { return end_of_delimited(text, at, "<!--", "-->") }
   if text[at..].starts_with("<?") { return end_of_delimited(text, at, "<?", "?>") }
@@ -157,9 +200,21 @@ fn remark_end(text: [u8], at: Size) -> Size {
 
 fn end_of_delimited(text: [u8], at: Size, opener: Str, closer: Str) -> Size {
   require at + opener.size <= text.size
+  claim if succeeds {
+    at + opener.size + closer.size <= result <= text.size
+      and every end in at + opener.size..result + 1 {
+        text[at + opener.size..end].ends_with(closer) == (end == result)
+      }
+  }
 
   inside = at + opener.size
   size = text[inside..].find_bytes(closer) else fail InvalidBook { problem: :malformed_tag, at }
+  prove every end in inside..text.size + 1 {
+    if text[inside..end].ends_with(closer) {
+      appears_at(text[inside..], closer, end - inside - closer.size)
+    }
+  }
+
   inside + size + closer.size
 }
 
@@ -168,6 +223,9 @@ const entity_bytes = ascii_set_where(c => c.is_letter() or c.is_digit() or c == 
 // Reads the entity whose `&` is at `at`. Returns its character, and the offset after it.
 pub fn read_entity(text: [u8], at: Size) -> (Char, Size) {
   require at < text.size
+  proved require text[at] == '&'
+  claim if succeeds { is_markup(text, at, result.1) and at + 1 < result.1 }
+  claim if succeeds { entity_named(text[at + 1..result.1 - 1]) == result.0 }
 
   semicolon = text.skip(at + 1, entity_bytes)
   if text.get(semicolon) == ';' and entity_named(text[at + 1..semicolon]) is some(character) {
@@ -177,7 +235,7 @@ pub fn read_entity(text: [u8], at: Size) -> (Char, Size) {
   fail InvalidBook { problem: :unknown_entity, at }
 }
 
-fn entity_named(name: [u8]) -> Char? {
+pub fn entity_named(name: [u8]) -> Char? {
   if name.strip_prefix("#x") is some(digits) { return numbered(digits, 16) }
   if name.strip_prefix("#") is some(digits) { return numbered(digits, 10) }
   match try name.utf8() {

@@ -1,0 +1,43 @@
+// Says plainly where a tag, a comment or an entity ends, and what it opens or closes. This is for
+// the claims to speak of, and is never run.
+
+// Says that these bytes are one tag, comment or entity.
+pub spec fn is_markup(text: [u8], from: Int, to: Int) -> Bool {
+  0 <= from < to <= text.size
+    and text[from] is '<' | '&'
+    and is_whole(text[from..to])
+    and every end in from + 1..to { not is_whole(text[from..end]) }
+}
+
+pub spec fn is_whole(markup: [u8]) -> Bool {
+  opaque
+
+  if markup.first() == '&' { return markup.last() == ';' }
+  if markup.last() != '>' { return false }
+  if markup.starts_with("<!--") { return markup[4..].ends_with("-->") }
+  if markup.starts_with("<?") { return markup[2..].ends_with("?>") }
+  markup.starts_with("<!") or open_quote(markup) is none
+}
+
+// Returns the quote of the attribute's value that a tag has stopped in.
+pub spec fn open_quote(tag: [u8]) -> u8? {
+  byte = try tag.last()
+  match open_quote(tag[..tag.size - 1]) {
+    some(quote) => if byte == quote { none } else { quote }
+    none => if byte is '"' | '\'' { byte } else { none }
+  }
+}
+
+pub spec type Effect = opens(List<u8>) | closes(List<u8>) | neither
+
+pub spec fn effect_of(markup: [u8]) -> Effect {
+  opaque
+
+  if markup.size < 2 or markup[0] == '&' or markup[1] is '!' | '?' { return :neither }
+  if markup[1] == '/' { return :closes(first_name(markup[2..])) }
+  if markup.ends_with("/>") { :neither } else { :opens(first_name(markup[1..])) }
+}
+
+pub spec fn first_name(text: [u8]) -> [u8] {
+  text[..text.find_where(byte => byte is ' ' | '\t' | '\r' | '\n' | '/' | '>') else text.size]
+}

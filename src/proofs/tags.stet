@@ -1,0 +1,48 @@
+// Why a tag ends where the plain reader ends it.
+part of tags
+
+// Says that the tag at `at` hasn't ended by `to`, and isn't inside quotes there.
+spec fn goes_on(text: [u8], at: Int, to: Int) -> Bool {
+  opaque
+
+  0 <= at <= to <= text.size and open_quote(text[at..to]) is none and every end in at + 1..to + 1 {
+    text[end - 1] != '>' or open_quote(text[at..end]) is not none
+  }
+}
+
+spec fn is_unquoted(text: [u8], from: Int, to: Int) -> Bool {
+  0 <= from <= to <= text.size and every i in from..to { text[i] is not '"' | '\'' | '>' }
+}
+
+proof fn passes_unquoted(text: [u8], at: Int, from: Int, to: Int) {
+  require at == from or goes_on(text, at, from), is_unquoted(text, from, to)
+  claim goes_on(text, at, to)
+}
+
+proof fn passes_attribute(text: [u8], from: Int, open: Int, close: Int) {
+  require is_unquoted(text, from, open), open < close < text.size, text[open] is '"' | '\''
+  require text[close] == text[open], every i in open + 1..close { text[i] != text[open] }
+  claim every at in 0..from + 1 {
+    if goes_on(text, at, from) { goes_on(text, at, close + 1) }
+  } by {
+    passes_unquoted(text, at, from, open)
+    prove every end in open + 1..close + 1 { open_quote(text[at..end]) == text[open] }
+  }
+}
+
+proof fn ends_at_bracket(text: [u8], at: Int, from: Int, bracket: Int) {
+  require at == from or goes_on(text, at, from), is_unquoted(text, from, bracket)
+  require 0 <= at < bracket < text.size,
+    text[at] == '<',
+    text[at + 1] is not '!' | '?',
+    text[bracket] == '>'
+  claim is_markup(text, at, bracket + 1)
+
+  passes_unquoted(text, at, from, bracket)
+}
+
+proof fn name_is_first(text: [u8], from: Int, to: Int, end: Int) {
+  require 0 <= from < to < end <= text.size, is_name(text[from..to])
+  require blank.has(text[to]) or text[to] is '/' | '>'
+  claim first_name(text[from..end]) == text[from..to]
+}
