@@ -1,5 +1,8 @@
 // Classifies 64 bytes of UTF-8 at once, with vector compares.
+part proofs/blocks
+
 import masks { Lane64 }
+import ./reading { Class, class_at, class_count, class_of, is_run }
 
 pub const block_size = 64
 
@@ -26,14 +29,29 @@ spec fn Block.masks_with(self, lane: Int) -> Int {
     + Int(has_bit(@others, lane))
 }
 
+// Says that each lane which needs no closer look is in the mask that the plain reader would choose.
+pub spec fn Block.describes(self, text: [u8], base: Int) -> Bool {
+  opaque
+
+  every at in base..base + block_size {
+    @lane_is(at - base, padded_byte(text, at), class_at(text, at))
+  }
+}
+
 // Returns the masks of the block that starts at `at`. Lanes past the end of the text are spaces.
 pub inline fn classify(text: [u8], at: Size) -> Block {
   require at <= text.size
+  claim result.describes(text, at)
 
-  if text.size - at >= window_size { return classify_window(text[at..at + window_size]) }
+  if text.size - at >= window_size {
+    window = text[at..at + window_size]
+    proof window_is_described(classify_window(window), window, text, at)
+    return classify_window(window)
+  }
 
   var padded = [u8(' '); window_size]
   padded[..text.size - at].copy_from(text[at..])
+  proof window_is_described(classify_window(padded), padded, text, at)
   classify_window(padded)
 }
 
@@ -44,6 +62,8 @@ inline fn classify_window(window: [u8]) -> Block {
   claim every k in 0..64 {
     result.masks_with(k) == if window[k] is 0x80..=0xbf { 0 } else { 1 }
   }
+
+  claim result.has_masks_of(window)
 
   starts = ~within(window, 0, 0x80, 0xbf)
   markup = equal(window, 0, '<') | equal(window, 0, '&')

@@ -1,5 +1,6 @@
 // What each character means to a count and to a sentence.
 import unicode
+import ./reading { Class, class_of }
 
 // Marks that come in pairs.
 pub table Pair        | is_quote: Bool {
@@ -62,6 +63,32 @@ pub fn kind_of(character: Char) -> Kind {
     _ if unicode.category(character).label.starts_with("P") => :pause
     else => :letter
   }
+}
+
+fn is_counted_right(character: Char) -> Bool {
+  class_of(character) == match kind_of(character) {
+    :space => Class.nothing
+    :letter => Class.letter
+    else => Class.punctuation
+  }
+}
+
+fn are_counted_right(end: Int) -> Bool {
+  every code in 0..end { Char.of(u32(code)).map(is_counted_right) else true }
+}
+
+// The build looks up the plane that has all the marks.
+const marks_are_punctuation = are_counted_right(0x1_0000)
+
+// A character's kind counts it as Unicode would.
+pub proof fn kind_is_counted_right(character: Char) {
+  claim (kind_of(character) is :space) == (class_of(character) is :nothing)
+  claim (kind_of(character) is :letter) == (class_of(character) is :letter)
+
+  prove marks_are_punctuation
+  prove are_counted_right(0x1_0000)
+  prove Char.of(u32(Int(character))) == character
+  prove is_counted_right(character) by { cases Int(character) < 0x1_0000 }
 }
 
 // Unicode uses one character for the closing single quote and for the apostrophe in Xi’an.

@@ -197,12 +197,6 @@ fn add_up(references: [Reference], added: [Passage], edit stops: [Stop]) {
       next += 1
     }
 
-    prove every policy: Policy {
-      total.count(policy) == added_count(references, added, stop.at, policy)
-    } by {
-      first_ones_are_added(references, added, next, stop.at, policy)
-    }
-
     stop.tally.notes = total
   }
 }

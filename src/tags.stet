@@ -75,7 +75,6 @@ inline fn read_start_tag(text: [u8], at: Size) -> StartTag? {
   if text.get(bracket) != '>' { return none }
 
   proof ends_at_bracket(text, at, after_attributes, bracket)
-  proof name_is_first(text, at + 1, after_name, bracket + 1)
   StartTag {
     name: text[at + 1..after_name],
     attributes: text[after_name..after_attributes],

@@ -87,22 +87,3 @@ spec fn accounts_for(references: [Reference], added: [Passage], notes: [Note]) -
     }
   }
 }
-
-proof fn first_ones_are_added(
-  references: [Reference],
-  added: [Passage],
-  count: Int,
-  end: Int,
-  policy: Policy,
-) {
-  require 0 <= count <= added.size <= references.size
-  require every k in 0..added.size { (references[k].at < end) == (k < count) }
-  decreases added.size
-  claim added_count(references, added, end, policy)
-    == added[..count].sum(passage => passage.count(policy))
-
-  last = added.size - 1
-  if last >= 0 {
-    first_ones_are_added(references, added[..last], min(count, last), end, policy)
-  }
-}

@@ -40,9 +40,3 @@ proof fn ends_at_bracket(text: [u8], at: Int, from: Int, bracket: Int) {
 
   passes_unquoted(text, at, from, bracket)
 }
-
-proof fn name_is_first(text: [u8], from: Int, to: Int, end: Int) {
-  require 0 <= from < to < end <= text.size, is_name(text[from..to])
-  require blank.has(text[to]) or text[to] is '/' | '>'
-  claim first_name(text[from..end]) == text[from..to]
-}
