@@ -51,7 +51,6 @@ pub inline fn classify(text: [u8], at: Size) -> Block {
 
   var padded = [u8(' '); window_size]
   padded[..text.size - at].copy_from(text[at..])
-  proof window_is_described(classify_window(padded), padded, text, at)
   classify_window(padded)
 }
 
@@ -109,7 +108,15 @@ inline fn within(window: [u8], offset: Offset, low: u8, high: u8) -> u64 {
 }
 
 // Returns a mask of this lane and the later ones.
-pub inline fn lanes_from(lane: Lane64) -> u64 { u64.max_value() <<% lane }
+pub inline fn lanes_from(lane: Lane64) -> u64 {
+  claim every k in 0..64 { has_bit(result, k) == (k >= lane) }
+
+  u64.max_value() <<% lane
+}
 
 // Returns a mask of the lanes before the first that's set, or of all lanes if none is.
-pub inline fn lanes_before_first(mask: u64) -> u64 { ~mask & (mask -% 1) }
+pub inline fn lanes_before_first(mask: u64) -> u64 {
+  claim every k in 0..64 { has_bit(result, k) == (k < masks.first_set_bit(mask)) }
+
+  ~mask & (mask -% 1)
+}

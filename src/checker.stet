@@ -83,6 +83,8 @@ const lookback = 256
 
 // Returns where the text's last tag starts, or its last ruby if that's near the end.
 pub fn last_tag(text: [u8]) -> Size? {
+  claim if result is some(at) { text.get(at) == '<' }
+
   near = max(text.size - lookback, 0)
   if text[near..].find_last_bytes("<ruby") is some(at) {
     near + at

@@ -29,7 +29,7 @@ pub fn read<E>(
     }
   }
 
-  claim if succeeds { result.is_behind(result.at) }
+  claim if succeeds { result.has_read(text, result.at) }
 
   text = book.read(0, book.window_size)
   var scanner = Scanner(text), searched = 0
@@ -40,8 +40,10 @@ pub fn read<E>(
     if not missing.is_empty() and searched <= search_windows { continue }
 
     scanner.forget_after(last)
+    spec scanned = text
     text.truncate(scanner.at)
     text.append(far_notes.fetch(book, missing, id => scanner.has_note(id), locate))
+    proof scanner.may_go_on(scanned, text)
     scanner.read(text)
     break
   }
@@ -72,16 +74,25 @@ fn is_too_much(tally: Tally, stores: [Store]) -> Bool {
   stores.all(store => tally.count(store.policy()) > store.limit)
 }
 
+// It has to be beside a tag, so that later bytes can't continue a character that it has counted.
+spec fn may_read_on(scanner: Scanner, text: [u8]) -> Bool {
+  scanner.has_read(text, scanner.at)
+    and (text.get(scanner.at) == '<' or text.get(scanner.at - 1) == '>')
+}
+
 // Scans another window, and returns false if that finished the book.
 fn scan_on(edit scanner: Scanner, book: BookFile, edit text: List<u8>) -> Bool {
-  proved require scanner.at <= text.size, scanner.is_behind(scanner.at)
-  claim if succeeds { scanner.at <= text.size and scanner.is_behind(scanner.at) }
-  claim if succeeds { result or scanner.is_done() }
+  proved require may_read_on(scanner, text)
+  claim if succeeds { scanner.has_read(text, scanner.at) }
+  claim if succeeds {
+    if result { may_read_on(scanner, text) } else { scanner.is_done() }
+  }
 
   // This doubles what's left over, which may be a long comment.
   at = text.size
   text.grow_by(min(max(book.window_size, at - scanner.at), book.size - at), 0)
   book.read_into(at, edit text[at..])
+  proof scanner.may_go_on(old text, text)
   if text.size == book.size {
     scanner.read(text)
     if not scanner.is_done() { fail Doubt {} }
@@ -89,8 +100,10 @@ fn scan_on(edit scanner: Scanner, book: BookFile, edit text: List<u8>) -> Bool {
   }
 
   end = scanner.at + (checker.last_tag(text[scanner.at..]) else 0)
+  proof scanner.may_go_on(text, text[..end])
 
   // This may be a comment that goes on in the next window. If it isn't, the checker will fail.
   scanner.read(text[..end]) catch InvalidBook { problem: :malformed_tag, .. } {}
+  proof scanner.may_go_on(text[..end], text)
   not scanner.is_done()
 }

@@ -7,6 +7,7 @@ import ./outline
 
 // `at` is its offset in the book.
 data FarNote { id: List<u8>, at: Size, bytes: List<u8> = [], references: List<List<u8>> = [] }
+  where bytes.is_empty() or bytes[0] == '<'
 
 // Returns the elements of the wanted notes, and of those that they lead to, in the book's order. It
 // leaves out those that the caller has.
@@ -16,6 +17,8 @@ pub fn fetch<E>(
   is_had: fn([u8]) -> Bool,
   locate: fn([u8]) -> Run fails E,
 ) -> List<u8> {
+  claim if succeeds { result.is_empty() or result[0] == '<' }
+
   var spare = Map<List<u8>, FarNote>(), fetched = List<FarNote>(), seen = Set<List<u8>>()
   while wanted.pop() is some(id) {
     if is_had(id) or not seen.add(id) { continue }
@@ -29,7 +32,17 @@ pub fn fetch<E>(
   }
 
   fetched.sort_by_int(note => note.at)
-  concat(fetched.map(note => note.bytes[..]))
+  elements = fetched.map(note => note.bytes[..])
+  proof join_starts_with_tag(elements)
+  concat(elements)
+}
+
+proof fn join_starts_with_tag(parts: [[u8]]) {
+  require every part in parts { part.is_empty() or part[0] == '<' }
+  decreases parts.size
+  claim joined_end_to_end(parts).is_empty() or joined_end_to_end(parts)[0] == '<'
+
+  if not parts.is_empty() { join_starts_with_tag(parts[..parts.size - 1]) }
 }
 
 fn read_run(book: BookFile, run: Run) -> List<FarNote> {

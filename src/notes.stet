@@ -3,6 +3,7 @@ part proofs/notes
 
 import ./counts { Passage, Policy, Tally }
 import ./problems { InvalidBook }
+import ./reading { count_to, place_at }
 import ./sentences { Stop }
 
 // The element is the book's bytes from `start` to `end`.
@@ -21,6 +22,47 @@ pub spec fn Note.is_needed_before(self, end: Int) -> Bool { @needed_at is some(a
 // This is what the notes that are needed before `end` count between them.
 pub spec fn needed_count(notes: [Note], end: Int, policy: Policy) -> Int {
   notes.sum(note => if note.is_needed_before(end) { note.passage.count(policy) } else { 0 })
+}
+
+pub spec fn Note.count(self, policy: Policy) -> Int {
+  if policy.notes { @passage.count(policy) } else { 0 }
+}
+
+pub spec fn total_count(notes: [Note], policy: Policy) -> Int {
+  notes.sum(note => note.count(policy))
+}
+
+pub spec fn count_before(notes: [Note], at: Int, policy: Policy) -> Int {
+  notes.sum(note => if note.start < at { note.count(policy) } else { 0 })
+}
+
+// Says that from `start` to `at`, the plain reader finds just this passage of a note.
+pub spec fn is_start_of_note(text: [u8], start: Int, at: Int, passage: Passage) -> Bool {
+  0 <= start < at <= text.size
+    and text[start] == '<'
+    and place_at(text, start).allows_cut()
+    and reading.stays_inside(text, start, at)
+    and every policy: Policy {
+      count_to(text, at, policy)
+        == count_to(text, start, policy) + if policy.notes { passage.count(policy) } else { 0 }
+    }
+}
+
+pub spec fn is_note(text: [u8], start: Int, end: Int, passage: Passage) -> Bool {
+  opaque
+
+  is_start_of_note(text, start, end, passage)
+    and text[end - 1] == '>'
+    and place_at(text, end) == place_at(text, start)
+}
+
+// Says that the text has these notes, in order, before `end`.
+pub spec fn are_in(notes: [Note], text: [u8], end: Int) -> Bool {
+  every j, note in notes {
+    note.start < note.end <= end
+      and is_note(text, note.start, note.end, note.passage)
+      and every i in 0..j { notes[i].end <= note.start }
+  }
 }
 
 type Reference { id: List<u8>, at: Size }
@@ -189,9 +231,6 @@ fn add_up(references: [Reference], added: [Passage], edit stops: [Stop]) {
 
     while next < references.size and references[next].at < stop.at {
       invariant every k in 0..next { references[k].at < stop.at }
-      invariant every policy: Policy {
-        total.count(policy) == added[..next].sum(passage => passage.count(policy))
-      }
 
       total.add(added[next])
       next += 1

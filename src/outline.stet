@@ -1,5 +1,9 @@
 // Follows which elements are open, and remembers that for each place where a sample may end.
+part proofs/outline
+
 import ./problems { InvalidBook, Problem }
+import ./reading { Place }
+import ./tags
 
 pub type Role = paragraph | ruby | guide | note | reference | other
 
@@ -58,21 +62,51 @@ pub type Outline {
   elements: List<Element> = [],
   pub readonly innermost: ElementId? = none,
   pub readonly context: Context = Context {},
+  // For each element, these are the names of those that it's in, and then its own.
+  paths: ProofOnly<List<List<List<u8>>>> = proof_only([]),
+  pub readonly note: ProofOnly<LatestNote> = proof_only(LatestNote {}),
 }
+  claim @paths.size == @elements.size
   claim has_context(@elements, @innermost, @context, @elements.size)
   claim every id, element in @elements {
     has_context(@elements, element.parent, element.around, id)
       and misplacement(element.role, element.around, element.parent is none) is none
   }
+  claim every id, element in @elements {
+    has_path(element, @paths[id], path_of(@paths, element.parent), @note)
+  }
 
-// Says that `context` is the one inside `parent`, which is among the first `count` elements. It's
-// the last of them if no sample can end in it.
-spec fn has_context(elements: [Element], parent: ElementId?, context: Context, count: Int) -> Bool {
-  id = parent else return context == Context {}
-  id < count <= elements.size
-    and context == elements[id].around.entering(elements[id].role)
-    and (context.allows_cut() or id == count - 1)
-    and (context.in_ruby or not context.in_guide)
+pub spec data LatestNote { at: Int = 0, around: List<List<u8>> = [] }
+
+spec fn path_of(paths: [List<List<u8>>], element: ElementId?) -> [List<u8>] {
+  if element is some(id) and id < paths.size { paths[id] } else { [] }
+}
+
+// Returns where the plain reader is when it's directly in this element.
+pub spec fn Outline.place_in(self, element: ElementId?) -> Place {
+  Place { open: path_of(@paths, element) }
+}
+
+pub spec fn Outline.place(self) -> Place {
+  claim @context == context_at(result)
+  claim if @context.in_note { result.open.size > @note.around.size }
+
+  @place_in(@innermost)
+}
+
+// Says that the elements' names are in the text, before `end`.
+pub spec fn Outline.is_of(self, text: [u8], end: Int) -> Bool {
+  every id, element in @elements {
+    name_end = element.at + 1 + element.name_size
+    name_end <= end <= text.size and @paths[id].last() == text[element.at + 1..name_end]
+  }
+}
+
+// Says that it still knows each element that a sample may end in.
+pub spec fn Outline.keeps(self, earlier: Outline) -> Bool {
+  every id: ElementId {
+    if earlier.place_in(id).allows_cut() { @place_in(id) == earlier.place_in(id) }
+  }
 }
 
 pub fn Outline.new() -> Outline { Outline {} }
@@ -80,6 +114,20 @@ pub fn Outline.new() -> Outline { Outline {} }
 pub fn Outline.element(self, id: ElementId) -> Element { @elements[id] }
 
 pub fn Outline.open(edit self, name: [u8], at: Size) -> Role {
+  proved require tags.is_name(name)
+  claim if succeeds {
+    @place().open == (old self).place().open + [name] and @keeps(old self)
+  }
+
+  claim if succeeds {
+    @note
+      == if result is :note {
+        LatestNote { at, around: (old self).place().open }
+      } else {
+        old @note
+      }
+  }
+
   claim if succeeds {
     result == role_of(name) and @context == (old @context).entering(result)
   }
@@ -91,6 +139,10 @@ pub fn Outline.open(edit self, name: [u8], at: Size) -> Role {
     fail InvalidBook { problem, at }
   }
 
+  spec around = @place()
+  proof role_goes_by_name(around, name)
+  @note = proof_only(if role is :note { LatestNote { at, around: around.open } } else { @note })
+  @paths = proof_only(@paths + [around.open + [name]])
   @elements.push(Element { at, name_size: name.size, role, around: @context, parent: @innermost })
   @innermost = @elements.size - 1
   @context = @context.entering(role)
@@ -99,6 +151,15 @@ pub fn Outline.open(edit self, name: [u8], at: Size) -> Role {
 
 // Closes the innermost element, and returns it.
 pub fn Outline.close(edit self, text: [u8], name: [u8], at: Size) -> Element {
+  proved require @is_of(text, text.size)
+  claim if succeeds {
+    (old self).place().open == @place().open + [name] and @keeps(old self)
+  }
+
+  claim if succeeds and result.role is :note {
+    @note == LatestNote { at: result.at, around: @place().open }
+  }
+
   claim if succeeds { old @context == @context.entering(result.role) }
   claim if succeeds and result.role is :note { @context.allows_cut() }
 
@@ -107,6 +168,7 @@ pub fn Outline.close(edit self, text: [u8], name: [u8], at: Size) -> Element {
 
   // No sample ends in such an element, so it's forgotten. It's the last, as its children were too.
   if not @context.allows_cut() { _ = @elements.pop() }
+  @paths = proof_only(@paths[..@elements.size])
   @innermost = element.parent
   @context = element.around
   element

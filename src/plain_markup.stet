@@ -9,6 +9,20 @@ pub spec fn is_markup(text: [u8], from: Int, to: Int) -> Bool {
     and every end in from + 1..to { not is_whole(text[from..end]) }
 }
 
+// Says that the bytes before `to` open and close nothing, though they may hold comments.
+pub spec fn is_prolog(text: [u8], to: Int) -> Bool {
+  decreases to
+
+  if to <= 0 { return to == 0 }
+  (text.get(to - 1) is some(byte) and byte is not '<' | '&' and is_prolog(text, to - 1))
+    or any at in 0..to {
+      is_markup(text, at, to)
+        and text[at] == '<'
+        and effect_of(text[at..to]) is :neither
+        and is_prolog(text, at)
+    }
+}
+
 pub spec fn is_whole(markup: [u8]) -> Bool {
   opaque
 

@@ -4,7 +4,7 @@ part proofs/reading
 
 import unicode
 import ./counts { Policy }
-import ./plain_markup { Effect, effect_of, is_markup, is_whole }
+import ./plain_markup { Effect, effect_of, is_markup, is_prolog, is_whole }
 import ./tags
 
 // What the reader knows between two bytes.
@@ -28,7 +28,8 @@ pub spec fn count_to(text: [u8], at: Int, policy: Policy) -> Int {
 }
 
 pub spec fn Place.counts(self, class: Class, policy: Policy) -> Bool {
-  (class is :letter or (class is :punctuation and policy.punctuation))
+  not @open.is_empty()
+    and (class is :letter or (class is :punctuation and policy.punctuation))
     and (policy.notes or not @is_in_note())
     and (policy.guides or not @is_in_guide())
 }
@@ -37,6 +38,24 @@ pub spec fn Place.is_in_note(self) -> Bool { @open.has("note".bytes) }
 
 pub spec fn Place.is_in_guide(self) -> Bool {
   @open.has("rt".bytes) or @open.has("rtc".bytes) or @open.has("rp".bytes)
+}
+
+// Says that it's inside the root, and in no markup, ruby, guide, note or reference.
+pub spec fn Place.allows_cut(self) -> Bool {
+  @markup.is_empty()
+    and not @open.is_empty()
+    and not @is_mismatched
+    and not (@open.has("ruby".bytes)
+      or @is_in_guide()
+      or @is_in_note()
+      or @open.has("noteref".bytes))
+}
+
+// Says that no character starts before `at` and ends after it.
+pub spec fn is_seam(text: [u8], at: Int) -> Bool {
+  every i in max(at - 3, 0)..min(at, text.size) {
+    if utf8_whole(text, i) { i + utf8_width(text[i]) <= at }
+  }
 }
 
 pub type Class = nothing | letter | punctuation

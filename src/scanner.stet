@@ -1,12 +1,15 @@
 // The one scan of a book. Runs of letters and commas are counted from their masks, and only markup,
 // sentence endings and rare characters are visited one at a time.
+part proofs/scanner
+
 import masks
 import ./blocks { block_size }
 import ./characters { Kind, is_apostrophe }
-import ./counts { Passage, Tally }
+import ./counts { Passage, Policy, Tally }
 import ./notes { Note, Notes }
 import ./outline { Outline }
 import ./problems { InvalidBook }
+import ./reading { Place, count_to, is_seam, passes, place_at }
 import ./rubies
 import ./sentences { Sentences, Stop, Stops }
 import ./tags { StartTag }
@@ -17,6 +20,23 @@ pub data Book {
   stops: Stops,
   notes: List<Note>,
   is_whole: ProofOnly<Bool>,  // The scan reached the root's end tag.
+}
+
+// Says that the plain reader, when it gets to the stop, agrees with all that's recorded there.
+pub spec fn is_stop_in(stop: Stop, text: [u8], elements: Outline, all_notes: [Note]) -> Bool {
+  place_at(text, stop.at) == elements.place_in(stop.innermost)
+    and elements.place_in(stop.innermost).allows_cut()
+    and is_counted(text, stop.at, stop.tally.body, all_notes)
+}
+
+pub spec fn is_counted(text: [u8], at: Int, body: Passage, all_notes: [Note]) -> Bool {
+  opaque
+
+  is_seam(text, at)
+    and (every note in all_notes { note.end <= at or note.start >= at })
+    and every policy: Policy {
+      count_to(text, at, policy) == body.count(policy) + notes.count_before(all_notes, at, policy)
+    }
 }
 
 pub fn scan(text: [u8]) -> Book {
@@ -56,26 +76,25 @@ pub type Scanner {
   // However the book goes on, a firm stop is never withdrawn.
   claim every method except [forget_after] { @sentences.keeps_firm_stops_of(old @sentences) }
 
-spec fn Scanner.body(self) -> Passage {
-  if @outline.context.in_note { @body_before_note } else { @passage }
-}
+// Says that it's where the plain reader is at `at`, and has counted what that has.
+pub spec fn Scanner.has_read(self, text: [u8], at: Int) -> Bool {
+  opaque
 
-// Says that all it has recorded comes from the text before `at`.
-pub spec fn Scanner.is_behind(self, at: Int) -> Bool {
-  @notes.is_unmarked()
-    and @notes.has_no_reference_after(at)
-    and @sentences.has_no_mark_after(at)
-    and every stop: Stop {
-      if @sentences.holds(stop) { stop.is_behind(at, Tally { body: @body() }) }
-    }
+  claim if result { 0 <= at <= text.size }
+
+  @is_behind(at) and @has_counted(text, at) and place_at(text, at) == @outline.place()
 }
 
 // Reads as far as the end of the root element's start tag.
 pub fn Scanner.new(text: [u8]) -> Scanner {
-  claim if succeeds { result.at <= text.size and result.is_behind(result.at) }
+  claim if succeeds {
+    result.has_read(text, result.at) and text.get(result.at - 1) == '>'
+  }
 
   var scanner = Scanner {}
-  scanner.at = scanner.read_tag(text, tags.find_root(text))
+  root_at = tags.find_root(text)
+  proof reading.reads_prolog(text, root_at)
+  scanner.at = scanner.read_tag(text, root_at)
   scanner
 }
 
@@ -99,9 +118,11 @@ pub fn Scanner.missing_notes(self, last: Stop) -> List<List<u8>> { @notes.missin
 
 // Drops the later stops and references. Only notes may be read after this.
 pub fn Scanner.forget_after(edit self, last: Stop) {
-  proved require @is_behind(@at)
   proved require @sentences.stops.has(last), @sentences.is_firm(last.at)
-  claim @is_behind(@at)
+  claim every text: List<u8> {
+    if (old self).has_read(text, @at) { @has_read(text, @at) }
+  }
+
   claim @sentences.stops.has(last) and @sentences.is_firm(last.at)
 
   @sentences.forget_after(last.at)
@@ -109,7 +130,7 @@ pub fn Scanner.forget_after(edit self, last: Stop) {
 }
 
 pub fn Scanner.finish(take self, text: [u8]) -> Book {
-  proved require @is_behind(@at)
+  proved require @has_read(text, @at)
   claim if succeeds { result.is_whole == @is_done() }
   claim if succeeds {
     every i, stop in @sentences.stops {
@@ -128,30 +149,36 @@ pub fn Scanner.finish(take self, text: [u8]) -> Book {
 // Reads until the root element closes or the text ends. If the book goes on, it has to be with a
 // `<`. That may cut a comment short, which is then malformed, but is read again by the next call.
 pub simd fn Scanner.read(edit self, text: [u8]) {
-  proved require @at <= text.size, @is_behind(@at)
-  claim if succeeds or fails InvalidBook { problem: :malformed_tag, .. } {
-    @at <= text.size and @is_behind(@at)
-  }
+  proved require @has_read(text, @at)
+  claim if succeeds or fails InvalidBook { problem: :malformed_tag, .. } { @has_read(text, @at) }
+
+  claim if fails InvalidBook { problem: :malformed_tag, .. } { text.get(@at) == '<' }
+  claim if succeeds and @is_done() { @at == old @at or text.get(@at - 1) == '>' }
+  claim if succeeds { @is_done() or @at == text.size }
 
   while @at < text.size and not @is_done() { @read_block(text) }
 }
 
 // Reads everything that starts in the next block. The last of it may end far past the block.
 inline fn Scanner.read_block(edit self, text: [u8]) {
-  proved require @at <= text.size, @is_behind(@at)
-  claim if succeeds or fails InvalidBook { problem: :malformed_tag, .. } {
-    @at <= text.size and @is_behind(@at)
-  }
+  proved require @has_read(text, @at)
+  claim if succeeds or fails InvalidBook { problem: :malformed_tag, .. } { @has_read(text, @at) }
+
+  claim if fails InvalidBook { problem: :malformed_tag, .. } { text.get(@at) == '<' }
+  claim if succeeds and @is_done() { @at == old @at or text.get(@at - 1) == '>' }
 
   base = @at
   block = blocks.classify(text, base)
   events = block.markup | block.endings | block.others
   while @at < base + block_size and not @is_done() {
+    invariant base <= @at and @has_read(text, @at)
+
     unread = blocks.lanes_from(@at - base)
     next = events & unread
     run = unread & blocks.lanes_before_first(next)
-    @add_run(block.letters & run, block.pauses & run)
-    @at = min(base + masks.first_set_bit(next), text.size)
+    end = min(base + masks.first_set_bit(next), text.size)
+    proof block.counts_run(text, base, @at, end, run)
+    @add_run(text, block.letters & run, block.pauses & run, end)
     if next == 0 { return }
 
     if text[@at] != '<' {
@@ -165,11 +192,22 @@ inline fn Scanner.read_block(edit self, text: [u8]) {
 // Returns false if none starts here. Such a ruby leaves the outline as it was, and to a sentence
 // it's just a letter.
 inline fn Scanner.read_plain_rubies(edit self, text: [u8]) -> Bool {
-  proved require @at <= text.size, @is_behind(@at)
-  claim @at <= text.size and @is_behind(@at)
+  proved require @has_read(text, @at), not @is_done()
+  claim @at >= old @at and (result or @at == old @at)
+  claim @has_read(text, @at)
 
   var at = @at, letters: Size = 0, guide_letters: Size = 0
   while rubies.read_plain(text, at) is some(ruby) {
+    invariant rubies.are_passed(text, @at, at, letters, guide_letters)
+
+    prove every middle_at in at..at + block_size {
+      if ruby.is_at(text, at, middle_at) {
+        rubies.are_passed(text, at, at + ruby.size, ruby.letters, ruby.guide_letters)
+      }
+    } by {
+      ruby.is_passed(text, at, middle_at)
+    }
+
     at += ruby.size
     letters += ruby.letters
     guide_letters += ruby.guide_letters
@@ -179,15 +217,21 @@ inline fn Scanner.read_plain_rubies(edit self, text: [u8]) -> Bool {
   @at = at
   @count(letters, 0)
   @passage.guides.letters += guide_letters
+  proof @has_passed(old self, text, old @at, at)
   if letters > 0 and @outline.context.is_prose() { @sentences.add_letter() }
   true
 }
 
-inline fn Scanner.add_run(edit self, letters: u64, pauses: u64) {
-  proved require @is_behind(@at)
-  claim @is_behind(@at)
+// Takes in the characters up to `end`, of which these are the masks.
+inline fn Scanner.add_run(edit self, _text: [u8], letters: u64, pauses: u64, end: Size) {
+  proved require @has_read(_text, @at), not @is_done()
+  proved require reading.is_run(_text, @at, end, letters.count_ones(), pauses.count_ones())
+  claim @at == end and @has_read(_text, end)
 
+  proof reading.reads_run(_text, @at, end, letters.count_ones(), pauses.count_ones())
   @count(letters.count_ones(), pauses.count_ones())
+  proof @has_passed(old self, _text, @at, end)
+  @at = end
 
   // Only the first character of a run can change how the sentence before it ended.
   if (letters | pauses) == 0 or not @outline.context.is_prose() { return }
@@ -206,9 +250,9 @@ inline fn Scanner.count(edit self, letters: Size, punctuation: Size) {
 
 // Like `read_tag`, this returns where it ended.
 fn Scanner.read_character(edit self, text: [u8], at: Size) -> Size {
-  proved require @is_behind(at)
-  claim if succeeds { at < result <= text.size and @is_behind(result) }
-  claim if fails { identical(self, old self) }
+  proved require @has_read(text, at), not @is_done(), text.get(at) != '<'
+  claim if succeeds { at < result and @has_read(text, result) }
+  claim never fails InvalidBook { problem: :malformed_tag, .. }
 
   (character, end) = decode(text, at)
   kind: Kind = if is_apostrophe(text[at - 1], character, text.get(end)) {
@@ -218,6 +262,12 @@ fn Scanner.read_character(edit self, text: [u8], at: Size) -> Size {
   }
 
   @count(Int(kind is :letter), Int(kind is not :letter | :space))
+  proof {
+    characters.kind_is_counted_right(character)
+    @has_passed(old self, text, at, end)
+    @may_stop(text, end)
+  }
+
   if @outline.context.is_prose() { @sentences.add(kind, at, @stop_at(end)) }
   end
 }
@@ -230,19 +280,36 @@ inline fn Scanner.stop_at(self, at: Size) -> Stop? {
 
 // Returns the character or the entity that starts at `at`, and the offset after it.
 fn decode(text: [u8], at: Size) -> (Char, Size) {
-  if text[at] == '&' { return tags.read_entity(text, at) }
+  proved require place_at(text, at).markup.is_empty(), text.get(at) != '<'
+  claim if succeeds {
+    at < result.1 and reading.passes_character(text, at, result.1, result.0)
+  }
+
+  if text[at] == '&' {
+    (character, end) = tags.read_entity(text, at)
+    proof reading.reads_markup(text, at, end)
+    return (character, end)
+  }
+
   (character, size) = text.decode_char(at) else fail InvalidBook { problem: :not_utf8, at }
+  proof reading.reads_character(text, at)
   (character, at + size)
 }
 
 fn Scanner.read_tag(edit self, text: [u8], at: Size) -> Size {
-  proved require @is_behind(at)
-  claim if succeeds { at < result <= text.size and @is_behind(result) }
+  proved require @has_read(text, at)
+  claim if succeeds {
+    at < result and @has_read(text, result) and text[result - 1] == '>'
+  }
+
   claim if fails InvalidBook { problem: :malformed_tag, .. } { identical(self, old self) }
 
-  match tags.read_tag(text, at) {
+  markup = tags.read_tag(text, at)
+  proof reading.reads_markup(text, at, markup.end_offset())
+  proof @has_passed(self, text, at, markup.end_offset())
+  match markup {
     :start(tag) => {
-      @open(tag, at)
+      @open(text, tag, at)
       if tag.is_self_closing { @close(text, tag.name, at, tag.end) }
       tag.end
     }
@@ -254,9 +321,14 @@ fn Scanner.read_tag(edit self, text: [u8], at: Size) -> Size {
   }
 }
 
-fn Scanner.open(edit self, tag: StartTag, at: Size) {
-  proved require @is_behind(at)
-  claim if succeeds { @is_behind(at) }
+fn Scanner.open(edit self, _text: [u8], tag: StartTag, at: Size) {
+  proved require @has_read(_text, at), @has_counted(_text, tag.end)
+  proved require tags.Tag.start(tag).is_at(_text, at), passes(_text, at, tag.end, 0, 0)
+  claim if succeeds { @is_behind(at) and @has_counted(_text, tag.end) }
+  claim if succeeds {
+    @outline.place().open == (old @outline).place().open + [tag.name]
+  }
+
   claim never fails InvalidBook { problem: :malformed_tag, .. }
 
   match @outline.open(tag.name, at) {
@@ -274,11 +346,14 @@ fn Scanner.open(edit self, tag: StartTag, at: Size) {
 }
 
 fn Scanner.close(edit self, text: [u8], name: [u8], at: Size, end: Size) {
-  proved require at < end, @is_behind(at)
-  claim if succeeds { @is_behind(end) }
+  proved require at < end, @is_behind(at), @has_counted(text, end), text[end - 1] == '>'
+  proved require place_at(text, end) == @outline.place().follow(:closes(name))
+  claim if succeeds { @has_read(text, end) }
   claim never fails InvalidBook { problem: :malformed_tag, .. }
 
   element = @outline.close(text, name, at)
+  prove place_at(text, end) == @outline.place()
+  proof if element.role is not :note { @may_stop(text, end) }
   is_prose = @outline.context.is_prose()
   match element.role {
     :paragraph => if is_prose { @sentences.break_paragraph(at) }

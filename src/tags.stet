@@ -4,7 +4,7 @@ must not panic
 part proofs/tags
 
 import ./problems { InvalidBook }
-import ./plain_markup { effect_of, first_name, is_markup, open_quote }
+import ./plain_markup { effect_of, first_name, is_markup, is_prolog, open_quote }
 
 const blank = ascii_set(" \t\r\n")
 
@@ -169,6 +169,8 @@ const byte_order_mark = "\u{feff}"
 
 // Returns the offset of the book's first tag that isn't a remark.
 pub fn find_root(text: [u8]) -> Size {
+  claim if succeeds { is_prolog(text, result) and text.get(result) == '<' }
+
   at = skip_remarks(text, if text.starts_with(byte_order_mark) { byte_order_mark.size } else { 0 })
   if text.get(at) != '<' { fail InvalidBook { problem: :no_root, at } }
   at
@@ -177,9 +179,15 @@ pub fn find_root(text: [u8]) -> Size {
 // Passes over what may come before and after the root element.
 pub fn skip_remarks(text: [u8], from: Size) -> Size {
   require from <= text.size
+  claim if succeeds and is_prolog(text, from) { is_prolog(text, result) }
 
   var at = text.skip(from, blank)
-  while text.get(at) == '<' and read_tag(text, at) is :remark(end) { at = text.skip(end, blank) }
+  proof passes_text(text, from, at)
+  while text.get(at) == '<' and read_tag(text, at) is :remark(end) {
+    prove if is_prolog(text, at) { is_prolog(text, end) }
+    at = text.skip(end, blank)
+  }
+
   at
 }
 

@@ -152,3 +152,8 @@ pub proof fn Block.has_breaks(self, text: [u8], base: Size, lane: Int) {
   claim has_bit(@letters, lane + 1) and has_bit(@letters, lane + 2)
   claim has_bit(@starts, lane + 3) and not has_bit(@letters, lane + 3)
 }
+
+pub proof fn Block.has_event(self, text: [u8], base: Size, lane: Int) {
+  require @describes(text, base), has_bit(@markup | @endings | @others, lane)
+  claim base + lane < text.size
+}

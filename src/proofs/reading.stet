@@ -60,6 +60,30 @@ pub proof fn reads_run(text: [u8], from: Int, to: Int, letters: Int, punctuation
   }
 }
 
+pub spec fn passes_character(text: [u8], from: Int, to: Int, character: Char) -> Bool {
+  class = class_of(character)
+  passes(text, from, to, Int(class is :letter), Int(class is :punctuation))
+    and place_at(text, to) == place_at(text, from)
+    and is_seam(text, to)
+}
+
+pub proof fn reads_character(text: [u8], at: Size) {
+  require place_at(text, at).markup.is_empty(), text.get(at) is not some('<' | '&')
+  claim if text.decode_char(at) is some((character, size)) {
+    passes_character(text, at, at + size, character)
+  }
+
+  if text.decode_char(at) is some((character, size)) {
+    class = class_of(character)
+    prove Int(character) == utf8_point(text, at)
+    prove every end in at + 1..at + size + 1 {
+      is_run(text, at, end, Int(class is :letter), Int(class is :punctuation))
+    }
+
+    reads_run(text, at, at + size, Int(class is :letter), Int(class is :punctuation))
+  }
+}
+
 pub proof fn reads_markup(text: [u8], from: Int, to: Int) {
   require is_markup(text, from, to), place_at(text, from).markup.is_empty()
   claim place_at(text, to) == place_at(text, from).follow(effect_of(text[from..to]))
@@ -79,4 +103,77 @@ proof fn gathers_markup(text: [u8], from: Int, at: Int, to: Int) {
   claim passes(text, from, at, 0, 0)
 
   if from < at { gathers_markup(text, from, at - 1, to) }
+}
+
+pub proof fn reads_prolog(text: [u8], to: Int) {
+  require is_prolog(text, to)
+  decreases to
+  claim place_at(text, to) == Place {}
+  claim every policy: Policy { count_to(text, to, policy) == 0 }
+
+  if to <= 0 { return }
+  prove every at in 0..to {
+    if is_prolog(text, at) {
+      place_at(text, at) == Place {} and every policy: Policy { count_to(text, at, policy) == 0 }
+    }
+  } by {
+    reads_prolog(text, at)
+  }
+
+  prove every at in 0..to {
+    if is_prolog(text, at)
+        and is_markup(text, at, to)
+        and text[at] == '<'
+        and effect_of(text[at..to]) is :neither {
+      place_at(text, to) == Place {} and passes(text, at, to, 0, 0)
+    }
+  } by {
+    reads_markup(text, at, to)
+  }
+}
+
+pub spec fn are_read_alike(text: [u8], other: [u8], end: Int) -> Bool {
+  0 <= end <= min(text.size, other.size)
+    and text[..end] == other[..end]
+    and every at in 0..end + 1 {
+      place_at(text, at) == place_at(other, at)
+        and every policy: Policy { count_to(text, at, policy) == count_to(other, at, policy) }
+    }
+}
+
+// What comes later makes no difference, unless it continues a character.
+pub proof fn reads_alike(text: [u8], other: [u8], end: Int) {
+  require 0 <= end <= min(text.size, other.size), text[..end] == other[..end]
+  require is_seam(text, end), is_seam(other, end)
+  claim are_read_alike(text, other, end)
+  claim every at in 0..end + 1 {
+    if is_seam(text, at) { is_seam(other, at) }
+  }
+
+  prove every at in 0..end {
+    class_at(text, at) == class_at(other, at) and utf8_whole(text, at) == utf8_whole(other, at)
+  }
+}
+
+// Says that these bytes are a tag with this name and nothing else.
+pub spec fn is_bare_tag(text: [u8], at: Int, name: [u8], is_end: Bool) -> Bool {
+  name_at = at + 1 + Int(is_end)
+  tags.is_name(name)
+    and appears_at(text, name, name_at)
+    and text.get(at) == '<'
+    and (not is_end or text.get(at + 1) == '/')
+    and text.get(name_at + name.size) == '>'
+}
+
+pub proof fn reads_bare_tag(text: [u8], at: Int, name: [u8], is_end: Bool) {
+  spec end = at + name.size + 2 + Int(is_end)
+
+  require is_bare_tag(text, at, name, is_end), place_at(text, at).markup.is_empty()
+
+  claim place_at(text, end)
+    == place_at(text, at).follow(if is_end { :closes(name) } else { :opens(name) })
+  claim passes(text, at, end, 0, 0)
+
+  tags.bare_tag_is_markup(text, at, end, is_end)
+  reads_markup(text, at, end)
 }

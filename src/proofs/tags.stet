@@ -40,3 +40,27 @@ proof fn ends_at_bracket(text: [u8], at: Int, from: Int, bracket: Int) {
 
   passes_unquoted(text, at, from, bracket)
 }
+
+proof fn passes_text(text: [u8], from: Int, to: Int) {
+  require 0 <= from <= to <= text.size, every i in from..to { text[i] is not '<' | '&' }
+  decreases to
+  claim if is_prolog(text, from) { is_prolog(text, to) }
+
+  if from < to { passes_text(text, from, to - 1) }
+}
+
+pub proof fn bare_tag_is_markup(text: [u8], at: Int, end: Int, is_end: Bool) {
+  spec name_at = at + 1 + Int(is_end)
+
+  require 0 <= at, name_at < end <= text.size, is_name(text[name_at..end - 1])
+  require text[at] == '<', not is_end or text[at + 1] == '/', text[end - 1] == '>'
+
+  claim is_markup(text, at, end)
+  claim if is_end {
+    effect_of(text[at..end]) == :closes(text[name_at..end - 1])
+  } else {
+    effect_of(text[at..end]) == :opens(text[name_at..end - 1])
+  }
+
+  ends_at_bracket(text, at, at, end - 1)
+}
