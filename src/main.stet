@@ -6,8 +6,10 @@ import system
 import tasks
 import ./book_files { BookFile }
 import ./checker
+import ./counts { Policy }
 import ./excerpts
 import ./problems { Doubt, InvalidBook }
+import ./reading
 import ./samples
 import ./saving
 import ./scanner { Book }
@@ -34,9 +36,27 @@ data Failure { cause: Cause, messages: List<Text> }
 
 fn failure(cause: Cause, message: Str) -> Failure { Failure { cause, messages: [message] } }
 
-data Cut { store: Store, stop: Stop }
+type Cut { book: read Book, store: Store, stop: Stop }
+  claim @book.stops.has(@stop)
+  claim @stop.tally.count(@store.policy()) <= @store.limit
 
 fn Cut.count(self) -> Int { @stop.tally.count(@store.policy()) }
+
+fn Cut.sample(self) -> List<[u8]> {
+  spec policy = Policy {
+    punctuation: @store.punctuation,
+    notes: @store.notes,
+    guides: @store.guides,
+  }
+
+  // Read a character at a time, a sample has the count that's reported, and is within its limit.
+  claim if is_utf8(@book.text) {
+    count = reading.count_of(samples.joined(result), policy)
+    count == @count() and count <= @store.limit
+  }
+
+  samples.pieces(@book, @stop)
+}
 
 spec fn has_no_room(stops: [Stop], store: Store) -> Bool {
   every stop in stops { stop.tally.count(store.policy()) > store.limit }
@@ -75,7 +95,7 @@ fn plan(book: Book, all_stores: [Store]) -> List<Cut> {
   var cuts = List<Cut>(), messages = List<Text>()
   for store in all_stores {
     if samples.choose(book.stops, store.policy(), store.limit) is some(index) {
-      cuts.push(Cut { store, stop: book.stops[index] })
+      cuts.push(Cut { book, store, stop: book.stops[index] })
     } else {
       least = first.tally.count(store.policy())
       messages.push(
@@ -88,7 +108,7 @@ fn plan(book: Book, all_stores: [Store]) -> List<Cut> {
   cuts
 }
 
-fn save<E>(options: Options, book: Book, cuts: [Cut], confirm_book: concurrent fn() fails E) {
+fn save<E>(options: Options, cuts: [Cut], confirm_book: concurrent fn() fails E) {
   // One new folder can be removed again if the book is bad. Those above it have to wait.
   file_details.make_folder(options.out.path(), 0o777, durable: false) catch e {
     if e.reason is not :exists { confirm_book() }
@@ -104,7 +124,7 @@ fn save<E>(options: Options, book: Book, cuts: [Cut], confirm_book: concurrent f
 
   folder = io.Folder.open_to_edit(options.out.path())
   names = cuts.map(cut => cut.store.file_name())
-  saving.save_all(folder, names, i => samples.pieces(book, cuts[i].stop), confirm_book)
+  saving.save_all(folder, names, i => cuts[i].sample(), confirm_book)
 }
 
 fn report(cuts: [Cut]) -> Text {
@@ -120,22 +140,22 @@ fn read(file: cli.File) -> List<u8> {
   io.read(file.path()) catch e { fail failure(:bad_input, "{e}") }
 }
 
-// No sample takes its name until `confirm_book` has returned.
+// Returns the report. No sample takes its name until `confirm_book` has returned.
 fn cut_and_save<E>(
   options: Options,
   book: Book,
   all_stores: [Store],
   confirm_book: concurrent fn() fails E,
-) -> List<Cut> {
+) -> Text {
   proved require is_long_enough(book, all_stores)
 
   cuts = plan(book, all_stores)
-  save(options, book, cuts, confirm_book) catch io.Error(e) { fail failure(:lost_output, "{e}") }
-  cuts
+  save(options, cuts, confirm_book) catch io.Error(e) { fail failure(:lost_output, "{e}") }
+  report(cuts)
 }
 
 // This serves for any book, and says what's wrong with a bad one.
-fn cut_whole(options: Options, all_stores: [Store]) -> List<Cut> {
+fn cut_whole(options: Options, all_stores: [Store]) -> Text {
   text = read(options.book)
   book = scanner.scan(text) catch e {
     fail failure(:bad_input, "{options.book.text()}:{e.describe(text)}")
@@ -145,7 +165,7 @@ fn cut_whole(options: Options, all_stores: [Store]) -> List<Cut> {
 }
 
 // This is far quicker for a long book. If it fails with a Doubt, it has left nothing behind.
-fn cut_while_checking(options: Options, all_stores: [Store]) -> List<Cut> {
+fn cut_while_checking(options: Options, all_stores: [Store]) -> Text {
   file = BookFile.open(options.book.path())
   had_folder = io.exists(options.out.path()) catch _ { fail Doubt {} }
   with Verdict = Acceptance() {
@@ -163,7 +183,7 @@ fn cut_while_checking(options: Options, all_stores: [Store]) -> List<Cut> {
   }
 }
 
-fn cut_excerpt(options: Options, file: BookFile, all_stores: [Store]) -> List<Cut> {
+fn cut_excerpt(options: Options, file: BookFile, all_stores: [Store]) -> Text {
   _ = tasks.sleep(0s)  // This lets the check start the other cores.
   var text = List<u8>()
   book = {
@@ -188,8 +208,8 @@ fn run(options: Options) {
     fail failure(:bad_input, "{options.stores.text()}: {e.message}")
   }
 
-  cuts = cut_while_checking(options, all_stores) catch Doubt(_) { cut_whole(options, all_stores) }
-  io.write_stdout(report(cuts)) catch e { fail failure(:lost_output, "{e}") }
+  lines = cut_while_checking(options, all_stores) catch Doubt(_) { cut_whole(options, all_stores) }
+  io.write_stdout(lines) catch e { fail failure(:lost_output, "{e}") }
 }
 
 fn main() -> u8 {

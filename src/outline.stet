@@ -111,7 +111,13 @@ pub spec fn Outline.keeps(self, earlier: Outline) -> Bool {
 
 pub fn Outline.new() -> Outline { Outline {} }
 
-pub fn Outline.element(self, id: ElementId) -> Element { @elements[id] }
+pub fn Outline.element(self, id: ElementId) -> Element {
+  spec path = @place_in(id).open
+  claim not path.is_empty() and @place_in(result.parent).open == path[..path.size - 1]
+  claim (result.parent is none) == (path.size == 1)
+
+  @elements[id]
+}
 
 pub fn Outline.open(edit self, name: [u8], at: Size) -> Role {
   proved require tags.is_name(name)

@@ -27,6 +27,10 @@ pub spec fn count_to(text: [u8], at: Int, policy: Policy) -> Int {
   count_to(text, at - 1, policy) + Int(place.counts(place.shown(text, at - 1), policy))
 }
 
+pub spec fn end_of(text: [u8]) -> Place { place_at(text, text.size) }
+
+pub spec fn count_of(text: [u8], policy: Policy) -> Int { count_to(text, text.size, policy) }
+
 pub spec fn Place.counts(self, class: Class, policy: Policy) -> Bool {
   not @open.is_empty()
     and (class is :letter or (class is :punctuation and policy.punctuation))
@@ -92,7 +96,7 @@ pub spec fn class_of_entity(name: [u8]) -> Class {
   }
 }
 
-spec fn Place.after(self, byte: u8) -> Place {
+pub spec fn Place.after(self, byte: u8) -> Place {
   if @markup.is_empty() and byte is not '<' | '&' { return self }
   markup = @markup + [byte]
   if is_whole(markup) {

@@ -1,7 +1,13 @@
 // Chooses where a store's sample ends, and writes it.
+part proofs/samples
+
 import ./counts { Policy }
+import ./notes { Note }
+import ./outline { ElementId }
+import ./reading { Place, count_of, count_to, end_of, place_at }
 import ./scanner { Book }
 import ./sentences { Stop, Stops }
+import ./splicing
 
 // Returns the index of the latest stop whose count is within the limit.
 pub fn choose(stops: Stops, policy: Policy, limit: Size) -> Size? {
@@ -27,27 +33,111 @@ pub fn choose(stops: Stops, policy: Policy, limit: Size) -> Size? {
 // Returns the sample in pieces. A note that it needs stays in place if that's before the stop, and
 // otherwise goes at the end of the root element.
 pub fn pieces(book: Book, stop: Stop) -> List<[u8]> {
+  proved require book.stops.has(stop)
+
+  // The plain reader finds every tag closed, and gets the count that was recorded for the stop.
+  claim if is_utf8(book.text) { end_of(joined(result)) == Place {} }
+  claim if is_utf8(book.text) {
+    every policy: Policy { count_of(joined(result), policy) == stop.tally.count(policy) }
+  }
+
   notes_before = book.notes.partition_point(note => note.start < stop.at)
+  proof splits_notes(book, stop, notes_before)
+  var sample = start_of(book.text, book.notes[..notes_before], stop)
+  root = close_all_but_root(edit sample, book, stop.innermost)
+  add_notes(edit sample, book.text, book.notes[notes_before..], stop)
+  add_newline(edit sample)
+  add_end_tag(edit sample, book, root)
+  add_newline(edit sample)
+  sample
+}
+
+// Returns the text before the stop, without the notes that it doesn't need.
+fn start_of(text: [u8], earlier: [Note], stop: Stop) -> List<[u8]> {
+  proved require stop.at <= text.size,
+    notes.are_in(earlier, text, stop.at),
+    reading.is_seam(text, stop.at)
+  claim if is_utf8(text) { is_start(joined(result), text, stop.at, earlier, stop) }
 
   var sample = List<[u8]>(), from: Size = 0
-  for note in book.notes[..notes_before] {
+  for done, note in earlier {
+    invariant from <= stop.at and every i in done..earlier.size { from <= earlier[i].start }
+    invariant from == 0 or text[from - 1] == '>'
+    invariant if is_utf8(text) { is_start(joined(sample), text, from, earlier[..done], stop) }
+
     if note.is_needed_by(stop) { continue }
-    sample.push(book.text[from..note.start])
+    proof unfold notes.is_note(text, note.start, note.end, note.passage)
+    proof if is_utf8(text) { splicing.adds_text(joined(sample), text, from, note.start) }
+    sample.push(text[from..note.start])
     from = note.end
   }
 
-  sample.push(book.text[from..stop.at])
-
-  var element = book.outline.element(stop.innermost)
-  while element.parent is some(parent) {
-    sample.extend(["</".bytes, element.name(book.text), ">".bytes])
-    element = book.outline.element(parent)
-  }
-
-  for note in book.notes[notes_before..] {
-    if note.is_needed_by(stop) { sample.extend(["\n".bytes, book.text[note.start..note.end]]) }
-  }
-
-  sample.extend(["\n</".bytes, element.name(book.text), ">\n".bytes])
+  proof if is_utf8(text) { splicing.adds_text(joined(sample), text, from, stop.at) }
+  sample.push(text[from..stop.at])
   sample
+}
+
+// Returns the root.
+fn close_all_but_root(edit sample: List<[u8]>, book: Book, innermost: ElementId) -> ElementId {
+  from book
+  proved require book.outline.place_in(innermost).allows_cut()
+  claim book.outline.place_in(result).allows_cut() and book.outline.place_in(result).open.size == 1
+  claim leads(
+    joined(old sample),
+    book.outline.place_in(innermost),
+    joined(sample),
+    book.outline.place_in(result),
+  )
+
+  var open = innermost
+  while book.outline.element(open).parent is some(parent) {
+    add_end_tag(edit sample, book, open)
+    open = parent
+  }
+
+  open
+}
+
+fn add_end_tag(edit sample: List<[u8]>, book: Book, id: ElementId) {
+  from book
+  spec inside = book.outline.place_in(id)
+  proved require not inside.open.is_empty()
+  claim leads(joined(old sample), inside, joined(sample), Place {
+    open: inside.open[..inside.open.size - 1],
+  })
+
+  proof book.outline.has_name(book.text, id)
+  name = book.outline.element(id).name(book.text)
+  proof if end_of(joined(sample)) == inside { splicing.adds_end_tag(joined(sample), name) }
+  sample.push("</".bytes)
+  sample.push(name)
+  sample.push(">".bytes)
+}
+
+fn add_newline(edit sample: List<[u8]>) {
+  spec place = end_of(joined(old sample))
+  claim if place.markup.is_empty() { leads(joined(old sample), place, joined(sample), place) }
+
+  proof if place.markup.is_empty() { splicing.adds_newline(joined(sample)) }
+  sample.push("\n".bytes)
+}
+
+fn add_notes(edit sample: List<[u8]>, text: [u8], later: [Note], stop: Stop) {
+  from text
+
+  proved require notes.are_in(later, text, text.size)
+  claim adds_notes(joined(old sample), joined(sample), later, stop)
+
+  for done, note in later {
+    invariant adds_notes(joined(old sample), joined(sample), later[..done], stop)
+
+    if not note.is_needed_by(stop) { continue }
+    add_newline(edit sample)
+    proof unfold notes.is_note(text, note.start, note.end, note.passage)
+    proof if end_of(joined(sample)).allows_cut() {
+      splicing.adds_note(joined(sample), text, note.start, note.end)
+    }
+
+    sample.push(text[note.start..note.end])
+  }
 }

@@ -14,13 +14,22 @@ import ./rubies
 import ./sentences { Sentences, Stop, Stops }
 import ./tags { StartTag }
 
-pub data Book {
-  text: [u8],
-  outline: Outline,
-  stops: Stops,
-  notes: List<Note>,
-  is_whole: ProofOnly<Bool>,  // The scan reached the root's end tag.
+pub type Book {
+  pub readonly text: [u8],
+  pub readonly outline: Outline,
+  pub readonly stops: Stops,
+  pub readonly notes: List<Note>,
+  pub readonly is_whole: ProofOnly<Bool>,  // The scan reached the root's end tag.
 }
+  claim @outline.is_of(@text, @text.size)
+  claim notes.are_in(@notes, @text, @text.size)
+  // No stop is inside a character, a tag, a ruby, a note or a reference.
+  claim every stop in @stops { is_stop_in(stop, @text, @outline, @notes) }
+  claim every stop in @stops {
+    every policy: Policy {
+      stop.tally.notes.count(policy) == notes.needed_count(@notes, stop.at, policy)
+    }
+  }
 
 // Says that the plain reader, when it gets to the stop, agrees with all that's recorded there.
 pub spec fn is_stop_in(stop: Stop, text: [u8], elements: Outline, all_notes: [Note]) -> Bool {
@@ -141,8 +150,15 @@ pub fn Scanner.finish(take self, text: [u8]) -> Book {
   }
 
   is_whole: ProofOnly<Bool> = proof_only(@is_done())
+  spec scanned = self
   var stops = (take @sentences).finish(@at)
+  spec unresolved = stops
   all_notes = (take @notes).resolve(edit stops)
+  prove every i, stop in stops { is_stop_in(stop, text, scanned.outline, all_notes) } by {
+    prove is_stop_in(unresolved[i], text, scanned.outline, scanned.notes.notes)
+    marks_change_no_count(text, stop, scanned.notes.notes, all_notes)
+  }
+
   Book { text, outline: take @outline, stops, notes: all_notes, is_whole }
 }
 

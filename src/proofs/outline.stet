@@ -43,3 +43,10 @@ pub proof fn Outline.is_also_of(self, text: [u8], other: [u8], end: Int) {
   require @is_of(text, end), 0 <= end <= min(text.size, other.size), text[..end] == other[..end]
   claim @is_of(other, end)
 }
+
+pub proof fn Outline.has_name(self, text: [u8], id: ElementId) {
+  require @is_of(text, text.size), not @place_in(id).open.is_empty()
+  claim @element(id).at + 1 + @element(id).name_size <= text.size
+  claim @place_in(id).open.last() == @element(id).name(text)
+  claim tags.is_name(@element(id).name(text))
+}

@@ -96,3 +96,8 @@ proof fn note_is_also_in(
 
   claim if notes.is_note(text, start, end, passage) { notes.is_note(other, start, end, passage) }
 }
+
+proof fn marks_change_no_count(text: [u8], stop: Stop, before: [Note], after: [Note]) {
+  require notes.only_marks(before, after), is_counted(text, stop.at, stop.tally.body, before)
+  claim is_counted(text, stop.at, stop.tally.body, after)
+}
