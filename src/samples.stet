@@ -30,10 +30,54 @@ pub fn choose(stops: Stops, policy: Policy, limit: Size) -> Size? {
   Size.of(fitting - 1)
 }
 
-// Returns the sample in pieces. A note that it needs stays in place if that's before the stop, and
-// otherwise goes at the end of the root element.
+// A sample is the start of the book with its tags closed. A note that it needs stays in place if
+// that's before the stop, and otherwise goes at the end of the root element.
+spec fn sample_at(book: Book, stop: Stop) -> [u8] {
+  open = place_at(book.text, stop.at).open
+  split = book.notes.find_where(note => note.start >= stop.at) else book.notes.size
+  without_unneeded(book.text, stop.at, book.notes[..split], stop)
+    + end_tags(open, 1)
+    + needed_notes(book.text, book.notes[split..], stop)
+    + "\n".bytes
+    + end_tags(open[..min(open.size, 1)], 0)
+    + "\n".bytes
+}
+
+// Returns the text before `end`, without those of the `earlier` notes that the stop doesn't need.
+spec fn without_unneeded(text: [u8], end: Int, earlier: [Note], stop: Stop) -> [u8] {
+  decreases earlier.size
+
+  note = earlier.last() else return between(text, 0, end)
+  rest = earlier[..earlier.size - 1]
+  if note.is_needed_before(stop.at) { return without_unneeded(text, end, rest, stop) }
+  without_unneeded(text, note.start, rest, stop) + between(text, note.end, end)
+}
+
+spec fn needed_notes(text: [u8], later: [Note], stop: Stop) -> [u8] {
+  later.flat_map(note => if note.is_needed_before(stop.at) {
+    "\n".bytes + between(text, note.start, note.end)
+  } else {
+    []
+  })
+}
+
+// Closes the open elements from the inside out, until `depth` are left.
+spec fn end_tags(open: [List<u8>], depth: Int) -> [u8] {
+  decreases open.size - depth
+
+  name = open.get(depth) else return []
+  end_tags(open, depth + 1) + "</".bytes + name + ">".bytes
+}
+
+spec fn between(text: [u8], from: Int, to: Int) -> [u8] {
+  if 0 <= from <= to <= text.size { text[from..to] } else { [] }
+}
+
+// Returns the sample in pieces.
 pub fn pieces(book: Book, stop: Stop) -> List<[u8]> {
   proved require book.stops.has(stop)
+
+  claim joined(result) == sample_at(book, stop)
 
   // The plain reader finds every tag closed, and gets the count that was recorded for the stop.
   claim if is_utf8(book.text) { end_of(joined(result)) == Place {} }
@@ -42,6 +86,7 @@ pub fn pieces(book: Book, stop: Stop) -> List<[u8]> {
   }
 
   notes_before = book.notes.partition_point(note => note.start < stop.at)
+  prove notes_before == (book.notes.find_where(note => note.start >= stop.at) else book.notes.size)
   proof splits_notes(book, stop, notes_before)
   var sample = start_of(book.text, book.notes[..notes_before], stop)
   root = close_all_but_root(edit sample, book, stop.innermost)
@@ -57,10 +102,15 @@ fn start_of(text: [u8], earlier: [Note], stop: Stop) -> List<[u8]> {
   proved require stop.at <= text.size,
     notes.are_in(earlier, text, stop.at),
     reading.is_seam(text, stop.at)
+  claim joined(result) == without_unneeded(text, stop.at, earlier, stop)
   claim if is_utf8(text) { is_start(joined(result), text, stop.at, earlier, stop) }
 
   var sample = List<[u8]>(), from: Size = 0
   for done, note in earlier {
+    invariant every end in from..text.size + 1 {
+      without_unneeded(text, end, earlier[..done], stop) == joined(sample) + text[from..end]
+    }
+
     invariant from <= stop.at and every i in done..earlier.size { from <= earlier[i].start }
     invariant from == 0 or text[from - 1] == '>'
     invariant if is_utf8(text) { is_start(joined(sample), text, from, earlier[..done], stop) }
@@ -81,7 +131,10 @@ fn start_of(text: [u8], earlier: [Note], stop: Stop) -> List<[u8]> {
 fn close_all_but_root(edit sample: List<[u8]>, book: Book, innermost: ElementId) -> ElementId {
   from book
   proved require book.outline.place_in(innermost).allows_cut()
-  claim book.outline.place_in(result).allows_cut() and book.outline.place_in(result).open.size == 1
+  spec path = book.outline.place_in(innermost).open
+  claim joined(sample) == joined(old sample) + end_tags(path, 1)
+  claim book.outline.place_in(result).open == path[..1]
+  claim book.outline.place_in(result).allows_cut()
   claim leads(
     joined(old sample),
     book.outline.place_in(innermost),
@@ -91,6 +144,11 @@ fn close_all_but_root(edit sample: List<[u8]>, book: Book, innermost: ElementId)
 
   var open = innermost
   while book.outline.element(open).parent is some(parent) {
+    spec left = book.outline.place_in(open).open
+
+    invariant left.is_prefix_of(path)
+      and joined(sample) == joined(old sample) + end_tags(path, left.size)
+
     add_end_tag(edit sample, book, open)
     open = parent
   }
@@ -102,11 +160,11 @@ fn add_end_tag(edit sample: List<[u8]>, book: Book, id: ElementId) {
   from book
   spec inside = book.outline.place_in(id)
   proved require not inside.open.is_empty()
+  claim joined(sample) == joined(old sample) + end_tags(inside.open, inside.open.size - 1)
   claim leads(joined(old sample), inside, joined(sample), Place {
     open: inside.open[..inside.open.size - 1],
   })
 
-  proof book.outline.has_name(book.text, id)
   name = book.outline.element(id).name(book.text)
   proof if end_of(joined(sample)) == inside { splicing.adds_end_tag(joined(sample), name) }
   sample.push("</".bytes)
@@ -126,9 +184,11 @@ fn add_notes(edit sample: List<[u8]>, text: [u8], later: [Note], stop: Stop) {
   from text
 
   proved require notes.are_in(later, text, text.size)
+  claim joined(sample) == joined(old sample) + needed_notes(text, later, stop)
   claim adds_notes(joined(old sample), joined(sample), later, stop)
 
   for done, note in later {
+    invariant joined(sample) == joined(old sample) + needed_notes(text, later[..done], stop)
     invariant adds_notes(joined(old sample), joined(sample), later[..done], stop)
 
     if not note.is_needed_by(stop) { continue }

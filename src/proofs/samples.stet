@@ -59,7 +59,5 @@ proof fn splits_notes(book: Book, stop: Stop, count: Int) {
   prove every policy: Policy {
     kept_count(book.notes, stop, policy)
       == if policy.notes { notes.needed_count(book.notes, stop.at, policy) } else { 0 }
-  } by {
-    cases policy.notes
   }
 }
