@@ -32,6 +32,7 @@ pub fn BookFile.read_into(self, at: Size, edit bytes: [u8]) {
 
 // Returns at most `size` bytes.
 pub fn BookFile.read(self, at: Size, size: Size) -> List<u8> {
+  if at > @size { fail Doubt {} }
   var bytes = List.filled(min(size, @size - at), u8(0))
   @read_into(at, edit bytes)
   bytes

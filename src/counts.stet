@@ -12,6 +12,8 @@ pub data Tally { body: Passage = Passage {}, notes: Passage = Passage {} }
 // What a store counts besides the letters of the body.
 pub data Policy { punctuation: Bool, notes: Bool, guides: Bool }
 
+pub const counts_all = Policy { punctuation: true, notes: true, guides: true }
+
 fn Characters.add(edit self, more: Characters) {
   @letters += more.letters
   @punctuation += more.punctuation
@@ -26,7 +28,7 @@ fn Characters.is_within(self, other: Characters) -> Bool {
   @letters <= other.letters and @punctuation <= other.punctuation
 }
 
-fn Passage.is_within(self, other: Passage) -> Bool {
+pub fn Passage.is_within(self, other: Passage) -> Bool {
   @text.is_within(other.text) and @guides.is_within(other.guides)
 }
 

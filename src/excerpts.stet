@@ -22,6 +22,9 @@ pub fn read<E>(
   edit text: List<u8>,
   locate: fn([u8]) -> Run fails E,
 ) -> Scanner {
+  // It reads bytes that the checker hasn't yet seen.
+  claim never panics
+
   // The scan only ends early once a stop that can't be withdrawn is over every store's limit.
   claim if succeeds and not result.is_done() {
     any stop in result.sentences.stops {

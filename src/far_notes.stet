@@ -46,19 +46,28 @@ proof fn join_starts_with_tag(parts: [[u8]]) {
 }
 
 fn read_run(book: BookFile, run: Run) -> List<FarNote> {
+  claim never panics
+
   var size = 256 * run.size()
   loop {
     notes = first_notes(book.read(run.at, size), run.at, run.size())
     if notes.size == run.size() { return notes }
     if run.at + size >= book.size { fail Doubt {} }
-    size *= 2
+    size = min(2 * size, book.size)
   }
 }
 
 // Returns at most `count` notes from a text that starts with one, at `origin` in the book.
 fn first_notes(text: [u8], origin: Size, count: Size) -> List<FarNote> {
+  proved require origin + text.size <= 1 << 56
+  claim never panics
+
   var notes = List<FarNote>(), open: FarNote? = none, from: Size = 0
   while notes.size < count and text[from..].find('<') is some(skipped) {
+    invariant if open is some(note) {
+      origin <= note.at < origin + from and text[note.at - origin] == '<'
+    }
+
     at = from + skipped
     markup = tags.read_tag(text, at) catch _ { break }  // The text has cut it short.
     var ends_note = false

@@ -40,11 +40,17 @@ inline fn Id.is_before(self, other: Id) -> Bool {
 // The ids that have one stem and the serials from `first` to `last`. They came one after another,
 // starting with the tag at `at`.
 pub type Run { pub readonly at: Size, stem: u32, first: Serial, last: Serial }
+  claim @first <= @last
 
 pub fn Run.size(self) -> Size { Int(@last) - @first + 1 }
 
 // Stem i is the bytes from stem_starts[i] to stem_starts[i + 1].
 pub type Ids { runs: List<Run> = [], stem_bytes: List<u8> = [], stem_starts: List<Size> = [0] }
+  claim @stem_starts.last() == @stem_bytes.size
+  claim every i in 1..@stem_starts.size {
+    @stem_starts[i - 1] <= @stem_starts[i] <= @stem_bytes.size
+  }
+  claim every run in @runs { run.stem + 1 < @stem_starts.size }
 
 pub fn Ids.new() -> Ids { Ids {} }
 
@@ -76,6 +82,8 @@ pub fn Ids.add_all(edit self, later: Ids) {
 }
 
 fn Ids.add_run(edit self, first: Id, last: Serial, at: Size) {
+  proved require first.serial <= last
+
   if not (@runs.last() is some(latest) and @stem(latest) == first.stem) {
     @stem_bytes.extend(first.stem)
     @stem_starts.push(@stem_bytes.size)

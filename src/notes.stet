@@ -1,7 +1,7 @@
 // Collects the notes and the references to them, and works out which notes each sample needs.
 part proofs/notes
 
-import ./counts { Passage, Policy, Tally }
+import ./counts { Passage, Policy, Tally, counts_all }
 import ./problems { InvalidBook }
 import ./reading { count_to, place_at }
 import ./sentences { Stop }
@@ -113,6 +113,10 @@ pub spec fn differ_only_in_notes(before: [Stop], after: [Stop]) -> Bool {
   }
 }
 
+pub spec fn notes_never_fall(stops: [Stop]) -> Bool {
+  every i in 1..stops.size { stops[i - 1].tally.notes.is_within(stops[i].tally.notes) }
+}
+
 pub spec fn Notes.is_unmarked(self) -> Bool {
   every note in @notes { note.needed_at is none }
 }
@@ -160,10 +164,12 @@ pub fn Notes.forget_references_from(edit self, at: Size) {
 // Gives each stop the counts of the notes that it needs. Returns all the notes, in the book's
 // order.
 pub fn Notes.resolve(take self, edit stops: [Stop]) -> List<Note> {
-  proved require @is_unmarked()
+  proved require @is_unmarked(), fit_in_a_text(@notes)
   proved require every j, later in stops {
     every i in 0..j { stops[i].at <= later.at }
   }
+
+  claim never panics
 
   // Wherever a sample ends, its notes leave no reference dangling, and none could be left out.
   claim if succeeds {
@@ -193,7 +199,7 @@ pub fn Notes.resolve(take self, edit stops: [Stop]) -> List<Note> {
     }
   }
 
-  claim if succeeds { only_marks(@notes, result) }
+  claim if succeeds { only_marks(@notes, result) and notes_never_fall(stops) }
   claim differ_only_in_notes(old stops, stops)
 
   for note in @notes {
@@ -201,12 +207,15 @@ pub fn Notes.resolve(take self, edit stops: [Stop]) -> List<Note> {
   }
 
   references = replace(edit @body_references, [])
-  add_up(references, @mark_all(references), edit stops)
+  added = @mark_all(references)
+  proof added_counts_fit(old @notes, @notes, references, added)
+  add_up(references, added, edit stops)
   take @notes
 }
 
 fn add_up(references: [Reference], added: [Passage], edit stops: [Stop]) {
   proved require added.size == references.size
+  proved require sum_of(added, counts_all) <= longest_text
   proved require every j, later in references {
     every i in 0..j { references[i].at <= later.at }
   }
@@ -215,38 +224,41 @@ fn add_up(references: [Reference], added: [Passage], edit stops: [Stop]) {
     every i in 0..j { stops[i].at <= later.at }
   }
 
+  claim never panics
   claim every stop in stops {
     every policy: Policy {
       stop.tally.notes.count(policy) == added_count(references, added, stop.at, policy)
     }
   }
 
-  claim differ_only_in_notes(old stops, stops)
+  claim differ_only_in_notes(old stops, stops) and notes_never_fall(stops)
 
   var total = Passage {}, next: Size = 0
-  for edit stop in stops {
-    invariant every policy: Policy {
-      total.count(policy) == added[..next].sum(passage => passage.count(policy))
-    }
+  for done, edit stop in stops {
+    invariant notes_never_fall(stops[..done])
+    invariant done == 0 or stops[done - 1].tally.notes.is_within(total)
+    invariant next <= added.size and is_sum(total, added[..next])
 
     while next < references.size and references[next].at < stop.at {
-      invariant every k in 0..next { references[k].at < stop.at }
+      invariant next <= added.size and is_sum(total, added[..next])
 
       total.add(added[next])
       next += 1
     }
 
+    proof first_ones_are_added(references, added, next, stop.at)
     stop.tally.notes = total
   }
 }
 
 // Returns the counts that each reference adds.
 fn Notes.mark_all(edit self, references: [Reference]) -> List<Passage> {
-  proved require @is_unmarked()
+  proved require @is_unmarked(), fit_in_a_text(@notes)
   proved require every j, later in references {
     every i in 0..j { references[i].at <= later.at }
   }
 
+  claim never panics
   claim if succeeds {
     result.size == references.size and only_marks(old @notes, @notes)
   }
@@ -260,11 +272,7 @@ fn Notes.mark_all(edit self, references: [Reference]) -> List<Passage> {
   claim if succeeds { accounts_for(references, result, @notes) }
 
   var added = List<Passage>()
-  for done, reference in references {
-    invariant added.size == done and only_marks(old @notes, @notes)
-
-    added.push(@mark_needed(reference))
-  }
+  for reference in references { added.push(@mark_needed(reference)) }
 
   added
 }
@@ -272,7 +280,8 @@ fn Notes.mark_all(edit self, references: [Reference]) -> List<Passage> {
 // Marks each note that a reference leads to, directly or through other notes. Returns the counts of
 // those that no earlier reference needed.
 fn Notes.mark_needed(edit self, reference: Reference) -> Passage {
-  proved require @has_whole_marks(reference.at)
+  proved require @has_whole_marks(reference.at), fit_in_a_text(@notes)
+  claim never panics
   claim if succeeds { only_marks(old @notes, @notes) }
   claim if succeeds {
     @has_whole_marks(reference.at) and @is_marked(reference, reference.at)
@@ -284,6 +293,7 @@ fn Notes.mark_needed(edit self, reference: Reference) -> Passage {
   var added = Passage {}, waiting: List<Size> = [@target(reference)]
   while waiting.pop() is some(index) {
     invariant only_marks(old @notes, @notes)
+    invariant every next in waiting { next < @notes.size }
     invariant @is_marked(reference, reference.at) or @awaits(reference, waiting)
     invariant every note in @notes {
       if note.needed_at is some(at) {
@@ -298,6 +308,8 @@ fn Notes.mark_needed(edit self, reference: Reference) -> Passage {
 
     if @notes[index].needed_at is not none { continue }
     @notes[index].needed_at = reference.at
+    proof needed_counts_fit(old @notes, @notes)
+    prove added.count(counts_all) + @notes[index].passage.count(counts_all) <= longest_text
     added.add(@notes[index].passage)
     @push_targets(@notes[index].references, edit waiting)
   }
@@ -312,5 +324,7 @@ fn Notes.push_targets(self, references: [Reference], edit waiting: List<Size>) {
 }
 
 fn Notes.target(self, reference: Reference) -> Size {
-  @index_by_id.get(reference.id) else fail InvalidBook { problem: :unknown_note, at: reference.at }
+  // A note that the text ends in has an id, but isn't yet in the list.
+  if @index_by_id.get(reference.id) is some(index) and index < @notes.size { return index }
+  fail InvalidBook { problem: :unknown_note, at: reference.at }
 }

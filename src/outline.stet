@@ -113,7 +113,9 @@ pub fn Outline.new() -> Outline { Outline {} }
 
 pub fn Outline.element(self, id: ElementId) -> Element {
   spec path = @place_in(id).open
-  claim not path.is_empty() and @place_in(result.parent).open == path[..path.size - 1]
+  proved require not path.is_empty()
+  claim never panics
+  claim @place_in(result.parent).open == path[..path.size - 1]
   claim (result.parent is none) == (path.size == 1)
 
   @elements[id]

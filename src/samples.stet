@@ -77,6 +77,7 @@ spec fn between(text: [u8], from: Int, to: Int) -> [u8] {
 pub fn pieces(book: Book, stop: Stop) -> List<[u8]> {
   proved require book.stops.has(stop)
 
+  claim never panics
   claim joined(result) == sample_at(book, stop)
 
   // The plain reader finds every tag closed, and gets the count that was recorded for the stop.

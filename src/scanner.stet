@@ -5,7 +5,7 @@ part proofs/scanner
 import masks
 import ./blocks { block_size }
 import ./characters { Kind, is_apostrophe }
-import ./counts { Passage, Policy, Tally }
+import ./counts { Passage, Policy, Tally, counts_all }
 import ./notes { Note, Notes }
 import ./outline { Outline }
 import ./problems { InvalidBook }
@@ -49,7 +49,8 @@ pub spec fn is_counted(text: [u8], at: Int, body: Passage, all_notes: [Note]) ->
 }
 
 pub fn scan(text: [u8]) -> Book {
-  claim if succeeds { result.is_whole }
+  claim never panics
+  claim if succeeds { result.is_whole and result.text == text and is_utf8(text) }
 
   if text.utf8() is none {
     fail InvalidBook { problem: :not_utf8, at: valid_size(text) }
@@ -89,13 +90,16 @@ pub type Scanner {
 pub spec fn Scanner.has_read(self, text: [u8], at: Int) -> Bool {
   opaque
 
-  claim if result { 0 <= at <= text.size }
+  claim if result {
+    0 <= at <= text.size and @passage.count(counts_all) <= count_to(text, at, counts_all)
+  }
 
   @is_behind(at) and @has_counted(text, at) and place_at(text, at) == @outline.place()
 }
 
 // Reads as far as the end of the root element's start tag.
 pub fn Scanner.new(text: [u8]) -> Scanner {
+  claim never panics
   claim if succeeds {
     result.has_read(text, result.at) and text.get(result.at - 1) == '>'
   }
@@ -140,6 +144,7 @@ pub fn Scanner.forget_after(edit self, last: Stop) {
 
 pub fn Scanner.finish(take self, text: [u8]) -> Book {
   proved require @has_read(text, @at)
+  claim never panics
   claim if succeeds { result.is_whole == @is_done() }
   claim if succeeds {
     every i, stop in @sentences.stops {
@@ -166,6 +171,7 @@ pub fn Scanner.finish(take self, text: [u8]) -> Book {
 // `<`. That may cut a comment short, which is then malformed, but is read again by the next call.
 pub simd fn Scanner.read(edit self, text: [u8]) {
   proved require @has_read(text, @at)
+  claim never panics
   claim if succeeds or fails InvalidBook { problem: :malformed_tag, .. } { @has_read(text, @at) }
 
   claim if fails InvalidBook { problem: :malformed_tag, .. } { text.get(@at) == '<' }
@@ -178,6 +184,7 @@ pub simd fn Scanner.read(edit self, text: [u8]) {
 // Reads everything that starts in the next block. The last of it may end far past the block.
 inline fn Scanner.read_block(edit self, text: [u8]) {
   proved require @has_read(text, @at)
+  claim never panics
   claim if succeeds or fails InvalidBook { problem: :malformed_tag, .. } { @has_read(text, @at) }
 
   claim if fails InvalidBook { problem: :malformed_tag, .. } { text.get(@at) == '<' }
@@ -197,6 +204,7 @@ inline fn Scanner.read_block(edit self, text: [u8]) {
     @add_run(text, block.letters & run, block.pauses & run, end)
     if next == 0 { return }
 
+    proof block.has_event(text, base, masks.first_set_bit(next))
     if text[@at] != '<' {
       @at = @read_character(text, @at)
     } else if not @read_plain_rubies(text) {
@@ -209,12 +217,14 @@ inline fn Scanner.read_block(edit self, text: [u8]) {
 // it's just a letter.
 inline fn Scanner.read_plain_rubies(edit self, text: [u8]) -> Bool {
   proved require @has_read(text, @at), not @is_done()
+  claim never panics
   claim @at >= old @at and (result or @at == old @at)
   claim @has_read(text, @at)
 
   var at = @at, letters: Size = 0, guide_letters: Size = 0
   while rubies.read_plain(text, at) is some(ruby) {
     invariant rubies.are_passed(text, @at, at, letters, guide_letters)
+    invariant letters + guide_letters <= at
 
     prove every middle_at in at..at + block_size {
       if ruby.is_at(text, at, middle_at) {
@@ -242,6 +252,7 @@ inline fn Scanner.read_plain_rubies(edit self, text: [u8]) -> Bool {
 inline fn Scanner.add_run(edit self, _text: [u8], letters: u64, pauses: u64, end: Size) {
   proved require @has_read(_text, @at), not @is_done()
   proved require reading.is_run(_text, @at, end, letters.count_ones(), pauses.count_ones())
+  claim never panics
   claim @at == end and @has_read(_text, end)
 
   proof reading.reads_run(_text, @at, end, letters.count_ones(), pauses.count_ones())
@@ -266,7 +277,8 @@ inline fn Scanner.count(edit self, letters: Size, punctuation: Size) {
 
 // Like `read_tag`, this returns where it ended.
 fn Scanner.read_character(edit self, text: [u8], at: Size) -> Size {
-  proved require @has_read(text, at), not @is_done(), text.get(at) != '<'
+  proved require @has_read(text, at), not @is_done(), at < text.size, text[at] != '<'
+  claim never panics
   claim if succeeds { at < result and @has_read(text, result) }
   claim never fails InvalidBook { problem: :malformed_tag, .. }
 
@@ -313,7 +325,8 @@ fn decode(text: [u8], at: Size) -> (Char, Size) {
 }
 
 fn Scanner.read_tag(edit self, text: [u8], at: Size) -> Size {
-  proved require @has_read(text, at)
+  proved require @has_read(text, at), text.get(at) == '<'
+  claim never panics
   claim if succeeds {
     at < result and @has_read(text, result) and text[result - 1] == '>'
   }

@@ -81,3 +81,10 @@ test "the scan finds the stops that one character at a time does" (seed: u32) {
   source = any_book.jumbled(edit rng)
   expect scan(source).stops == plain_scan(source).stops
 }
+
+test "a scan that's finished inside a note doesn't have that note" {
+  source = "<b>一<noteref to='a'/>。<note id='a'>甲"
+  var scanner = Scanner(source)
+  scanner.read(source)
+  expect scanner.finish(source) fails InvalidBook { problem: :unknown_note, at: 6 }
+}

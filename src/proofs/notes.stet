@@ -80,10 +80,58 @@ spec fn added_count(references: [Reference], added: [Passage], end: Int, policy:
     + if references[last].at < end { passage.count(policy) } else { 0 }
 }
 
+spec fn sum_of(passages: [Passage], policy: Policy) -> Int {
+  passages.sum(passage => passage.count(policy))
+}
+
+spec fn is_sum(total: Passage, passages: [Passage]) -> Bool {
+  every policy: Policy { total.count(policy) == sum_of(passages, policy) }
+}
+
+proof fn first_ones_are_added(references: [Reference], added: [Passage], count: Int, end: Int) {
+  require 0 <= count <= added.size <= references.size
+  require every k in 0..added.size { (references[k].at < end) == (k < count) }
+  decreases added.size
+  claim every policy: Policy {
+    added_count(references, added, end, policy) == sum_of(added[..count], policy)
+  }
+
+  last = added.size - 1
+  if last >= 0 {
+    first_ones_are_added(references, added[..last], min(count, last), end)
+  }
+}
+
 spec fn accounts_for(references: [Reference], added: [Passage], notes: [Note]) -> Bool {
   added.size <= references.size and every end: Int {
     every policy: Policy {
       needed_count(notes, end, policy) == added_count(references, added, end, policy)
     }
   }
+}
+
+// No list is longer than this, so no sum of a text's counts can overflow.
+const longest_text = 1 << 48
+
+const past_all_references = (1 << 56) + 1
+
+spec fn fit_in_a_text(notes: [Note]) -> Bool { total_count(notes, counts_all) <= longest_text }
+
+proof fn needed_counts_fit(before: [Note], after: [Note]) {
+  require only_marks(before, after), fit_in_a_text(before)
+  claim fit_in_a_text(after)
+  claim needed_count(before, past_all_references, counts_all) >= 0
+  claim needed_count(after, past_all_references, counts_all) <= longest_text
+}
+
+proof fn added_counts_fit(
+  before: [Note],
+  after: [Note],
+  references: [Reference],
+  added: [Passage],
+) {
+  require only_marks(before, after), fit_in_a_text(before), accounts_for(references, added, after)
+  claim sum_of(added, counts_all) <= longest_text
+
+  needed_counts_fit(before, after)
 }
