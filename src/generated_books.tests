@@ -72,6 +72,26 @@ test "the samples of a jumbled book are whole, and counted right" (seed: u32) {
   check_samples(scanner.scan(source))
 }
 
+fn closes(character: Char) -> Bool { "」』”’\"\u{ff02}﹂﹄）︶".contains("{character}") }
+
+test "however jumbled the book, a stop follows an ending, and no closing mark follows it" (
+  seed: u32,
+) {
+  var rng = random.new(seed)
+  source = any_book.jumbled(edit rng)
+  spoken = plain_reader.read(source).shown
+    .filter(shown => shown.is_prose and not shown.character.is_space())
+  for stop in scanner.scan(source).stops {
+    next = spoken.count(shown => shown.end <= stop.at)
+    expect spoken[..next].last_where(shown => not closes(shown.character)) is some(ending)
+      and "。！？…｡︒︕︖﹗﹖︙".contains("{ending.character}")
+    if spoken.get(next) is some(after)
+        and after.paragraph_breaks == spoken[next - 1].paragraph_breaks {
+      expect not closes(after.character)
+    }
+  }
+}
+
 test "a damaged book is refused or cut, without a panic" (seed: u32, byte: u8?) {
   var rng = random.new(seed)
   parts = List.filled_by(3, _ => jumble(edit rng, 3))

@@ -7,9 +7,18 @@ pub data Reading {
   shown: List<Character> = [],
   references: List<Reference> = [],
   notes: List<Text> = [],
+  paragraph_breaks: Size = 0,
+  at: Size = 0,
 }
 
-pub data Character { character: Char, in_note: Bool, in_guide: Bool }
+pub data Character {
+  character: Char,
+  end: Size,
+  paragraph_breaks: Size,
+  in_note: Bool,
+  in_guide: Bool,
+  is_prose: Bool,
+}
 
 // `from` is the note that it's in, if any.
 pub data Reference { from: Text?, to: Text }
@@ -17,6 +26,7 @@ pub data Reference { from: Text?, to: Text }
 pub fn read(source: Str) -> Reading {
   var reading = Reading {}, markup = ""
   for character in source.chars {
+    reading.at += character.utf8_size()
     if markup.is_empty() and character is not '<' | '&' {
       reading.show(character)
       continue
@@ -82,13 +92,26 @@ fn attribute(tag: Str, name: Str) -> Text {
 
 fn Reading.show(edit self, character: Char) {
   if @open.is_empty() { return }
-  in_guide = @open.has("rt") or @open.has("rp") or @open.has("rtc")
-  @shown.push(Character { character, in_note: @open.has("note"), in_guide })
+  @shown.push(Character {
+    character,
+    end: @at,
+    paragraph_breaks: @paragraph_breaks,
+    in_note: @open.has("note"),
+    in_guide: @is_in_guide(),
+    is_prose: @is_in_prose(),
+  })
+}
+
+fn Reading.is_in_guide(self) -> Bool { @open.any(name => name is "rt" | "rp" | "rtc") }
+
+fn Reading.is_in_prose(self) -> Bool {
+  not (@is_in_guide() or @open.any(name => name is "note" | "noteref"))
 }
 
 fn Reading.follow(edit self, tag: Str) {
   if tag[1] is '!' | '?' { return }
   name = tag[1..tag.size - 1].trim_chars("/").words().first() else panic("a tag has a name")
+  if name == "p" and @is_in_prose() { @paragraph_breaks += 1 }
   if tag.starts_with("</") {
     expect @open.pop() == name
     return

@@ -93,6 +93,12 @@ pub fn Sentences.add(edit self, kind: Kind, at: Size, after: Stop?) {
   proved require @has_no_mark_after(at), @may_reach(after)
   claim @follows(old self, after, at)
 
+  // A closing quote leaves no stop inside its quotation, and a sentence that has ended takes it in.
+  claim if kind is :closer(pair) and pair.is_quote {
+    start = (old @openers)[Int(pair)].last() else old @paragraph_at
+    @stops.all(stop => stop.at <= start) and (@ending is :unfinished or @candidate == after)
+  }
+
   match kind {
     :space => return
     :letter => @add_letter()
