@@ -108,7 +108,32 @@ fn plan(book: Book, all_stores: [Store]) -> List<Cut> {
   cuts
 }
 
+fn sample_path(options: Options, store: Store) -> Path {
+  "{options.out.path()}/{store.file_name()}"
+}
+
+// Only `save` writes files.
+claim never uses saving.save_all except [save]
+
+claim never uses files except [
+  files.read,
+  file_details.make_folder,
+  io.make_folders,
+  io.Folder.open_to_edit,
+  io.remove_folder_if_empty,
+  saving.save_all,
+]
+
 fn save<E>(options: Options, cuts: [Cut], confirm_book: concurrent fn() fails E) {
+  // Nothing is saved until each sample's path has been found to be neither input.
+  claim before saving.save_all {
+    every cut in cuts {
+      path = sample_path(options, cut.store)
+      io.is_same_file(path, options.book.path()) returned false
+        and io.is_same_file(path, options.stores.path()) returned false
+    }
+  }
+
   // One new folder can be removed again if the book is bad. Those above it have to wait.
   file_details.make_folder(options.out.path(), 0o777, durable: false) catch e {
     if e.reason is not :exists { confirm_book() }
@@ -116,7 +141,7 @@ fn save<E>(options: Options, cuts: [Cut], confirm_book: concurrent fn() fails E)
 
   io.make_folders(options.out.path())
   for cut in cuts {
-    path: Path = "{options.out.path()}/{cut.store.file_name()}"
+    path = sample_path(options, cut.store)
     if io.is_same_file(path, options.book.path()) or io.is_same_file(path, options.stores.path()) {
       fail failure(:bad_input, "{cut.store.name}: its sample would overwrite an input")
     }

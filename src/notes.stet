@@ -158,6 +158,11 @@ pub fn Notes.missing(self, end: Size) -> List<List<u8>> {
 }
 
 pub fn Notes.forget_references_from(edit self, at: Size) {
+  // A sample that ends by then still needs the same notes.
+  claim every end in 0..at + 1 {
+    every kept: List<Bool> { @is_enough(kept, end) == (old self).is_enough(kept, end) }
+  }
+
   @body_references.retain(reference => reference.at < at)
 }
 

@@ -1,3 +1,4 @@
+import sim
 import system { FakeDisk }
 
 const names: List<Text> = ["a", "b", "c"]
@@ -41,4 +42,29 @@ test "short and long pieces stay in order" {
     () => {},
   )
   expect io.read_text("out/a") == "<{long}|{long}>"
+}
+
+test "a file holds all its pieces, whatever their sizes" (choices: [u8; 6]) {
+  sizes = [0, 1, gathered_size / 2, gathered_size - 1, gathered_size, gathered_size + 1]
+  pieces = List.filled_by(choices.size, i => List.filled(sizes[choices[i] % 6], u8(i)))
+  save_all(io.Folder.open_to_edit("out"), ["a"], _ => pieces.map(piece => piece[..]), () => {})
+  expect io.read("out/a") == pieces.flat_map(piece => piece)
+}
+
+data Refusal {}
+
+test "however late a refusal comes, and whatever else fails, no file is replaced" {
+  simulate(() => {
+    save_all(
+      io.Folder.open_to_edit("out"),
+      names,
+      _ => ["new".bytes],
+      () => {
+        _ = tasks.sleep(1s * Sim.below(3))
+        fail Refusal {}
+      },
+    ) catch _ {}
+  })
+
+  expect contents() == "old old old"
 }
