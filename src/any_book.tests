@@ -75,7 +75,7 @@ const enclosures: List<Text> = [
   "【_】",
 ]
 
-pub fn pick(edit rng: Rng, choices: [Text]) -> Text { choices[rng.below(choices.size)] }
+fn pick(edit rng: Rng, choices: [Text]) -> Text { choices[rng.below(choices.size)] }
 
 fn phrase(edit rng: Rng) -> Text {
   pick(edit rng, words) + pick(edit rng, pauses) + pick(edit rng, words)
@@ -139,6 +139,59 @@ pub fn jumble(edit rng: Rng, depth: Int) -> Text {
 pub fn jumbled(edit rng: Rng) -> Text {
   parts = List.filled_by(6, _ => jumble(edit rng, 4))
   book_of(edit rng, parts)
+}
+
+// A # stands for a number, and a % for one with leading zeros.
+const id_shapes: List<Text> = [
+  "#",
+  "n#",
+  "n%",
+  "注#",
+  "#b",
+  "3.#",
+  "a&amp;#",
+  "{"long-".repeat(12)}#",
+]
+
+// Returns stretches of ids that count up. They often pass a number that needs another digit.
+fn numbered_ids(edit rng: Rng) -> List<Text> {
+  var ids = Set<Text>()
+  for _ in 0..4 {
+    shape = pick(edit rng, id_shapes)
+    first = [0, 85, 985, 1985, 9985][rng.below(5)] + rng.below(10)
+    ids.add(shape.replace("#", "").replace("%", ""))
+    for n in first..first + rng.below(30) {
+      ids.add(shape.replace("#", "{n}").replace("%", n.zero_pad(4)))
+    }
+  }
+
+  ids.keys()
+}
+
+// A # stands for the note's id, and a % for that of any note.
+const note_shapes: List<Text> = [
+  "<note id='#'>注#。</note>",
+  `<note n='1' id="#"/>`,
+  "<i><note id='#'>见<noteref to='%'/></note></i>",
+  "<!--<note id='%'>假</note>--><note id='#'>真<!--</note><noteref to='none'/>--></note >",
+  "<note id='#' n='9'><p>{"长".repeat(100)}<ruby>注<rt>zhù</rt></ruby></p></note>",
+]
+
+// The filler comes between the references and their notes.
+pub fn with_far_notes(edit rng: Rng, filler: Str) -> Text {
+  var ids = numbered_ids(edit rng), shape = pick(edit rng, note_shapes), source = "<book>"
+  if rng.below(4) == 0 { rng.shuffle(edit ids) }
+  for _ in 0..30 {
+    source.add("<p>天地玄黄。<noteref to='{pick(edit rng, ids)}'/></p>")
+  }
+
+  source.add(filler)
+  for id in ids {
+    if rng.below(8) == 0 { shape = pick(edit rng, note_shapes) }
+    source.add(shape.replace("#", id).replace("%", pick(edit rng, ids)))
+  }
+
+  source + "</book>"
 }
 
 const stray_markup: List<Text> = [

@@ -36,6 +36,22 @@ test "a damaged book is accepted just if the scanner accepts it" (
   }
 }
 
+test "a wrong digit or other damage among numbered notes is judged as the scanner judges it" (
+  seed: u32,
+  window_size: WindowSize,
+) {
+  var rng = random.new(seed)
+  sound = any_book.with_far_notes(edit rng, "")
+  digits = List.filled_by(sound.size, at => at).filter(at => sound[at].is_digit())
+  for _ in 0..2 {
+    var mistyped = copy sound.bytes
+    if rng.choice(digits) is some(at) { mistyped[at] = u8('0' + rng.below(10)) }
+    for source in [mistyped, any_book.damaged(edit rng, sound)] {
+      expect is_accepted(source, window_size) == scanner_accepts(source)
+    }
+  }
+}
+
 test "a comment may hold tags, and be longer than a part" {
   comment = "<!--{"<p><?&</ruby>".repeat(200)}-->"
   expect is_accepted("<b>{comment}一{comment}</b>", each(8, 100, 512))

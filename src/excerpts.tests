@@ -1,6 +1,6 @@
 import random { Rng }
 import system { FakeDisk }
-import ./any_book { book_of, jumble, pick, prose }
+import ./any_book { book_of, jumble, prose }
 import ./fake_files { book_file }
 import ./samples
 import ./scanner { Book }
@@ -67,58 +67,6 @@ test "the store that reads furthest needn't have the highest limit" {
 
 const filler = "<p>天地玄黄。</p>".repeat(100)
 
-// A # stands for a number, and a % for one with leading zeros.
-const id_shapes: List<Text> = [
-  "#",
-  "n#",
-  "n%",
-  "注#",
-  "#b",
-  "3.#",
-  "a&amp;#",
-  "{"long-".repeat(12)}#",
-]
-
-// Returns stretches of ids that count up. They often pass a number that needs another digit.
-fn numbered_ids(edit rng: Rng) -> List<Text> {
-  var ids = Set<Text>()
-  for _ in 0..4 {
-    shape = pick(edit rng, id_shapes)
-    first = [0, 85, 985, 1985, 9985][rng.below(5)] + rng.below(10)
-    ids.add(shape.replace("#", "").replace("%", ""))
-    for n in first..first + rng.below(30) {
-      ids.add(shape.replace("#", "{n}").replace("%", n.zero_pad(4)))
-    }
-  }
-
-  ids.keys()
-}
-
-// A # stands for the note's id, and a % for that of any note.
-const note_shapes: List<Text> = [
-  "<note id='#'>注#。</note>",
-  `<note n='1' id="#"/>`,
-  "<i><note id='#'>见<noteref to='%'/></note></i>",
-  "<!--<note id='%'>假</note>--><note id='#'>真<!--</note><noteref to='none'/>--></note >",
-  "<note id='#' n='9'><p>{"长".repeat(100)}<ruby>注<rt>zhù</rt></ruby></p></note>",
-]
-
-fn book_with_far_notes(edit rng: Rng) -> Text {
-  var ids = numbered_ids(edit rng), shape = pick(edit rng, note_shapes), source = "<b>"
-  if rng.below(4) == 0 { rng.shuffle(edit ids) }
-  for _ in 0..30 {
-    source.add("<p>天地玄黄。<noteref to='{pick(edit rng, ids)}'/></p>")
-  }
-
-  source.add(filler)
-  for id in ids {
-    if rng.below(8) == 0 { shape = pick(edit rng, note_shapes) }
-    source.add(shape.replace("#", id).replace("%", pick(edit rng, ids)))
-  }
-
-  source + "</b>"
-}
-
 // A run of notes ends with the checker's part, so long runs need large windows.
 type LargerWindowSize = Int where 32 <= it <= 600
 
@@ -127,7 +75,7 @@ test "far notes are fetched whatever their ids and their order" (
   window_size: LargerWindowSize,
 ) {
   var rng = random.new(seed)
-  source = book_with_far_notes(edit rng)
+  source = any_book.with_far_notes(edit rng, filler)
   _ = checked_size(source, any_stores(edit rng), window_size)
 }
 
