@@ -112,7 +112,7 @@ fn sample_path(options: Options, store: Store) -> Path {
   "{options.out.path()}/{store.file_name()}"
 }
 
-// Only `save` writes files.
+// Only `save` writes files, so its claim covers every sample.
 claim never uses saving.save_all except [save]
 
 claim never uses files except [

@@ -76,6 +76,7 @@ pub type Outline {
     has_path(element, @paths[id], path_of(@paths, element.parent), @note)
   }
 
+// Where the last note started, and the names of the elements around it.
 pub spec data LatestNote { at: Int = 0, around: List<List<u8>> = [] }
 
 spec fn path_of(paths: [List<List<u8>>], element: ElementId?) -> [List<u8>] {

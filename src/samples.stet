@@ -4,6 +4,7 @@ part proofs/samples
 import ./counts { Policy }
 import ./notes { Note }
 import ./outline { ElementId }
+import ./plain_samples { end_tags, needed_notes, sample_at, without_unneeded }
 import ./reading { Place, count_of, count_to, end_of, place_at }
 import ./scanner { Book }
 import ./sentences { Stop, Stops }
@@ -30,53 +31,9 @@ pub fn choose(stops: Stops, policy: Policy, limit: Size) -> Size? {
   Size.of(fitting - 1)
 }
 
-// A sample is the start of the book with its tags closed. A note that it needs stays in place if
-// that's before the stop, and otherwise goes at the end of the root element.
-spec fn sample_at(book: Book, stop: Stop) -> [u8] {
-  open = place_at(book.text, stop.at).open
-  split = book.notes.find_where(note => note.start >= stop.at) else book.notes.size
-  without_unneeded(book.text, stop.at, book.notes[..split], stop)
-    + end_tags(open, 1)
-    + needed_notes(book.text, book.notes[split..], stop)
-    + "\n".bytes
-    + end_tags(open[..min(open.size, 1)], 0)
-    + "\n".bytes
-}
-
-// Returns the text before `end`, without those of the `earlier` notes that the stop doesn't need.
-spec fn without_unneeded(text: [u8], end: Int, earlier: [Note], stop: Stop) -> [u8] {
-  decreases earlier.size
-
-  note = earlier.last() else return between(text, 0, end)
-  rest = earlier[..earlier.size - 1]
-  if note.is_needed_before(stop.at) { return without_unneeded(text, end, rest, stop) }
-  without_unneeded(text, note.start, rest, stop) + between(text, note.end, end)
-}
-
-spec fn needed_notes(text: [u8], later: [Note], stop: Stop) -> [u8] {
-  later.flat_map(note => if note.is_needed_before(stop.at) {
-    "\n".bytes + between(text, note.start, note.end)
-  } else {
-    []
-  })
-}
-
-// Closes the open elements from the inside out, until `depth` are left.
-spec fn end_tags(open: [List<u8>], depth: Int) -> [u8] {
-  decreases open.size - depth
-
-  name = open.get(depth) else return []
-  end_tags(open, depth + 1) + "</".bytes + name + ">".bytes
-}
-
-spec fn between(text: [u8], from: Int, to: Int) -> [u8] {
-  if 0 <= from <= to <= text.size { text[from..to] } else { [] }
-}
-
 // Returns the sample in pieces.
 pub fn pieces(book: Book, stop: Stop) -> List<[u8]> {
   proved require book.stops.has(stop)
-
   claim never panics
   claim joined(result) == sample_at(book, stop)
 
