@@ -24,10 +24,11 @@ Counting
 - Titles and other front matter count as body text, and the brackets in `<rp>` as part of a guide.
 
 Where a sample may end
-- A sentence ends at 。！？ or their small and vertical forms, or at ｡. ASCII `.!?` and ． end nothing, and nor does the end of a heading or a paragraph by itself.
+- A sentence ends at 。！？ or their small and vertical forms, or at ｡. ASCII `.!?`, ． and ﹒ end nothing, and nor does the end of a heading or a paragraph by itself.
 - Further endings, ellipses, closing marks and note references that follow in the same paragraph belong to the sentence. Any other punctuation but an opening mark means that the sentence goes on.
 - An ellipsis by itself, or ！ or ？ before a closing mark, ends a sentence only at the end of a paragraph. So 「救命！」他喊道。 is never cut in two.
 - A sample never ends inside `<ruby>`, a reference, a note, a quotation, or brackets that close in the same paragraph.
+- The marks that pair are ASCII's brackets, “ ”, ‘ ’, « », ‹ › and every CJK quote and bracket, in their wide, narrow, small and vertical forms. Any other, such as „ or ⟦, counts as a comma does.
 - A quote that starts a paragraph while one of its kind is open continues that quotation. A quote that's never closed rules out nothing, and one that was never opened is taken to start with its paragraph.
 - Straight double quotes open and close in turn, and a sample never ends just before one. A ’ between two ASCII letters is an apostrophe.
 - If the whole book fits, the sample still ends at its last sentence.

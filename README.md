@@ -62,16 +62,25 @@ These are the times and peak memory for 40 stores with limits up to 200,000, on 
 Some books are still scanned whole, on one core, which takes about 2.5 s and 2.3 GB for each GB. That's so if a book is bad, comes through a pipe, has no `<p>`, or leaves a quotation within a sample's reach open to its end.
 
 ## What's proved and what's tested
-Proved:
-- Of the stops that the scan found, each store gets the latest whose recorded count is within its limit. A run is refused for lack of room only if some store has no such stop. This relies on counts never falling from one stop to the next, which is checked on every run.
-- A store that counts everything gets the sum of all the recorded counts, and no store's count leaves out the body's letters.
-- In each block, a character's first byte is in the mask of exactly one kind, and its other bytes are in none of those.
-- Reading a tag or an entity can't crash, whatever its bytes.
+The claims compare the program with a *plain reader*, which goes a byte at a time. It's in src/reading.stet and src/plain_markup.stet, and src/plain_samples.stet says what a sample is made of. The lemmas are in src/proofs/ and src/splicing.stet.
 
-Only tested:
-- That the counts are right under each policy, and that a sample is the start of the book with its tags closed and just the notes that it needs. Generated books are cut at every stop and checked by a plain reader, and large ones by Python's XML parser.
-- That the stops are the ends of sentences, and keep guides and closing quotes.
-- That each character is in the right mask, which is tried for all of Unicode.
-- That an excerpt gives the samples that the whole book would, and that the check accepts no book that a whole scan refuses. Both are compared with a whole scan on generated books, and the check on damaged ones too.
-- That a bad book changes no sample, and that samples are replaced in order whatever fails.
-- That no input is overwritten, and that a crash leaves no half-written sample.
+Proved, for a whole book and for an excerpt:
+
+| What's proved | Where the proof stops, and tests take over |
+|-|-|
+| The plain reader, given a sample's own bytes, gets the count that's reported. That's within the store's limit, and every tag is closed | This is for valid UTF-8. A whole scan is proved to refuse anything else, but an excerpt relies on the check. The reader shares the program's table of entities. Writing those bytes to the right file, and printing the count, are only tested |
+| A sample is the scanned text up to a stop, unchanged but for the unneeded notes. Only end tags, later notes that it needs and line breaks are added | That an excerpt's text is the file's, with the right far notes, is only tested |
+| The needed notes leave none of the sample's references dangling, and none of them could be left out | This is about the references and ids that the scan recorded. Reading those from the tags is only tested |
+| No stop is inside a character, a tag, a ruby, a note or a reference. So no character loses its guide | That stops are the ends of sentences, and that none is missed, is only tested |
+| A closing quote such as 」 withdraws every stop since the opener that it's paired with | The pairing, straight quotes and brackets are only tested |
+| Of the stops that the scan found, each store gets the latest that fits. A run is refused for lack of room only if some store has none | |
+| An excerpt goes on to the root's end tag, or to a stop that's over every limit and that no later text can withdraw. Scanning further would keep the stops that fit, and add no other | That a scan in windows finds the same stops as a scan of the whole is only tested |
+| No bytes can crash the scan, the fetching of far notes or the putting together of a sample | That the check on all cores can't crash is only tested, as is that these all finish |
+
+The tests cover the rest:
+- Generated books are cut at every stop, and read by a second plain reader that shares no code with the program. Large ones are read by Python's XML parser.
+- Excerpts are compared with whole scans, for several stores at once and with far notes of many shapes.
+- The check is compared with a whole scan, on sound books and on damaged ones.
+- A bad book changes no sample, samples are replaced in order whatever fails, and a crash leaves none half written.
+
+Checked on every run: that no sample's path leads to an input. It's proved that no sample is saved before that has passed.
