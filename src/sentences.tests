@@ -41,6 +41,11 @@ test "no stop is inside a quotation, however it nests" {
   expect_stops("<p>‘去Xi’an。</p><p>好。’|</p><p>一。|去Xi’an。|</p>")
 }
 
+test "the apostrophe in pinyin with tone marks closes no quotation" {
+  expect_stops("<p>一。|二。|西安读作Xī’ān。|</p>")
+  expect_stops("<p>一。|</p><p>‘去Tiān’ānmén。</p><p>好。’|</p>")
+}
+
 test "a quoted cry or question only ends a paragraph" {
   expect_stops("<p>「救命！」他喊道。|《为什么？》是书名。|「真的？」|</p><p>是</p>")
 }
