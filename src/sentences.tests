@@ -1,3 +1,5 @@
+import random { Rng }
+import unicode
 import ./scanner
 
 // Removes each | from the content, and expects a stop at exactly the places where one was.
@@ -44,6 +46,43 @@ test "no stop is inside a quotation, however it nests" {
 test "the apostrophe in pinyin with tone marks closes no quotation" {
   expect_stops("<p>一。|二。|西安读作Xī’ān。|</p>")
   expect_stops("<p>一。|</p><p>‘去Tiān’ānmén。</p><p>好。’|</p>")
+}
+
+// Writes each character as itself or as an entity.
+fn spelled(edit rng: Rng, text: Str) -> Text {
+  text.char_list()
+    .map(character => match rng.below(4) {
+      0 => "&#{Int(character)};"
+      1 => "&#x{Int(character).hex(1)};"
+      else => "{character}"
+    })
+    .join("")
+}
+
+// Returns a Latin, Greek or Cyrillic letter, with any accents as part of it or after it.
+fn any_letter(edit rng: Rng) -> Text {
+  loop {
+    letter = Char(u32(rng.below(0x500)))
+    if unicode.category(letter).label is "Lu" | "Ll" {
+      return if rng.below(2) == 0 { "{letter}" } else { unicode.nfd("{letter}") }
+    }
+  }
+}
+
+test "an apostrophe in a word moves no stop, however the word is spelled" (seed: u32) {
+  var rng = random.new(seed)
+  letters = "{any_letter(edit rng)}’{any_letter(edit rng)}"
+  word = spelled(edit rng, letters)
+  expect_stops("<p>一。|二{word}。|三。|</p>")
+  expect_stops("<p>一。|‘二{word}。</p><p>三。’|</p>")
+}
+
+test "a closing quote is no apostrophe, even with a letter on one side" (seed: u32) {
+  var rng = random.new(seed)
+  letter = any_letter(edit rng)
+  for end in ["{letter}’四", "三’{letter}", "三’四", "{letter}，’{letter}"] {
+    expect_stops("<p>一。|‘二。{spelled(edit rng, end)}。|</p>")
+  }
 }
 
 test "a quoted cry or question only ends a paragraph" {
