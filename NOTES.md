@@ -30,7 +30,8 @@ Where a sample may end
 - A sample never ends inside `<ruby>`, a reference, a note, a quotation, or brackets that close in the same paragraph.
 - The marks that pair are ASCII's brackets, “ ”, ‘ ’, « », ‹ › and every CJK quote and bracket, in their wide, narrow, small and vertical forms. Any other, such as „ or ⟦, counts as a comma does.
 - A quote that starts a paragraph while one of its kind is open continues that quotation. A quote that's never closed rules out nothing, and one that was never opened is taken to start with its paragraph.
-- Straight double quotes open and close in turn, and a sample never ends just before one. A ’ between two ASCII letters is an apostrophe.
+- Straight double quotes open and close in turn, and a sample never ends just before one.
+- A ’ is an apostrophe if it's between two letters that have case, with or without accents, as in Xī’ān. No tag may come between them.
 - If the whole book fits, the sample still ends at its last sentence.
 
 Notes and files

@@ -90,8 +90,3 @@ pub proof fn kind_is_counted_right(character: Char) {
   prove Char.of(u32(Int(character))) == character
   prove is_counted_right(character) by { cases Int(character) < 0x1_0000 }
 }
-
-// Unicode uses one character for the closing single quote and for the apostrophe in Xi’an.
-pub fn is_apostrophe(byte_before: u8, character: Char, byte_after: u8?) -> Bool {
-  character == '’' and byte_before.is_letter() and byte_after is some(byte) and byte.is_letter()
-}

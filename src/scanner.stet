@@ -4,8 +4,9 @@ part proofs/scanner
 
 import masks
 import ./blocks { block_size }
-import ./characters { Kind, is_apostrophe }
+import ./characters
 import ./counts { Passage, Policy, Tally, counts_all }
+import ./neighbors
 import ./notes { Note, Notes }
 import ./outline { Outline }
 import ./problems { InvalidBook }
@@ -283,12 +284,7 @@ fn Scanner.read_character(edit self, text: [u8], at: Size) -> Size {
   claim never fails InvalidBook { problem: :malformed_tag, .. }
 
   (character, end) = decode(text, at)
-  kind: Kind = if is_apostrophe(text[at - 1], character, text.get(end)) {
-    :pause
-  } else {
-    characters.kind_of(character)
-  }
-
+  kind = neighbors.kind_in(text, at, end, character)
   @count(Int(kind is :letter), Int(kind is not :letter | :space))
   proof {
     characters.kind_is_counted_right(character)

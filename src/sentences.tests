@@ -80,7 +80,14 @@ test "an apostrophe in a word moves no stop, however the word is spelled" (seed:
 test "a closing quote is no apostrophe, even with a letter on one side" (seed: u32) {
   var rng = random.new(seed)
   letter = any_letter(edit rng)
-  for end in ["{letter}’四", "三’{letter}", "三’四", "{letter}，’{letter}"] {
+  for end in [
+    "{letter}’四",
+    "三’{letter}",
+    "三’四",
+    "三\u{e0100}’{letter}",
+    "{letter}’\u{fe01}",
+    "{letter}，’{letter}",
+  ] {
     expect_stops("<p>一。|‘二。{spelled(edit rng, end)}。|</p>")
   }
 }

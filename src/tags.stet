@@ -225,7 +225,7 @@ fn end_of_delimited(text: [u8], at: Size, opener: Str, closer: Str) -> Size {
   inside + size + closer.size
 }
 
-const entity_bytes = ascii_set_where(c => c.is_letter() or c.is_digit() or c == '#')
+pub const entity_bytes = ascii_set_where(c => c.is_letter() or c.is_digit() or c == '#')
 
 // Reads the entity whose `&` is at `at`. Returns its character, and the offset after it.
 pub fn read_entity(text: [u8], at: Size) -> (Char, Size) {
