@@ -117,6 +117,11 @@ test "rarer quotes and brackets keep their sentences too" {
   expect_stops("一。|他说：‹二。三。›|四")
 }
 
+test "other angle brackets, and those of mathematics, keep their sentences too" {
+  expect_stops("一。|\u{2329}二。三。\u{232a}|四。|")
+  expect_stops("<p>一。|⟨二。三。⟩|</p><p>⟦四。五。⟧|</p>")
+}
+
 test "straight quotes take turns to open and close" {
   expect_stops(`他说："一。二。"|三。"四。&quot;|`)
   expect_stops(`<p>"一。</p><p>"二。"|</p><p>"三。"|</p>`)
