@@ -44,6 +44,37 @@ test "a small, vertical, narrow or wide form of a mark means what its usual form
   expect misread == ""
 }
 
+test "marks that Unicode calls the same mean the same" {
+  var misread = ""
+  for code in 0..0x1_0000 {
+    character = Char.of(u32(code)) else continue
+    if unicode.category(character).label is not "Ps" | "Pe" | "Pi" | "Pf" | "Po" { continue }
+    if unicode.nfc("{character}").chars.any(same => kind_of(same) != kind_of(character)) {
+      misread.push_char(character)
+    }
+  }
+
+  expect misread == ""
+}
+
+test "every bracket in Unicode pairs with a closer beside it" {
+  quotes = unicode.property_ranges("Quotation_Mark") else panic("Unicode has that property")
+  var unpaired = ""
+  for code in 2..0x2_0000 {
+    character = Char.of(u32(code)) else continue
+    if unicode.category(character).label is not "Ps" | "Pi" { continue }
+    if quotes.chunks(2).any(range => range[0] <= code <= range[1]) { continue }
+
+    // The ornate parentheses are in the other order.
+    closers = [code + 1, code + 2, code - 1].map(near => kind_of(Char(u32(near))))
+    if not (kind_of(character) is :opener(pair) and closers.has(:closer(pair))) {
+      unpaired.push_char(character)
+    }
+  }
+
+  expect unpaired == ""
+}
+
 test "every bracket and quote of CJK text has its closer" {
   var unpaired = ""
   for code in 0x3000..=0xffef {
