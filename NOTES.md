@@ -28,7 +28,7 @@ Where a sample may end
 - Further endings, ellipses, closing marks and note references that follow in the same paragraph belong to the sentence. Any other punctuation but an opening mark means that the sentence goes on.
 - An ellipsis by itself, or ！ or ？ before a closing mark, ends a sentence only at the end of a paragraph. So 「救命！」他喊道。 is never cut in two.
 - A sample never ends inside `<ruby>`, a reference, a note, a quotation, or brackets that close in the same paragraph.
-- The marks that pair are ASCII's brackets, “ ”, ‘ ’, « », ‹ › and every CJK quote and bracket, in their wide, narrow, small and vertical forms. Any other, such as „ or ⟦, counts as a comma does.
+- The marks that pair are every bracket in Unicode, “ ”, ‘ ’, « », ‹ › and every CJK quote, in their wide, narrow, small and vertical forms.
 - A quote that starts a paragraph while one of its kind is open continues that quotation. A quote that's never closed rules out nothing, and one that was never opened is taken to start with its paragraph.
 - Straight double quotes open and close in turn, and a sample never ends just before one.
 - A ’ is an apostrophe if it's between two letters that have case, with or without accents, as in Xī’ān. No tag may come between them.

@@ -16,6 +16,7 @@ pub table Pair        | is_quote: Bool {
   square_brackets     | false
   braces              | false
   title_marks         | false
+  other_brackets      | false
 }
 
 pub type Kind =
@@ -57,11 +58,15 @@ pub fn kind_of(character: Char) -> Kind {
     '︼' | '︘' | '︺' | '﹞' | '﹈' => :closer(:square_brackets)
     '\u{ff5b}' | '{' | '︷' | '\u{fe5b}' => :opener(:braces)
     '\u{ff5d}' | '}' | '︸' | '\u{fe5c}' => :closer(:braces)
-    '《' | '〈' | '︽' | '︿' => :opener(:title_marks)
-    '》' | '〉' | '︾' | '﹀' => :closer(:title_marks)
+    '《' | '〈' | '︽' | '︿' | '\u{2329}' => :opener(:title_marks)
+    '》' | '〉' | '︾' | '﹀' | '\u{232a}' => :closer(:title_marks)
     _ if character.is_space() => :space
-    _ if unicode.category(character).label.starts_with("P") => :pause
-    else => :letter
+    else => match unicode.category(character) {
+      :open_punctuation | :initial_punctuation => :opener(:other_brackets)
+      :close_punctuation | :final_punctuation => :closer(:other_brackets)
+      :connector_punctuation | :dash_punctuation | :other_punctuation => :pause
+      else => :letter
+    }
   }
 }
 
