@@ -128,6 +128,15 @@ test "straight quotes take turns to open and close" {
   expect_stops(`<p>""一。|他说："二。三。"|</p>`)
 }
 
+test "straight single quotes keep their sentences" {
+  expect_stops("<p>一。|他说：'二。三。'|四。|</p>")
+}
+
+test "a German quotation keeps its sentences, and its closing mark opens nothing" {
+  expect_stops("<p>一。|„二。三。“|四。|</p>")
+  expect_stops("<p>说„Dasein“一词。|</p><p>二。|</p><p>“三。”|</p>")
+}
+
 test "a sentence keeps the note references that follow it" {
   note = "<note id='a'><p>「注。再注。</p></note>"
   expect_stops("一。<noteref to='a'/> <sup><noteref to='a'>[注。]</noteref>|</sup>二。|{note}")
