@@ -137,6 +137,52 @@ test "a German quotation keeps its sentences, and its closing mark opens nothing
   expect_stops("<p>说„Dasein“一词。|</p><p>二。|</p><p>“三。”|</p>")
 }
 
+// A _ stands for what's quoted.
+const quotations: List<Text> = [
+  "“_”",
+  "‘_’",
+  "„_“",
+  "‚_‘",
+  "„_”",
+  "‚_’",
+  "\u{201f}_”",
+  "‛_’",
+  "⹂_\u{201f}",
+  "«_»",
+  "‹_›",
+  "\"_\"",
+  "'_'",
+  "「_」",
+  "『_』",
+  "﹁_﹂",
+  "﹃_﹄",
+  "｢_｣",
+  "\u{301d}_\u{301e}",
+  "\u{301d}_\u{301f}",
+  "\u{ff02}_\u{ff02}",
+  "\u{ff07}_\u{ff07}",
+]
+
+test "those quotations use every quotation mark in Unicode" {
+  ranges = unicode.property_ranges("Quotation_Mark") else panic("Unicode has that property")
+  for range in ranges.chunks(2) {
+    for code in range[0]..=range[1] { expect quotations.join("").contains("{Char(u32(code))}") }
+  }
+}
+
+test "any quotation is kept whole, and costs no stop outside it" (seed: u32) {
+  var rng = random.new(seed), marked = ""
+  for _ in 0..6 {
+    quotation = quotations[rng.below(quotations.size)]
+    speech = ["二。三。", "二。It's Xī'ān。三。", "Sein"][rng.below(3)]
+    marked.add("一。|说{spelled(edit rng, quotation.replace("_", speech))}")
+    marked.add(if speech.ends_with("。") { "|" } else { "四。|" })
+    marked.add(["", "</p><p>", "</p><p>“五。”|", "</p><p>‘五。’|"][rng.below(4)])
+  }
+
+  expect_stops("<p>{marked}</p>")
+}
+
 test "a sentence keeps the note references that follow it" {
   note = "<note id='a'><p>「注。再注。</p></note>"
   expect_stops("一。<noteref to='a'/> <sup><noteref to='a'>[注。]</noteref>|</sup>二。|{note}")
