@@ -28,10 +28,10 @@ Where a sample may end
 - Further endings, ellipses, closing marks and note references that follow in the same paragraph belong to the sentence. Any other punctuation but an opening mark means that the sentence goes on.
 - An ellipsis by itself, or ！ or ？ before a closing mark, ends a sentence only at the end of a paragraph. So 「救命！」他喊道。 is never cut in two.
 - A sample never ends inside `<ruby>`, a reference, a note, a quotation, or brackets that close in the same paragraph.
-- The marks that pair are every bracket in Unicode, “ ”, ‘ ’, « », ‹ › and every CJK quote, in their wide, narrow, small and vertical forms.
+- The marks that pair are all of Unicode's brackets and quotation marks. Like brackets, „ “, ‚ ‘ and ' ' pair only inside a paragraph. The ornaments ❝ ❞ are symbols, and count as letters.
 - A quote that starts a paragraph while one of its kind is open continues that quotation. A quote that's never closed rules out nothing, and one that was never opened is taken to start with its paragraph.
-- Straight double quotes open and close in turn, and a sample never ends just before one.
-- A ’ is an apostrophe if it's between two letters that have case, with or without accents, as in Xī’ān. No tag may come between them.
+- Straight quotes open and close in turn, and a sample never ends just before one.
+- A ’ or ' is an apostrophe if it's between two letters that have case, with or without accents, as in Xī’ān. No tag may come between them. A ' after such a letter never opens a quotation.
 - If the whole book fits, the sample still ends at its last sentence.
 
 Notes and files

@@ -28,7 +28,7 @@ const words: List<Text> = [
 ]
 
 const pauses: List<Text> = [
-  "，", "、", "；", "：", "——", "&amp;", "&apos;", "·", "︐", "︑", "﹐", "﹒", "?", "",
+  "，", "、", "；", "：", "——", "&amp;", "·", "︐", "︑", "﹐", "﹒", "?", "",
 ]
 
 const endings: List<Text> = [
@@ -50,6 +50,7 @@ const marks: List<Text> = [
   "<ruby><rt>kōng</rt></ruby>",
   "‘",
   "&quot;",
+  "&apos;",
   "\u{ff02}",
   "﹁",
   "﹂",

@@ -2,21 +2,25 @@
 import unicode
 import ./reading { Class, class_of }
 
-// Marks that come in pairs.
-pub table Pair        | is_quote: Bool {
-  double_quotes       | true
-  single_quotes       | true
-  straight_quotes     | true
-  corner_quotes       | true
-  white_corner_quotes | true
-  prime_quotes        | true
-  guillemets          | true
-  single_guillemets   | true
-  parentheses         | false
-  square_brackets     | false
-  braces              | false
-  title_marks         | false
-  other_brackets      | false
+// Marks that come in pairs. Brackets pair only inside a paragraph, and so do the quotes that are
+// often typed for something else.
+pub table Pair           | spans_paragraphs: Bool {
+  double_quotes          | true
+  single_quotes          | true
+  straight_quotes        | true
+  corner_quotes          | true
+  white_corner_quotes    | true
+  prime_quotes           | true
+  guillemets             | true
+  single_guillemets      | true
+  low_double_quotes      | false
+  low_single_quotes      | false
+  straight_single_quotes | false
+  parentheses            | false
+  square_brackets        | false
+  braces                 | false
+  title_marks            | false
+  other_brackets         | false
 }
 
 pub type Kind =
@@ -27,18 +31,21 @@ pub type Kind =
   | ellipsis
   | opener(Pair)
   | closer(Pair)
-  | straight_quote  // It looks the same at both ends of a quotation.
-  | pause           // This is any other punctuation.
+  | straight_quote(Pair)  // It looks the same at both ends of a quotation.
+  | pause                 // This is any other punctuation.
 
 pub fn kind_of(character: Char) -> Kind {
   match character {
     '。' | '｡' | '︒' => :full_stop
     '！' | '？' | '﹗' | '﹖' | '︕' | '︖' => :question_or_exclamation
     '…' | '︙' => :ellipsis
-    '"' | '\u{ff02}' => :straight_quote
-    '“' => :opener(:double_quotes)
+    '"' | '\u{ff02}' => :straight_quote(:straight_quotes)
+    '\'' | '\u{ff07}' => :straight_quote(:straight_single_quotes)
+    '„' | '⹂' => :opener(:low_double_quotes)
+    '‚' => :opener(:low_single_quotes)
+    '“' | '\u{201f}' => :opener(:double_quotes)
     '”' => :closer(:double_quotes)
-    '‘' => :opener(:single_quotes)
+    '‘' | '‛' => :opener(:single_quotes)
     '’' => :closer(:single_quotes)
     '「' | '｢' | '﹁' => :opener(:corner_quotes)
     '」' | '｣' | '﹂' => :closer(:corner_quotes)

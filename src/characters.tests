@@ -24,7 +24,7 @@ test "every mark is punctuation to Unicode, and opens or closes as it does there
       :space | :letter => not label.starts_with("P")
       :opener(_) => label is "Ps" | "Pi"
       :closer(_) => label is "Pe" | "Pf"
-      :full_stop | :question_or_exclamation | :ellipsis | :straight_quote => label == "Po"
+      :full_stop | :question_or_exclamation | :ellipsis | :straight_quote(_) => label == "Po"
       :pause => label.starts_with("P")
     }
   }

@@ -72,7 +72,7 @@ test "the samples of a jumbled book are whole, and counted right" (seed: u32) {
   check_samples(scanner.scan(source))
 }
 
-fn closes(character: Char) -> Bool { "」』”’\"\u{ff02}﹂﹄）︶".contains("{character}") }
+fn closes(character: Char) -> Bool { "」』”’'\"\u{ff02}﹂﹄）︶".contains("{character}") }
 
 test "however jumbled the book, a stop follows an ending, and no closing mark follows it" (
   seed: u32,

@@ -12,12 +12,15 @@ pub inline fn kind_in(text: [u8], at: Size, end: Size, character: Char) -> Kind 
   claim (result is :space) == (kind_of(character) is :space)
   claim (result is :letter) == (kind_of(character) is :letter)
 
-  // Unicode uses one character for the closing single quote and for the apostrophe in Xī’ān.
-  if character == '’' and ends_word(last_of(text[..at])) and has_case(character_at(text, end)) {
-    return :pause
+  // These single quotes also serve as the apostrophe in Xī’ān, and the straight one as in James'.
+  kind = kind_of(character)
+  if kind is :closer(:single_quotes) | :straight_quote(:straight_single_quotes)
+      and ends_word(last_of(text[..at])) {
+    if has_case(character_at(text, end)) { return :pause }
+    if kind is :straight_quote(pair) { return :closer(pair) }
   }
 
-  kind_of(character)
+  kind
 }
 
 // The letters of alphabets do, and Han characters don't.

@@ -292,7 +292,10 @@ fn Scanner.read_character(edit self, text: [u8], at: Size) -> Size {
     @may_stop(text, end)
   }
 
-  if @outline.context.is_prose() { @sentences.add(kind, at, @stop_at(end)) }
+  if @outline.context.is_prose() {
+    @sentences.add(@sentences.meaning_of(kind), at, @stop_at(end))
+  }
+
   end
 }
 

@@ -47,7 +47,7 @@ pub type Sentences {
 // A closing mark reaches back no further than its paragraph, or a quote that's open.
 pub spec fn Sentences.is_firm(self, at: Int) -> Bool {
   at <= @paragraph_at and every pair: Pair {
-    if pair.is_quote {
+    if pair.spans_paragraphs {
       every opener in @openers[Int(pair)] { at <= opener }
     }
   }
@@ -88,13 +88,29 @@ pub spec fn Sentences.follows(self, earlier: Sentences, place: Stop?, mark: Int)
 
 pub fn Sentences.new() -> Sentences { Sentences { openers: Pair.all.map(_ => List<Size>()) } }
 
+// Returns what a mark means after the text so far. A low quote is closed by a high one that faces
+// either way, as in „Sein“ and „byt”.
+pub fn Sentences.meaning_of(self, kind: Kind) -> Kind {
+  low: Pair = match kind {
+    :opener(:double_quotes) | :closer(:double_quotes) => :low_double_quotes
+    :opener(:single_quotes) | :closer(:single_quotes) => :low_single_quotes
+    else => return kind
+  }
+
+  if @is_open(low) { :closer(low) } else { kind }
+}
+
+fn Sentences.is_open(self, pair: Pair) -> Bool {
+  @openers[Int(pair)].last() is some(opener) and (pair.spans_paragraphs or opener >= @paragraph_at)
+}
+
 // `after` is the place just after the character, or none if no sample may end there.
 pub fn Sentences.add(edit self, kind: Kind, at: Size, after: Stop?) {
   proved require @has_no_mark_after(at), @may_reach(after)
   claim @follows(old self, after, at)
 
   // A closing quote leaves no stop inside its quotation, and a sentence that has ended takes it in.
-  claim if kind is :closer(pair) and pair.is_quote {
+  claim if kind is :closer(pair) and pair.spans_paragraphs {
     start = (old @openers)[Int(pair)].last() else old @paragraph_at
     @stops.all(stop => stop.at <= start) and (@ending is :unfinished or @candidate == after)
   }
@@ -108,7 +124,7 @@ pub fn Sentences.add(edit self, kind: Kind, at: Size, after: Stop?) {
     :ellipsis => @advance(if @ending is :unfinished { :doubtful } else { @ending })
     :opener(pair) => @open(pair, at)
     :closer(pair) => @close(pair)
-    :straight_quote => @add_straight_quote(at)
+    :straight_quote(pair) => @add_straight_quote(pair, at)
   }
 
   @extend_to(after)
@@ -158,7 +174,9 @@ pub fn Sentences.firm_stops(self) -> [Stop] {
 
   var end = @paragraph_at
   for pair in Pair.all {
-    if pair.is_quote and @openers[Int(pair)].first() is some(opener) { end = min(end, opener) }
+    if pair.spans_paragraphs and @openers[Int(pair)].first() is some(opener) {
+      end = min(end, opener)
+    }
   }
 
   @stops[..@stops.partition_point(stop => stop.at <= end)]
@@ -218,7 +236,7 @@ fn Sentences.open(edit self, pair: Pair, at: Size) {
 // A quotation of several paragraphs repeats its opener in each, and is closed only once.
 fn Sentences.continues_quotation(self, pair: Pair) -> Bool {
   opener = @openers[Int(pair)].last() else return false
-  pair.is_quote and @has_only_openers and opener < @paragraph_at
+  pair.spans_paragraphs and @has_only_openers and opener < @paragraph_at
 }
 
 // The stops inside a pair are withdrawn here, and not refused as they come, so that an opener which
@@ -227,7 +245,7 @@ fn Sentences.close(edit self, pair: Pair) {
   claim @follows(old self, none, 0)
 
   opener = @openers[Int(pair)].pop()
-  if pair.is_quote {
+  if pair.spans_paragraphs {
     @withdraw_stops_after(opener else @paragraph_at)
   } else if opener is some(at) and at >= @paragraph_at {
     @withdraw_stops_after(at)
@@ -237,16 +255,16 @@ fn Sentences.close(edit self, pair: Pair) {
   @advance(if @ending is :question_or_exclamation { :doubtful } else { @ending })
 }
 
-fn Sentences.add_straight_quote(edit self, at: Size) {
+fn Sentences.add_straight_quote(edit self, pair: Pair, at: Size) {
   proved require @has_no_mark_after(at)
   claim @follows(old self, none, at)
 
-  if @openers[Int(Pair.straight_quotes)].is_empty() or @continues_quotation(:straight_quotes) {
+  if not @is_open(pair) or @continues_quotation(pair) {
     // One missing mark makes every later closer look like an opener, so don't stop just before one.
     @ending = :unfinished
-    @open(:straight_quotes, at)
+    @open(pair, at)
   } else {
-    @close(:straight_quotes)
+    @close(pair)
   }
 }
 

@@ -130,11 +130,13 @@ test "straight quotes take turns to open and close" {
 
 test "straight single quotes keep their sentences" {
   expect_stops("<p>一。|他说：'二。三。'|四。|</p>")
+  expect_stops("<p>James'的。|他说：'二。三。'|</p><p>'90年代。|</p><p>四。|在'90年代。|</p>")
 }
 
 test "a German quotation keeps its sentences, and its closing mark opens nothing" {
   expect_stops("<p>一。|„二。三。“|四。|</p>")
   expect_stops("<p>说„Dasein“一词。|</p><p>二。|</p><p>“三。”|</p>")
+  expect_stops("<p>“一。„二。“三。”|四‚五。|</p><p>六。|‘七。八。’|</p>")
 }
 
 // A _ stands for what's quoted.
