@@ -128,6 +128,11 @@ test "straight quotes take turns to open and close" {
   expect_stops(`<p>""一。|他说："二。三。"|</p>`)
 }
 
+test "a mark for inches or seconds opens no quotation" {
+  expect_stops(`<p>12"唱片。|</p><p>二。|</p><p>他说："三。四。"|五。|</p>`)
+  expect_stops(`<p>12"唱片。|</p><p>“二。”|</p><p>北纬39°54'20"。|</p>`)
+}
+
 test "straight single quotes keep their sentences" {
   expect_stops("<p>一。|他说：'二。三。'|四。|</p>")
   expect_stops("<p>James'的。|他说：'二。三。'|</p><p>'90年代。|</p><p>四。|在'90年代。|</p>")
