@@ -2,13 +2,16 @@ import random { Rng }
 import unicode
 import ./scanner
 
-// Removes each | from the content, and expects a stop at exactly the places where one was.
-fn expect_stops(marked: Str) {
+// Removes each | from the content, and puts one at each stop.
+fn with_stops(marked: Str) -> Text {
   var source = "<book>{marked.replace("|", "")}</book>"
   stops = scanner.scan(source).stops.map(stop => stop.at)
   for at in reverse stops { source.insert(at, "|") }
-  expect source == "<book>{marked}</book>"
+  source.trim_prefix("<book>").trim_suffix("</book>")
 }
+
+// Expects a stop at exactly the places that have a |.
+fn expect_stops(marked: Str) { expect with_stops(marked) == marked }
 
 test "a sentence ends at its last full-width ending" {
   expect_stops("一。|二！|三？！| 四，五；六")
@@ -188,6 +191,43 @@ test "any quotation is kept whole, and costs no stop outside it" (seed: u32) {
   }
 
   expect_stops("<p>{marked}</p>")
+}
+
+const measurements: List<Text> = [`12"`, `3½"`, "５\u{ff02}", "6'", `5'10"`, `39°54'20.5"N`]
+
+test "a measurement puts no stop in a quotation, and costs none outside its paragraph" (seed: u32) {
+  var rng = random.new(seed), paragraphs = List<Text>()
+  for _ in 0..6 {
+    var marked = ""
+    for _ in 0..rng.below(5) {
+      quotation = rng.choice([`"_"`, "'_'", "“_”"]) else panic("it isn't empty")
+      marked.add(match rng.below(6) {
+        0 => "长{spelled(edit rng, measurements[rng.below(measurements.size)])}的。|"
+        1 => "在2020{quotation.replace("_", "一。二。")}|"
+        2 => "说{quotation.replace("_", "一。共20")}个。|"
+        else => "说{quotation.replace("_", "一。二。")}|"
+      })
+    }
+
+    paragraphs.push("<p>{marked}三。|</p>")
+  }
+
+  for i, found in with_stops(paragraphs.join("\n")).lines() {
+    marked = paragraphs[i]
+    if not (marked.contains("长") or marked.contains("2020")) { expect found == marked }
+    expect found.ends_with("三。|</p>") and offsets(marked).has_all(offsets(found))
+  }
+}
+
+// Returns where each | is, in the text without them.
+fn offsets(marked: Str) -> Set<Int> {
+  var found = Set<Int>(), at = 0
+  for piece in marked.split('|') {
+    at += piece.size
+    found.add(at)
+  }
+
+  found
 }
 
 test "a sentence keeps the note references that follow it" {
