@@ -31,6 +31,7 @@ Where a sample may end
 - The marks that pair are all of Unicode's brackets and quotation marks. Like brackets, „ “, ‚ ‘ and ' ' pair only inside a paragraph. The ornaments ❝ ❞ are symbols, and count as letters.
 - A quote that starts a paragraph while one of its kind is open continues that quotation. A quote that's never closed rules out nothing, and one that was never opened is taken to start with its paragraph.
 - Straight quotes open and close in turn, and a sample never ends just before one.
+- A straight quote after a number, as in 12", may be a unit. Unless it closes a quotation, a sample doesn't end between it and the paragraph's last straight quote.
 - A ’ or ' is an apostrophe if it's between two letters that have case, with or without accents, as in Xī’ān. No tag may come between them. A ' after such a letter never opens a quotation.
 - If the whole book fits, the sample still ends at its last sentence.
 

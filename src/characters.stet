@@ -16,6 +16,7 @@ pub table Pair           | spans_paragraphs: Bool {
   low_double_quotes      | false
   low_single_quotes      | false
   straight_single_quotes | false
+  units_or_quotes        | false
   parentheses            | false
   square_brackets        | false
   braces                 | false
@@ -32,6 +33,7 @@ pub type Kind =
   | opener(Pair)
   | closer(Pair)
   | straight_quote(Pair)  // It looks the same at both ends of a quotation.
+  | unit_or_quote(Pair)   // This is a straight quote after a number, as in 12".
   | pause                 // This is any other punctuation.
 
 pub fn kind_of(character: Char) -> Kind {

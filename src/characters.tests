@@ -25,6 +25,7 @@ test "every mark is punctuation to Unicode, and opens or closes as it does there
       :opener(_) => label is "Ps" | "Pi"
       :closer(_) => label is "Pe" | "Pf"
       :full_stop | :question_or_exclamation | :ellipsis | :straight_quote(_) => label == "Po"
+      :unit_or_quote(_) => false
       :pause => label.starts_with("P")
     }
   }

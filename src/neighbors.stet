@@ -20,7 +20,15 @@ pub inline fn kind_in(text: [u8], at: Size, end: Size, character: Char) -> Kind 
     if kind is :straight_quote(pair) { return :closer(pair) }
   }
 
+  if kind is :straight_quote(pair) and is_number(last_of(text[..at])) {
+    return :unit_or_quote(pair)
+  }
+
   kind
+}
+
+fn is_number(neighbor: Char?) -> Bool {
+  neighbor is some(digit) and unicode.category(digit) is :decimal_number | :other_number
 }
 
 // The letters of alphabets do, and Han characters don't.

@@ -124,7 +124,8 @@ pub fn Sentences.add(edit self, kind: Kind, at: Size, after: Stop?) {
     :ellipsis => @advance(if @ending is :unfinished { :doubtful } else { @ending })
     :opener(pair) => @open(pair, at)
     :closer(pair) => @close(pair)
-    :straight_quote(pair) => @add_straight_quote(pair, at)
+    :straight_quote(pair) => @add_straight_quote(pair, at, opens: pair)
+    :unit_or_quote(pair) => @add_straight_quote(pair, at, opens: :units_or_quotes)
   }
 
   @extend_to(after)
@@ -255,16 +256,20 @@ fn Sentences.close(edit self, pair: Pair) {
   @advance(if @ending is :question_or_exclamation { :doubtful } else { @ending })
 }
 
-fn Sentences.add_straight_quote(edit self, pair: Pair, at: Size) {
+fn Sentences.add_straight_quote(edit self, pair: Pair, at: Size, opens: Pair) {
   proved require @has_no_mark_after(at)
   claim @follows(old self, none, at)
 
-  if not @is_open(pair) or @continues_quotation(pair) {
+  if @is_open(pair) and not @continues_quotation(pair) {
+    @close(pair)
+  } else if @is_open(:units_or_quotes) {
+    // The marks in the rest of this paragraph could pair either way, so each both closes and opens.
+    @close(:units_or_quotes)
+    @openers[Int(Pair.units_or_quotes)].push(at)
+  } else {
     // One missing mark makes every later closer look like an opener, so don't stop just before one.
     @ending = :unfinished
-    @open(pair, at)
-  } else {
-    @close(pair)
+    @open(opens, at)
   }
 }
 
