@@ -72,7 +72,7 @@ Proved, for a whole book and for an excerpt:
 | A sample is the scanned text up to a stop, unchanged but for the unneeded notes. Only end tags, later notes that it needs and line breaks are added | That an excerpt's text is the file's, with the right far notes, is only tested |
 | The needed notes leave none of the sample's references dangling, and none of them could be left out | This is about the references and ids that the scan recorded. Reading those from the tags is only tested |
 | No stop is inside a character, a tag, a ruby, a note or a reference. So no character loses its guide | That stops are the ends of sentences, and that none is missed, is only tested |
-| A closing quote such as 」 withdraws every stop since the opener that it's paired with | The pairing, straight quotes and brackets are only tested |
+| A closing quote or bracket, such as 」 or ）, withdraws every stop since the opener that it's paired with | Which marks open, close and pair is only tested, as are straight quotes |
 | Of the stops that the scan found, each store gets the latest that fits. A run is refused for lack of room only if some store has none | |
 | An excerpt goes on to the root's end tag, or to a stop that's over every limit and that no later text can withdraw. Scanning further would keep the stops that fit, and add no other | That a scan in windows finds the same stops as a scan of the whole is only tested |
 | No bytes can crash the scan, the fetching of far notes or the putting together of a sample | That the check on all cores can't crash is only tested, as is that these all finish |

@@ -115,6 +115,13 @@ pub fn Sentences.add(edit self, kind: Kind, at: Size, after: Stop?) {
     @stops.all(stop => stop.at <= start) and (@ending is :unfinished or @candidate == after)
   }
 
+  // So does a bracket, or any other mark whose opener is in this paragraph.
+  claim if kind is :closer(pair)
+      and (old @openers)[Int(pair)].last() is some(start)
+      and start >= old @paragraph_at {
+    @stops.all(stop => stop.at <= start) and (@ending is :unfinished or @candidate == after)
+  }
+
   match kind {
     :space => return
     :letter => @add_letter()
