@@ -1,10 +1,16 @@
 # Notes
 
 ## Open questions
-- **Which markup do the books use?** SPEC.md says only "tagged". I chose XML with HTML's `<p>` and `<ruby>`, and `<note id>` and `<noteref to>` for notes. EPUB's `epub:type="noteref"` links are not seen as references, so such a book has to be converted first.
+- **Which markup do the books use?** SPEC.md says only "tagged". I chose XML with HTML's `<p>` and `<ruby>`, and `<note id>` and `<noteref to>` for notes. EPUB's `epub:type="noteref"` links are not seen as references, so such a book has to be converted first. If it isn't, it's cut with no warning, and its samples have links to notes that they lack. Only `<p>` makes a paragraph, so a speech that repeats its opener after each `<br/>` or in each `<div>` may be cut between them.
 - **What is a limit measured in?** I chose characters (Unicode code points), with white space never counted. No store can ask for a percentage, or for bytes.
 - **Does a store that doesn't count notes or guides still get them?** I assumed so: a policy changes the count, and never the text.
 - **May a sample end between two sentences of one quotation?** I assumed not, since that parts the first from its closing quote. A long speech can therefore leave a sample well short of its limit.
+- **Should a book with an unpaired quote be refused, or get a warning?** Today it's cut with neither, and the mark pairs with whatever comes, however far away:
+  - After a missing ”, no sample ends until the next paragraph that starts with “ has closed its quotation. Samples can be chapters short. So can they between two quotations written »like this«, or between Xi‘an and James’.
+  - A missing straight quote, or a 12" inside a straight quotation, turns the later ones inside out, and a sample may end in the middle of one.
+  - If a closer is typed as an opener, as in “好。“, or is the ornament ❞, a sample may end just before it.
+  - The marks in James’, 1990’s and 12” are taken for closing quotes, so no sample ends earlier in that paragraph.
+- **Do the books declare namespaces below the root?** I assumed not. A note that's moved to a sample's end leaves behind any `xmlns` or `xml:lang` of the elements around it, and a store's parser may refuse a prefix that's then undeclared.
 
 ## Rules that must always hold
 1. No sample is over its store's limit, with the notes that it brings along.
@@ -29,7 +35,7 @@ Where a sample may end
 - An ellipsis by itself, or ！ or ？ before a closing mark, ends a sentence only at the end of a paragraph. So 「救命！」他喊道。 is never cut in two.
 - A sample never ends inside `<ruby>`, a reference, a note, a quotation, or brackets that close in the same paragraph.
 - The marks that pair are all of Unicode's brackets and quotation marks. Like brackets, „ “, ‚ ‘ and ' ' pair only inside a paragraph. The ornaments ❝ ❞ are symbols, and count as letters.
-- A quote that starts a paragraph while one of its kind is open continues that quotation. A quote that's never closed rules out nothing, and one that was never opened is taken to start with its paragraph.
+- A quote that starts a paragraph while one of its kind is open continues that quotation. A quote that nothing later closes rules out nothing, and one that was never opened is taken to start with its paragraph.
 - Straight quotes open and close in turn, and a sample never ends just before one.
 - A straight quote after a number, as in 12", may be a unit. Unless it closes a quotation, a sample doesn't end between it and the paragraph's last straight quote.
 - A ’ or ' is an apostrophe if it's between two letters that have case, with or without accents, as in Xī’ān. No tag may come between them. A ' after such a letter never opens a quotation.
@@ -38,7 +44,7 @@ Where a sample may end
 Notes and files
 - A needed note stays in place if it's before the cut. Later ones go at the end of the root element, in the book's order. A note also needs the notes that it refers to.
 - The whole book is checked, even past the last cut. Broken nesting, a repeated note id or a reference to no note is refused, with its line and column. It isn't a full XML validator.
-- CDATA, DTD declarations and named entities beyond XML's five are refused. Names and ids are compared as they're written, with no namespaces.
+- CDATA, DTD declarations and named entities beyond XML's five are refused, but an attribute's value is copied without a look at its entities. Names and ids are compared as they're written, with no namespaces.
 - A store's name is made of letters, digits, - and _, and no two may differ only in case.
 - Each sample replaces OUT/NAME.xml whole. If saving fails partway, the stores after it keep their old samples. Other files in OUT are left alone.
 - Hidden drafts may appear in OUT while a long book is still being checked. If it's refused they're removed, and so is OUT if this run made it. A run that's killed may leave them.

@@ -75,7 +75,7 @@ Proved, for a whole book and for an excerpt:
 | A closing quote or bracket, such as 」 or ）, withdraws every stop since the opener that it's paired with | Which marks open, close and pair is only tested, as are straight quotes |
 | Of the stops that the scan found, each store gets the latest that fits. A run is refused for lack of room only if some store has none | |
 | An excerpt goes on to the root's end tag, or to a stop that's over every limit and that no later text can withdraw. Scanning further would keep the stops that fit, and add no other | That a scan in windows finds the same stops as a scan of the whole is only tested |
-| No bytes can crash the scan, the fetching of far notes or the putting together of a sample | That the check on all cores can't crash is only tested, as is that these all finish |
+| No bytes can crash the scan, the fetching of far notes or the putting together of a sample | That the check on all cores and its index of notes can't crash is only tested, as is that these all finish |
 
 The tests cover the rest:
 - Generated books are cut at every stop, and read by a second plain reader that shares no code with the program. Large ones are read by Python's XML parser.
