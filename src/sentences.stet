@@ -251,6 +251,10 @@ fn Sentences.continues_quotation(self, pair: Pair) -> Bool {
 // is never closed doesn't rule out the rest of the book.
 fn Sentences.close(edit self, pair: Pair) {
   claim @follows(old self, none, 0)
+  claim if pair.spans_paragraphs or (old self).is_open(pair) {
+    start = (old @openers)[Int(pair)].last() else old @paragraph_at
+    @stops.all(stop => stop.at <= start)
+  }
 
   opener = @openers[Int(pair)].pop()
   if pair.spans_paragraphs {
