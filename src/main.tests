@@ -64,6 +64,25 @@ test "a bad input is named" with scenarios {
   })
 }
 
+// Each paragraph has a line of its own, from line 2.
+fn book_with(paragraphs: [Str]) -> Text {
+  "<book>\n{paragraphs.map(text => "<p>{text}</p>\n").join("")}</book>\n"
+}
+
+fn run_on(book: Str) -> CommandResult {
+  write_file("book.xml", book)
+  run_command("book.xml stores.json out")
+}
+
+const heading = "store\tcount\tlimit\n"
+
+test "a sentence keeps its closing ornament, which always counts" with scenarios {
+  with_stores([store("a", 5, true), store("b", 6, true), store("c", 4, false)], () => {
+    expect run_on(book_with(["序。", "\u{275d}好。\u{275e}他说。"]))
+      == CommandResult { stdout: "{heading}a\t2\t5\nb\t6\t6\nc\t4\t4\n" }
+  })
+}
+
 // This is long enough that only its start is scanned.
 fn long_book(ending: Str, paragraphs: Size = 150) -> Text {
   filler = "<p>{"书".repeat(1000)}。</p>".repeat(paragraphs)
