@@ -59,6 +59,8 @@ const marks: List<Text> = [
   "︵",
   "︶",
   "︙",
+  "\u{275d}",
+  "\u{275e}",
 ]
 
 const enclosures: List<Text> = [
@@ -74,6 +76,8 @@ const enclosures: List<Text> = [
   "︵_︶",
   "︽_︾",
   "【_】",
+  "\u{275d}_\u{275e}",
+  "\u{275b}_\u{275c}",
 ]
 
 fn pick(edit rng: Rng, choices: [Text]) -> Text { choices[rng.below(choices.size)] }

@@ -28,7 +28,7 @@ fn checked_counts(book: Book, stop: Stop, all_notes: [Text]) -> List<Int> {
   expect not start.open.any(name => name is "ruby" | "note" | "noteref")
   expect sample.body().strip_prefix(start.body()) is some(added)
     and added == "\n".repeat(added.size)
-  expect not "」』”’\"\u{ff02}﹂﹄｣\u{301e}»".chars.any(
+  expect not "」』”’\"\u{ff02}﹂﹄｣\u{301e}»\u{275e}\u{275c}".chars.any(
     closer => book.text[stop.at..].starts_with("{closer}")
   )
 
@@ -72,7 +72,7 @@ test "the samples of a jumbled book are whole, and counted right" (seed: u32) {
   check_samples(scanner.scan(source))
 }
 
-fn closes(character: Char) -> Bool { "」』”’'\"\u{ff02}﹂﹄）︶".contains("{character}") }
+fn closes(character: Char) -> Bool { "」』”’'\"\u{ff02}﹂﹄）︶\u{275e}".contains("{character}") }
 
 test "however jumbled the book, a stop follows an ending, and no closing mark follows it" (
   seed: u32,

@@ -171,6 +171,8 @@ const quotations: List<Text> = [
   "\u{301d}_\u{301f}",
   "\u{ff02}_\u{ff02}",
   "\u{ff07}_\u{ff07}",
+  "\u{275d}_\u{275e}",
+  "\u{275b}_\u{275c}",
 ]
 
 test "those quotations use every quotation mark in Unicode" {
@@ -191,6 +193,28 @@ test "any quotation is kept whole, and costs no stop outside it" (seed: u32) {
   }
 
   expect_stops("<p>{marked}</p>")
+}
+
+// Each of these is of a kind of its own, and may span paragraphs.
+const long_quotations: List<Text> = [
+  "“_”",
+  "‘_’",
+  "「_」",
+  "『_』",
+  "\u{301d}_\u{301e}",
+  "«_»",
+  "‹_›",
+  "\u{275d}_\u{275e}",
+  "\u{275b}_\u{275c}",
+]
+
+test "a quotation runs over paragraphs to its own closer, and no other kind's" {
+  quotation = each(long_quotations)
+  for other in long_quotations {
+    if other == quotation { continue }
+    closer = other.cut('_').1 else panic("each has a _")
+    expect_stops("<p>一。|{quotation.replace("_", "二。{closer}三。</p><p>四。")}|五。|</p>")
+  }
 }
 
 const measurements: List<Text> = [`12"`, `3½"`, "５\u{ff02}", "6'", `5'10"`, `39°54'20.5"N`]
