@@ -13,6 +13,8 @@ pub table Pair           | spans_paragraphs: Bool {
   prime_quotes           | true
   guillemets             | true
   single_guillemets      | true
+  double_ornaments       | true
+  single_ornaments       | true
   low_double_quotes      | false
   low_single_quotes      | false
   straight_single_quotes | false
@@ -59,6 +61,10 @@ pub fn kind_of(character: Char) -> Kind {
     '»' => :closer(:guillemets)
     '‹' => :opener(:single_guillemets)
     '›' => :closer(:single_guillemets)
+    '\u{275d}' => :opener(:double_ornaments)
+    '\u{275e}' => :closer(:double_ornaments)
+    '\u{275b}' => :opener(:single_ornaments)
+    '\u{275c}' => :closer(:single_ornaments)
     '（' | '(' | '︵' | '﹙' | '｟' | '⦅' => :opener(:parentheses)
     '）' | ')' | '︶' | '﹚' | '｠' | '⦆' => :closer(:parentheses)
     '【' | '〖' | '〔' | '〘' | '〚' | '［' | '[' => :opener(:square_brackets)
@@ -79,13 +85,17 @@ pub fn kind_of(character: Char) -> Kind {
   }
 }
 
-fn is_counted_right(character: Char) -> Bool {
-  class_of(character) == match kind_of(character) {
-    :space => Class.nothing
-    :letter => Class.letter
-    else => Class.punctuation
+// Returns how a character counts. The ornaments pair as quotes do, but are symbols.
+pub inline fn Kind.class(self) -> Class {
+  match self {
+    :space => :nothing
+    :letter => :letter
+    :opener(pair) | :closer(pair) if pair is :double_ornaments | :single_ornaments => :letter
+    else => :punctuation
   }
 }
+
+fn is_counted_right(character: Char) -> Bool { kind_of(character).class() == class_of(character) }
 
 fn are_counted_right(end: Int) -> Bool {
   every code in 0..end { Char.of(u32(code)).map(is_counted_right) else true }
@@ -96,8 +106,7 @@ const marks_are_punctuation = are_counted_right(0x1_0000)
 
 // A character's kind counts it as Unicode would.
 pub proof fn kind_is_counted_right(character: Char) {
-  claim (kind_of(character) is :space) == (class_of(character) is :nothing)
-  claim (kind_of(character) is :letter) == (class_of(character) is :letter)
+  claim kind_of(character).class() == class_of(character)
 
   prove marks_are_punctuation
   prove are_counted_right(0x1_0000)

@@ -9,8 +9,7 @@ pub inline fn kind_in(text: [u8], at: Size, end: Size, character: Char) -> Kind 
   claim never panics
 
   // Its neighbors never change how a character counts.
-  claim (result is :space) == (kind_of(character) is :space)
-  claim (result is :letter) == (kind_of(character) is :letter)
+  claim result.class() == kind_of(character).class()
 
   // These single quotes also serve as the apostrophe in Xī’ān, and the straight one as in James'.
   kind = kind_of(character)

@@ -285,7 +285,7 @@ fn Scanner.read_character(edit self, text: [u8], at: Size) -> Size {
 
   (character, end) = decode(text, at)
   kind = neighbors.kind_in(text, at, end, character)
-  @count(Int(kind is :letter), Int(kind is not :letter | :space))
+  @count(Int(kind.class() is :letter), Int(kind.class() is :punctuation))
   proof {
     characters.kind_is_counted_right(character)
     @has_passed(old self, text, at, end)

@@ -213,7 +213,7 @@ test "a quotation runs over paragraphs to its own closer, and no other kind's" {
   for other in long_quotations {
     if other == quotation { continue }
     closer = other.cut('_').1 else panic("each has a _")
-    expect_stops("<p>一。|{quotation.replace("_", "二。{closer}三。</p><p>四。")}|五。|</p>")
+    expect_stops("<p>一。|</p><p>{quotation.replace("_", "二。{closer}三。</p><p>四。")}|五。|</p>")
   }
 }
 
