@@ -110,6 +110,10 @@ test "a missing quote costs no more than its paragraph" {
   expect_stops("<p>一。|</p><p>二。三。」|四。|</p>")
 }
 
+test "a sentence keeps a closing quote that's typed as an opener" {
+  expect_stops("<p>序。|</p><p>“好。“他说。|</p>")
+}
+
 test "brackets pair only inside a paragraph" {
   expect_stops("一。|（二。三。）|1）四。|2）五。|")
   expect_stops("<p>:(一。|</p><p>1)二。|</p>")
