@@ -199,6 +199,21 @@ test "any quotation is kept whole, and costs no stop outside it" (seed: u32) {
   expect_stops("<p>{marked}</p>")
 }
 
+test "no stop is just before an opening quote while a quotation of its kind is open" {
+  (opener, closer) = each(quotations).cut('_')
+  if closer == opener { return }  // A second straight quote closes the first.
+  for ending in ["。", "？！", "。…… ", "。<noteref to='a'/>", "<ruby>了。<rt>le</rt></ruby>"] {
+    for speech in ["{opener}好{ending}{opener}", "{opener}好{ending}<i>{opener}</i>"] {
+      expect_stops("<p>一。|说{speech}他说。|</p><note id='a'/>")
+    }
+  }
+}
+
+test "a stop may be just before a bracket, or a quote of a kind that isn't open" {
+  expect_stops("<p>（一。|（二。|“三。|‘四。|</p>")
+  expect_stops("<p>“一。”|“二。”|„三。|</p><p>四。|„五。“|</p>")
+}
+
 // Each of these is of a kind of its own, and may span paragraphs.
 const long_quotations: List<Text> = [
   "“_”",
@@ -219,6 +234,11 @@ test "a quotation runs over paragraphs to its own closer, and no other kind's" {
     closer = other.cut('_').1 else panic("each has a _")
     expect_stops("<p>一。|</p><p>{quotation.replace("_", "二。{closer}三。</p><p>四。")}|五。|</p>")
   }
+}
+
+test "a quotation from an earlier paragraph rules out the stop before its opener, but not at a break" {
+  opener = each(long_quotations).cut('_').0
+  expect_stops("<p>{opener}一。|</p><p>{opener}二。{opener}他说。|</p>")
 }
 
 const measurements: List<Text> = [`12"`, `3½"`, "５\u{ff02}", "6'", `5'10"`, `39°54'20.5"N`]
