@@ -4,26 +4,26 @@ import ./reading { Class, class_of }
 
 // Marks that come in pairs. Brackets pair only inside a paragraph, and so do the quotes that are
 // often typed for something else.
-pub table Pair           | spans_paragraphs: Bool {
-  double_quotes          | true
-  single_quotes          | true
-  straight_quotes        | true
-  corner_quotes          | true
-  white_corner_quotes    | true
-  prime_quotes           | true
-  guillemets             | true
-  single_guillemets      | true
-  double_ornaments       | true
-  single_ornaments       | true
-  low_double_quotes      | false
-  low_single_quotes      | false
-  straight_single_quotes | false
-  units_or_quotes        | false
-  parentheses            | false
-  square_brackets        | false
-  braces                 | false
-  title_marks            | false
-  other_brackets         | false
+pub table Pair           | spans_paragraphs: Bool | is_quote: Bool {
+  double_quotes          | true                   | true
+  single_quotes          | true                   | true
+  straight_quotes        | true                   | true
+  corner_quotes          | true                   | true
+  white_corner_quotes    | true                   | true
+  prime_quotes           | true                   | true
+  guillemets             | true                   | true
+  single_guillemets      | true                   | true
+  double_ornaments       | true                   | true
+  single_ornaments       | true                   | true
+  low_double_quotes      | false                  | true
+  low_single_quotes      | false                  | true
+  straight_single_quotes | false                  | true
+  units_or_quotes        | false                  | true
+  parentheses            | false                  | false
+  square_brackets        | false                  | false
+  braces                 | false                  | false
+  title_marks            | false                  | false
+  other_brackets         | false                  | false
 }
 
 pub type Kind =

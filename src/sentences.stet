@@ -122,6 +122,11 @@ pub fn Sentences.add(edit self, kind: Kind, at: Size, after: Stop?) {
     @stops.all(stop => stop.at <= start) and (@ending is :unfinished or @candidate == after)
   }
 
+  // No sentence stops just before an opening quote while one of its kind is open.
+  claim if kind is :opener(pair) and pair.is_quote and (old self).is_open(pair) {
+    @stops == old @stops and @ending is :unfinished
+  }
+
   match kind {
     :space => return
     :letter => @add_letter()
@@ -237,6 +242,8 @@ fn Sentences.open(edit self, pair: Pair, at: Size) {
   proved require @has_no_mark_after(at)
   claim @follows(old self, none, at)
 
+  // This may be a closing quote that was typed the wrong way round, so don't stop just before it.
+  if pair.is_quote and @is_open(pair) { @ending = :unfinished }
   @begin_text()
   if not @continues_quotation(pair) { @openers[Int(pair)].push(at) }
 }

@@ -120,4 +120,4 @@ chain = "".join(f"<note id='{i}'><noteref to='{(i + 1) % 100_000}'/></note>" for
 check("一。<noteref to='0'/>" * 100 + chain, limit=50, longest_step=2)
 
 # Marks without partners mustn't take quadratic time.
-check("<p>" + "「一。" * 500_000 + "</p><p>" + "二。”" * 500_000 + "</p>", limit=50, longest_step=3)
+check("<p>" + "一「。" * 500_000 + "</p><p>" + "二。”" * 500_000 + "</p>", limit=50, longest_step=3)
