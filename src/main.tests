@@ -83,6 +83,13 @@ test "a sentence keeps its closing ornament, which always counts" with scenarios
   })
 }
 
+test "a measurement inside a straight quotation puts no cut there" with scenarios {
+  with_stores([store("a", 12, true), store("b", 19, true), store("c", 23, true)], () => {
+    expect run_on(book_with(["序。", `"这是12"的唱片。很好。"他说。`, `"好。"`]))
+      == CommandResult { stdout: "{heading}a\t2\t12\nb\t2\t19\nc\t23\t23\n" }
+  })
+}
+
 // This is long enough that only its start is scanned.
 fn long_book(ending: Str, paragraphs: Size = 150) -> Text {
   filler = "<p>{"书".repeat(1000)}。</p>".repeat(paragraphs)
