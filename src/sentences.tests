@@ -267,6 +267,29 @@ test "a measurement puts no stop in a quotation, and costs none outside its para
   }
 }
 
+// Returns some sentences with this many straight double quotes, in any of their forms.
+fn with_straight_quotes(edit rng: Rng, count: Size, starts_inside: Bool) -> Text {
+  var text = ""
+  for i in 0..count {
+    is_closer = starts_inside == (i % 2 == 0)
+    text.add(if is_closer { ["好。", "长12", "好"][rng.below(3)] } else { "说" })
+    text.add(spelled(edit rng, [`"`, "\u{ff02}"][rng.below(2)]))
+    text.add(["二。", "二。三……", "二“三。”", "<i>二。</i>三"][rng.below(4)])
+  }
+
+  text
+}
+
+test "a paragraph that ends inside a straight quotation has no stop after its first such quote" (
+  seed: u32,
+) {
+  var rng = random.new(seed)
+  first = with_straight_quotes(edit rng, 1 + 2 * rng.below(3), starts_inside: false)
+  second = with_straight_quotes(edit rng, 2 * rng.below(3), starts_inside: true)
+  expect_stops(`<p>"零。"|</p><p>一。|说'一。'|` + first + "</p><p>四。|{second}</p>")
+  expect_stops(`<p>一。|` + first + `</p><p>"四。"|五。|说"六。"|</p>`)
+}
+
 // Returns where each | is, in the text without them.
 fn offsets(marked: Str) -> Set<Int> {
   var found = Set<Int>(), at = 0
