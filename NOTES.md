@@ -7,7 +7,7 @@
 - **May a sample end between two sentences of one quotation?** I assumed not, since that parts the first from its closing quote. A long speech can therefore leave a sample well short of its limit.
 - **Should a book with an unpaired quote be refused, or get a warning?** Today it's cut with neither, and the mark pairs with whatever comes, however far away:
   - After a missing ”, no sample ends until the next paragraph that starts with “ has closed its quotation. Samples can be chapters short. So can they between two quotations written »like this«, or between Xi‘an and James’.
-  - A missing straight quote, or a 12" inside a straight quotation, turns the later ones inside out, and a sample may end in the middle of one.
+  - A missing straight quote turns the later ones inside out, and a sample may end in the middle of one.
   - The marks in James’, 1990’s and 12” are taken for closing quotes, so no sample ends earlier in that paragraph.
 - **Do the books declare namespaces below the root?** I assumed not. A note that's moved to a sample's end leaves behind any `xmlns` or `xml:lang` of the elements around it, and a store's parser may refuse a prefix that's then undeclared.
 
@@ -36,7 +36,7 @@ Where a sample may end
 - The marks that pair are all of Unicode's brackets and quotation marks. Like brackets, „ “, ‚ ‘ and ' ' pair only inside a paragraph. The ornaments ❝ ❞ and ❛ ❜ pair as 「 」 do, each as its own kind, but they're symbols and always count.
 - A quote that starts a paragraph while one of its kind is open continues that quotation. A quote that nothing later closes rules out nothing, and one that was never opened is taken to start with its paragraph.
 - A sample never ends in mid-paragraph just before an opening quote while a quotation of that kind is open, as in “好。“他说。
-- Straight quotes open and close in turn, and a sample never ends just before one.
+- Straight quotes open and close in turn, and a sample never ends just before one. If a paragraph ends inside a straight double quotation, no sample ends in it after its first straight double quote.
 - A straight quote after a number, as in 12", may be a unit. Unless it closes a quotation, a sample doesn't end between it and the paragraph's last straight quote.
 - A ’ or ' is an apostrophe if it's between two letters that have case, with or without accents, as in Xī’ān. No tag may come between them. A ' after such a letter never opens a quotation.
 - If the whole book fits, the sample still ends at its last sentence.

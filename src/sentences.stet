@@ -29,8 +29,11 @@ pub type Sentences {
   // For each Pair, these are the offsets of the marks that are still open.
   openers: List<List<Size>>,
   paragraph_at: Size = 0,
-  has_only_openers: Bool = true,  // This is about the paragraph so far.
+  // These two are about the paragraph so far.
+  has_only_openers: Bool = true,
+  first_straight_quote: Size? = none,
 }
+  claim if @first_straight_quote is some(at) { at >= @paragraph_at }
   claim @openers.size == Pair.all.size
   claim every marks in @openers {
     every at in marks { marks[0] <= at }
@@ -172,8 +175,17 @@ pub inline fn Sentences.end_ruby(edit self, after: Stop?) {
 pub fn Sentences.break_paragraph(edit self, at: Size) {
   proved require @has_no_mark_after(at)
   claim @follows(old self, none, at)
+  claim if (old self).is_open(:straight_quotes) and old @first_straight_quote is some(first) {
+    @stops.all(stop => stop.at <= first)
+  }
 
   if @ending is not :unfinished { @accept_candidate() }
+
+  // One of the paragraph's straight quotes may have no partner, and any of them could be that one.
+  if @first_straight_quote.take() is some(first) and @is_open(:straight_quotes) {
+    @withdraw_stops_after(first)
+  }
+
   @ending = :unfinished
   @paragraph_at = at
   @has_only_openers = true
@@ -278,6 +290,7 @@ fn Sentences.add_straight_quote(edit self, pair: Pair, at: Size, opens: Pair) {
   proved require @has_no_mark_after(at)
   claim @follows(old self, none, at)
 
+  if pair is :straight_quotes and @first_straight_quote is none { @first_straight_quote = at }
   if @is_open(pair) and not @continues_quotation(pair) {
     @close(pair)
   } else if @is_open(:units_or_quotes) {

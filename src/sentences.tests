@@ -285,8 +285,9 @@ test "a paragraph that ends inside a straight quotation has no stop after its fi
 ) {
   var rng = random.new(seed)
   first = with_straight_quotes(edit rng, 1 + 2 * rng.below(3), starts_inside: false)
-  second = with_straight_quotes(edit rng, 2 * rng.below(3), starts_inside: true)
-  expect_stops(`<p>"零。"|</p><p>一。|说'一。'|` + first + "</p><p>四。|{second}</p>")
+  second = with_straight_quotes(edit rng, 2 + 2 * rng.below(2), starts_inside: true)
+  expect_stops(`<p>"零。"|</p><p>一。|说'一。'|` + first + "</p><p>四。|</p>")
+  expect_stops("<p>一。|{first}</p><p>四。{second}</p>")
   expect_stops(`<p>一。|` + first + `</p><p>"四。"|五。|说"六。"|</p>`)
 }
 
