@@ -90,6 +90,37 @@ test "a measurement inside a straight quotation puts no cut there" with scenario
   })
 }
 
+fn warning(place: Str) -> Text {
+  "cut-samples: book.xml:{place}: warning: this quotation is left open\n"
+}
+
+fn refused_quote(place: Str) -> CommandResult {
+  refused(2, "book.xml:{place}: this quotation must be closed, or written with curly quotes")
+}
+
+test "a quotation that's left open gets a warning, and the same cut" with scenarios {
+  with_stores([store("a", 15, true)], () => {
+    expect run_on(book_with(["序。", "他说：“走吧。", "天亮了。", "天黑了。", "“好。”"]))
+      == CommandResult { stdout: "{heading}a\t2\t15\n", stderr: warning("3:7") }
+  })
+}
+
+test "a closing quote that's typed as an opener leaves two quotations open" with scenarios {
+  with_stores([store("a", 6, true)], () => {
+    expect run_on(book_with(["序。", "“好。“他说。"]))
+      == CommandResult { stdout: "{heading}a\t2\t6\n", stderr: warning("3:4") + warning("3:7") }
+  })
+}
+
+test "a straight quotation that's left open is refused" with scenarios {
+  with_stores([store("a", 20, true)], () => {
+    write_file("out/a.xml", "old")
+    expect run_on(book_with(["序。", `他说："走吧。`, "天亮了。", `她说："好。我来。"`]))
+      == refused_quote("3:7")
+    expect read_file("out/a.xml") == "old"
+  })
+}
+
 // This is long enough that only its start is scanned.
 fn long_book(ending: Str, paragraphs: Size = 150) -> Text {
   filler = "<p>{"书".repeat(1000)}。</p>".repeat(paragraphs)
