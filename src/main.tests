@@ -1,6 +1,8 @@
 // These tests run the real main on a simulated machine.
 import json
+import random
 import server/scenarios { CommandResult, check_all_or_nothing, read_file, run_command, write_file }
+import ./plain_quotes
 
 const first_sentence = "<book><p><ruby>春<rt>chūn</rt></ruby>来了。<noteref to='1'/>"
 const note = "<note id='1'>立春。</note>"
@@ -118,6 +120,38 @@ test "a straight quotation that's left open is refused" with scenarios {
     expect run_on(book_with(["序。", `他说："走吧。`, "天亮了。", `她说："好。我来。"`]))
       == refused_quote("3:7")
     expect read_file("out/a.xml") == "old"
+  })
+}
+
+test "just the quotations that are left open within the stores' reach are reported" (seed: u32)
+    with scenarios {
+  with_stores([], () => {
+    var rng = random.new(seed)
+    for _ in 0..8 {
+      lines = plain_quotes.any_lines(edit rng)
+      book = plain_quotes.written(lines)
+      (strict, generous) = (rng.below(30), rng.below(10))
+      write_file("stores.json", "[{store("a", strict, true)}, {store("b", generous, false)}]")
+      write_file("out/a.xml", "old")
+      outcome = run_on(book)
+
+      stops = scanner.scan(book).stops
+      fits = stops.map(stop => {
+        [stop.tally.count(counts.counts_all) <= strict, stop.tally.body.text.letters <= generous]
+      })
+
+      reach = fits.find([false, false]).map(i => stops[i].at) else book.size
+      quotes = plain_quotes.left_open(lines).filter(quote => quote.at < reach)
+      if quotes.first_where(quote => quote.opener == `"`) is some(first) {
+        expect outcome == refused_quote("{first.line}:{first.column}")
+        expect read_file("out/a.xml") == "old"
+        continue
+      }
+
+      warnings = quotes.map(quote => warning("{quote.line}:{quote.column}")).join("")
+      expect outcome.stderr.strip_prefix(warnings) is some(rest) and not rest.contains("warning")
+      expect outcome.exit_code == if fits.first() == [true, true] { 0 } else { 1 }
+    }
   })
 }
 
