@@ -5,10 +5,6 @@
 - **What is a limit measured in?** I chose characters (Unicode code points), with white space never counted. No store can ask for a percentage, or for bytes.
 - **Does a store that doesn't count notes or guides still get them?** I assumed so: a policy changes the count, and never the text.
 - **May a sample end between two sentences of one quotation?** I assumed not, since that parts the first from its closing quote. A long speech can therefore leave a sample well short of its limit.
-- **Should a book with an unpaired quote be refused, or get a warning?** Today it's cut with neither, and the mark pairs with whatever comes, however far away:
-  - After a missing ”, no sample ends until the next paragraph that starts with “ has closed its quotation. Samples can be chapters short. So can they between two quotations written »like this«, or between Xi‘an and James’.
-  - A missing straight quote turns the later ones inside out, and a sample may end in the middle of one.
-  - The marks in James’, 1990’s and 12” are taken for closing quotes, so no sample ends earlier in that paragraph.
 - **Do the books declare namespaces below the root?** I assumed not. A note that's moved to a sample's end leaves behind any `xmlns` or `xml:lang` of the elements around it, and a store's parser may refuse a prefix that's then undeclared.
 
 ## Rules that must always hold
@@ -19,6 +15,9 @@
 5. Every tag in a sample is closed.
 6. Every note reference in a sample leads to its note, and no other note is given away.
 7. My book and my list of stores are never overwritten.
+8. I'm told the place of a quotation that's left open within my stores' reach, and a book whose quotations are all closed or continued gets no warning.
+9. A refused book changes no sample.
+10. Warnings and refusals are the same for a book of any length, from a file or a pipe.
 
 ## Other rules
 Counting
@@ -40,6 +39,13 @@ Where a sample may end
 - A straight quote after a number, as in 12", may be a unit. Unless it closes a quotation, a sample doesn't end between it and the paragraph's last straight quote.
 - A ’ or ' is an apostrophe if it's between two letters that have case, with or without accents, as in Xī’ān. No tag may come between them. A ' after such a letter never opens a quotation.
 - If the whole book fits, the sample still ends at its last sentence.
+
+Quotations that are left open
+- The quotes that may span paragraphs are “ ”, ‘ ’, " ", 「 」, 『 』, 〝 〞, « », ‹ ›, ❝ ❞ and ❛ ❜, in all their forms.
+- A paragraph repeats an opener if it has it before anything but other opening marks. One repeat continues every open quotation of that kind, even one that was already left open, so that's still reported just once.
+- White space, guides, notes and references' labels aren't a paragraph's text, and the quotes in them aren't looked at.
+- A heading or other text between paragraphs neither continues a quotation nor leaves it open.
+- A book with any other fault is refused for that fault, and a refused book gets no warnings. Otherwise warnings come before any other message.
 
 Notes and files
 - A needed note stays in place if it's before the cut. Later ones go at the end of the root element, in the book's order. A note also needs the notes that it refers to.

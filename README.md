@@ -37,7 +37,14 @@ A book is XML in UTF-8, with one root element. These elements have a meaning, an
 | `<note id="1">` | A note, before or after its references. It can't be inside a note, a reference or a ruby |
 | `<noteref to="1"/>` | A reference to a note. It may hold a label, such as ① |
 
-NOTES.md says exactly where a sample may end.
+A sample never ends inside a quotation, however long. NOTES.md says exactly where it may end.
+
+### Quotations that are left open
+A quotation is *left open* if a paragraph or the book ends inside it, and the next paragraph that has any text doesn't repeat its opener. That can leave a sample chapters short. So each one that opens before the first stopping place that fits no store gets a warning on standard error, which changes no cut and no exit code:
+
+    cut-samples: book.xml:3:7: warning: this quotation is left open
+
+If one of those has straight quotes, the book is refused instead.
 
 ## How it works
 One scan serves all the stores. src/blocks.stet turns each 64 bytes into SIMD masks of tags, character starts and sentence endings. src/scanner.stet counts runs of text from those masks, and records the counts at each *stop*, a place where a sample may end. Each store then needs only a binary search, in src/samples.stet.

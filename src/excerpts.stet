@@ -73,7 +73,7 @@ pub proof fn reading_on_changes_no_sample(
   claim every i in last..whole.stops.size { is_over_every_limit(whole.stops[i].tally, stores) }
 }
 
-fn is_too_much(tally: Tally, stores: [Store]) -> Bool {
+pub fn is_too_much(tally: Tally, stores: [Store]) -> Bool {
   stores.all(store => tally.count(store.policy()) > store.limit)
 }
 

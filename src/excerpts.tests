@@ -2,6 +2,8 @@ import random { Rng }
 import system { FakeDisk }
 import ./any_book { book_of, jumble, prose }
 import ./fake_files { book_file }
+import ./open_quotes { OpenQuote }
+import ./plain_quotes
 import ./samples
 import ./scanner { Book }
 
@@ -28,6 +30,12 @@ fn outcome(book: Book, store: Store) -> (Int?, Text?) {
   (stop.tally.count(store.policy()), concat(samples.pieces(book, stop)).utf8_lossy())
 }
 
+// Returns the quotations that are left open before the first stop that fits no store.
+fn open_within_reach(book: Book, stores: [Store]) -> List<OpenQuote> {
+  reach = book.stops.first_where(stop => is_too_much(stop.tally, stores))?.at else book.text.size
+  book.left_open.filter(quote => quote.at < reach).sorted_by(quote => quote.at)
+}
+
 // Expects the excerpt to serve each store as the whole book does, and returns its size.
 fn checked_size(source: Str, stores: [Store], window_size: Size) -> Size {
   file = book_file(source, window_size)
@@ -37,6 +45,7 @@ fn checked_size(source: Str, stores: [Store], window_size: Size) -> Size {
   (excerpt, whole) = (scanned.finish(text), scanner.scan(source))
   for store in stores { expect outcome(excerpt, store) == outcome(whole, store) }
   expect excerpt.stops == whole.stops.first_items(excerpt.stops.size)
+  expect open_within_reach(excerpt, stores) == open_within_reach(whole, stores)
   text.size
 }
 
@@ -56,6 +65,16 @@ test "an excerpt gives the sample that the whole book does" (seed: u32, window_s
   }
 
   _ = checked_size(source, any_stores(edit rng), window_size)
+}
+
+test "an excerpt has the open quotations that matter" (seed: u32, window_size: WindowSize) {
+  var rng = random.new(seed)
+  for _ in 0..4 {
+    ending = plain_quotes.Line { name: "p", pieces: ["天地玄黄。"] }
+    lines =
+      plain_quotes.any_lines(edit rng) + List.filled(3, ending) + plain_quotes.any_lines(edit rng)
+    _ = checked_size(plain_quotes.written(lines), [store_with(rng.below(12))], window_size)
+  }
 }
 
 test "the store that reads furthest needn't have the highest limit" {

@@ -8,7 +8,8 @@ import ./book_files { BookFile }
 import ./checker
 import ./counts { Policy }
 import ./excerpts
-import ./problems { Doubt, InvalidBook }
+import ./open_quotes { OpenQuote }
+import ./problems { Doubt, InvalidBook, Position }
 import ./reading
 import ./samples
 import ./saving
@@ -108,6 +109,54 @@ fn plan(book: Book, all_stores: [Store]) -> List<Cut> {
   cuts
 }
 
+// Returns those that are left open, and open before the first stop that fits no store.
+fn quotes_that_matter(book: Book, all_stores: [Store]) -> List<OpenQuote> {
+  proved require is_long_enough(book, all_stores)
+  claim every quote in book.left_open {
+    if is_within_reach(book.stops, all_stores, quote.at) { result.has(quote) }
+  }
+
+  claim every quote in result {
+    book.left_open.has(quote) and is_within_reach(book.stops, all_stores, quote.at)
+  }
+
+  claim every i in 1..result.size { result[i - 1].at <= result[i].at }
+
+  too_far = book.stops.first_where(stop => excerpts.is_too_much(stop.tally, all_stores))?.at
+  var quotes = book.left_open.filter(quote => not (too_far is some(at) and at <= quote.at))
+  quotes.sort_by_int(quote => quote.at)
+  quotes
+}
+
+spec fn is_within_reach(stops: [Stop], all_stores: [Store], at: Int) -> Bool {
+  every stop in stops {
+    if excerpts.is_over_every_limit(stop.tally, all_stores) { at < stop.at }
+  }
+}
+
+// Returns a warning for each quotation that matters, or refuses the book if one is straight.
+fn check_quotes(options: Options, book: Book, all_stores: [Store]) -> List<Text> {
+  proved require is_long_enough(book, all_stores)
+
+  quotes = quotes_that_matter(book, all_stores)
+  if quotes.first_where(quote => quote.pair is :straight_quotes) is some(first) {
+    fail refusal(options, book.text, InvalidBook { problem: :open_straight_quote, at: first.at })
+  }
+
+  var warnings = List<Text>(), position = Position {}
+  for quote in quotes {
+    position = position.advanced_to(book.text, quote.at)
+    place = "{options.book.text()}:{position.line}:{position.column}"
+    warnings.push("{place}: warning: this quotation is left open")
+  }
+
+  warnings
+}
+
+fn refusal(options: Options, text: [u8], invalid: InvalidBook) -> Failure {
+  failure(:bad_input, "{options.book.text()}:{invalid.describe(text)}")
+}
+
 fn sample_path(options: Options, store: Store) -> Path {
   "{options.out.path()}/{store.file_name()}"
 }
@@ -173,19 +222,27 @@ fn cut_and_save<E>(
   confirm_book: concurrent fn() fails E,
 ) -> Text {
   proved require is_long_enough(book, all_stores)
+  claim before save { check_quotes returned _ }
 
-  cuts = plan(book, all_stores)
-  save(options, cuts, confirm_book) catch io.Error(e) { fail failure(:lost_output, "{e}") }
-  report(cuts)
+  warnings = check_quotes(options, book, all_stores)
+  {
+    cuts = plan(book, all_stores)
+    save(options, cuts, confirm_book) catch io.Error(e) { fail failure(:lost_output, "{e}") }
+    tell(warnings)  // Any sooner, the book might yet be refused, or be scanned again.
+    report(cuts)
+  } catch Failure(e) {
+    fail Failure { ..e, messages: warnings + e.messages }
+  }
+}
+
+fn tell(messages: [Text]) {
+  for message in messages { Log.line("cut-samples: {system.unquoted_line(message)}") }
 }
 
 // This serves for any book, and says what's wrong with a bad one.
 fn cut_whole(options: Options, all_stores: [Store]) -> Text {
   text = read(options.book)
-  book = scanner.scan(text) catch e {
-    fail failure(:bad_input, "{options.book.text()}:{e.describe(text)}")
-  }
-
+  book = scanner.scan(text) catch e { fail refusal(options, text, e) }
   cut_and_save(options, book, all_stores, () => {})
 }
 
@@ -240,7 +297,7 @@ fn run(options: Options) {
 fn main() -> u8 {
   options = cli.read<Options>("cut-samples") catch e { return cli.report(e) }
   run(options) catch e {
-    for message in e.messages { Log.line("cut-samples: {system.unquoted_line(message)}") }
+    tell(e.messages)
     return e.cause.exit_code
   }
 

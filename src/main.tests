@@ -198,6 +198,25 @@ test "a bad long book leaves the old samples, and is reported ahead of other fai
   })
 }
 
+test "a long book's open quotations are reported once, and only if it's otherwise sound"
+    with scenarios {
+  with_stores([store("a", 14, true), store("b", each(1, 14), true)], () => {
+    for opener in ["“", `"`] {
+      write_file("out/a.xml", "old")
+      start = "<book>{note}\n<p>{opener}</p><p>序{if opener == "“" { "”" } else { opener }}</p>"
+      expect run_on(long_book(note).replace("<book>", start))
+        == refused(2, "book.xml:3:1: an earlier note has the same id")
+
+      outcome = run_on(long_book(`<p>"「</p>`).replace("<book>", start))
+      if opener == "“" {
+        expect outcome.stderr.starts_with(warning("2:4")) and outcome.stderr.count("warning") == 1
+      } else {
+        expect outcome == refused_quote("2:4") and read_file("out/a.xml") == "old"
+      }
+    }
+  })
+}
+
 test "an input is never overwritten" with scenarios {
   with_stores([store("a", 99, true), store("book", 14, true)], () => {
     expect run_command("book.xml stores.json .")

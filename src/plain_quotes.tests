@@ -16,7 +16,9 @@ const pairs: List<(Text, Text)> = [
 
 const straight: (Text, Text) = (`"`, `"`)
 
-const texts: List<Text> = ["一。", "二三。", "四。", "说", "，", "<ruby>五<rt>wǔ</rt></ruby>", "（六"]
+const texts: List<Text> = [
+  "一。", "二三。", "四。", "说", "，", "<ruby>五<rt>wǔ</rt></ruby>", "（六",
+]
 
 // None of these is a paragraph's own text.
 const asides: List<Text> = ["\u{3000}", "<img/>", "<!--“-->", "<noteref to='a'>「注</noteref>"]
@@ -53,18 +55,26 @@ pub data Quote {
   at: Size,
   line: Size,
   column: Size,
-  awaits_repeat: Bool = false,  // A paragraph has ended inside it, and no later one has continued it.
+  // A paragraph has ended inside it, and no later one has continued it.
+  awaits_repeat: Bool = false,
 }
 
 pub fn left_open(lines: [Line]) -> List<Quote> {
   var open = List<Quote>(), found = List<Quote>(), line_at = first_line.size
+  var start_line = 0, is_at_start = true
   for i, line in lines {
     number = i + 2
-    var before = "<{line.name}>", is_at_start = true
+
+    // Only <p> makes a paragraph, so one heading runs on into the next.
+    if i == 0 or line.name == "p" or lines[i - 1].name == "p" {
+      (start_line, is_at_start) = (number, true)
+    }
+
+    var before = "<{line.name}>"
     for piece in line.pieces {
       opener = pairs.first_where(pair => pair.1 == piece)?.0 else piece
       latest = open.find_last_where(quote => quote.opener == opener)
-      if piece == opener and is_at_start and latest is some(j) and open[j].line < number {
+      if piece == opener and is_at_start and latest is some(j) and open[j].line < start_line {
         for edit quote in open {
           if quote.opener == opener and line.name == "p" { quote.awaits_repeat = false }
         }

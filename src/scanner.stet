@@ -8,6 +8,7 @@ import ./characters
 import ./counts { Passage, Policy, Tally, counts_all }
 import ./neighbors
 import ./notes { Note, Notes }
+import ./open_quotes { OpenQuote }
 import ./outline { Outline }
 import ./problems { InvalidBook }
 import ./reading { Place, count_to, is_seam, passes, place_at }
@@ -20,10 +21,14 @@ pub type Book {
   pub readonly outline: Outline,
   pub readonly stops: Stops,
   pub readonly notes: List<Note>,
+  pub readonly left_open: List<OpenQuote>,
   pub readonly is_whole: ProofOnly<Bool>,  // The scan reached the root's end tag.
 }
   claim @outline.is_of(@text, @text.size)
   claim notes.are_in(@notes, @text, @text.size)
+  claim every j, later in @stops {
+    every i in 0..j { @stops[i].at <= later.at }
+  }
   // No stop is inside a character, a tag, a ruby, a note or a reference.
   claim every stop in @stops { is_stop_in(stop, @text, @outline, @notes) }
   claim every stop in @stops {
@@ -156,6 +161,7 @@ pub fn Scanner.finish(take self, text: [u8]) -> Book {
   }
 
   is_whole: ProofOnly<Bool> = proof_only(@is_done())
+  left_open = @sentences.left_open()
   spec scanned = self
   var stops = (take @sentences).finish(@at)
   spec unresolved = stops
@@ -165,7 +171,7 @@ pub fn Scanner.finish(take self, text: [u8]) -> Book {
     marks_change_no_count(text, stop, scanned.notes.notes, all_notes)
   }
 
-  Book { text, outline: take @outline, stops, notes: all_notes, is_whole }
+  Book { text, outline: take @outline, stops, notes: all_notes, left_open, is_whole }
 }
 
 // Reads until the root element closes or the text ends. If the book goes on, it has to be with a
@@ -360,7 +366,7 @@ fn Scanner.open(edit self, _text: [u8], tag: StartTag, at: Size) {
   claim never fails InvalidBook { problem: :malformed_tag, .. }
 
   match @outline.open(tag.name, at) {
-    :paragraph => if @outline.context.is_prose() { @sentences.break_paragraph(at) }
+    :paragraph => if @outline.context.is_prose() { @sentences.start_paragraph(at) }
     :note => {
       @notes.open(tag.attribute("id") else fail InvalidBook { problem: :missing_id, at }, at)
       @body_before_note = replace(edit @passage, Passage {})
@@ -384,7 +390,7 @@ fn Scanner.close(edit self, text: [u8], name: [u8], at: Size, end: Size) {
   proof if element.role is not :note { @may_stop(text, end) }
   is_prose = @outline.context.is_prose()
   match element.role {
-    :paragraph => if is_prose { @sentences.break_paragraph(at) }
+    :paragraph => if is_prose { @sentences.end_paragraph(element.at, at) }
     :ruby => if is_prose { @sentences.end_ruby(@stop_at(end)) }
     :reference => if is_prose { @sentences.extend_to(@stop_at(end)) }
     :note => @notes.close(element.at, end, replace(edit @passage, @body_before_note))

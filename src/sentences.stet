@@ -1,6 +1,7 @@
 // Finds the places where a sample may end, from the characters of the book's prose in order.
 import ./characters { Kind, Pair }
 import ./counts { Tally }
+import ./open_quotes { Continuity, OpenQuote }
 import ./outline { ElementId }
 
 // A place where a sample may end, with all that's needed to count and to write that sample.
@@ -28,6 +29,7 @@ pub type Sentences {
   candidate: Stop? = none,
   // For each Pair, these are the offsets of the marks that are still open.
   openers: List<List<Size>>,
+  continuity: Continuity = Continuity(),
   paragraph_at: Size = 0,
   // These two are about the paragraph so far.
   has_only_openers: Bool = true,
@@ -172,9 +174,25 @@ pub inline fn Sentences.end_ruby(edit self, after: Stop?) {
   if @candidate is none { @extend_to(after) }
 }
 
-pub fn Sentences.break_paragraph(edit self, at: Size) {
+pub fn Sentences.start_paragraph(edit self, at: Size) {
   proved require @has_no_mark_after(at)
   claim @follows(old self, none, at)
+
+  @break_paragraph(at)
+  @continuity.start_paragraph(at)
+}
+
+pub fn Sentences.end_paragraph(edit self, start: Size, at: Size) {
+  proved require @has_no_mark_after(at)
+  claim @follows(old self, none, at)
+
+  @break_paragraph(at)
+  @continuity.end_paragraph(start, at)
+}
+
+fn Sentences.break_paragraph(edit self, at: Size) {
+  proved require @has_no_mark_after(at)
+  claim @follows(old self, none, at) and @keeps_firm_stops_of(old self)
   claim if (old self).is_open(:straight_quotes) and old @first_straight_quote is some(first) {
     @stops.all(stop => stop.at <= first)
   }
@@ -219,6 +237,17 @@ pub fn Sentences.forget_after(edit self, at: Size) {
   @ending = :unfinished
 }
 
+// Returns the quotations that are left open if the book ends here, in no particular order.
+pub fn Sentences.left_open(self) -> List<OpenQuote> {
+  var quotes = copy @continuity.closed_too_late
+  for pair in Pair.all {
+    if not pair.spans_paragraphs { continue }
+    for at in @openers[Int(pair)] { quotes.push(OpenQuote { at, pair }) }
+  }
+
+  quotes
+}
+
 pub fn Sentences.finish(take self, end: Size) -> List<Stop> {
   proved require @has_no_mark_after(end)
   claim every stop in result { @holds(stop) }
@@ -238,6 +267,7 @@ pub fn Sentences.finish(take self, end: Size) -> List<Stop> {
 inline fn Sentences.advance(edit self, ending: Ending) {
   @ending = ending
   @has_only_openers = false
+  @continuity.add_text()
 }
 
 // A letter or an opener begins a new sentence, if the last one has ended beyond doubt.
@@ -257,7 +287,8 @@ fn Sentences.open(edit self, pair: Pair, at: Size) {
   // This may be a closing quote that was typed the wrong way round, so don't stop just before it.
   if pair.is_quote and @is_open(pair) { @ending = :unfinished }
   @begin_text()
-  if not @continues_quotation(pair) { @openers[Int(pair)].push(at) }
+  @continuity.add_text()
+  if @continues_quotation(pair) { @continuity.repeat(pair) } else { @openers[Int(pair)].push(at) }
 }
 
 // A quotation of several paragraphs repeats its opener in each, and is closed only once.
@@ -278,6 +309,7 @@ fn Sentences.close(edit self, pair: Pair) {
   opener = @openers[Int(pair)].pop()
   if pair.spans_paragraphs {
     @withdraw_stops_after(opener else @paragraph_at)
+    if opener is some(at) { @continuity.close(OpenQuote { at, pair }) }
   } else if opener is some(at) and at >= @paragraph_at {
     @withdraw_stops_after(at)
   }
