@@ -155,6 +155,19 @@ test "just the quotations that are left open within the stores' reach are report
   })
 }
 
+test "a book with EPUB's links to notes is refused" with scenarios {
+  with_stores([store("a", 8, true)], () => {
+    book = """
+      <html xmlns:epub="e"><body>
+      <p>一。<a epub:type="noteref" href="#n">1</a>二。三四五六七八九十。</p>
+      <aside epub:type="footnote" id="n">注。</aside>
+      </body></html>
+      """
+    advice = `mark a reference as <noteref to="ID"/>, and its note as <note id="ID">`
+    expect run_on(book) == refused(2, "book.xml:2:6: EPUB's note links aren't supported: {advice}")
+  })
+}
+
 // This is long enough that only its start is scanned.
 fn long_book(ending: Str, paragraphs: Size = 150) -> Text {
   filler = "<p>{"书".repeat(1000)}。</p>".repeat(paragraphs)
