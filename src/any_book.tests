@@ -1,5 +1,6 @@
 // Writes random books, for the tests of several modules.
 import random { Rng }
+import ./plain_reader
 
 const words: List<Text> = [
   "春",
@@ -197,6 +198,13 @@ pub fn with_far_notes(edit rng: Rng, filler: Str) -> Text {
   }
 
   source + "</book>"
+}
+
+// Puts an attribute in one of a book's start tags, and returns that tag.
+pub fn add_attribute(edit rng: Rng, edit source: Text, attribute: Str) -> plain_reader.StartTag {
+  tag = rng.choice(plain_reader.read(source).start_tags) else panic("a book has a root")
+  source.insert(tag.at + 1 + tag.name.size, " {attribute}")
+  tag
 }
 
 const stray_markup: List<Text> = [

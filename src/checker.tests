@@ -52,6 +52,50 @@ test "a wrong digit or other damage among numbered notes is judged as the scanne
   }
 }
 
+// Returns where the scanner refuses a book, and expects the checker to agree.
+fn refused_at(source: [u8], window_size: Size) -> Size? {
+  expect is_accepted(source, window_size) == scanner_accepts(source)
+  _ = scanner.scan(source) catch e { return e.at }
+  none
+}
+
+// The checker only accepts a root whose start tag is in the first window.
+type RoomyWindowSize = Int where 64 <= it <= 700
+
+const note_links: List<Text> = [
+  `epub:type="noteref"`,
+  "class='a' epub:type = ' glossref\tnoteref\nb'",
+  "epub:type='noterefs noteref'",
+]
+
+const lookalikes: List<Text> = [
+  "epub:type='footnote' class='noteref'",
+  "epub:type='noterefs a:noteref'",
+  "type='noteref' xepub:type='noteref'",
+  `title=" epub:type='noteref'"`,
+]
+
+test "any element but <noteref> that EPUB takes for a note's link is refused, and no other" (
+  seed: u32,
+  window_size: RoomyWindowSize,
+) {
+  var rng = random.new(seed)
+  for sound in [any_book.jumbled(edit rng), any_book.with_far_notes(edit rng, "")] {
+    for is_link in [true, false] {
+      attribute =
+        rng.choice(if is_link { note_links } else { lookalikes }) else panic("there are some")
+      var source = copy sound
+      tag = any_book.add_attribute(edit rng, edit source, attribute)
+      expected: Size? = if is_link and tag.name != "noteref" { tag.at } else { none }
+      expect refused_at(source, window_size) == expected
+    }
+  }
+}
+
+test "so is such a root" {
+  expect refused_at("<!----><b epub:type='noteref'></b>", 64) == 7
+}
+
 test "a comment may hold tags, and be longer than a part" {
   comment = "<!--{"<p><?&</ruby>".repeat(200)}-->"
   expect is_accepted("<b>{comment}一{comment}</b>", each(8, 100, 512))

@@ -5,6 +5,7 @@ import unicode
 pub data Reading {
   open: List<Text> = [],  // the elements that are open at the end
   shown: List<Character> = [],
+  start_tags: List<StartTag> = [],
   references: List<Reference> = [],
   notes: List<Text> = [],
   paragraph_breaks: Size = 0,
@@ -19,6 +20,8 @@ pub data Character {
   in_guide: Bool,
   is_prose: Bool,
 }
+
+pub data StartTag { at: Size, name: Text }
 
 // `from` is the note that it's in, if any.
 pub data Reference { from: Text?, to: Text }
@@ -117,6 +120,7 @@ fn Reading.follow(edit self, tag: Str) {
     return
   }
 
+  @start_tags.push(StartTag { at: @at - tag.size, name })
   if name == "note" { @notes.push(attribute(tag, "id")) }
   if name == "noteref" {
     from = if @open.has("note") { @notes.last() } else { none }
