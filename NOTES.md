@@ -1,7 +1,6 @@
 # Notes
 
 ## Open questions
-- **Which markup do the books use?** SPEC.md says only "tagged". I chose XML with HTML's `<p>` and `<ruby>`, and `<note id>` and `<noteref to>` for notes. EPUB's `epub:type="noteref"` links are not seen as references, so such a book has to be converted first. If it isn't, it's cut with no warning, and its samples have links to notes that they lack. Only `<p>` makes a paragraph, so a speech that repeats its opener after each `<br/>` or in each `<div>` may be cut between them.
 - **What is a limit measured in?** I chose characters (Unicode code points), with white space never counted. No store can ask for a percentage, or for bytes.
 - **Does a store that doesn't count notes or guides still get them?** I assumed so: a policy changes the count, and never the text.
 - **May a sample end between two sentences of one quotation?** I assumed not, since that parts the first from its closing quote. A long speech can therefore leave a sample well short of its limit.

@@ -37,6 +37,8 @@ A book is XML in UTF-8, with one root element. These elements have a meaning, an
 | `<note id="1">` | A note, before or after its references. It can't be inside a note, a reference or a ruby |
 | `<noteref to="1"/>` | A reference to a note. It may hold a label, such as ① |
 
+Only `<p>` makes a paragraph. An EPUB's notes have to be converted to this markup: a book is refused if any element but `<noteref>` has `noteref` among the words of its `epub:type`.
+
 A sample never ends inside a quotation, however long. NOTES.md says exactly where it may end.
 
 ### Quotations that are left open

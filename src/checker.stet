@@ -63,6 +63,7 @@ fn read_root(book: BookFile) -> (List<u8>, Size) {
   :start(tag) = tags.read_tag(text, tags.find_root(text)) else fail Doubt {}
   is_misplaced = outline.role_of(tag.name) is not :paragraph | :other
   if is_misplaced or tag.is_self_closing or text[..tag.end].utf8() is none { fail Doubt {} }
+  if outline.is_epub_reference(tag) { fail Doubt {} }
   (tag.name.list(), tag.end)
 }
 

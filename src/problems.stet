@@ -16,6 +16,7 @@ pub table Problem     | message: Str {
   missing_target      | "a note reference needs the attribute 'to'"
   repeated_note       | "an earlier note has the same id"
   unknown_note        | "this refers to a note that isn't in the book"
+  epub_reference      | `EPUB's note links aren't supported: mark a reference as <noteref to="ID"/>, and its note as <note id="ID">`
   open_straight_quote | "this quotation must be closed, or written with curly quotes"
 }
 

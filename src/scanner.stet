@@ -365,6 +365,7 @@ fn Scanner.open(edit self, _text: [u8], tag: StartTag, at: Size) {
 
   claim never fails InvalidBook { problem: :malformed_tag, .. }
 
+  if outline.is_epub_reference(tag) { fail InvalidBook { problem: :epub_reference, at } }
   match @outline.open(tag.name, at) {
     :paragraph => if @outline.context.is_prose() { @sentences.start_paragraph(at) }
     :note => {

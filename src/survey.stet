@@ -106,6 +106,7 @@ inline fn Survey.read_any(edit self, window: Window, at: Size) -> Size {
   if window.text[at] == '&' { return tags.read_entity(window.text, at).1 }
   match tags.read_tag(window.text, at) {
     :start(tag) => {
+      if outline.is_epub_reference(tag) { fail Doubt {} }
       role = outline.role_of(tag.name)
       if tag.is_self_closing { @nesting.admit(role) } else { @nesting.open(tag.name, role) }
       if role is :note { add_id(edit @notes, window, at, tag, "id") }

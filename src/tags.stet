@@ -14,7 +14,14 @@ pub type Tag =
   | end(name: [u8], end: Size)
   | remark(end: Size)  // This is a comment, a processing instruction or a DOCTYPE.
 
-pub data StartTag { name: [u8], attributes: [u8], is_self_closing: Bool, end: Size }
+// What's asked of every tag's attributes is noted as they're read, to save reading them again.
+pub data StartTag {
+  name: [u8],
+  attributes: [u8],
+  has_noteref_type: Bool,
+  is_self_closing: Bool,
+  end: Size,
+}
 
 pub spec fn Tag.end_offset(self) -> Int {
   match self {
@@ -60,12 +67,13 @@ inline fn read_start_tag(text: [u8], at: Size) -> StartTag? {
 
   after_name = try name_end(text, at + 1)
   proof passes_unquoted(text, at, at, after_name)
-  var after_attributes = after_name
+  var after_attributes = after_name, has_noteref_type = false
   while text.get(after_attributes) != '>'
       and read_attribute(text, after_attributes) is some(attribute) {
     invariant text[after_attributes - 1] != '/'
     invariant after_attributes == after_name or blank.has(text[after_name])
 
+    if attribute.is_noteref_type() { has_noteref_type = true }
     after_attributes = attribute.end
   }
 
@@ -78,6 +86,7 @@ inline fn read_start_tag(text: [u8], at: Size) -> StartTag? {
   StartTag {
     name: text[at + 1..after_name],
     attributes: text[after_name..after_attributes],
+    has_noteref_type,
     is_self_closing,
     end: bracket + 1,
   }
@@ -122,6 +131,10 @@ fn is_name_byte(byte: u8) -> Bool {
 }
 
 data Attribute { name: [u8], value: [u8], end: Size }
+
+inline fn Attribute.is_noteref_type(self) -> Bool {
+  @name == "epub:type".bytes and @value.words().has("noteref".bytes)
+}
 
 // Reads white space and then name="value", or returns none if something else is at `from`.
 fn read_attribute(text: [u8], from: Size) -> Attribute? {
