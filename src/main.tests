@@ -168,6 +168,37 @@ test "a book with EPUB's links to notes is refused" with scenarios {
   })
 }
 
+test "a note that would lose its namespace is refused" with scenarios {
+  with_stores([store("a", 9, true)], () => {
+    book = """
+      <book>
+      <p>一。<noteref to="n"/></p>
+      <notes xmlns:m="m">
+      <note id="n"><m:i>注</m:i></note>
+      </notes>
+      </book>
+      """
+    problem = "this note would lose a namespace that's declared around it"
+    expect run_on(book)
+      == refused(2, "book.xml:4:1: {problem}: declare it on the root or on the note instead")
+  })
+}
+
+test "other declarations are fine, and so is an open quotation that's out of reach" with scenarios {
+  with_stores([store("a", 4, true)], () => {
+    book = """
+      <book xmlns:m="m">
+      <p>序。<noteref to="n"/></p>
+      <p>一。二。</p>
+      <p>他说："走吧。</p>
+      <p>天亮了。<svg xmlns="s"/></p>
+      <notes xmlns:m="m"><note id="n" xmlns:k="k"><m:i>注</m:i></note></notes>
+      </book>
+      """
+    expect run_on(book) == CommandResult { stdout: "{heading}a\t3\t4\n" }
+  })
+}
+
 // This is long enough that only its start is scanned.
 fn long_book(ending: Str, paragraphs: Size = 150) -> Text {
   filler = "<p>{"书".repeat(1000)}。</p>".repeat(paragraphs)
