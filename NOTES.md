@@ -4,7 +4,6 @@
 - **What is a limit measured in?** I chose characters (Unicode code points), with white space never counted. No store can ask for a percentage, or for bytes.
 - **Does a store that doesn't count notes or guides still get them?** I assumed so: a policy changes the count, and never the text.
 - **May a sample end between two sentences of one quotation?** I assumed not, since that parts the first from its closing quote. A long speech can therefore leave a sample well short of its limit.
-- **Do the books declare namespaces below the root?** I assumed not. A note that's moved to a sample's end leaves behind any `xmlns` or `xml:lang` of the elements around it, and a store's parser may refuse a prefix that's then undeclared.
 
 ## Rules that must always hold
 1. No sample is over its store's limit, with the notes that it brings along.
@@ -49,7 +48,8 @@ Quotations that are left open
 Notes and files
 - A needed note stays in place if it's before the cut. Later ones go at the end of the root element, in the book's order. A note also needs the notes that it refers to.
 - The whole book is checked, even past the last cut. Broken nesting, a repeated note id or a reference to no note is refused, with its line and column. It isn't a full XML validator.
-- CDATA, DTD declarations and named entities beyond XML's five are refused, but an attribute's value is copied without a look at its entities. Names and ids are compared as they're written, with no namespaces.
+- CDATA, DTD declarations and named entities beyond XML's five are refused, but an attribute's value is copied without a look at its entities. Names, ids and the values of `xmlns` and `epub:type` are compared as they're written.
+- A note inside an element that declares another namespace is refused even if it doesn't use it, declares it again, or is in no sample.
 - A store's name is made of letters, digits, - and _, and no two may differ only in case.
 - Each sample replaces OUT/NAME.xml whole. If saving fails partway, the stores after it keep their old samples. Other files in OUT are left alone.
 - Hidden drafts may appear in OUT while a long book is still being checked. If it's refused they're removed, and so is OUT if this run made it. A run that's killed may leave them.

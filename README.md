@@ -39,6 +39,8 @@ A book is XML in UTF-8, with one root element. These elements have a meaning, an
 
 Only `<p>` makes a paragraph. An EPUB's notes have to be converted to this markup: a book is refused if any element but `<noteref>` has `noteref` among the words of its `epub:type`.
 
+A note may be moved to the end of a sample, so declare its namespaces on the root or on the note. A book is refused if an element around a note has an `xmlns` or `xmlns:…` that the root doesn't have with the same value.
+
 A sample never ends inside a quotation, however long. NOTES.md says exactly where it may end.
 
 ### Quotations that are left open

@@ -4,6 +4,7 @@ import cores
 import ./blocks { block_size }
 import ./book_files { BookFile }
 import ./markup { Finder, padding }
+import ./namespaces { Namespaces }
 import ./nesting { Nesting }
 import ./note_ids { Ids, Index }
 import ./outline
@@ -26,15 +27,15 @@ data Attempt { until: Size, checked: Part? }
 
 // Returns an index of the book's notes.
 pub fn check(book: BookFile) -> Index {
-  (root_name, content_at) = read_root(book) catch InvalidBook(_) { fail Doubt {} }
-  whole = check_content(book, content_at)
+  (root_name, namespaces, content_at) = read_root(book) catch InvalidBook(_) { fail Doubt {} }
+  whole = check_content(book, namespaces, content_at)
   check_epilog(book, whole.nesting.root_end(root_name)) catch InvalidBook(_) { fail Doubt {} }
   index = Index(take whole.notes)
   if not index.unresolved(whole.references).is_empty() { fail Doubt {} }
   index
 }
 
-fn check_content(book: BookFile, content_at: Size) -> Part {
+fn check_content(book: BookFile, namespaces: Namespaces, content_at: Size) -> Part {
   // A short book still has enough parts to share out, and a long one's cost little to start.
   part_size = book.window_size * (book.size / book.window_size / 16).clamp(2, 32)
   cores.fold(
@@ -44,27 +45,27 @@ fn check_content(book: BookFile, content_at: Size) -> Part {
     near => {
       start = if near == 0 { content_at } else { guess_start(book, near) }
       until = near + part_size
-      Attempt { until, checked: some(check_part(book, start, until)) catch _ { none } }
+      Attempt { until, checked: some(check_part(book, namespaces, start, until)) catch _ { none } }
     },
     (edit earlier, take attempt) => {
       // The guess was wrong if the part before ended elsewhere, as when it fell inside a comment.
       if attempt.checked is some(later) and later.start == earlier.end {
         earlier.join(later)
       } else {
-        earlier.join(check_part(book, earlier.end, attempt.until))
+        earlier.join(check_part(book, namespaces, earlier.end, attempt.until))
       }
     },
   )
 }
 
-// Returns the root's name, and the end of its start tag.
-fn read_root(book: BookFile) -> (List<u8>, Size) {
+// Returns the root's name, its namespaces, and the end of its start tag.
+fn read_root(book: BookFile) -> (List<u8>, Namespaces, Size) {
   text = book.read(0, book.window_size)
   :start(tag) = tags.read_tag(text, tags.find_root(text)) else fail Doubt {}
   is_misplaced = outline.role_of(tag.name) is not :paragraph | :other
   if is_misplaced or tag.is_self_closing or text[..tag.end].utf8() is none { fail Doubt {} }
   if outline.is_epub_reference(tag) { fail Doubt {} }
-  (tag.name.list(), tag.end)
+  (tag.name.list(), Namespaces.of(tag), tag.end)
 }
 
 fn check_epilog(book: BookFile, root_end: Size) {
@@ -107,8 +108,8 @@ fn guess_start(book: BookFile, near: Size) -> Size {
 }
 
 // Checks from `start` to about `until`, or further if that's inside some markup.
-fn check_part(book: BookFile, start: Size, until: Size) -> Part {
-  var survey = Survey {}, finder = Finder(), buffer = List<u8>(), at = start
+fn check_part(book: BookFile, namespaces: Namespaces, start: Size, until: Size) -> Part {
+  var survey = Survey { namespaces }, finder = Finder(), buffer = List<u8>(), at = start
   var read_to = start.round_up(book.window_size)
   loop {
     // Markup that's longer than a window is read again, with twice as much each time.

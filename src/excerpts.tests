@@ -113,6 +113,11 @@ test "notes at the end are fetched without the text before them" {
     < 400
 }
 
+test "a far note is fetched even if the scan ends where another namespace is declared" {
+  source = "<b><i xmlns='a'><p>一<noteref to='1'/>。</p>{filler}</i><note id='1'/></b>"
+  expect checked_size(source, [store_with(9)], 32) < 400
+}
+
 test "a quote that closes long after the limit still rules out the stops in it" {
   expect checked_size("<b><p>一。「二。</p>{filler}<p>」</p>{filler}</b>", [store_with(9)], 32)
     < 2 * filler.size

@@ -11,20 +11,22 @@ data Needs { ruby: Bool = false, room_for_note: Bool = false }
 data OuterEnd { name: List<u8>, end: Size, needs: Needs }
 
 // Its name starts at `name_at` in the Nesting's `names`.
-data Open { name_at: Size, role: Role, around: Context }
+data Open { name_at: Size, role: Role, changes_namespaces: Bool, around: Context }
 
 pub type Nesting {
   outer_ends: List<OuterEnd> = [],
   needs: Needs = Needs {},
   opened: List<Open> = [],
   names: List<u8> = [],
-  context: Context = Context {},  // This only knows the elements in `opened`.
+  // These only know the elements in `opened`.
+  context: Context = Context {},
+  namespace_changes: Size = 0,
 }
 
 pub fn Nesting.new() -> Nesting { Nesting {} }
 
-pub inline fn Nesting.is_in_paragraph(self) -> Bool {
-  @opened.last() is some(open) and open.role is :paragraph
+pub inline fn Nesting.is_in_plain_paragraph(self) -> Bool {
+  @opened.last() is some(open) and open.role is :paragraph and not open.changes_namespaces
 }
 
 // Checks that an element may start here.
@@ -35,16 +37,17 @@ pub inline fn Nesting.admit(edit self, role: Role) {
 inline fn Nesting.meet(edit self, needs: Needs) {
   if needs.ruby and not @context.in_ruby { @needs.ruby = true }
   if needs.room_for_note {
-    if not @context.allows_cut() { fail Doubt {} }
+    if not @context.allows_cut() or @namespace_changes > 0 { fail Doubt {} }
     @needs.room_for_note = true
   }
 }
 
-pub inline fn Nesting.open(edit self, name: [u8], role: Role) {
+pub inline fn Nesting.open(edit self, name: [u8], role: Role, changes_namespaces: Bool) {
   @admit(role)
-  @opened.push(Open { name_at: @names.size, role, around: @context })
+  @opened.push(Open { name_at: @names.size, role, changes_namespaces, around: @context })
   @names.extend(name)
   @context = @context.entering(role)
+  @namespace_changes += Int(changes_namespaces)
 }
 
 // `end` is the offset after the end tag.
@@ -57,6 +60,7 @@ pub inline fn Nesting.close(edit self, name: [u8], end: Size) {
   if @names[open.name_at..] != name { fail Doubt {} }
   @names.truncate(open.name_at)
   @context = open.around
+  @namespace_changes -= Int(open.changes_namespaces)
 }
 
 pub fn Nesting.join(edit self, later: Nesting) {
@@ -68,7 +72,7 @@ pub fn Nesting.join(edit self, later: Nesting) {
   @meet(later.needs)
   for i, open in later.opened {
     name_end = later.opened.get(i + 1)?.name_at else later.names.size
-    @open(later.names[open.name_at..name_end], open.role)
+    @open(later.names[open.name_at..name_end], open.role, open.changes_namespaces)
   }
 }
 

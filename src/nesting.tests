@@ -8,7 +8,7 @@ fn tags_of(steps: [u8]) -> List<Text> {
   var written = List<Text>(), open = List<Text>()
   for i, step in steps {
     if names.get(step % 9) is some(name) {
-      written.push("<{name} id='{i}' to='a'>")
+      written.push("<{name} id='{i}' to='a'{if step > 127 { " xmlns='a'" } else { "" }}>")
       open.push(name)
     } else if open.pop() is some(name) {
       written.push(if step > 200 { "</i>" } else { "</{name}>" })
@@ -24,7 +24,7 @@ fn nesting_of(written: [Text]) -> Nesting {
   var nesting = Nesting()
   for tag in written {
     match tags.read_tag(tag, 0) {
-      :start(start) => nesting.open(start.name, outline.role_of(start.name))
+      :start(start) => nesting.open(start.name, outline.role_of(start.name), start.has_xmlns)
       :end(name, end) => nesting.close(name, end)
       :remark(_) => {}
     }

@@ -17,6 +17,7 @@ pub table Problem     | message: Str {
   repeated_note       | "an earlier note has the same id"
   unknown_note        | "this refers to a note that isn't in the book"
   epub_reference      | `EPUB's note links aren't supported: mark a reference as <noteref to="ID"/>, and its note as <note id="ID">`
+  lost_namespace      | "this note would lose a namespace that's declared around it: declare it on the root or on the note instead"
   open_straight_quote | "this quotation must be closed, or written with curly quotes"
 }
 

@@ -6,6 +6,7 @@ import masks
 import ./blocks { block_size }
 import ./characters
 import ./counts { Passage, Policy, Tally, counts_all }
+import ./namespaces { Namespaces }
 import ./neighbors
 import ./notes { Note, Notes }
 import ./open_quotes { OpenQuote }
@@ -88,6 +89,8 @@ pub type Scanner {
   notes: Notes = Notes(),
   passage: Passage = Passage {},  // This counts the open note, or else the body.
   body_before_note: Passage = Passage {},
+  namespaces: Namespaces = Namespaces(),
+  namespaces_changed_at: Size? = none,  // This is the outermost open element that changes them.
 }
   // However the book goes on, a firm stop is never withdrawn.
   claim every method except [forget_after] { @sentences.keeps_firm_stops_of(old @sentences) }
@@ -146,6 +149,7 @@ pub fn Scanner.forget_after(edit self, last: Stop) {
 
   @sentences.forget_after(last.at)
   @notes.forget_references_from(last.at)
+  @namespaces_changed_at = none  // In the book, those notes aren't in the elements that are open.
 }
 
 pub fn Scanner.finish(take self, text: [u8]) -> Book {
@@ -366,10 +370,15 @@ fn Scanner.open(edit self, _text: [u8], tag: StartTag, at: Size) {
   claim never fails InvalidBook { problem: :malformed_tag, .. }
 
   if outline.is_epub_reference(tag) { fail InvalidBook { problem: :epub_reference, at } }
+  if @outline.innermost is none { @namespaces = Namespaces.of(tag) }
+  has_other_namespaces = @namespaces_changed_at is not none
+  if not has_other_namespaces and @namespaces.are_changed_by(tag) { @namespaces_changed_at = at }
+
   match @outline.open(tag.name, at) {
     :paragraph => if @outline.context.is_prose() { @sentences.start_paragraph(at) }
     :note => {
       @notes.open(tag.attribute("id") else fail InvalidBook { problem: :missing_id, at }, at)
+      if has_other_namespaces { fail InvalidBook { problem: :lost_namespace, at } }
       @body_before_note = replace(edit @passage, Passage {})
     }
     :reference => {
@@ -389,6 +398,7 @@ fn Scanner.close(edit self, text: [u8], name: [u8], at: Size, end: Size) {
   element = @outline.close(text, name, at)
   prove place_at(text, end) == @outline.place()
   proof if element.role is not :note { @may_stop(text, end) }
+  if @namespaces_changed_at == element.at { @namespaces_changed_at = none }
   is_prose = @outline.context.is_prose()
   match element.role {
     :paragraph => if is_prose { @sentences.end_paragraph(element.at, at) }

@@ -2,6 +2,7 @@
 import masks
 import ./blocks { block_size }
 import ./markup { Finder, padding }
+import ./namespaces { Namespaces }
 import ./nesting { Nesting }
 import ./outline { Role }
 import ./problems { Doubt }
@@ -10,6 +11,7 @@ import ./series { Series }
 import ./tags { StartTag }
 
 pub data Survey {
+  namespaces: Namespaces = Namespaces(),
   nesting: Nesting = Nesting(),
   notes: Series = Series(),
   references: Series = Series(),
@@ -82,7 +84,7 @@ simd fn Survey.read_markup(
 inline fn Survey.read_common(edit self, text: [u8], offsets: [Int]) -> Size {
   [at, second, third, ..] = offsets else return 0
   if has(text, at, "</p>") {
-    return if has(text, second, "<p>") and @nesting.is_in_paragraph() { 2 } else { 0 }
+    return if has(text, second, "<p>") and @nesting.is_in_plain_paragraph() { 2 } else { 0 }
   }
 
   if has(text, at, rubies.opening) {
@@ -108,7 +110,12 @@ inline fn Survey.read_any(edit self, window: Window, at: Size) -> Size {
     :start(tag) => {
       if outline.is_epub_reference(tag) { fail Doubt {} }
       role = outline.role_of(tag.name)
-      if tag.is_self_closing { @nesting.admit(role) } else { @nesting.open(tag.name, role) }
+      if tag.is_self_closing {
+        @nesting.admit(role)
+      } else {
+        @nesting.open(tag.name, role, @namespaces.are_changed_by(tag))
+      }
+
       if role is :note { add_id(edit @notes, window, at, tag, "id") }
       if role is :reference { add_id(edit @references, window, at, tag, "to") }
       tag.end

@@ -19,6 +19,7 @@ pub data StartTag {
   name: [u8],
   attributes: [u8],
   has_noteref_type: Bool,
+  has_xmlns: Bool,
   is_self_closing: Bool,
   end: Size,
 }
@@ -67,13 +68,14 @@ inline fn read_start_tag(text: [u8], at: Size) -> StartTag? {
 
   after_name = try name_end(text, at + 1)
   proof passes_unquoted(text, at, at, after_name)
-  var after_attributes = after_name, has_noteref_type = false
+  var after_attributes = after_name, has_noteref_type = false, has_xmlns = false
   while text.get(after_attributes) != '>'
       and read_attribute(text, after_attributes) is some(attribute) {
     invariant text[after_attributes - 1] != '/'
     invariant after_attributes == after_name or blank.has(text[after_name])
 
     if attribute.is_noteref_type() { has_noteref_type = true }
+    if attribute.is_xmlns() { has_xmlns = true }
     after_attributes = attribute.end
   }
 
@@ -87,6 +89,7 @@ inline fn read_start_tag(text: [u8], at: Size) -> StartTag? {
     name: text[at + 1..after_name],
     attributes: text[after_name..after_attributes],
     has_noteref_type,
+    has_xmlns,
     is_self_closing,
     end: bracket + 1,
   }
@@ -136,6 +139,8 @@ inline fn Attribute.is_noteref_type(self) -> Bool {
   @name == "epub:type".bytes and @value.words().has("noteref".bytes)
 }
 
+inline fn Attribute.is_xmlns(self) -> Bool { @name == "xmlns".bytes or @name.starts_with("xmlns:") }
+
 // Reads white space and then name="value", or returns none if something else is at `from`.
 fn read_attribute(text: [u8], from: Size) -> Attribute? {
   require from <= text.size
@@ -176,6 +181,16 @@ pub fn StartTag.find_attribute(self, name: Str) -> ([u8], Int)? {
   }
 
   none
+}
+
+// Passes on the name and the value of each attribute that declares a namespace.
+pub inline fn StartTag.each_xmlns(self, visit: fn([u8], [u8])) {
+  if not @has_xmlns { return }
+  var at: Size = 0
+  while read_attribute(@attributes, at) is some(attribute) {
+    if attribute.is_xmlns() { visit(attribute.name, attribute.value) }
+    at = attribute.end
+  }
 }
 
 const byte_order_mark = "\u{feff}"
