@@ -68,3 +68,17 @@ test "however late a refusal comes, and whatever else fails, no file is replaced
 
   expect contents() == "old old old"
 }
+
+fn refuse_soon() {
+  _ = tasks.sleep(1ms)
+  fail Refusal {}
+}
+
+// The runtime would complain of it on standard error, beside the refusal.
+test "no save is started after a refusal has canceled the task" {
+  folder = io.Folder.open_to_edit("out")
+  expect tasks.all(refuse_soon, () => {
+    _ = tasks.sleep(1s)
+    save_all(folder, names, _ => panic("a save was started"), () => {})
+  }) fails Refusal {}
+}
