@@ -35,6 +35,7 @@ pub fn save_all<E>(
   turns = Notify.new()
   with Saved = Progress {} {
     _ = tasks.map_index(names.size, max_tasks: most_at_once, i => {
+      if tasks.is_canceled() { fail folder.error(names[i], :canceled) }
       save_in_turn(folder, names[i], pieces_of(i), () => {
         if i == 0 { approve() }
         if not turns.derive(i).wait_until(forever, () => Saved.count() == i) {
