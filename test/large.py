@@ -8,6 +8,7 @@ import os
 import random
 import subprocess
 import unicodedata
+from pathlib import Path
 from xml.parsers import expat
 
 
@@ -51,7 +52,34 @@ def read_sample(store):
     )
 
 
-def check(content, limit, longest_step):
+def run(command):
+    done = subprocess.run(command, shell=True, capture_output=True, text=True, timeout=60)
+    return done.returncode, done.stdout.splitlines(), done.stderr.splitlines()
+
+
+def cut(content):
+    """Cuts a book into out/. It also goes through a pipe, and so is scanned whole, into whole/."""
+    with open("book.xml", "w", encoding="utf-8") as file:
+        file.write(f"<book>{content}</book>")
+
+    outcome = run('"$PROGRAM" book.xml stores.json out')
+    piped = run('cd pipe; cat ../book.xml > book.xml & "$PROGRAM" book.xml ../stores.json ../whole')
+    assert piped == outcome, [(code, messages[:3]) for code, _, messages in [outcome, piped]]
+    return outcome
+
+
+def samples():
+    return {path: path.read_bytes() for out in ["out", "whole"] for path in Path(out).iterdir()}
+
+
+def check_refused(content, message):
+    before = samples()
+    code, report, messages = cut(content)
+    assert (code, report, len(messages)) == (2, [], 1) and message in messages[0], messages[:3]
+    assert samples() == before
+
+
+def check(content, limit, longest_step, warnings=0):
     """`longest_step` is the most that this book can add to a count between two stops."""
     stores = [
         dict(name=f"store{i}-{share}", limit=limit // share, punctuation=p, notes=n, guides=g)
@@ -60,21 +88,15 @@ def check(content, limit, longest_step):
     ]
     with open("stores.json", "w") as file:
         json.dump(stores, file)
-    with open("book.xml", "w", encoding="utf-8") as file:
-        file.write(f"<book>{content}</book>")
 
-    command = [os.environ["PROGRAM"], "book.xml", "stores.json", "out"]
-    rows = subprocess.check_output(command, text=True, timeout=60).splitlines()[1:]
+    code, report, messages = cut(content)
+    assert code == 0 and len(messages) == warnings, messages[:3]
+    rows = report[1:]
     assert len(rows) == len(stores)
     for store, row in zip(stores, rows):
         count = read_sample(store)
         assert row == f"{store['name']}\t{count}\t{store['limit']}", (row, count)
         assert store["limit"] - longest_step < count <= store["limit"], row
-
-    # A book that comes through a pipe is scanned whole, and has to give the same samples.
-    piped = 'cat book.xml > pipe & "$PROGRAM" pipe stores.json whole'
-    assert subprocess.check_output(piped, shell=True, text=True, timeout=60).splitlines()[1:] == rows
-    for store in stores:
         name = f"{store['name']}.xml"
         assert filecmp.cmp(f"out/{name}", f"whole/{name}", shallow=False), store
 
@@ -108,7 +130,8 @@ def annotated(paragraph_count):
     return "".join(body) + "".join(notes)
 
 
-os.mkfifo("pipe")
+os.mkdir("pipe")
+os.mkfifo("pipe/book.xml")
 check(annotated(6000), limit=5000, longest_step=48)
 
 # This has about 20 million characters.
@@ -120,4 +143,15 @@ chain = "".join(f"<note id='{i}'><noteref to='{(i + 1) % 100_000}'/></note>" for
 check("一。<noteref to='0'/>" * 100 + chain, limit=50, longest_step=2)
 
 # Marks without partners mustn't take quadratic time.
-check("<p>" + "一「。" * 500_000 + "</p><p>" + "二。”" * 500_000 + "</p>", limit=50, longest_step=3)
+closers = "<p>" + "二。”" * 500_000 + "</p>"
+check("<p>" + "一「。" * 500_000 + "</p>" + closers, limit=50, longest_step=3, warnings=51)
+code, _, messages = cut("<p>" + "「一。" * 500_000 + "</p>" + closers)
+assert code == 1 and sum(": warning: " in message for message in messages) == 500_000
+assert messages[499_999].startswith("cut-samples: book.xml:1:1500007: warning: ")
+
+# An open quotation matters only within reach, but these faults of markup do anywhere.
+filler = "<p>一。</p>\n" * 200_000
+check(f'<p>“</p>{filler}<p>"「</p>', limit=50, longest_step=2, warnings=1)
+check_refused(f'<p>“"</p>{filler}', "book.xml:1:11: this quotation must be closed")
+check_refused(f'<p>“"</p>{filler}<a epub:type="noteref"/>', "book.xml:200001:1: EPUB's")
+check_refused(f'<p>“</p><p>”</p><i xmlns="a">{filler}<note id="a"/></i>', "book.xml:200001:1: this note")
