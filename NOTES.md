@@ -1,9 +1,8 @@
 # Notes
 
 ## Open questions
-- **What is a limit measured in?** I chose characters (Unicode code points), with white space never counted. No store can ask for a percentage, or for bytes.
-- **Does a store that doesn't count notes or guides still get them?** I assumed so: a policy changes the count, and never the text.
-- **May a sample end between two sentences of one quotation?** I assumed not, since that parts the first from its closing quote. A long speech can therefore leave a sample well short of its limit.
+- **Should a heading in the middle of a speech leave it open?** I assumed not, since only `<p>` makes a paragraph. Text between paragraphs neither continues a quotation nor leaves it open. So in a book with no `<p>`, only a quotation that the book ends inside is reported.
+- **Should a missing quote in a note be reported?** I assumed not, since it can't move a cut. The same goes for guides and references' labels.
 
 ## Rules that must always hold
 1. No sample is over its store's limit, with the notes that it brings along.
@@ -31,7 +30,7 @@ Where a sample may end
 - An ellipsis by itself, or ！ or ？ before a closing mark, ends a sentence only at the end of a paragraph. So 「救命！」他喊道。 is never cut in two.
 - A sample never ends inside `<ruby>`, a reference, a note, a quotation, or brackets that close in the same paragraph.
 - The marks that pair are all of Unicode's brackets and quotation marks. Like brackets, „ “, ‚ ‘ and ' ' pair only inside a paragraph. The ornaments ❝ ❞ and ❛ ❜ pair as 「 」 do, each as its own kind, but they're symbols and always count.
-- A quote that starts a paragraph while one of its kind is open continues that quotation. A quote that nothing later closes rules out nothing, and one that was never opened is taken to start with its paragraph.
+- A quote that starts a paragraph while one of its kind is open continues that quotation. A quote that nothing later closes rules out only what the next two lines say, and one that was never opened is taken to start with its paragraph.
 - A sample never ends in mid-paragraph just before an opening quote while a quotation of that kind is open, as in “好。“他说。
 - Straight quotes open and close in turn, and a sample never ends just before one. If a paragraph ends inside a straight double quotation, no sample ends in it after its first straight double quote.
 - A straight quote after a number, as in 12", may be a unit. Unless it closes a quotation, a sample doesn't end between it and the paragraph's last straight quote.
@@ -41,8 +40,7 @@ Where a sample may end
 Quotations that are left open
 - The quotes that may span paragraphs are “ ”, ‘ ’, " ", 「 」, 『 』, 〝 〞, « », ‹ ›, ❝ ❞ and ❛ ❜, in all their forms.
 - A paragraph repeats an opener if it has it before anything but other opening marks. One repeat continues every open quotation of that kind, even one that was already left open, so that's still reported just once.
-- White space, guides, notes and references' labels aren't a paragraph's text, and the quotes in them aren't looked at.
-- A heading or other text between paragraphs neither continues a quotation nor leaves it open.
+- White space, guides, notes and references' labels aren't a paragraph's text.
 - A book with any other fault is refused for that fault, and a refused book gets no warnings. Otherwise warnings come before any other message.
 
 Notes and files

@@ -25,7 +25,7 @@ The file is a JSON list, and every field is required.
 
     [{"name": "strict", "limit": 16, "punctuation": true, "notes": true, "guides": true}]
 
-`limit` is in characters. The three flags say whether punctuation, notes and pronunciation guides count toward it. Tags and white space never count.
+`limit` is in characters. The three flags say whether punctuation, notes and pronunciation guides count toward it. They change the count, and never the text. Tags and white space never count.
 
 ## The book
 A book is XML in UTF-8, with one root element. These elements have a meaning, and any others are copied through.
@@ -49,6 +49,11 @@ A quotation is *left open* if a paragraph or the book ends inside it, and the ne
     cut-samples: book.xml:3:7: warning: this quotation is left open
 
 If one of those has straight quotes, the book is refused instead.
+
+### Limits
+- Slips that happen to pair up go unnoticed. One is a missing ” when the next paragraph starts with “. Others are two missing straight quotes in a paragraph, or one that's missing after a measurement such as 12" or 6'.
+- The marks in James’, 1990’s and 12” are taken for closing quotes, and may cost their paragraph's earlier stops.
+- A note that's moved to a sample's end may lose an `xml:lang` that it inherited.
 
 ## How it works
 One scan serves all the stores. src/blocks.stet turns each 64 bytes into SIMD masks of tags, character starts and sentence endings. src/scanner.stet counts runs of text from those masks, and records the counts at each *stop*, a place where a sample may end. Each store then needs only a binary search, in src/samples.stet.
@@ -83,7 +88,8 @@ Proved, for a whole book and for an excerpt:
 | A sample is the scanned text up to a stop, unchanged but for the unneeded notes. Only end tags, later notes that it needs and line breaks are added | That an excerpt's text is the file's, with the right far notes, is only tested |
 | The needed notes leave none of the sample's references dangling, and none of them could be left out | This is about the references and ids that the scan recorded. Reading those from the tags is only tested |
 | No stop is inside a character, a tag, a ruby, a note or a reference. So no character loses its guide | That stops are the ends of sentences, and that none is missed, is only tested |
-| A closing quote or bracket, such as 」 or ）, withdraws every stop since the opener that it's paired with | Which marks open, close and pair is only tested, as are straight quotes |
+| A closing quote or bracket, such as 」 or ）, withdraws every stop since the opener that it's paired with. An opening quote makes no stop before it while one of its kind is open | Which marks open, close and pair is only tested, as are straight quotes |
+| Of the quotations that the scan found left open, those that are picked to report are just the ones before the first stop that fits no store, in the book's order | Finding them is only tested, as are the warning or the refusal, and its line and column |
 | Of the stops that the scan found, each store gets the latest that fits. A run is refused for lack of room only if some store has none | |
 | An excerpt goes on to the root's end tag, or to a stop that's over every limit and that no later text can withdraw. Scanning further would keep the stops that fit, and add no other | That a scan in windows finds the same stops as a scan of the whole is only tested |
 | No bytes can crash the scan, the fetching of far notes or the putting together of a sample | That the check on all cores and its index of notes can't crash is only tested, as is that these all finish |
@@ -92,6 +98,7 @@ The tests cover the rest:
 - Generated books are cut at every stop, and read by a second plain reader that shares no code with the program. Large ones are read by Python's XML parser.
 - Excerpts are compared with whole scans, for several stores at once and with far notes of many shapes.
 - The check is compared with a whole scan, on sound books and on damaged ones.
+- Warnings and refusals for open quotations are compared with a plain model's. Long books have to give the same messages from a file and from a pipe.
 - A bad book changes no sample, samples are replaced in order whatever fails, and a crash leaves none half written.
 
 Checked on every run: that no sample's path leads to an input. It's proved that no sample is saved before that has passed.
