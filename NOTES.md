@@ -1,20 +1,23 @@
 # Notes
 
 ## Open questions
-- **Should a heading in the middle of a speech leave it open?** I assumed not, since only `<p>` makes a paragraph. Text between paragraphs neither continues a quotation nor leaves it open. So in a book with no `<p>`, only a quotation that the book ends inside is reported.
-- **Should a missing quote in a note be reported?** I assumed not, since it can't move a cut. The same goes for guides and references' labels.
+- **If the root is `<chapter>`, are the `<chapter>` elements in it chapters?** I assumed so. The root isn't a chapter, so they aren't inside one.
+- **Is having no sentence a fault that's reported ahead of having no chapters?** I assumed not, since it's exit 1 and no refusal. So a book with neither is refused for its chapters, if a store has that term.
 
 ## Rules that must always hold
 1. No sample is over its store's limit, with the notes that it brings along.
 2. The count that I'm told is the one that I'd get by reading the sample a character at a time.
-3. A sample is the start of my book, unchanged, and ends on the latest sentence that fits.
+3. A sample is the start of my book, unchanged, and ends on the latest sentence that fits, which means that it meets all of its store's terms.
 4. No character loses its pronunciation guide, and no sentence loses its closing quote.
 5. Every tag in a sample is closed.
 6. Every note reference in a sample leads to its note, and no other note is given away.
 7. My book and my list of stores are never overwritten.
-8. I'm told the place of a quotation that's left open within my stores' reach, and a book whose quotations are all closed or continued gets no warning.
+8. I'm told the place of a quotation that's left open within my stores' reach, and a book whose quotations are all closed or continued gets no warning about them.
 9. A refused book changes no sample.
 10. Warnings and refusals are the same for a book of any length, from a file or a pipe.
+11. No sample counts more than its store's share of the book, and the size that I'm told is what I'd get by reading the book a character at a time.
+12. No sample has text from beyond the chapters that its store allows, except the notes that it needs.
+13. I'm told whenever a sample reaches the book's last sentence, and only then.
 
 ## Other rules
 Counting
@@ -23,6 +26,13 @@ Counting
 - A character in a guide in a note counts only if the store counts both, and so on for punctuation.
 - A note counts once, however often it's referred to. A reference's label counts as the text around it does.
 - Titles and other front matter count as body text, and the brackets in `<rp>` as part of a guide.
+- A book's size, for `percent`, has its front matter, the text after its last sentence, and every note once, even one that nothing refers to. A share is rounded down.
+
+Chapters
+- A chapter is a `<chapter>`, even an empty one, that isn't the root and isn't inside another chapter or a note. One inside a ruby or a reference counts.
+- A sample ends before the end tag of the last chapter that its store allows. If the book has fewer chapters, that term holds nothing back.
+- A chapter's end isn't a place to stop, so a speech that runs on past it is left out whole.
+- A book with no chapter is refused if any store has `chapters`, and the first such store is named.
 
 Where a sample may end
 - A sentence ends at 。！？ or their small and vertical forms, or at ｡. ASCII `.!?`, ． and ﹒ end nothing, and nor does the end of a heading or a paragraph by itself.
@@ -40,8 +50,14 @@ Where a sample may end
 Quotations that are left open
 - The quotes that may span paragraphs are “ ”, ‘ ’, " ", 「 」, 『 』, 〝 〞, « », ‹ ›, ❝ ❞ and ❛ ❜, in all their forms.
 - A paragraph repeats an opener if it has it before anything but other opening marks. One repeat continues every open quotation of that kind, even one that was already left open, so that's still reported just once.
-- White space, guides, notes and references' labels aren't a paragraph's text.
-- A book with any other fault is refused for that fault, and a refused book gets no warnings. Otherwise warnings come before any other message.
+- White space, guides, notes and references' labels aren't a paragraph's text, and a missing quote in one isn't reported.
+- A heading or other text between paragraphs neither continues a quotation nor leaves it open. So in a book with no `<p>`, only a quotation that the book ends inside is reported.
+
+Messages
+- A book is refused for any other fault ahead of having no chapters, and for that ahead of an open straight quotation.
+- A refused book gets no warnings. Otherwise those about quotations come before any other message.
+- The warnings about the book's last sentence come once all the samples are saved, in the list's order.
+- A store that nothing fits is told that no sentence ends within its chapters if that's so, and otherwise the limit that applied. But if the book has no sentence at all and no store has `percent` or `chapters`, one message says so for them all.
 
 Notes and files
 - A needed note stays in place if it's before the cut. Later ones go at the end of the root element, in the book's order. A note also needs the notes that it refers to.
