@@ -20,6 +20,10 @@ It also writes a file for each store. This is tmp/samples/strict.xml:
 
 The exit code is 1 if some store has no room for any sample, and 2 for a bad input. In both cases no sample is written. It's 3 if output couldn't be saved.
 
+If a sample ends at the book's last stopping place, you're told on standard error once the samples are saved. That changes no cut and no exit code.
+
+    cut-samples: NAME: warning: this sample reaches the book's last sentence
+
 ## The stores
 The file is a JSON list, and every field is required.
 

@@ -153,6 +153,11 @@ fn check_quotes(options: Options, book: Book, all_stores: [Store]) -> List<Text>
   warnings
 }
 
+// Returns the cuts that end at the book's last stop, in order.
+fn giveaways(book: Book, cuts: [Cut]) -> List<Cut> {
+  cuts.filter(cut => book.stops.last() == cut.stop)
+}
+
 fn refusal(options: Options, text: [u8], invalid: InvalidBook) -> Failure {
   failure(:bad_input, "{options.book.text()}:{invalid.describe(text)}")
 }
@@ -229,6 +234,10 @@ fn cut_and_save<E>(
     cuts = plan(book, all_stores)
     save(options, cuts, confirm_book) catch io.Error(e) { fail failure(:lost_output, "{e}") }
     tell(warnings)  // Any sooner, the book might yet be refused, or be scanned again.
+    for cut in giveaways(book, cuts) {
+      tell(["{cut.store.name}: warning: this sample reaches the book's last sentence"])
+    }
+
     report(cuts)
   } catch Failure(e) {
     fail Failure { ..e, messages: warnings + e.messages }

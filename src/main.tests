@@ -31,10 +31,17 @@ fn refused(exit_code: u8, message: Str) -> CommandResult {
   CommandResult { exit_code, stderr: "cut-samples: {message}\n" }
 }
 
+fn giveaway(name: Str) -> Text {
+  "cut-samples: {name}: warning: this sample reaches the book's last sentence\n"
+}
+
 test "each store gets a sample by its own rules" with scenarios {
   with_stores([store("strict", 14, true), store("宽松", 14, false)], () => {
-    expect run_command("book.xml stores.json out")
-      == CommandResult { stdout: "store\tcount\tlimit\nstrict\t11\t14\n宽松\t9\t14\n" }
+    expect run_command("book.xml stores.json out") == CommandResult {
+      stdout: "store\tcount\tlimit\nstrict\t11\t14\n宽松\t9\t14\n",
+      stderr: giveaway("宽松"),
+    }
+
     expect read_file("out/strict.xml") == "{first_sentence}</p>\n{note}\n</book>\n"
     expect read_file("out/宽松.xml")
       == "{first_sentence}「花开了。鸟叫了。」</p>\n{note}\n</book>\n"
@@ -88,7 +95,7 @@ test "a sentence keeps its closing ornament, which always counts" with scenarios
 test "a measurement inside a straight quotation puts no cut there" with scenarios {
   with_stores([store("a", 12, true), store("b", 19, true), store("c", 23, true)], () => {
     expect run_on(book_with(["序。", `"这是12"的唱片。很好。"他说。`, `"好。"`]))
-      == CommandResult { stdout: "{heading}a\t2\t12\nb\t2\t19\nc\t23\t23\n" }
+      == CommandResult { stdout: "{heading}a\t2\t12\nb\t2\t19\nc\t23\t23\n", stderr: giveaway("c") }
   })
 }
 
@@ -149,8 +156,13 @@ test "just the quotations that are left open within the stores' reach are report
       }
 
       warnings = quotes.map(quote => warning("{quote.line}:{quote.column}")).join("")
-      expect outcome.stderr.strip_prefix(warnings) is some(rest) and not rest.contains("warning")
-      expect outcome.exit_code == if fits.first() == [true, true] { 0 } else { 1 }
+      rest = outcome.stderr.strip_prefix(warnings) else panic("those warnings come first")
+      if fits.first() == [true, true] and fits.last() is some([a, b]) {
+        expect outcome.exit_code == 0
+        expect rest == giveaway("a").repeat(Int(a)) + giveaway("b").repeat(Int(b))
+      } else {
+        expect outcome.exit_code == 1 and not rest.contains("warning")
+      }
     }
   })
 }
@@ -261,6 +273,18 @@ test "a long book's open quotations are reported once, and only if it's otherwis
   })
 }
 
+test "a long book is given away only at its own last sentence, and not its excerpt's"
+    with scenarios {
+  with_stores(
+    [store("c", 150_003, false), store("b", 150_002, false), store("a", 999_999, true)],
+    () => {
+      expect run_on(long_book("{note}<p>完</p>")).stderr == giveaway("c") + giveaway("a")
+      write_file("stores.json", "[{store("a", each(3, 50_003, 149_003), false)}]")
+      expect run_command("book.xml stores.json out").stderr == ""
+    },
+  )
+}
+
 test "an input is never overwritten" with scenarios {
   with_stores([store("a", 99, true), store("book", 14, true)], () => {
     expect run_command("book.xml stores.json .")
@@ -278,6 +302,7 @@ test "a sample that can't be saved is reported" with scenarios {
     write_file("out", "a file")
     outcome = run_command("book.xml stores.json out")
     expect outcome.exit_code == 3 and outcome.stdout == ""
+    expect not outcome.stderr.contains("warning")
   })
 }
 
