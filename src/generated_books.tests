@@ -40,9 +40,10 @@ fn checked_counts(book: Book, stop: Stop, all_notes: [Text]) -> List<Int> {
 }
 
 fn check_samples(book: Book) {
-  all_notes = plain_reader.read(book.text.utf8_lossy()).notes
-  counts_by_stop = book.stops.map(stop => checked_counts(book, stop, all_notes))
+  whole = plain_reader.read(book.text.utf8_lossy())
+  counts_by_stop = book.stops.map(stop => checked_counts(book, stop, whole.notes))
   for i, policy in all_policies() {
+    expect book.size?.count(policy) == whole.count(policy.punctuation, policy.notes, policy.guides)
     plain_counts = counts_by_stop.map(row => row[i])
     for count in plain_counts {
       for limit in max(count - 1, 0)..=count {

@@ -141,6 +141,19 @@ pub fn Notes.close(edit self, start: Size, end: Size, passage: Passage) {
 
 pub fn Notes.has(self, id: [u8]) -> Bool { @index_by_id.has(id) }
 
+// Adds up all the notes, whether or not anything refers to them.
+pub fn Notes.total(self) -> Passage {
+  proved require fit_in_a_text(@notes)
+  claim never panics
+  claim every policy: Policy {
+    total_count(@notes, policy) == if policy.notes { result.count(policy) } else { 0 }
+  }
+
+  var total = Passage {}
+  for note in @notes { total.add(note.passage) }
+  total
+}
+
 // Returns the ids that haven't come yet, of those that a note or the body before `end` refers to.
 pub fn Notes.missing(self, end: Size) -> List<List<u8>> {
   var ids = List<List<u8>>()

@@ -23,8 +23,12 @@ pub type Book {
   pub readonly stops: Stops,
   pub readonly notes: List<Note>,
   pub readonly left_open: List<OpenQuote>,
+  pub readonly size: Tally? = none,        // An excerpt doesn't know this.
   pub readonly is_whole: ProofOnly<Bool>,  // The scan reached the root's end tag.
 }
+  claim if @size is some(size) {
+    every policy: Policy { size.count(policy) == reading.count_of(@text, policy) }
+  }
   claim @outline.is_of(@text, @text.size)
   claim notes.are_in(@notes, @text, @text.size)
   claim every j, later in @stops {
@@ -58,6 +62,7 @@ pub spec fn is_counted(text: [u8], at: Int, body: Passage, all_notes: [Note]) ->
 pub fn scan(text: [u8]) -> Book {
   claim never panics
   claim if succeeds { result.is_whole and result.text == text and is_utf8(text) }
+  claim if succeeds { result.size is not none }
 
   if text.utf8() is none {
     fail InvalidBook { problem: :not_utf8, at: valid_size(text) }
@@ -71,7 +76,8 @@ pub fn scan(text: [u8]) -> Book {
 
   end = tags.skip_remarks(text, scanner.at)
   if end < text.size { fail InvalidBook { problem: :after_root, at: end } }
-  scanner.finish(text)
+  size = Tally { body: scanner.passage, notes: scanner.notes.total() }
+  Book { ..scanner.finish(text), size }
 }
 
 // Returns how many bytes at the start of the text are valid UTF-8.

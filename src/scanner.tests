@@ -25,6 +25,14 @@ test "the counts don't depend on where the blocks fall" {
   }
 }
 
+test "a book's size has all that's in its root, and each note once" {
+  notes = "<note id='a'>甲。</note><note id='b'><ruby>乙<rt>yǐ</rt></ruby></note>"
+  content = "<h1>题</h1>一。<noteref to='a'/><noteref to='a'>注</noteref>{notes}完"
+  source = "\u{feff}<!-- 前 --><b>{content}</b> <!-- 后 -->"
+  expect scan(source).size?.count(counts_all) == 10
+  expect scan("<b/>").size == Tally {}
+}
+
 fn refusal(source: [u8]) -> Text {
   _ = scan(source) catch e { return "{e.problem.name} at {e.at}" }
   "accepted"
