@@ -25,11 +25,20 @@ If a sample ends at the book's last stopping place, you're told on standard erro
     cut-samples: NAME: warning: this sample reaches the book's last sentence
 
 ## The stores
-The file is a JSON list, and every field is required.
+The file is a JSON list. A store needs its name, its three flags and at least one term.
 
     [{"name": "strict", "limit": 16, "punctuation": true, "notes": true, "guides": true}]
 
-`limit` is in characters. The three flags say whether punctuation, notes and pronunciation guides count toward it. They change the count, and never the text. Tags and white space never count.
+A stopping place *fits* a store if it meets all of that store's terms, and the store gets the latest that fits.
+
+| Term | Value | What it allows |
+|-|-|-|
+| `limit` | A whole number, 0 or more | The sample, with its notes, counts at most this many characters |
+| `percent` | A whole number from 1 to 100 | It counts at most this share of the book's size, rounded down |
+
+The flags say whether punctuation, notes and pronunciation guides count. They change the count, and never the text. Tags and white space never count. A book's *size* is its whole count under the store's flags, with its front matter and every note once.
+
+The report's `limit` is the smaller of `limit` and what `percent` allows. If any store has `percent`, every line gets a fourth column, `book`, with the size under that line's flags.
 
 ## The book
 A book is XML in UTF-8, with one root element. These elements have a meaning, and any others are copied through.

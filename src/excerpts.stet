@@ -3,13 +3,13 @@
 // book.
 import ./book_files { BookFile }
 import ./checker
-import ./counts { Tally }
 import ./far_notes
 import ./note_ids { Run }
 import ./problems { Doubt, InvalidBook }
 import ./scanner { Scanner }
 import ./sentences { Sentences }
 import ./stores { Store }
+import ./terms { Measures, meets_no_terms }
 
 // Notes at a chapter's end are found by scanning on, for at most this many windows.
 const search_windows = 4
@@ -22,13 +22,15 @@ pub fn read<E>(
   edit text: List<u8>,
   locate: fn([u8]) -> Run fails E,
 ) -> Scanner {
+  proved require Measures {}.can_judge_all(stores)
+
   // It reads bytes that the checker hasn't yet seen.
   claim never panics
 
-  // The scan only ends early once a stop that can't be withdrawn is over every store's limit.
+  // The scan only ends early once a stop that can't be withdrawn fits no store.
   claim if succeeds and not result.is_done() {
     any stop in result.sentences.stops {
-      result.sentences.is_firm(stop.at) and is_over_every_limit(stop.tally, stores)
+      result.sentences.is_firm(stop.at) and meets_no_terms(stop, stores, Measures {})
     }
   }
 
@@ -37,7 +39,7 @@ pub fn read<E>(
   text = book.read(0, book.window_size)
   var scanner = Scanner(text), searched = 0
   while scan_on(edit scanner, book, edit text) {
-    last = scanner.firm_stop(tally => is_too_much(tally, stores)) else continue
+    last = scanner.firm_stop(stop => terms.fits_none(stop, stores, Measures {})) else continue
     missing = scanner.missing_notes(last)
     searched += 1
     if not missing.is_empty() and searched <= search_windows { continue }
@@ -54,10 +56,6 @@ pub fn read<E>(
   scanner
 }
 
-pub spec fn is_over_every_limit(tally: Tally, stores: [Store]) -> Bool {
-  every store in stores { tally.count(store.policy()) > store.limit }
-}
-
 // Had the scan gone on from there, it would have kept every stop that fits, and found no other.
 pub proof fn reading_on_changes_no_sample(
   excerpt: Sentences,
@@ -67,14 +65,10 @@ pub proof fn reading_on_changes_no_sample(
 ) {
   require whole.keeps_firm_stops_of(excerpt), last < excerpt.stops.size
   require excerpt.is_firm(excerpt.stops[last].at)
-  require is_over_every_limit(excerpt.stops[last].tally, stores)
+  require meets_no_terms(excerpt.stops[last], stores, Measures {})
 
   claim excerpt.stops[..last].is_prefix_of(whole.stops)
-  claim every i in last..whole.stops.size { is_over_every_limit(whole.stops[i].tally, stores) }
-}
-
-pub fn is_too_much(tally: Tally, stores: [Store]) -> Bool {
-  stores.all(store => tally.count(store.policy()) > store.limit)
+  claim every i in last..whole.stops.size { meets_no_terms(whole.stops[i], stores, Measures {}) }
 }
 
 // It has to be beside a tag, so that later bytes can't continue a character that it has counted.

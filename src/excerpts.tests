@@ -23,8 +23,8 @@ fn store_with(limit: Size, policy: Int = 0) -> Store {
 
 // Returns the count and the sample, or else the count of the shortest sample.
 fn outcome(book: Book, store: Store) -> (Int?, Text?) {
-  index = samples.choose(book.stops, store.policy(), store.limit)
-    else return (book.stops.first()?.tally.count(store.policy()), none)
+  index =
+    samples.choose(book, store) else return (book.stops.first()?.tally.count(store.policy()), none)
 
   stop = book.stops[index]
   (stop.tally.count(store.policy()), concat(samples.pieces(book, stop)).utf8_lossy())
@@ -32,7 +32,8 @@ fn outcome(book: Book, store: Store) -> (Int?, Text?) {
 
 // Returns the quotations that are left open before the first stop that fits no store.
 fn open_within_reach(book: Book, stores: [Store]) -> List<OpenQuote> {
-  reach = book.stops.first_where(stop => is_too_much(stop.tally, stores))?.at else book.text.size
+  reach = book.stops.first_where(stop => terms.fits_none(stop, stores, book.measures()))?.at
+    else book.text.size
   book.left_open.filter(quote => quote.at < reach).sorted_by(quote => quote.at)
 }
 

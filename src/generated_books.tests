@@ -6,6 +6,7 @@ import ./plain_reader
 import ./samples
 import ./scanner { Book }
 import ./sentences { Stop }
+import ./stores { Store }
 
 fn all_policies() -> List<Policy> {
   List.filled_by(8, i => Policy {
@@ -47,7 +48,8 @@ fn check_samples(book: Book) {
     plain_counts = counts_by_stop.map(row => row[i])
     for count in plain_counts {
       for limit in max(count - 1, 0)..=count {
-        expect samples.choose(book.stops, policy, limit)
+        Policy { punctuation, notes, guides } = policy
+        expect samples.choose(book, Store { name: "a", limit, punctuation, notes, guides })
           == plain_counts.find_last_where(other => other <= limit)
       }
     }

@@ -16,12 +16,13 @@ import ./saving
 import ./scanner { Book }
 import ./sentences { Stop }
 import ./stores { Store }
+import ./terms { Measures, meets_no_terms, meets_terms }
 import ./verdicts { Acceptance, Verdict }
 
 // Cuts a free sample from a book for each store, and prints each sample's count.
 data Options {
   book: cli.File,    // the book, as XML in UTF-8
-  stores: cli.File,  // a JSON list of {name, limit, punctuation, notes, guides}
+  stores: cli.File,  // a JSON list of {name, limit, percent, punctuation, notes, guides}
   out: cli.File,     // the folder that gets a NAME.xml for each store
 }
 
@@ -39,9 +40,16 @@ fn failure(cause: Cause, message: Str) -> Failure { Failure { cause, messages: [
 
 type Cut { book: read Book, store: Store, stop: Stop }
   claim @book.stops.has(@stop)
-  claim @stop.tally.count(@store.policy()) <= @store.limit
+  claim @book.measures().can_judge(@store) and meets_terms(@stop, @store, @book.measures())
 
 fn Cut.count(self) -> Int { @stop.tally.count(@store.policy()) }
+
+fn Cut.book_size(self) -> Int {
+  claim result == reading.count_of(@book.text, @store.policy())
+
+  size = @book.size else panic("a book is scanned whole if a store has a percent")
+  size.count(@store.policy())
+}
 
 fn Cut.sample(self) -> List<[u8]> {
   spec policy = Policy {
@@ -53,25 +61,33 @@ fn Cut.sample(self) -> List<[u8]> {
   // Read a character at a time, a sample has the count that's reported, and is within its limit.
   claim if is_utf8(@book.text) {
     count = reading.count_of(samples.joined(result), policy)
-    count == @count() and count <= @store.limit
+    count == @count() and if @store.limit is some(limit) { count <= limit }
+  }
+
+  // Nor does it count more than its share of the book, when that's read in the same way.
+  claim if is_utf8(@book.text) and @store.percent is some(percent) {
+    100 * reading.count_of(samples.joined(result), policy)
+      <= percent * reading.count_of(@book.text, policy)
   }
 
   samples.pieces(@book, @stop)
 }
 
-spec fn has_no_room(stops: [Stop], store: Store) -> Bool {
-  every stop in stops { stop.tally.count(store.policy()) > store.limit }
+spec fn has_no_room(stops: [Stop], store: Store, measures: Measures) -> Bool {
+  every stop in stops { not meets_terms(stop, store, measures) }
 }
 
-spec fn is_latest_that_fits(stops: [Stop], cut: Cut) -> Bool {
-  any i in 0..stops.size {
-    stops[i] == cut.stop and has_no_room(stops[i + 1..], cut.store)
+spec fn is_latest_that_fits(book: Book, cut: Cut) -> Bool {
+  meets_terms(cut.stop, cut.store, book.measures()) and any i in 0..book.stops.size {
+    book.stops[i] == cut.stop and has_no_room(book.stops[i + 1..], cut.store, book.measures())
   }
 }
 
-// An excerpt has to reach past every limit, or a later stop might have fitted.
+// An excerpt has to reach past every store's terms, or a later stop might have fitted.
 spec fn is_long_enough(book: Book, all_stores: [Store]) -> Bool {
-  book.is_whole or any stop in book.stops { excerpts.is_over_every_limit(stop.tally, all_stores) }
+  book.measures().can_judge_all(all_stores)
+    and (book.is_whole
+      or any stop in book.stops { meets_no_terms(stop, all_stores, book.measures()) })
 }
 
 // Chooses a cut for every store, or fails with a message for each store that can't have one.
@@ -80,28 +96,25 @@ fn plan(book: Book, all_stores: [Store]) -> List<Cut> {
   claim if succeeds { result.size == all_stores.size }
   claim if succeeds {
     every i, cut in result {
-      cut.store == all_stores[i] and cut.count() <= cut.store.limit
+      cut.store == all_stores[i] and is_latest_that_fits(book, cut)
     }
   }
 
-  claim if succeeds {
-    every cut in result { is_latest_that_fits(book.stops, cut) }
-  }
-
   claim if fails {
-    book.stops.is_empty() or any store in all_stores { has_no_room(book.stops, store) }
+    book.stops.is_empty()
+      or any store in all_stores { has_no_room(book.stops, store, book.measures()) }
   }
 
-  first = book.stops.first() else fail failure(:no_sample, "the book has no sentence to end on")
+  if book.stops.is_empty() and not stores.any_has_percent(all_stores) {
+    fail failure(:no_sample, "the book has no sentence to end on")
+  }
+
   var cuts = List<Cut>(), messages = List<Text>()
   for store in all_stores {
-    if samples.choose(book.stops, store.policy(), store.limit) is some(index) {
+    if samples.choose(book, store) is some(index) {
       cuts.push(Cut { book, store, stop: book.stops[index] })
     } else {
-      least = first.tally.count(store.policy())
-      messages.push(
-        "{store.name}: the limit is {store.limit}, but the shortest sample counts {least}"
-      )
+      messages.push("{store.name}: {why_nothing_fits(book, store)}")
     }
   }
 
@@ -109,28 +122,37 @@ fn plan(book: Book, all_stores: [Store]) -> List<Cut> {
   cuts
 }
 
+fn why_nothing_fits(book: Book, store: Store) -> Text {
+  proved require book.measures().can_judge(store)
+
+  limit = terms.limit_for(store, book.measures()) else panic("a store has some term")
+  first =
+    book.stops.first() else return "the limit is {limit}, but the book has no sentence to end on"
+  "the limit is {limit}, but the shortest sample counts {first.tally.count(store.policy())}"
+}
+
 // Returns those that are left open, and open before the first stop that fits no store.
 fn quotes_that_matter(book: Book, all_stores: [Store]) -> List<OpenQuote> {
   proved require is_long_enough(book, all_stores)
   claim every quote in book.left_open {
-    if is_within_reach(book.stops, all_stores, quote.at) { result.has(quote) }
+    if is_within_reach(book, all_stores, quote.at) { result.has(quote) }
   }
 
   claim every quote in result {
-    book.left_open.has(quote) and is_within_reach(book.stops, all_stores, quote.at)
+    book.left_open.has(quote) and is_within_reach(book, all_stores, quote.at)
   }
 
   claim every i in 1..result.size { result[i - 1].at <= result[i].at }
 
-  too_far = book.stops.first_where(stop => excerpts.is_too_much(stop.tally, all_stores))?.at
+  too_far = book.stops.first_where(stop => terms.fits_none(stop, all_stores, book.measures()))?.at
   var quotes = book.left_open.filter(quote => not (too_far is some(at) and at <= quote.at))
   quotes.sort_by_int(quote => quote.at)
   quotes
 }
 
-spec fn is_within_reach(stops: [Stop], all_stores: [Store], at: Int) -> Bool {
-  every stop in stops {
-    if excerpts.is_over_every_limit(stop.tally, all_stores) { at < stop.at }
+spec fn is_within_reach(book: Book, all_stores: [Store], at: Int) -> Bool {
+  every stop in book.stops {
+    if meets_no_terms(stop, all_stores, book.measures()) { at < stop.at }
   }
 }
 
@@ -207,9 +229,13 @@ fn save<E>(options: Options, cuts: [Cut], confirm_book: concurrent fn() fails E)
 }
 
 fn report(cuts: [Cut]) -> Text {
-  var lines = "store\tcount\tlimit\n"
+  shows_size = cuts.any(cut => cut.store.percent is not none)
+  var lines = if shows_size { "store\tcount\tlimit\tbook\n" } else { "store\tcount\tlimit\n" }
   for cut in cuts {
-    lines.add("{cut.store.name}\t{cut.count()}\t{cut.store.limit}\n")
+    limit = terms.limit_for(cut.store, cut.book.measures()) else panic("a store has some term")
+    lines.add("{cut.store.name}\t{cut.count()}\t{limit}")
+    if shows_size { lines.add("\t{cut.book_size()}") }
+    lines.add("\n")
   }
 
   lines
@@ -257,6 +283,8 @@ fn cut_whole(options: Options, all_stores: [Store]) -> Text {
 
 // This is far quicker for a long book. If it fails with a Doubt, it has left nothing behind.
 fn cut_while_checking(options: Options, all_stores: [Store]) -> Text {
+  // Only a whole scan finds the book's size.
+  if stores.any_has_percent(all_stores) { fail Doubt {} }
   file = BookFile.open(options.book.path())
   had_folder = io.exists(options.out.path()) catch _ { fail Doubt {} }
   with Verdict = Acceptance() {
@@ -275,6 +303,8 @@ fn cut_while_checking(options: Options, all_stores: [Store]) -> Text {
 }
 
 fn cut_excerpt(options: Options, file: BookFile, all_stores: [Store]) -> Text {
+  proved require not stores.any_has_percent(all_stores)
+
   _ = tasks.sleep(0s)  // This lets the check start the other cores.
   var text = List<u8>()
   book = {

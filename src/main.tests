@@ -9,13 +9,19 @@ const note = "<note id='1'>立春。</note>"
 const whole_book = "{first_sentence}「花开了。鸟叫了。」</p>{note}</book>"
 
 fn store(name: Str, limit: Int, counts_all: Bool) -> Text {
-  json.object()
-    .put("name", name)
-    .put("limit", limit)
-    .put("punctuation", counts_all)
-    .put("notes", counts_all)
-    .put("guides", counts_all)
-    .finish()
+  store_with(name, limit, counts_all: counts_all)
+}
+
+fn store_with(
+  name: Str,
+  limit: Int? = none,
+  percent: Int? = none,
+  counts_all: Bool = true,
+) -> Text {
+  var entry = json.object().put("name", name)
+  if limit is some(number) { entry = entry.put("limit", number) }
+  if percent is some(number) { entry = entry.put("percent", number) }
+  entry.put("punctuation", counts_all).put("notes", counts_all).put("guides", counts_all).finish()
 }
 
 fn with_stores(entries: [Text], scene: fn()) {
@@ -211,6 +217,51 @@ test "other declarations are fine, and so is an open quotation that's out of rea
   })
 }
 
+const sized_heading = "store\tcount\tlimit\tbook\n"
+
+const annotated_book = """
+  <book>
+  <h1>书名</h1>
+  <p><ruby>春<rt>chūn</rt></ruby>来了。<noteref to="a"/>花开了。</p>
+  <p>鸟叫了。天黑了。</p>
+  <p>完</p>
+  <note id="a">立春。</note>
+  <note id="b">无人引。</note>
+  </book>
+  """
+
+test "a share is of the whole book under the store's flags, and is rounded down" with scenarios {
+  entries = [
+    store_with("a", percent: 57),
+    store_with("b", percent: 56),
+    store_with("c", percent: 54, counts_all: false),
+    store_with("d", percent: 53, counts_all: false),
+  ]
+  with_stores(entries, () => {
+    lines = "a\t17\t17\t30\nb\t13\t16\t30\nc\t8\t8\t15\nd\t5\t7\t15\n"
+    expect run_on(annotated_book) == CommandResult { stdout: sized_heading + lines }
+  })
+}
+
+test "a store whose share is too small is told the limit that applied" with scenarios {
+  with_stores([store_with("a", percent: 50), store_with("small", 99, percent: 43)], () => {
+    expect run_on(annotated_book)
+      == refused(1, "small: the limit is 12, but the shortest sample counts 13")
+    expect read_file("out/a.xml") is none
+
+    reason = "but the book has no sentence to end on"
+    expect run_on("<book>无题</book>")
+      == refused(1, "a: the limit is 1, {reason}\ncut-samples: small: the limit is 0, {reason}")
+  })
+}
+
+test "a store with no term makes a bad list" with scenarios {
+  with_stores([store_with("a", percent: 50), store_with("b")], () => {
+    expect run_on(annotated_book)
+      == refused(2, `stores.json: "[1]": a store needs a limit or a percent`)
+  })
+}
+
 // This is long enough that only its start is scanned.
 fn long_book(ending: Str, paragraphs: Size = 150) -> Text {
   filler = "<p>{"书".repeat(1000)}。</p>".repeat(paragraphs)
@@ -283,6 +334,13 @@ test "a long book is given away only at its own last sentence, and not its excer
       expect run_command("book.xml stores.json out").stderr == ""
     },
   )
+}
+
+test "a share of a long book is a share of all of it" with scenarios {
+  with_stores([store_with("a", percent: 1, counts_all: false), store("b", 11, true)], () => {
+    expect run_on(long_book(note))
+      == CommandResult { stdout: "{sized_heading}a\t1003\t1500\t150003\nb\t11\t11\t150161\n" }
+  })
 }
 
 test "an input is never overwritten" with scenarios {

@@ -7,27 +7,33 @@ import ./outline { ElementId }
 import ./plain_samples { end_tags, needed_notes, sample_at, without_unneeded }
 import ./reading { Place, count_of, count_to, end_of, place_at }
 import ./scanner { Book }
-import ./sentences { Stop, Stops }
+import ./sentences { Stop }
 import ./splicing
+import ./stores { Store }
+import ./terms { meets_terms }
 
-// Returns the index of the latest stop whose count is within the limit.
-pub fn choose(stops: Stops, policy: Policy, limit: Size) -> Size? {
+// Returns the index of the latest stop that fits the store.
+pub fn choose(book: Book, store: Store) -> Size? {
+  proved require book.measures().can_judge(store)
   claim if result is some(index) {
-    index < stops.size and stops[index].tally.count(policy) <= limit
+    index < book.stops.size and meets_terms(book.stops[index], store, book.measures())
   }
 
   claim if result is some(index) {
-    every i in index + 1..stops.size { stops[i].tally.count(policy) > limit }
+    every i in index + 1..book.stops.size { not meets_terms(book.stops[i], store, book.measures()) }
   }
 
   claim if result is none {
-    every i in 0..stops.size { stops[i].tally.count(policy) > limit }
+    every stop in book.stops { not meets_terms(stop, store, book.measures()) }
   }
 
-  fitting = stops.partition_point(stop => stop.tally.count(policy) <= limit)
+  fitting = book.stops.partition_point(stop => terms.fits(stop, store, book.measures()))
 
-  // The first of these is over the limit, and no count ever falls.
-  prove every i in fitting..stops.size { stops[i].tally.count(policy) > limit }
+  // The first of these doesn't fit, and no count ever falls.
+  prove every i in fitting..book.stops.size {
+    not meets_terms(book.stops[i], store, book.measures())
+  }
+
   Size.of(fitting - 1)
 }
 

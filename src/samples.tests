@@ -2,7 +2,15 @@ const letters_only = Policy { punctuation: false, notes: false, guides: false }
 
 fn sample(source: Str, limit: Size, policy: Policy = letters_only) -> Text? {
   book = scanner.scan(source)
-  bytes = concat(pieces(book, book.stops[try choose(book.stops, policy, limit)]))
+  store = Store {
+    name: "a",
+    limit,
+    punctuation: policy.punctuation,
+    notes: policy.notes,
+    guides: policy.guides,
+  }
+
+  bytes = concat(pieces(book, book.stops[try choose(book, store)]))
   bytes.into_text() else panic("a sample is valid UTF-8")
 }
 

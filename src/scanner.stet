@@ -16,6 +16,7 @@ import ./reading { Place, count_to, is_seam, passes, place_at }
 import ./rubies
 import ./sentences { Sentences, Stop, Stops }
 import ./tags { StartTag }
+import ./terms { Measures }
 
 pub type Book {
   pub readonly text: [u8],
@@ -41,6 +42,8 @@ pub type Book {
       stop.tally.notes.count(policy) == notes.needed_count(@notes, stop.at, policy)
     }
   }
+
+pub fn Book.measures(self) -> Measures { Measures { size: @size } }
 
 // Says that the plain reader, when it gets to the stop, agrees with all that's recorded there.
 pub spec fn is_stop_in(stop: Stop, text: [u8], elements: Outline, all_notes: [Note]) -> Bool {
@@ -130,14 +133,14 @@ pub fn Scanner.is_done(self) -> Bool { @outline.innermost is none }
 
 // Returns the first stop whose body counts too much, once no later text can withdraw it. It also
 // waits for the scan to be at a place where a note could come.
-pub fn Scanner.firm_stop(self, is_too_much: fn(Tally) -> Bool) -> Stop? {
+pub fn Scanner.firm_stop(self, is_too_much: fn(Stop) -> Bool) -> Stop? {
   claim if result is some(stop) {
-    @sentences.stops.has(stop) and @sentences.is_firm(stop.at) and is_too_much(stop.tally)
+    @sentences.stops.has(stop) and @sentences.is_firm(stop.at) and is_too_much(stop)
   }
 
   if not @outline.context.allows_cut() { return none }
   stops = @sentences.firm_stops()
-  stops.get(stops.partition_point(stop => not is_too_much(stop.tally)))
+  stops.get(stops.partition_point(stop => not is_too_much(stop)))
 }
 
 pub fn Scanner.has_note(self, id: [u8]) -> Bool { @notes.has(id) }

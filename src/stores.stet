@@ -11,16 +11,27 @@ fn is_name(name: Str) -> Bool {
     and name.chars.all(c => unicode.is_letter(c) or unicode.is_digit(c) or c is '-' | '_')
 }
 
-// No field has a default, since a wrong guess would put a sample over its limit.
-pub data Store { name: Name, limit: Size, punctuation: Bool, notes: Bool, guides: Bool }
+pub type Percent = Int where 1 <= it <= 100
 
-Store is Json
+// No flag has a default, since a wrong guess would put a sample over its limit.
+pub data Store {
+  name: Name,
+  limit: Size? = none,
+  percent: Percent? = none,
+  punctuation: Bool,
+  notes: Bool,
+  guides: Bool,
+} where limit is not none or percent is not none, "a store needs a limit or a percent"
+
+Store is Json { null_is_none = false }
 
 pub fn Store.policy(self) -> Policy {
   Policy { punctuation: @punctuation, notes: @notes, guides: @guides }
 }
 
 pub fn Store.file_name(self) -> Text { "{@name}.xml" }
+
+pub fn any_has_percent(stores: [Store]) -> Bool { stores.any(store => store.percent is not none) }
 
 pub data InvalidStores { message: Text }
 

@@ -9,7 +9,8 @@ fn refusal(source: Str) -> Text {
 
 test "stores are read in order" {
   stores = parse("[{entry("豆瓣", 300)},{entry("kindle-cn_2")}]")
-  expect stores.map(store => "{store.name} {store.limit}") == ["豆瓣 300", "kindle-cn_2 9"]
+  expect stores.map(store => store.name) == ["豆瓣", "kindle-cn_2"]
+  expect stores[0].limit == 300 and stores[1].limit == 9
   expect stores[0].policy() == Policy { punctuation: true, notes: false, guides: false }
 }
 
@@ -25,3 +26,19 @@ test "a mistake in a policy is refused" {
   expect refusal("[{entry("a").replace("notes", "footnotes")}]").contains("isn't allowed")
   expect refusal("[{entry("a").replace(`"notes":false,`, "")}]").contains("notes")
 }
+
+fn list_with(terms: Str) -> Text { "[{entry("a").replace(`"limit":9,`, terms)}]" }
+
+test "a store needs a term, and any one will do" {
+  expect refusal(list_with("")).contains("a store needs a limit")
+  expect refusal(list_with(each(`"limit":0,`, `"percent":1,`, `"percent":100,`))) == "accepted"
+}
+
+test "a term with any other value is refused, even beside a sound one" {
+  value = each("null", "-1", "1.5", `"10"`, "true", "[]")
+  expect refusal(list_with("\"percent\":9,\"limit\":{value},")).contains("limit")
+  expect refusal(list_with("\"limit\":9,\"percent\":{value},")).contains("percent")
+}
+
+expect refusal(list_with(`"percent":0,`)).contains("percent")
+expect refusal(list_with(`"percent":101,`)).contains("percent")

@@ -1,0 +1,51 @@
+// Says whether a stop fits a store, which it does if it meets all of that store's terms.
+import ./counts { Tally }
+import ./sentences { Stop }
+import ./stores { Store }
+
+// What a store's terms are measured against. An excerpt doesn't know the book's size.
+pub data Measures { size: Tally? = none }
+
+pub spec fn Measures.can_judge(self, store: Store) -> Bool {
+  store.percent is none or @size is not none
+}
+
+pub spec fn Measures.can_judge_all(self, all_stores: [Store]) -> Bool {
+  every store in all_stores { @can_judge(store) }
+}
+
+pub spec fn meets_terms(stop: Stop, store: Store, measures: Measures) -> Bool {
+  count = stop.tally.count(store.policy())
+  (if store.limit is some(limit) { count <= limit })
+    and if store.percent is some(percent) and measures.size is some(size) {
+      100 * count <= percent * size.count(store.policy())
+    }
+}
+
+pub spec fn meets_no_terms(stop: Stop, all_stores: [Store], measures: Measures) -> Bool {
+  every store in all_stores { not meets_terms(stop, store, measures) }
+}
+
+pub fn fits(stop: Stop, store: Store, measures: Measures) -> Bool {
+  proved require measures.can_judge(store)
+  claim result == meets_terms(stop, store, measures)
+
+  not (limit_for(store, measures) is some(limit) and stop.tally.count(store.policy()) > limit)
+}
+
+pub fn fits_none(stop: Stop, all_stores: [Store], measures: Measures) -> Bool {
+  proved require measures.can_judge_all(all_stores)
+  claim result == meets_no_terms(stop, all_stores, measures)
+
+  not all_stores.any(store => fits(stop, store, measures))
+}
+
+// Returns the smaller of the store's limit and its share of the book, or none if it has neither.
+pub fn limit_for(store: Store, measures: Measures) -> Int? {
+  proved require measures.can_judge(store)
+
+  percent = store.percent else return store.limit
+  size = measures.size else panic("a book is scanned whole if a store has a percent")
+  share = size.count(store.policy()) * percent / 100
+  if store.limit is some(limit) { min(limit, share) } else { share }
+}
