@@ -226,3 +226,27 @@ pub fn damaged(edit rng: Rng, source: [u8]) -> List<u8> {
     }
   }
 }
+
+const divisions: List<Text> = [
+  "_",
+  "<chapter>_</chapter>",
+  "<chapter n='1'>_</chapter\n>",
+  "<chapter>_</chapter><chapter/>",
+  "<part><chapter>_</chapter></part>",
+  "<chapter><chapter>引。</chapter>_</chapter>",
+  "<chapters><!--<chapter>-->_<!--</chapter>--></chapters>",
+  "<chapter>_<p>「走。</p></chapter><chapter><p>「好。」</p></chapter>",
+  "<chapter>_完。</chapter>」",
+  "<ruby><chapter>章。</chapter></ruby>_",
+]
+
+// Writes a book with chapters of many shapes, and things that only look like them.
+pub fn with_chapters(edit rng: Rng) -> Text {
+  parts = List.filled_by(1 + rng.below(6), _ => {
+    content = if rng.below(4) == 0 { jumble(edit rng, 3) } else { prose(edit rng, 1) }
+    pick(edit rng, divisions).replace("_", "<p>{content.replace("|", "")}</p>")
+  })
+
+  source = book_of(edit rng, parts).replace("</note>", "<chapter/></note>")
+  if rng.below(4) == 0 { source.replace("book>", "chapter>") } else { source }
+}

@@ -8,6 +8,8 @@ pub data Reading {
   start_tags: List<StartTag> = [],
   references: List<Reference> = [],
   notes: List<Text> = [],
+  chapter_depth: Size? = none,  // This many elements are around the chapter that's open.
+  chapter_ends: List<Size> = [],
   paragraph_breaks: Size = 0,
   at: Size = 0,
 }
@@ -117,7 +119,14 @@ fn Reading.follow(edit self, tag: Str) {
   if name == "p" and @is_in_prose() { @paragraph_breaks += 1 }
   if tag.starts_with("</") {
     expect @open.pop() == name
-    return
+    return @end_element()
+  }
+
+  if name == "chapter"
+      and not @open.is_empty()
+      and not @open.has("note")
+      and @chapter_depth is none {
+    @chapter_depth = @open.size
   }
 
   @start_tags.push(StartTag { at: @at - tag.size, name })
@@ -127,7 +136,13 @@ fn Reading.follow(edit self, tag: Str) {
     @references.push(Reference { from, to: attribute(tag, "to") })
   }
 
-  if not tag.ends_with("/>") { @open.push(name) }
+  if tag.ends_with("/>") { @end_element() } else { @open.push(name) }
+}
+
+fn Reading.end_element(edit self) {
+  if @chapter_depth != @open.size { return }
+  @chapter_ends.push(@at)
+  @chapter_depth = none
 }
 
 // Returns the ids that someone can get to from the body. Notes that only refer to each other aren't

@@ -4,6 +4,7 @@ part proofs/scanner
 
 import masks
 import ./blocks { block_size }
+import ./chapters { Chapters }
 import ./characters
 import ./counts { Passage, Policy, Tally, counts_all }
 import ./namespaces { Namespaces }
@@ -24,6 +25,7 @@ pub type Book {
   pub readonly stops: Stops,
   pub readonly notes: List<Note>,
   pub readonly left_open: List<OpenQuote>,
+  pub readonly chapter_ends: List<Size>,
   pub readonly size: Tally? = none,        // An excerpt doesn't know this.
   pub readonly is_whole: ProofOnly<Bool>,  // The scan reached the root's end tag.
 }
@@ -96,6 +98,7 @@ pub type Scanner {
   outline: Outline = Outline(),
   pub readonly sentences: Sentences = Sentences(),
   notes: Notes = Notes(),
+  pub readonly chapters: Chapters = Chapters(),
   passage: Passage = Passage {},  // This counts the open note, or else the body.
   body_before_note: Passage = Passage {},
   namespaces: Namespaces = Namespaces(),
@@ -175,6 +178,7 @@ pub fn Scanner.finish(take self, text: [u8]) -> Book {
 
   is_whole: ProofOnly<Bool> = proof_only(@is_done())
   left_open = @sentences.left_open()
+  chapter_ends = copy @chapters.ends
   spec scanned = self
   var stops = (take @sentences).finish(@at)
   spec unresolved = stops
@@ -184,7 +188,7 @@ pub fn Scanner.finish(take self, text: [u8]) -> Book {
     marks_change_no_count(text, stop, scanned.notes.notes, all_notes)
   }
 
-  Book { text, outline: take @outline, stops, notes: all_notes, left_open, is_whole }
+  Book { text, outline: take @outline, stops, notes: all_notes, left_open, chapter_ends, is_whole }
 }
 
 // Reads until the root element closes or the text ends. If the book goes on, it has to be with a
@@ -379,7 +383,12 @@ fn Scanner.open(edit self, _text: [u8], tag: StartTag, at: Size) {
   claim never fails InvalidBook { problem: :malformed_tag, .. }
 
   if outline.is_epub_reference(tag) { fail InvalidBook { problem: :epub_reference, at } }
-  if @outline.innermost is none { @namespaces = Namespaces.of(tag) }
+  if @outline.innermost is none {
+    @namespaces = Namespaces.of(tag)
+  } else {
+    @chapters.open(tag.name)
+  }
+
   has_other_namespaces = @namespaces_changed_at is not none
   if not has_other_namespaces and @namespaces.are_changed_by(tag) { @namespaces_changed_at = at }
 
@@ -408,6 +417,7 @@ fn Scanner.close(edit self, text: [u8], name: [u8], at: Size, end: Size) {
   prove place_at(text, end) == @outline.place()
   proof if element.role is not :note { @may_stop(text, end) }
   if @namespaces_changed_at == element.at { @namespaces_changed_at = none }
+  if not @is_done() { @chapters.close(name, end, @outline.context.in_note) }
   is_prose = @outline.context.is_prose()
   match element.role {
     :paragraph => if is_prose { @sentences.end_paragraph(element.at, at) }

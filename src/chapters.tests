@@ -1,0 +1,39 @@
+import random
+import ./any_book
+import ./plain_reader
+import ./scanner
+
+// Expects a | after just those tags that end a chapter.
+fn expect_ends(marked: Str) {
+  var source = marked.replace("|", "")
+  ends = copy scanner.scan(source).chapter_ends
+  for end in reverse ends { source.insert(end, "|") }
+  expect source == marked
+}
+
+test "a chapter may be empty, and inside other elements" {
+  expect_ends("<b><chapter n='1'>一。</chapter >|<part><chapter/>|<chapter></chapter>|</part></b>")
+  expect_ends("<b><ruby><chapter/>|</ruby><noteref to='a'><chapter/>|</noteref><note id='a'/></b>")
+}
+
+test "one that's inside a chapter or a note is no chapter" {
+  expect_ends("<b><chapter><i><chapter>一。</chapter></i><chapter/></chapter>|<chapter/>|</b>")
+  expect_ends(
+    "<b><note id='a'><chapter/></note><chapter><note id='b'><chapter/></note></chapter>|</b>"
+  )
+}
+
+test "nor is the root, so those in it are chapters" {
+  expect_ends(each("<chapter/>", "<chapter>一。</chapter>"))
+  expect_ends("<chapter><chapter><chapter/></chapter>|<chapter/>|</chapter>")
+}
+
+test "nothing else makes a chapter" {
+  expect_ends("<b><chapters/><Chapter/><m:chapter/><!-- <chapter/> --><i class='chapter'/></b>")
+}
+
+test "the chapters end where the plain reader finds that they do" (seed: u32) {
+  var rng = random.new(seed)
+  source = any_book.with_chapters(edit rng)
+  expect scanner.scan(source).chapter_ends == plain_reader.read(source).chapter_ends
+}
