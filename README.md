@@ -35,10 +35,11 @@ A stopping place *fits* a store if it meets all of that store's terms, and the s
 |-|-|-|
 | `limit` | A whole number, 0 or more | The sample, with its notes, counts at most this many characters |
 | `percent` | A whole number from 1 to 100 | It counts at most this share of the book's size, rounded down |
+| `chapters` | A whole number, 1 or more | It ends before the end tag of that many chapters. Front matter uses up none, and its notes may come from anywhere |
 
 The flags say whether punctuation, notes and pronunciation guides count. They change the count, and never the text. Tags and white space never count. A book's *size* is its whole count under the store's flags, with its front matter and every note once.
 
-The report's `limit` is the smaller of `limit` and what `percent` allows. If any store has `percent`, every line gets a fourth column, `book`, with the size under that line's flags.
+The report's `limit` is the smaller of `limit` and what `percent` allows, or `-` if the store has neither. If any store has `percent`, every line gets a fourth column, `book`, with the size under that line's flags.
 
 ## The book
 A book is XML in UTF-8, with one root element. These elements have a meaning, and any others are copied through.
@@ -46,6 +47,7 @@ A book is XML in UTF-8, with one root element. These elements have a meaning, an
 | Element | Meaning |
 |-|-|
 | `<p>` | A paragraph |
+| `<chapter>` | A chapter, even if it's empty, unless it's the root or inside another chapter or a note. A book with none is refused if any store has `chapters` |
 | `<ruby>` | Characters with their guides, which are in `<rt>`, `<rtc>` or `<rp>` |
 | `<note id="1">` | A note, before or after its references. It can't be inside a note, a reference or a ruby |
 | `<noteref to="1"/>` | A reference to a note. It may hold a label, such as ① |

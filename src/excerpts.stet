@@ -9,7 +9,7 @@ import ./problems { Doubt, InvalidBook }
 import ./scanner { Scanner }
 import ./sentences { Sentences }
 import ./stores { Store }
-import ./terms { Measures, meets_no_terms }
+import ./terms { Measures, store_without_chapters, meets_no_terms }
 
 // Notes at a chapter's end are found by scanning on, for at most this many windows.
 const search_windows = 4
@@ -22,7 +22,7 @@ pub fn read<E>(
   edit text: List<u8>,
   locate: fn([u8]) -> Run fails E,
 ) -> Scanner {
-  proved require Measures {}.can_judge_all(stores)
+  proved require every store in stores { store.percent is none }
 
   // It reads bytes that the checker hasn't yet seen.
   claim never panics
@@ -30,8 +30,13 @@ pub fn read<E>(
   // The scan only ends early once a stop that can't be withdrawn fits no store.
   claim if succeeds and not result.is_done() {
     any stop in result.sentences.stops {
-      result.sentences.is_firm(stop.at) and meets_no_terms(stop, stores, Measures {})
+      result.sentences.is_firm(stop.at) and meets_no_terms(stop, stores, result.measures())
     }
+  }
+
+  // If a store counts chapters, it goes on until it knows whether the book has any.
+  claim if succeeds and not result.is_done() {
+    store_without_chapters(stores, result.measures()) is none
   }
 
   claim if succeeds { result.has_read(text, result.at) }
@@ -39,7 +44,9 @@ pub fn read<E>(
   text = book.read(0, book.window_size)
   var scanner = Scanner(text), searched = 0
   while scan_on(edit scanner, book, edit text) {
-    last = scanner.firm_stop(stop => terms.fits_none(stop, stores, Measures {})) else continue
+    if store_without_chapters(stores, scanner.measures()) is not none { continue }
+    last =
+      scanner.firm_stop(stop => terms.fits_none(stop, stores, scanner.measures())) else continue
     missing = scanner.missing_notes(last)
     searched += 1
     if not missing.is_empty() and searched <= search_windows { continue }
@@ -62,13 +69,16 @@ pub proof fn reading_on_changes_no_sample(
   whole: Sentences,
   stores: [Store],
   last: Size,
+  known: Measures,
+  later: Measures,
 ) {
+  require known.size is none, known.chapter_ends.is_prefix_of(later.chapter_ends)
   require whole.keeps_firm_stops_of(excerpt), last < excerpt.stops.size
   require excerpt.is_firm(excerpt.stops[last].at)
-  require meets_no_terms(excerpt.stops[last], stores, Measures {})
+  require meets_no_terms(excerpt.stops[last], stores, known)
 
   claim excerpt.stops[..last].is_prefix_of(whole.stops)
-  claim every i in last..whole.stops.size { meets_no_terms(whole.stops[i], stores, Measures {}) }
+  claim every i in last..whole.stops.size { meets_no_terms(whole.stops[i], stores, later) }
 }
 
 // It has to be beside a tag, so that later bytes can't continue a character that it has counted.

@@ -22,7 +22,7 @@ import ./verdicts { Acceptance, Verdict }
 // Cuts a free sample from a book for each store, and prints each sample's count.
 data Options {
   book: cli.File,    // the book, as XML in UTF-8
-  stores: cli.File,  // a JSON list of {name, limit, percent, punctuation, notes, guides}
+  stores: cli.File,  // a JSON list of {name, limit, percent, chapters, punctuation, notes, guides}
   out: cli.File,     // the folder that gets a NAME.xml for each store
 }
 
@@ -84,10 +84,12 @@ spec fn is_latest_that_fits(book: Book, cut: Cut) -> Bool {
 }
 
 // An excerpt has to reach past every store's terms, or a later stop might have fitted.
+// It also has to have a chapter, if a store counts them.
 spec fn is_long_enough(book: Book, all_stores: [Store]) -> Bool {
   book.measures().can_judge_all(all_stores)
     and (book.is_whole
-      or any stop in book.stops { meets_no_terms(stop, all_stores, book.measures()) })
+      or (terms.store_without_chapters(all_stores, book.measures()) is none
+        and any stop in book.stops { meets_no_terms(stop, all_stores, book.measures()) }))
 }
 
 // Chooses a cut for every store, or fails with a message for each store that can't have one.
@@ -105,7 +107,7 @@ fn plan(book: Book, all_stores: [Store]) -> List<Cut> {
       or any store in all_stores { has_no_room(book.stops, store, book.measures()) }
   }
 
-  if book.stops.is_empty() and not stores.any_has_percent(all_stores) {
+  if book.stops.is_empty() and all_stores.all(store => store.has_only_limit()) {
     fail failure(:no_sample, "the book has no sentence to end on")
   }
 
@@ -125,10 +127,26 @@ fn plan(book: Book, all_stores: [Store]) -> List<Cut> {
 fn why_nothing_fits(book: Book, store: Store) -> Text {
   proved require book.measures().can_judge(store)
 
-  limit = terms.limit_for(store, book.measures()) else panic("a store has some term")
-  first =
-    book.stops.first() else return "the limit is {limit}, but the book has no sentence to end on"
-  "the limit is {limit}, but the shortest sample counts {first.tally.count(store.policy())}"
+  measures = book.measures()
+  first = book.stops.first()
+  if store.chapters is not none
+      and not (first is some(stop) and terms.is_within_chapters(stop, store, measures)) {
+    return "no sentence ends within its chapters"
+  }
+
+  limit = terms.limit_for(store, measures) else panic("only a limit can have ruled it out")
+  match first {
+    some(stop) =>
+      "the limit is {limit}, but the shortest sample counts {stop.tally.count(store.policy())}"
+    none => "the limit is {limit}, but the book has no sentence to end on"
+  }
+}
+
+fn check_chapters(options: Options, book: Book, all_stores: [Store]) {
+  store = terms.store_without_chapters(all_stores, book.measures()) else return
+  problem =
+    "{store.name} counts chapters, but the book has none: chapters are marked with <chapter>"
+  fail failure(:bad_input, "{options.book.text()}: {problem}")
 }
 
 // Returns those that are left open, and open before the first stop that fits no store.
@@ -232,7 +250,7 @@ fn report(cuts: [Cut]) -> Text {
   shows_size = cuts.any(cut => cut.store.percent is not none)
   var lines = if shows_size { "store\tcount\tlimit\tbook\n" } else { "store\tcount\tlimit\n" }
   for cut in cuts {
-    limit = terms.limit_for(cut.store, cut.book.measures()) else panic("a store has some term")
+    limit = terms.limit_for(cut.store, cut.book.measures()).map(n => "{n}") else "-"
     lines.add("{cut.store.name}\t{cut.count()}\t{limit}")
     if shows_size { lines.add("\t{cut.book_size()}") }
     lines.add("\n")
@@ -253,8 +271,9 @@ fn cut_and_save<E>(
   confirm_book: concurrent fn() fails E,
 ) -> Text {
   proved require is_long_enough(book, all_stores)
-  claim before save { check_quotes returned _ }
+  claim before save { check_chapters returned _ and check_quotes returned _ }
 
+  check_chapters(options, book, all_stores)
   warnings = check_quotes(options, book, all_stores)
   {
     cuts = plan(book, all_stores)

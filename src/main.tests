@@ -16,11 +16,13 @@ fn store_with(
   name: Str,
   limit: Int? = none,
   percent: Int? = none,
+  chapters: Int? = none,
   counts_all: Bool = true,
 ) -> Text {
   var entry = json.object().put("name", name)
   if limit is some(number) { entry = entry.put("limit", number) }
   if percent is some(number) { entry = entry.put("percent", number) }
+  if chapters is some(number) { entry = entry.put("chapters", number) }
   entry.put("punctuation", counts_all).put("notes", counts_all).put("guides", counts_all).finish()
 }
 
@@ -258,8 +260,127 @@ test "a store whose share is too small is told the limit that applied" with scen
 test "a store with no term makes a bad list" with scenarios {
   with_stores([store_with("a", percent: 50), store_with("b")], () => {
     expect run_on(annotated_book)
-      == refused(2, `stores.json: "[1]": a store needs a limit or a percent`)
+      == refused(2, `stores.json: "[1]": a store needs a limit, a percent or chapters`)
   })
+}
+
+fn two_chapters(first: Str) -> Text {
+  """
+    <book>
+    <chapter><p>{first}</p></chapter>
+    <chapter><p>二。</p></chapter>
+    <p>后记。</p>
+    <p>完</p>
+    </book>
+    """
+}
+
+test "a stop has to meet all of a store's terms" with scenarios {
+  entries = [
+    store_with("a", 4, percent: 90),
+    store_with("b", 100, percent: 50),
+    store("c", 3, false),
+    store_with("d", chapters: 2),
+    store_with("e", percent: 100, chapters: 1),
+  ]
+  with_stores(entries, () => {
+    lines = "a\t2\t4\t11\nb\t5\t5\t11\nc\t3\t3\t7\nd\t7\t-\t11\ne\t5\t11\t11\n"
+    expect run_on(two_chapters("一。甲乙。")) == CommandResult { stdout: sized_heading + lines }
+  })
+}
+
+test "an empty chapter counts, but front matter and one in a note or a chapter don't"
+    with scenarios {
+  entries = [
+    store_with("a", chapters: 1),
+    store_with("b", chapters: 2),
+    store_with("c", chapters: 3),
+    store_with("d", 14, chapters: 3),
+  ]
+  first = `<chapter><p>一。<noteref to="n"/></p><chapter><p>二。</p></chapter><p>三。</p></chapter>`
+  book = """
+    <book>
+    <p>序。</p>
+    <note id="x"><chapter>引文。</chapter></note>
+    <part>
+    {first}
+    <chapter/>
+    <chapter><p>四。五。</p></chapter>
+    </part>
+    <chapter><p>六。七。</p><note id="n">注释。</note></chapter>
+    </book>
+    """
+  with_stores(entries, () => {
+    expect run_on(book)
+      == CommandResult { stdout: "{heading}a\t11\t-\nb\t11\t-\nc\t15\t-\nd\t13\t14\n" }
+    expect read_file("out/b.xml")
+      == "<book>\n<p>序。</p>\n\n<part>\n{first}</part>\n<note id=\"n\">注释。</note>\n</book>\n"
+  })
+}
+
+test "a speech that runs past the chapters is left out, and quotations beyond them don't matter"
+    with scenarios {
+  book = """
+    <book>
+    <chapter><p>天亮了。</p><p>“走吧。</p></chapter>
+    <chapter><p>“路很长。”</p><p>好。</p></chapter>
+    <chapter><p>一。</p><p>他说："走。</p><p>二。</p></chapter>
+    </book>
+    """
+  with_stores([store_with("a", chapters: 1), store_with("b", chapters: 2)], () => {
+    expect run_on(book) == CommandResult { stdout: "{heading}a\t4\t-\nb\t16\t-\n" }
+    expect run_on(book.replace("<p>一。</p>", "")) == refused_quote("4:16")
+  })
+}
+
+test "in a book with fewer chapters, that term holds nothing back" with scenarios {
+  with_stores(
+    [store_with("a", chapters: 2), store_with("b", chapters: 3), store("c", 7, true)],
+    () => {
+      expect run_on(two_chapters("一。")) == CommandResult {
+        stdout: "{heading}a\t4\t-\nb\t7\t-\nc\t7\t7\n",
+        stderr: giveaway("b") + giveaway("c"),
+      }
+    },
+  )
+}
+
+test "a store is told if no sentence ends within its chapters, and otherwise its limit"
+    with scenarios {
+  with_stores([store_with("a", 1, chapters: 1), store_with("b", 1, chapters: 2)], () => {
+    a = "a: no sentence ends within its chapters"
+    expect run_on(two_chapters("题"))
+      == refused(1, "{a}\ncut-samples: b: the limit is 1, but the shortest sample counts 3")
+    expect run_on("<book><chapter>无题</chapter></book>")
+      == refused(1, "{a}\ncut-samples: b: no sentence ends within its chapters")
+  })
+}
+
+const chapterless = refused(
+  2,
+  "book.xml: weekly counts chapters, but the book has none: chapters are marked with <chapter>",
+)
+
+test "a book with no chapter is refused, after any fault but an open straight quotation"
+    with scenarios {
+  with_stores(
+    [store("a", 2, true), store_with("weekly", 9, chapters: 1), store_with("z", chapters: 1)],
+    () => {
+      write_file("out/a.xml", "old")
+      for content in [
+        "\n<section><p>一。</p></section>\n<section><p>二。</p></section>\n",
+        `<p>"一。</p><p>二。</p>`,
+        "<p>“一。</p><note id='a'><chapter/></note>",
+        "无题",
+      ] {
+        expect run_on("<book>{content}</book>") == chapterless
+      }
+
+      expect run_on("<book>一。<noteref to='2'/></book>")
+        == refused(2, "book.xml:1:9: this refers to a note that isn't in the book")
+      expect read_file("out/a.xml") == "old"
+    },
+  )
 }
 
 // This is long enough that only its start is scanned.
@@ -340,6 +461,16 @@ test "a share of a long book is a share of all of it" with scenarios {
   with_stores([store_with("a", percent: 1, counts_all: false), store("b", 11, true)], () => {
     expect run_on(long_book(note))
       == CommandResult { stdout: "{sized_heading}a\t1003\t1500\t150003\nb\t11\t11\t150161\n" }
+  })
+}
+
+test "a long book's first chapter may come long after every limit" with scenarios {
+  with_stores([store_with("weekly", 11, chapters: 1)], () => {
+    expect run_on(long_book(note + note))
+      == refused(2, "book.xml:2:24: an earlier note has the same id")
+    expect run_on(long_book(note)) == chapterless
+    expect run_on(long_book("{note}<chapter/>", paragraphs: 350))
+      == CommandResult { stdout: "{heading}weekly\t11\t11\n" }
   })
 }
 

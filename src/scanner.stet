@@ -45,7 +45,7 @@ pub type Book {
     }
   }
 
-pub fn Book.measures(self) -> Measures { Measures { size: @size } }
+pub fn Book.measures(self) -> Measures { Measures { size: @size, chapter_ends: @chapter_ends } }
 
 // Says that the plain reader, when it gets to the stop, agrees with all that's recorded there.
 pub spec fn is_stop_in(stop: Stop, text: [u8], elements: Outline, all_notes: [Note]) -> Bool {
@@ -98,7 +98,7 @@ pub type Scanner {
   outline: Outline = Outline(),
   pub readonly sentences: Sentences = Sentences(),
   notes: Notes = Notes(),
-  pub readonly chapters: Chapters = Chapters(),
+  chapters: Chapters = Chapters(),
   passage: Passage = Passage {},  // This counts the open note, or else the body.
   body_before_note: Passage = Passage {},
   namespaces: Namespaces = Namespaces(),
@@ -131,6 +131,8 @@ pub fn Scanner.new(text: [u8]) -> Scanner {
   scanner.at = scanner.read_tag(text, root_at)
   scanner
 }
+
+pub fn Scanner.measures(self) -> Measures { Measures { chapter_ends: @chapters.ends } }
 
 pub fn Scanner.is_done(self) -> Bool { @outline.innermost is none }
 

@@ -12,22 +12,28 @@ fn is_name(name: Str) -> Bool {
 }
 
 pub type Percent = Int where 1 <= it <= 100
+pub type ChapterCount = Int where it >= 1
 
 // No flag has a default, since a wrong guess would put a sample over its limit.
 pub data Store {
   name: Name,
   limit: Size? = none,
   percent: Percent? = none,
+  chapters: ChapterCount? = none,
   punctuation: Bool,
   notes: Bool,
   guides: Bool,
-} where limit is not none or percent is not none, "a store needs a limit or a percent"
+}
+  where limit is not none or percent is not none or chapters is not none,
+    "a store needs a limit, a percent or chapters"
 
 Store is Json { null_is_none = false }
 
 pub fn Store.policy(self) -> Policy {
   Policy { punctuation: @punctuation, notes: @notes, guides: @guides }
 }
+
+pub fn Store.has_only_limit(self) -> Bool { @percent is none and @chapters is none }
 
 pub fn Store.file_name(self) -> Text { "{@name}.xml" }
 

@@ -31,14 +31,17 @@ fn list_with(terms: Str) -> Text { "[{entry("a").replace(`"limit":9,`, terms)}]"
 
 test "a store needs a term, and any one will do" {
   expect refusal(list_with("")).contains("a store needs a limit")
-  expect refusal(list_with(each(`"limit":0,`, `"percent":1,`, `"percent":100,`))) == "accepted"
+  expect refusal(list_with(each(`"limit":0,`, `"percent":1,`, `"percent":100,`, `"chapters":1,`)))
+    == "accepted"
 }
 
 test "a term with any other value is refused, even beside a sound one" {
   value = each("null", "-1", "1.5", `"10"`, "true", "[]")
   expect refusal(list_with("\"percent\":9,\"limit\":{value},")).contains("limit")
   expect refusal(list_with("\"limit\":9,\"percent\":{value},")).contains("percent")
+  expect refusal(list_with("\"limit\":9,\"chapters\":{value},")).contains("chapters")
 }
 
 expect refusal(list_with(`"percent":0,`)).contains("percent")
 expect refusal(list_with(`"percent":101,`)).contains("percent")
+expect refusal(list_with(`"chapters":0,`)).contains("chapters")

@@ -3,8 +3,9 @@ import ./counts { Tally }
 import ./sentences { Stop }
 import ./stores { Store }
 
-// What a store's terms are measured against. An excerpt doesn't know the book's size.
-pub data Measures { size: Tally? = none }
+// What a store's terms are measured against. An excerpt doesn't know the book's size, and has only
+// the chapters that it has passed.
+pub data Measures { size: Tally? = none, chapter_ends: [Size] }
 
 pub spec fn Measures.can_judge(self, store: Store) -> Bool {
   store.percent is none or @size is not none
@@ -17,8 +18,11 @@ pub spec fn Measures.can_judge_all(self, all_stores: [Store]) -> Bool {
 pub spec fn meets_terms(stop: Stop, store: Store, measures: Measures) -> Bool {
   count = stop.tally.count(store.policy())
   (if store.limit is some(limit) { count <= limit })
-    and if store.percent is some(percent) and measures.size is some(size) {
+    and (if store.percent is some(percent) and measures.size is some(size) {
       100 * count <= percent * size.count(store.policy())
+    })
+    and if store.chapters is some(allowed) and allowed <= measures.chapter_ends.size {
+      stop.at < measures.chapter_ends[allowed - 1]
     }
 }
 
@@ -30,7 +34,15 @@ pub fn fits(stop: Stop, store: Store, measures: Measures) -> Bool {
   proved require measures.can_judge(store)
   claim result == meets_terms(stop, store, measures)
 
-  not (limit_for(store, measures) is some(limit) and stop.tally.count(store.policy()) > limit)
+  if not is_within_chapters(stop, store, measures) { return false }
+  limit = limit_for(store, measures) else return true
+  stop.tally.count(store.policy()) <= limit
+}
+
+pub fn is_within_chapters(stop: Stop, store: Store, measures: Measures) -> Bool {
+  allowed = store.chapters else return true
+  end = measures.chapter_ends.get(allowed - 1) else return true
+  stop.at < end
 }
 
 pub fn fits_none(stop: Stop, all_stores: [Store], measures: Measures) -> Bool {
@@ -48,4 +60,10 @@ pub fn limit_for(store: Store, measures: Measures) -> Int? {
   size = measures.size else panic("a book is scanned whole if a store has a percent")
   share = size.count(store.policy()) * percent / 100
   if store.limit is some(limit) { min(limit, share) } else { share }
+}
+
+// Returns the first store that counts chapters, if there's none to count.
+pub fn store_without_chapters(all_stores: [Store], measures: Measures) -> read Store? {
+  if not measures.chapter_ends.is_empty() { return none }
+  all_stores.first_where(store => store.chapters is not none)
 }

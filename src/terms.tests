@@ -3,7 +3,7 @@ import ./counts { Characters, Passage }
 fn limit_with(size: Size, percent: stores.Percent?, limit: Size?) -> Int? {
   store = Store { name: "a", limit, percent, punctuation: false, notes: false, guides: false }
   body = Passage { text: Characters { letters: size, punctuation: 1000 } }
-  limit_for(store, Measures { size: Tally { body } })
+  limit_for(store, Measures { size: Tally { body }, chapter_ends: [] })
 }
 
 test limit_with {
