@@ -4,6 +4,7 @@ import ./any_book { book_of, jumble, prose }
 import ./fake_files { book_file }
 import ./open_quotes { OpenQuote }
 import ./plain_quotes
+import ./plain_terms
 import ./samples
 import ./scanner { Book }
 
@@ -30,6 +31,10 @@ fn outcome(book: Book, store: Store) -> (Int?, Text?) {
   (stop.tally.count(store.policy()), concat(samples.pieces(book, stop)).utf8_lossy())
 }
 
+fn reaches_last_stop(book: Book, store: Store) -> Bool {
+  samples.choose(book, store) is some(index) and index == book.stops.size - 1
+}
+
 // Returns the quotations that are left open before the first stop that fits no store.
 fn open_within_reach(book: Book, stores: [Store]) -> List<OpenQuote> {
   reach = book.stops.first_where(stop => terms.fits_none(stop, stores, book.measures()))?.at
@@ -44,7 +49,15 @@ fn checked_size(source: Str, stores: [Store], window_size: Size) -> Size {
   var text = List<u8>()
   scanned = read(file, stores, edit text, id => index.find(id) else panic("the book has it"))
   (excerpt, whole) = (scanned.finish(text), scanner.scan(source))
-  for store in stores { expect outcome(excerpt, store) == outcome(whole, store) }
+  for store in stores {
+    expect outcome(excerpt, store) == outcome(whole, store)
+    expect reaches_last_stop(excerpt, store) == reaches_last_stop(whole, store)
+    if store.chapters is not none {
+      expect excerpt.chapter_ends.is_empty() == whole.chapter_ends.is_empty()
+    }
+  }
+
+  expect excerpt.chapter_ends == whole.chapter_ends.first_items(excerpt.chapter_ends.size)
   expect excerpt.stops == whole.stops.first_items(excerpt.stops.size)
   expect open_within_reach(excerpt, stores) == open_within_reach(whole, stores)
   text.size
@@ -66,6 +79,20 @@ test "an excerpt gives the sample that the whole book does" (seed: u32, window_s
   }
 
   _ = checked_size(source, any_stores(edit rng), window_size)
+}
+
+// The checker only accepts a root whose start tag is in the first window, and this may be
+// <chapter>.
+type ChapterWindowSize = Int where 9 <= it <= 200
+
+test "so it does for stores that count chapters" (seed: u32, window_size: ChapterWindowSize) {
+  var rng = random.new(seed)
+  source = any_book.with_chapters(edit rng)
+  for count in [1, 1, 2, 3] {
+    some_stores =
+      List.filled_by(count, _ => plain_terms.any_store(edit rng, "a", may_have_percent: false))
+    _ = checked_size(source, some_stores, window_size)
+  }
 }
 
 test "an excerpt has the open quotations that matter" (seed: u32, window_size: WindowSize) {
@@ -112,6 +139,12 @@ test "notes at the end are fetched without the text before them" {
   notes = "<note id='1'/><i><note id='2'>乙<noteref to='1'/></note></i>{filler}<note id='3'>丙<noteref to='2'/></note>"
   expect checked_size("<b><p>一<noteref to='3'/>。</p>{filler}{notes}</b>", [store_with(9)], 32)
     < 400
+}
+
+test "the scan ends soon after the chapters that are allowed, and a far note adds none" {
+  chapters = "<chapter><p>一<noteref to='1'/>。</p></chapter>".repeat(100)
+  source = "<b>{chapters}<note id='1'><chapter>注。</chapter></note></b>"
+  expect checked_size(source, [Store { ..store_with(0), limit: none, chapters: 3 }], 32) < 600
 }
 
 test "a far note is fetched even if the scan ends where another namespace is declared" {

@@ -2,7 +2,10 @@
 import json
 import random
 import server/scenarios { CommandResult, check_all_or_nothing, read_file, run_command, write_file }
+import ./any_book
 import ./plain_quotes
+import ./plain_reader
+import ./plain_terms
 
 const first_sentence = "<book><p><ruby>春<rt>chūn</rt></ruby>来了。<noteref to='1'/>"
 const note = "<note id='1'>立春。</note>"
@@ -381,6 +384,88 @@ test "a book with no chapter is refused, after any fault but an open straight qu
       expect read_file("out/a.xml") == "old"
     },
   )
+}
+
+const no_sentence = "the book has no sentence to end on"
+
+// Checks a run against the plain reader. It takes the stops and the open quotations from the scan.
+fn check_run(source: Str, all_stores: [Store]) {
+  write_file("stores.json", json.encode(all_stores))
+  outcome = run_on(source)
+  (book, plain) = (scanner.scan(source), plain_reader.read(source))
+  if plain.chapter_ends.is_empty()
+      and all_stores.first_where(store => store.chapters is not none) is some(first) {
+    expect outcome
+      == CommandResult { ..chapterless, stderr: chapterless.stderr.replace("weekly", first.name) }
+    return
+  }
+
+  texts = book.stops.map(stop => concat(samples.pieces(book, stop)).utf8_lossy())
+  readings = texts.map(text => plain_reader.read(text))
+  fits = List.filled_by(texts.size, i => {
+    all_stores.map(store => plain_terms.fits(plain, store, book.stops[i].at, readings[i]))
+  })
+
+  reach = fits.find_where(row => not row.has(true)).map(i => book.stops[i].at) else source.size
+  quotes = book.left_open.filter(quote => quote.at < reach)
+  if quotes.any(quote => quote.pair is :straight_quotes) {
+    expect outcome.exit_code == 2 and outcome.stderr.contains("must be closed")
+    return
+  }
+
+  shows_size = all_stores.any(store => store.percent is not none)
+  var lines = if shows_size { copy sized_heading } else { copy heading }
+  var warnings = ""
+  var failures = ""
+  var saved = List<(Text, Text)>()
+  for j, store in all_stores {
+    limit = plain_terms.limit(plain, store).map(most => "{most}") else "-"
+    if fits.find_last_where(row => row[j]) is some(i) {
+      size = if shows_size { "\t{plain_terms.count(plain, store)}" } else { "" }
+      lines.add("{store.name}\t{plain_terms.count(readings[i], store)}\t{limit}{size}\n")
+      if i == texts.size - 1 { warnings.add(giveaway(store.name)) }
+      saved.push(("out/{store.name}.xml", texts[i]))
+    } else if store.chapters is not none
+        and not book.stops.any(stop => plain_terms.is_within_chapters(plain, store, stop.at)) {
+      failures.add("cut-samples: {store.name}: no sentence ends within its chapters\n")
+    } else {
+      least = readings.map(sample => plain_terms.count(sample, store)).min()
+      reason = least.map(n => "the shortest sample counts {n}") else no_sentence
+      failures.add("cut-samples: {store.name}: the limit is {limit}, but {reason}\n")
+    }
+  }
+
+  if texts.is_empty()
+      and all_stores.all(store => store.percent is none and store.chapters is none) {
+    failures = "cut-samples: {no_sentence}\n"
+  }
+
+  messages = outcome.stderr.lines()
+  expect messages[..quotes.size].all(line => line.ends_with("this quotation is left open"))
+  rest = CommandResult {
+    ..outcome,
+    stderr: messages[quotes.size..].map(line => "{line}\n").join(""),
+  }
+
+  if failures.is_empty() {
+    expect rest == CommandResult { stdout: lines, stderr: warnings }
+    for (path, text) in saved { expect read_file(path) == text }
+  } else {
+    expect rest == CommandResult { exit_code: 1, stderr: failures }
+  }
+}
+
+test "any terms give the samples, report and messages that the plain reader does" (seed: u32)
+    with scenarios {
+  with_stores([], () => {
+    var rng = random.new(seed)
+    source = any_book.with_chapters(edit rng)
+    for _ in 0..3 {
+      check_run(source, List.filled_by(1 + rng.below(3), i => {
+        plain_terms.any_store(edit rng, "s{i}", may_have_percent: true)
+      }))
+    }
+  })
 }
 
 // This is long enough that only its start is scanned.
