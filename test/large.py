@@ -12,8 +12,8 @@ from pathlib import Path
 from xml.parsers import expat
 
 
-def read_sample(store):
-    """Returns a sample's count. Expat raises an error if a tag is left open."""
+def read(path, store):
+    """Returns a file's count, notes and references. Expat raises an error if a tag is left open."""
     depth = collections.Counter()
     notes, counted = [], []
     references = collections.defaultdict(list)  # by the note that they're in, or None
@@ -37,19 +37,26 @@ def read_sample(store):
     parser.StartElementHandler = start
     parser.EndElementHandler = end
     parser.CharacterDataHandler = text
-    with open(f"out/{store['name']}.xml", "rb") as sample:
-        parser.ParseFile(sample)
+    with open(path, "rb") as file:
+        parser.ParseFile(file)
 
+    count = sum(
+        not c.isspace() and (store["punctuation"] or unicodedata.category(c)[0] != "P")
+        for c in "".join(counted)
+    )
+    return count, notes, references
+
+
+def read_sample(store):
+    """Returns a sample's count."""
+    count, notes, references = read(f"out/{store['name']}.xml", store)
     reached, waiting = set(), references[None]
     while waiting:
         reached.add(waiting[-1])
         waiting += references.pop(waiting.pop(), [])
 
     assert sorted(notes) == sorted(reached), store
-    return sum(
-        not c.isspace() and (store["punctuation"] or unicodedata.category(c)[0] != "P")
-        for c in "".join(counted)
-    )
+    return count
 
 
 def run(command):
@@ -79,6 +86,11 @@ def check_refused(content, message):
     assert samples() == before
 
 
+def write_stores(stores):
+    with open("stores.json", "w") as file:
+        json.dump(stores, file)
+
+
 def check(content, limit, longest_step, warnings=0):
     """`longest_step` is the most that this book can add to a count between two stops."""
     stores = [
@@ -86,9 +98,7 @@ def check(content, limit, longest_step, warnings=0):
         for i, (p, n, g) in enumerate(itertools.product([False, True], repeat=3))
         for share in [1, 2 + i]
     ]
-    with open("stores.json", "w") as file:
-        json.dump(stores, file)
-
+    write_stores(stores)
     code, report, messages = cut(content)
     assert code == 0 and len(messages) == warnings, messages[:3]
     rows = report[1:]
@@ -155,3 +165,33 @@ check(f'<p>“</p>{filler}<p>"「</p>', limit=50, longest_step=2, warnings=1)
 check_refused(f'<p>“"</p>{filler}', "book.xml:1:11: this quotation must be closed")
 check_refused(f'<p>“"</p>{filler}<a epub:type="noteref"/>', "book.xml:200001:1: EPUB's")
 check_refused(f'<p>“</p><p>”</p><i xmlns="a">{filler}<note id="a"/></i>', "book.xml:200001:1: this note")
+
+# A share is of the whole book, as expat reads it.
+stores = [
+    dict(name=f"share{i}", percent=1 + 3 * i, punctuation=p, notes=n, guides=g)
+    for i, (p, n, g) in enumerate(itertools.product([False, True], repeat=3))
+]
+write_stores(stores)
+code, report, messages = cut(annotated(6000))
+assert (code, len(report), messages) == (0, 9, []), messages[:3]
+for store, row in zip(stores, report[1:]):
+    count, size = read_sample(store), read("book.xml", store)[0]
+    limit = size * store["percent"] // 100
+    assert row == f"{store['name']}\t{count}\t{limit}\t{size}" and limit - 48 < count <= limit, row
+
+# Chapters are counted alike from a file and a pipe, however many there are and however deep.
+flags = dict(punctuation=True, notes=True, guides=True)
+chapters = "<i>" * 100_000 + "<chapter><p>一。</p><chapter/></chapter>" * 200_000 + "</i>" * 100_000
+giveaway = "cut-samples: a: warning: this sample reaches the book's last sentence"
+for allowed in [3, 100_000, 199_999, 200_000, 2**63 - 1]:
+    write_stores([dict(name="a", chapters=allowed, **flags)])
+    count = 2 * min(allowed, 200_000)
+    warnings = [giveaway] if allowed >= 200_000 else []
+    assert cut(chapters) == (0, ["store\tcount\tlimit", f"a\t{count}\t-"], warnings), allowed
+    assert filecmp.cmp("out/a.xml", "whole/a.xml", shallow=False), allowed
+
+# Having no chapter comes after every other fault but an open straight quotation.
+write_stores([dict(name="a", limit=2, chapters=1, **flags)])
+check_refused(f'<p>"</p>{filler}', "book.xml: a counts chapters")
+check_refused(f'<p>"</p>{filler}&', "book.xml:200001:1: expected &amp;")
+check_refused(f'<p>"</p>{filler}<chapter/>', "book.xml:1:10: this quotation must be closed")
