@@ -74,7 +74,7 @@ If one of those has straight quotes, the book is refused instead.
 One scan serves all the stores. src/blocks.stet turns each 64 bytes into SIMD masks of tags, character starts and sentence endings. src/scanner.stet counts runs of text from those masks, and records the counts at each *stop*, a place where a sample may end. Each store then needs only a binary search, in src/samples.stet.
 
 For a long book, three jobs overlap:
-- **The excerpt** (src/excerpts.stet). The scan ends once it's past every limit, and no closing quote can still withdraw a stop. Notes from further on are fetched by their ids.
+- **The excerpt** (src/excerpts.stet). The scan ends once it's past every store's terms, and no closing quote can still withdraw a stop. If a store has `chapters`, it goes at least to the first chapter's end. Notes from further on are fetched by their ids.
 - **The check** (src/checker.stet). All the cores go through the whole file in windows of 128 KB, looking only at its UTF-8, its markup and its notes' ids. If they have any doubt, the whole book is scanned, which says what's wrong and where.
 - **The saves** (src/saving.stet). The samples are written and synced side by side as hidden drafts, and take their names in order once the check has passed.
 
@@ -88,9 +88,13 @@ These are the times and peak memory for 40 stores with limits up to 200,000, on 
 
     mkdir -p tmp/load
     python3 bench/make_load.py tmp/load 3 30 1000
-    python3 bench/time_load.py tmp/load tmp/cut-samples
+    python3 bench/time_load.py tmp/load/stores.json tmp/cut-samples
 
-Some books are still scanned whole, on one core, which takes about 2.5 s and 2.3 GB for each GB. That's so if a book is bad, comes through a pipe, has no `<p>`, or leaves a quotation within a sample's reach open to its end.
+Some books are still scanned whole, on one core, which takes about 2.5 s and 2.3 GB for each GB. That's so if any store has `percent`, which needs the book's size. It's also so if a book is bad, comes through a pipe, has no `<p>`, or leaves a quotation within a sample's reach open to its end.
+
+For 40 stores with `percent` from 1 to 10, a 30 MB novel takes 57 ms and 73 MB, the classic 59 ms and 60 MB, and the learner's edition 40 ms and 39 MB. That's on four cores of an AMD EPYC, where the same books take 10, 15 and 24 ms with the limits above.
+
+    python3 bench/time_load.py tmp/load/percent.json tmp/cut-samples
 
 ## What's proved and what's tested
 The claims compare the program with a *plain reader*, which goes a byte at a time. It's in src/reading.stet and src/plain_markup.stet, and src/plain_samples.stet says what a sample is made of. The lemmas are in src/proofs/ and src/splicing.stet.

@@ -65,10 +65,10 @@ def write_book(path, kind, size):
         file.write(b"</book>\n")
 
 
-def write_stores(path):
+def write_stores(path, terms_of):
     policies = itertools.cycle(itertools.product([False, True], repeat=3))
     stores = [
-        dict(name=f"store{i}", limit=5000 * (i + 1), punctuation=p, notes=n, guides=g)
+        dict(name=f"store{i}", **terms_of(i), punctuation=p, notes=n, guides=g)
         for i, (p, n, g) in zip(range(40), policies)
     ]
     with open(path, "w") as file:
@@ -76,6 +76,7 @@ def write_stores(path):
 
 
 folder, *sizes = sys.argv[1:]
-write_stores(f"{folder}/stores.json")
+write_stores(f"{folder}/stores.json", lambda i: dict(limit=5000 * (i + 1)))
+write_stores(f"{folder}/percent.json", lambda i: dict(percent=1 + i // 4))
 for kind, megabytes in itertools.product(KINDS, sizes):
     write_book(f"{folder}/{kind}-{megabytes}.xml", kind, int(megabytes) * 1_000_000)

@@ -1,6 +1,6 @@
 """Times builds of the command on each book that make_load.py wrote, and compares their output.
 
-    python3 bench/time_load.py FOLDER PROGRAM...
+    python3 bench/time_load.py FOLDER/STORES.json PROGRAM...
 """
 import shutil
 import statistics
@@ -9,7 +9,8 @@ import sys
 import time
 from pathlib import Path
 
-folder, programs = Path(sys.argv[1]), sys.argv[2:]
+stores, programs = Path(sys.argv[1]), sys.argv[2:]
+folder = stores.parent
 out = folder / "out"
 
 
@@ -17,7 +18,7 @@ def run(*command):
     """Returns the seconds that a run took, and the finished process."""
     shutil.rmtree(out, ignore_errors=True)
     start = time.perf_counter()
-    done = subprocess.run([*command, folder / "stores.json", out], capture_output=True, check=True)
+    done = subprocess.run([*command, stores, out], capture_output=True, check=True)
     return time.perf_counter() - start, done
 
 
@@ -27,6 +28,6 @@ for book in sorted(folder.glob("*.xml"), key=lambda book: book.stat().st_size):
         seconds, done = run("time", "-f", "%M", program, book)
         outputs.append((done.stdout, {file.name: file.read_bytes() for file in out.iterdir()}))
         median = statistics.median(run(program, book)[0] for _ in range(3 if seconds > 1 else 21))
-        columns.append(f"{median * 1000:8.1f} ms {int(done.stderr) / 1000:7.1f} MB")
+        columns.append(f"{median * 1000:8.1f} ms {int(done.stderr.split()[-1]) / 1000:7.1f} MB")
     assert all(output == outputs[0] for output in outputs), f"they disagree about {book.name}"
     print(f"{book.stem:16}", *columns, flush=True)
