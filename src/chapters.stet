@@ -3,7 +3,11 @@
 
 pub type Chapters {
   pub readonly ends: List<Size> = [],  // These are the offsets after their end tags.
-  depth: Size = 0,                     // This many <chapter> elements are open.
+  pub readonly depth: Size = 0,        // This many <chapter> elements are open.
+}
+
+pub spec fn depth_in(open: [List<u8>]) -> Int {
+  if open.is_empty() { 0 } else { open[1..].count(name => name == "chapter".bytes) }
 }
 
 pub fn Chapters.new() -> Chapters { Chapters {} }

@@ -45,8 +45,7 @@ pub fn read<E>(
   var scanner = Scanner(text), searched = 0
   while scan_on(edit scanner, book, edit text) {
     if store_without_chapters(stores, scanner.measures()) is not none { continue }
-    last =
-      scanner.firm_stop(stop => terms.fits_none(stop, stores, scanner.measures())) else continue
+    last = scanner.firm_stop(stores) else continue
     missing = scanner.missing_notes(last)
     searched += 1
     if not missing.is_empty() and searched <= search_windows { continue }

@@ -112,7 +112,13 @@ fn plan(book: Book, all_stores: [Store]) -> List<Cut> {
   }
 
   var cuts = List<Cut>(), messages = List<Text>()
-  for store in all_stores {
+  for done, store in all_stores {
+    invariant if messages.is_empty() {
+      cuts.size == done and every i, cut in cuts {
+        cut.store == all_stores[i] and is_latest_that_fits(book, cut)
+      }
+    }
+
     if samples.choose(book, store) is some(index) {
       cuts.push(Cut { book, store, stop: book.stops[index] })
     } else {

@@ -150,7 +150,15 @@ pub fn Notes.total(self) -> Passage {
   }
 
   var total = Passage {}
-  for note in @notes { total.add(note.passage) }
+  for done, note in @notes {
+    invariant every policy: Policy {
+      total_count(@notes[..done], policy) == if policy.notes { total.count(policy) } else { 0 }
+    }
+
+    prove total_count(@notes[..done + 1], counts_all) <= longest_text
+    total.add(note.passage)
+  }
+
   total
 }
 

@@ -9,17 +9,17 @@ pub spec fn is_markup(text: [u8], from: Int, to: Int) -> Bool {
     and every end in from + 1..to { not is_whole(text[from..end]) }
 }
 
-// Says that the bytes before `to` open and close nothing, though they may hold comments.
-pub spec fn is_prolog(text: [u8], to: Int) -> Bool {
-  decreases to
+// Says that these bytes hold no element's tag, though they may hold comments.
+pub spec fn has_no_element(text: [u8], from: Int, to: Int) -> Bool {
+  decreases to - from
 
-  if to <= 0 { return to == 0 }
-  (text.get(to - 1) is some(byte) and byte is not '<' | '&' and is_prolog(text, to - 1))
-    or any at in 0..to {
+  if to <= from { return to == from }
+  (text.get(to - 1) is some(byte) and byte is not '<' | '&' and has_no_element(text, from, to - 1))
+    or any at in from..to {
       is_markup(text, at, to)
         and text[at] == '<'
         and effect_of(text[at..to]) is :neither
-        and is_prolog(text, at)
+        and has_no_element(text, from, at)
     }
 }
 
@@ -42,14 +42,15 @@ pub spec fn open_quote(tag: [u8]) -> u8? {
   }
 }
 
-pub spec type Effect = opens(List<u8>) | closes(List<u8>) | neither
+pub spec type Effect = opens(List<u8>) | closes(List<u8>) | opens_and_closes(List<u8>) | neither
 
 pub spec fn effect_of(markup: [u8]) -> Effect {
   opaque
 
   if markup.size < 2 or markup[0] == '&' or markup[1] is '!' | '?' { return :neither }
   if markup[1] == '/' { return :closes(first_name(markup[2..])) }
-  if markup.ends_with("/>") { :neither } else { :opens(first_name(markup[1..])) }
+  name = first_name(markup[1..])
+  if markup.ends_with("/>") { :opens_and_closes(name) } else { :opens(name) }
 }
 
 pub spec fn first_name(text: [u8]) -> [u8] {

@@ -4,7 +4,7 @@ part proofs/reading
 
 import unicode
 import ./counts { Policy }
-import ./plain_markup { Effect, effect_of, is_markup, is_prolog, is_whole }
+import ./plain_markup { Effect, effect_of, has_no_element, is_markup, is_whole }
 import ./tags
 
 // What the reader knows between two bytes.
@@ -111,6 +111,6 @@ pub spec fn Place.follow(self, effect: Effect) -> Place {
     :opens(name) => Place { ..self, open: @open + [name] }
     :closes(name) if @open.last() == name => Place { ..self, open: @open[..@open.size - 1] }
     :closes(_) => Place { ..self, is_mismatched: true }
-    :neither => self
+    :opens_and_closes(_) | :neither => self
   }
 }

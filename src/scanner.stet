@@ -16,6 +16,7 @@ import ./problems { InvalidBook }
 import ./reading { Place, count_to, is_seam, passes, place_at }
 import ./rubies
 import ./sentences { Sentences, Stop, Stops }
+import ./stores { Store }
 import ./tags { StartTag }
 import ./terms { Measures }
 
@@ -81,6 +82,7 @@ pub fn scan(text: [u8]) -> Book {
 
   end = tags.skip_remarks(text, scanner.at)
   if end < text.size { fail InvalidBook { problem: :after_root, at: end } }
+  proof reading.reads_outside_root(text, scanner.at, end)
   size = Tally { body: scanner.passage, notes: scanner.notes.total() }
   Book { ..scanner.finish(text), size }
 }
@@ -127,7 +129,7 @@ pub fn Scanner.new(text: [u8]) -> Scanner {
 
   var scanner = Scanner {}
   root_at = tags.find_root(text)
-  proof reading.reads_prolog(text, root_at)
+  proof reading.reads_outside_root(text, 0, root_at)
   scanner.at = scanner.read_tag(text, root_at)
   scanner
 }
@@ -136,16 +138,19 @@ pub fn Scanner.measures(self) -> Measures { Measures { chapter_ends: @chapters.e
 
 pub fn Scanner.is_done(self) -> Bool { @outline.innermost is none }
 
-// Returns the first stop whose body counts too much, once no later text can withdraw it. It also
-// waits for the scan to be at a place where a note could come.
-pub fn Scanner.firm_stop(self, is_too_much: fn(Stop) -> Bool) -> Stop? {
+// Returns the first stop that fits no store even without its notes, once no later text can withdraw
+// it. It also waits for the scan to be at a place where a note could come.
+pub fn Scanner.firm_stop(self, all_stores: [Store]) -> Stop? {
+  proved require @measures().can_judge_all(all_stores)
   claim if result is some(stop) {
-    @sentences.stops.has(stop) and @sentences.is_firm(stop.at) and is_too_much(stop)
+    @sentences.stops.has(stop)
+      and @sentences.is_firm(stop.at)
+      and terms.meets_no_terms(stop, all_stores, @measures())
   }
 
   if not @outline.context.allows_cut() { return none }
   stops = @sentences.firm_stops()
-  stops.get(stops.partition_point(stop => not is_too_much(stop)))
+  stops.get(stops.partition_point(stop => not terms.fits_none(stop, all_stores, @measures())))
 }
 
 pub fn Scanner.has_note(self, id: [u8]) -> Bool { @notes.has(id) }
@@ -416,10 +421,10 @@ fn Scanner.close(edit self, text: [u8], name: [u8], at: Size, end: Size) {
   claim never fails InvalidBook { problem: :malformed_tag, .. }
 
   element = @outline.close(text, name, at)
+  if not @is_done() { @chapters.close(name, end, @outline.context.in_note) }
   prove place_at(text, end) == @outline.place()
   proof if element.role is not :note { @may_stop(text, end) }
   if @namespaces_changed_at == element.at { @namespaces_changed_at = none }
-  if not @is_done() { @chapters.close(name, end, @outline.context.in_note) }
   is_prose = @outline.context.is_prose()
   match element.role {
     :paragraph => if is_prose { @sentences.end_paragraph(element.at, at) }

@@ -4,7 +4,7 @@ must not panic
 part proofs/tags
 
 import ./problems { InvalidBook }
-import ./plain_markup { effect_of, first_name, is_markup, is_prolog, open_quote }
+import ./plain_markup { effect_of, first_name, has_no_element, is_markup, open_quote }
 
 const blank = ascii_set(" \t\r\n")
 
@@ -39,7 +39,11 @@ pub spec fn Tag.is_at(self, text: [u8], at: Int) -> Bool {
     :start(tag) => is_name(tag.name)
       and at + 1 + tag.name.size < tag.end
       and text[at + 1..at + 1 + tag.name.size] == tag.name
-      and if tag.is_self_closing { effect is :neither } else { effect == :opens(tag.name) }
+      and if tag.is_self_closing {
+        effect == :opens_and_closes(tag.name)
+      } else {
+        effect == :opens(tag.name)
+      }
     :end(name, _) => effect == :closes(name)
     :remark(_) => effect is :neither
   }
@@ -197,7 +201,7 @@ const byte_order_mark = "\u{feff}"
 
 // Returns the offset of the book's first tag that isn't a remark.
 pub fn find_root(text: [u8]) -> Size {
-  claim if succeeds { is_prolog(text, result) and text.get(result) == '<' }
+  claim if succeeds { has_no_element(text, 0, result) and text.get(result) == '<' }
 
   at = skip_remarks(text, if text.starts_with(byte_order_mark) { byte_order_mark.size } else { 0 })
   if text.get(at) != '<' { fail InvalidBook { problem: :no_root, at } }
@@ -207,13 +211,25 @@ pub fn find_root(text: [u8]) -> Size {
 // Passes over what may come before and after the root element.
 pub fn skip_remarks(text: [u8], from: Size) -> Size {
   require from <= text.size
-  claim if succeeds and is_prolog(text, from) { is_prolog(text, result) }
+  claim if succeeds {
+    every start in 0..from + 1 {
+      if has_no_element(text, start, from) { has_no_element(text, start, result) }
+    }
+  }
 
   var at = text.skip(from, blank)
   proof passes_text(text, from, at)
   while text.get(at) == '<' and read_tag(text, at) is :remark(end) {
-    prove if is_prolog(text, at) { is_prolog(text, end) }
+    invariant from <= at and every start in 0..from + 1 {
+      if has_no_element(text, start, from) { has_no_element(text, start, at) }
+    }
+
+    prove every start in 0..from + 1 {
+      if has_no_element(text, start, at) { has_no_element(text, start, end) }
+    }
+
     at = text.skip(end, blank)
+    proof passes_text(text, end, at)
   }
 
   at

@@ -105,27 +105,30 @@ proof fn gathers_markup(text: [u8], from: Int, at: Int, to: Int) {
   if from < at { gathers_markup(text, from, at - 1, to) }
 }
 
-pub proof fn reads_prolog(text: [u8], to: Int) {
-  require is_prolog(text, to)
-  decreases to
-  claim place_at(text, to) == Place {}
-  claim every policy: Policy { count_to(text, to, policy) == 0 }
+// Says that the reader is outside the root at both ends, and finds nothing between them.
+pub spec fn finds_nothing(text: [u8], from: Int, to: Int) -> Bool {
+  place_at(text, to) == Place {}
+    and every policy: Policy { count_to(text, to, policy) == count_to(text, from, policy) }
+}
 
-  if to <= 0 { return }
-  prove every at in 0..to {
-    if is_prolog(text, at) {
-      place_at(text, at) == Place {} and every policy: Policy { count_to(text, at, policy) == 0 }
-    }
+pub proof fn reads_outside_root(text: [u8], from: Int, to: Int) {
+  require 0 <= from, has_no_element(text, from, to), place_at(text, from) == Place {}
+  decreases to
+  claim finds_nothing(text, from, to)
+
+  if to <= from { return }
+  prove every at in from..to {
+    if has_no_element(text, from, at) { finds_nothing(text, from, at) }
   } by {
-    reads_prolog(text, at)
+    reads_outside_root(text, from, at)
   }
 
-  prove every at in 0..to {
-    if is_prolog(text, at)
+  prove every at in from..to {
+    if has_no_element(text, from, at)
         and is_markup(text, at, to)
         and text[at] == '<'
         and effect_of(text[at..to]) is :neither {
-      place_at(text, to) == Place {} and passes(text, at, to, 0, 0)
+      finds_nothing(text, at, to)
     }
   } by {
     reads_markup(text, at, to)

@@ -20,6 +20,7 @@ spec fn Scanner.has_counted(self, text: [u8], at: Int) -> Bool {
   body_end = if @outline.context.in_note { @outline.note.at } else { at }
   0 <= body_end <= at <= text.size
     and @outline.is_of(text, at)
+    and @chapters.depth == chapters.depth_in(@outline.place().open) <= at
     and notes.are_in(@notes.notes, text, body_end)
     and counts_body(text, body_end, @body(), @notes.notes)
     and (every stop: Stop {

@@ -44,7 +44,9 @@ proof fn ends_at_bracket(text: [u8], at: Int, from: Int, bracket: Int) {
 proof fn passes_text(text: [u8], from: Int, to: Int) {
   require 0 <= from <= to <= text.size, every i in from..to { text[i] is not '<' | '&' }
   decreases to
-  claim if is_prolog(text, from) { is_prolog(text, to) }
+  claim every start in 0..from + 1 {
+    if has_no_element(text, start, from) { has_no_element(text, start, to) }
+  }
 
   if from < to { passes_text(text, from, to - 1) }
 }
