@@ -9,6 +9,7 @@ import ./checker
 import ./counts { Policy }
 import ./excerpts
 import ./open_quotes { OpenQuote }
+import ./plain_samples
 import ./problems { Doubt, InvalidBook, Position }
 import ./reading
 import ./samples
@@ -68,6 +69,12 @@ fn Cut.sample(self) -> List<[u8]> {
   claim if is_utf8(@book.text) and @store.percent is some(percent) {
     100 * reading.count_of(samples.joined(result), policy)
       <= percent * reading.count_of(@book.text, policy)
+  }
+
+  // It's the book's start up to the stop, and the last chapter that's allowed hasn't ended by then.
+  claim if @store.chapters is some(allowed) {
+    samples.joined(result) == plain_samples.sample_at(@book, @stop)
+      and reading.chapter_ends_to(@book.text, @stop.at).size < allowed
   }
 
   samples.pieces(@book, @stop)
@@ -149,6 +156,13 @@ fn why_nothing_fits(book: Book, store: Store) -> Text {
 }
 
 fn check_chapters(options: Options, book: Book, all_stores: [Store]) {
+  proved require is_long_enough(book, all_stores)
+  claim fails
+    == (book.chapter_ends.is_empty() and any store in all_stores { store.chapters is not none })
+
+  // No book is refused because an excerpt ended too soon.
+  claim if fails { book.is_whole }
+
   store = terms.store_without_chapters(all_stores, book.measures()) else return
   problem =
     "{store.name} counts chapters, but the book has none: chapters are marked with <chapter>"

@@ -31,6 +31,26 @@ pub spec fn end_of(text: [u8]) -> Place { place_at(text, text.size) }
 
 pub spec fn count_of(text: [u8], policy: Policy) -> Int { count_to(text, text.size, policy) }
 
+// Returns the offset after each tag that ends a chapter, as far as `at`.
+pub spec fn chapter_ends_to(text: [u8], at: Int) -> [Int] {
+  if not 0 < at <= text.size { return [] }
+  earlier = chapter_ends_to(text, at - 1)
+  markup = place_at(text, at - 1).markup + [text[at - 1]]
+  if markup.size > 1 and is_whole(markup) and ends_chapter(effect_of(markup), place_at(text, at)) {
+    earlier + [at]
+  } else {
+    earlier
+  }
+}
+
+// A chapter isn't the root, and isn't inside a note or a <chapter> other than the root.
+pub spec fn ends_chapter(effect: Effect, around: Place) -> Bool {
+  (effect == :closes("chapter".bytes) or effect == :opens_and_closes("chapter".bytes))
+    and not around.open.is_empty()
+    and not around.open[1..].has("chapter".bytes)
+    and not around.is_in_note()
+}
+
 pub spec fn Place.counts(self, class: Class, policy: Policy) -> Bool {
   not @open.is_empty()
     and (class is :letter or (class is :punctuation and policy.punctuation))

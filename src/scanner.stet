@@ -33,6 +33,7 @@ pub type Book {
   claim if @size is some(size) {
     every policy: Policy { size.count(policy) == reading.count_of(@text, policy) }
   }
+  claim every stop in @stops { reading.agrees_on_chapters(@chapter_ends, @text, stop.at) }
   claim @outline.is_of(@text, @text.size)
   claim notes.are_in(@notes, @text, @text.size)
   claim every j, later in @stops {
@@ -69,6 +70,9 @@ pub fn scan(text: [u8]) -> Book {
   claim never panics
   claim if succeeds { result.is_whole and result.text == text and is_utf8(text) }
   claim if succeeds { result.size is not none }
+  claim if succeeds {
+    result.chapter_ends == reading.chapter_ends_to(text, text.size)
+  }
 
   if text.utf8() is none {
     fail InvalidBook { problem: :not_utf8, at: valid_size(text) }
@@ -117,7 +121,10 @@ pub spec fn Scanner.has_read(self, text: [u8], at: Int) -> Bool {
     0 <= at <= text.size and @passage.count(counts_all) <= count_to(text, at, counts_all)
   }
 
-  @is_behind(at) and @has_counted(text, at) and place_at(text, at) == @outline.place()
+  @is_behind(at)
+    and @has_counted(text, at)
+    and place_at(text, at) == @outline.place()
+    and @chapters.ends == reading.chapter_ends_to(text, at)
 }
 
 // Reads as far as the end of the root element's start tag.
@@ -193,6 +200,10 @@ pub fn Scanner.finish(take self, text: [u8]) -> Book {
   prove every i, stop in stops { is_stop_in(stop, text, scanned.outline, all_notes) } by {
     prove is_stop_in(unresolved[i], text, scanned.outline, scanned.notes.notes)
     marks_change_no_count(text, stop, scanned.notes.notes, all_notes)
+  }
+
+  prove every stop in stops { reading.agrees_on_chapters(chapter_ends, text, stop.at) } by {
+    reading.chapters_end_in_order(text, stop.at, scanned.at)
   }
 
   Book { text, outline: take @outline, stops, notes: all_notes, left_open, chapter_ends, is_whole }
@@ -383,6 +394,7 @@ fn Scanner.open(edit self, _text: [u8], tag: StartTag, at: Size) {
   proved require @has_read(_text, at), @has_counted(_text, tag.end)
   proved require tags.Tag.start(tag).is_at(_text, at), passes(_text, at, tag.end, 0, 0)
   claim if succeeds { @is_behind(at) and @has_counted(_text, tag.end) }
+  claim @chapters.ends == old @chapters.ends
   claim if succeeds {
     @outline.place().open == (old @outline).place().open + [tag.name]
   }
@@ -417,12 +429,21 @@ fn Scanner.open(edit self, _text: [u8], tag: StartTag, at: Size) {
 fn Scanner.close(edit self, text: [u8], name: [u8], at: Size, end: Size) {
   proved require at < end, @is_behind(at), @has_counted(text, end), text[end - 1] == '>'
   proved require place_at(text, end) == @outline.place().follow(:closes(name))
+  proved require reading.chapter_ends_to(text, end)
+    == if reading.ends_chapter(:closes(name), place_at(text, end)) {
+      @chapters.ends + [end]
+    } else {
+      @chapters.ends
+    }
+
   claim if succeeds { @has_read(text, end) }
   claim never fails InvalidBook { problem: :malformed_tag, .. }
 
   element = @outline.close(text, name, at)
   if not @is_done() { @chapters.close(name, end, @outline.context.in_note) }
   prove place_at(text, end) == @outline.place()
+  prove @chapters.ends == reading.chapter_ends_to(text, end)
+  prove @chapters.depth == chapters.depth_in(@outline.place().open)
   proof if element.role is not :note { @may_stop(text, end) }
   if @namespaces_changed_at == element.at { @namespaces_changed_at = none }
   is_prose = @outline.context.is_prose()

@@ -42,10 +42,31 @@ pub spec fn stays_inside(text: [u8], from: Int, to: Int) -> Bool {
   }
 }
 
+pub spec fn ends_no_chapter(text: [u8], from: Int, to: Int) -> Bool {
+  chapter_ends_to(text, to) == chapter_ends_to(text, from)
+}
+
+// Says that just the first few of `ends` are at or before `at`, as many as the reader has passed.
+pub spec fn agrees_on_chapters(ends: [Size], text: [u8], at: Int) -> Bool {
+  passed = chapter_ends_to(text, at).size
+  passed <= ends.size and every i, end in ends { (end <= at) == (i < passed) }
+}
+
+pub proof fn chapters_end_in_order(text: [u8], at: Int, to: Int) {
+  require 0 <= at <= to <= text.size
+  decreases to
+  claim chapter_ends_to(text, at).size <= chapter_ends_to(text, to).size
+  claim every i, end in chapter_ends_to(text, to) {
+    (end <= at) == (i < chapter_ends_to(text, at).size)
+  }
+
+  if to > 0 { chapters_end_in_order(text, min(at, to - 1), to - 1) }
+}
+
 pub proof fn reads_run(text: [u8], from: Int, to: Int, letters: Int, punctuation: Int) {
   require is_run(text, from, to, letters, punctuation), place_at(text, from).markup.is_empty()
   decreases to - from
-  claim place_at(text, to) == place_at(text, from)
+  claim place_at(text, to) == place_at(text, from) and ends_no_chapter(text, from, to)
   claim passes(text, from, to, letters, punctuation)
 
   if from < to {
@@ -64,6 +85,7 @@ pub spec fn passes_character(text: [u8], from: Int, to: Int, character: Char) ->
   class = class_of(character)
   passes(text, from, to, Int(class is :letter), Int(class is :punctuation))
     and place_at(text, to) == place_at(text, from)
+    and ends_no_chapter(text, from, to)
     and is_seam(text, to)
 }
 
@@ -87,6 +109,12 @@ pub proof fn reads_character(text: [u8], at: Size) {
 pub proof fn reads_markup(text: [u8], from: Int, to: Int) {
   require is_markup(text, from, to), place_at(text, from).markup.is_empty()
   claim place_at(text, to) == place_at(text, from).follow(effect_of(text[from..to]))
+  claim if ends_chapter(effect_of(text[from..to]), place_at(text, to)) {
+    chapter_ends_to(text, to) == chapter_ends_to(text, from) + [to]
+  } else {
+    ends_no_chapter(text, from, to)
+  }
+
   claim if text[from] == '<' { passes(text, from, to, 0, 0) }
   claim if text[from] == '&' and from + 1 < to {
     class = class_of_entity(text[from + 1..to - 1])
@@ -100,7 +128,7 @@ proof fn gathers_markup(text: [u8], from: Int, at: Int, to: Int) {
   require is_markup(text, from, to), place_at(text, from).markup.is_empty(), from <= at < to
   decreases at
   claim place_at(text, at) == Place { ..place_at(text, from), markup: text[from..at] }
-  claim passes(text, from, at, 0, 0)
+  claim passes(text, from, at, 0, 0) and ends_no_chapter(text, from, at)
 
   if from < at { gathers_markup(text, from, at - 1, to) }
 }
@@ -108,6 +136,7 @@ proof fn gathers_markup(text: [u8], from: Int, at: Int, to: Int) {
 // Says that the reader is outside the root at both ends, and finds nothing between them.
 pub spec fn finds_nothing(text: [u8], from: Int, to: Int) -> Bool {
   place_at(text, to) == Place {}
+    and ends_no_chapter(text, from, to)
     and every policy: Policy { count_to(text, to, policy) == count_to(text, from, policy) }
 }
 
@@ -140,6 +169,7 @@ pub spec fn are_read_alike(text: [u8], other: [u8], end: Int) -> Bool {
     and text[..end] == other[..end]
     and every at in 0..end + 1 {
       place_at(text, at) == place_at(other, at)
+        and chapter_ends_to(text, at) == chapter_ends_to(other, at)
         and every policy: Policy { count_to(text, at, policy) == count_to(other, at, policy) }
     }
 }
@@ -176,6 +206,7 @@ pub proof fn reads_bare_tag(text: [u8], at: Int, name: [u8], is_end: Bool) {
   claim place_at(text, end)
     == place_at(text, at).follow(if is_end { :closes(name) } else { :opens(name) })
   claim passes(text, at, end, 0, 0)
+  claim name == "chapter".bytes or ends_no_chapter(text, at, end)
 
   tags.bare_tag_is_markup(text, at, end, is_end)
   reads_markup(text, at, end)

@@ -7,6 +7,7 @@ pub spec fn are_passed(text: [u8], from: Int, to: Int, letters: Int, guide_lette
   0 <= from <= to <= text.size
     and place_at(text, to) == place
     and stays_inside(text, from, to)
+    and reading.ends_no_chapter(text, from, to)
     and every policy: Policy {
       count_to(text, to, policy)
         == count_to(text, from, policy)
