@@ -213,9 +213,18 @@ fn check_quotes(options: Options, book: Book, all_stores: [Store]) -> List<Text>
   warnings
 }
 
-// Returns the cuts that end at the book's last stop, in order.
-fn giveaways(book: Book, cuts: [Cut]) -> List<Cut> {
-  cuts.filter(cut => book.stops.last() == cut.stop)
+// Names the stores whose samples end at the book's last stop, in order.
+fn giveaways(book: Book, cuts: [Cut]) -> List<Text> {
+  proved require every cut in cuts {
+    is_long_enough(book, [cut.store]) and is_latest_that_fits(book, cut)
+  }
+
+  // An excerpt's last stop is never taken for the book's.
+  claim result == cuts
+    .filter(cut => book.is_whole and book.stops.last() == cut.stop)
+    .map(cut => cut.store.name)
+
+  cuts.filter(cut => book.stops.last() == cut.stop).map(cut => cut.store.name)
 }
 
 fn refusal(options: Options, text: [u8], invalid: InvalidBook) -> Failure {
@@ -292,6 +301,7 @@ fn cut_and_save<E>(
 ) -> Text {
   proved require is_long_enough(book, all_stores)
   claim before save { check_chapters returned _ and check_quotes returned _ }
+  claim before giveaways { save returned _ }
 
   check_chapters(options, book, all_stores)
   warnings = check_quotes(options, book, all_stores)
@@ -299,8 +309,8 @@ fn cut_and_save<E>(
     cuts = plan(book, all_stores)
     save(options, cuts, confirm_book) catch io.Error(e) { fail failure(:lost_output, "{e}") }
     tell(warnings)  // Any sooner, the book might yet be refused, or be scanned again.
-    for cut in giveaways(book, cuts) {
-      tell(["{cut.store.name}: warning: this sample reaches the book's last sentence"])
+    for name in giveaways(book, cuts) {
+      tell(["{name}: warning: this sample reaches the book's last sentence"])
     }
 
     report(cuts)
