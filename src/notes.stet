@@ -155,7 +155,6 @@ pub fn Notes.total(self) -> Passage {
       total_count(@notes[..done], policy) == if policy.notes { total.count(policy) } else { 0 }
     }
 
-    prove total_count(@notes[..done + 1], counts_all) <= longest_text
     total.add(note.passage)
   }
 

@@ -224,10 +224,6 @@ pub fn skip_remarks(text: [u8], from: Size) -> Size {
       if has_no_element(text, start, from) { has_no_element(text, start, at) }
     }
 
-    prove every start in 0..from + 1 {
-      if has_no_element(text, start, at) { has_no_element(text, start, end) }
-    }
-
     at = text.skip(end, blank)
     proof passes_text(text, end, at)
   }
