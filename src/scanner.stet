@@ -112,6 +112,7 @@ pub type Scanner {
 }
   // However the book goes on, a firm stop is never withdrawn.
   claim every method except [forget_after] { @sentences.keeps_firm_stops_of(old @sentences) }
+  claim every method { (old @chapters).ends.is_prefix_of(@chapters.ends) }
 
 // Says that it's where the plain reader is at `at`, and has counted what that has.
 pub spec fn Scanner.has_read(self, text: [u8], at: Int) -> Bool {
