@@ -182,7 +182,7 @@ fn quotes_that_matter(book: Book, all_stores: [Store]) -> List<OpenQuote> {
 
   claim every i in 1..result.size { result[i - 1].at <= result[i].at }
 
-  too_far = book.stops.first_where(stop => terms.fits_none(stop, all_stores, book.measures()))?.at
+  too_far = book.stops.get(samples.reach(book, all_stores))?.at
   var quotes = book.left_open.filter(quote => not (too_far is some(at) and at <= quote.at))
   quotes.sort_by_int(quote => quote.at)
   quotes

@@ -37,6 +37,27 @@ pub fn choose(book: Book, store: Store) -> Size? {
   Size.of(fitting - 1)
 }
 
+// Returns how many stops fit some store. They're the first ones.
+pub fn reach(book: Book, all_stores: [Store]) -> Size {
+  proved require book.measures().can_judge_all(all_stores)
+  claim every i, stop in book.stops {
+    terms.meets_no_terms(stop, all_stores, book.measures()) == (i >= result)
+  }
+
+  var reached: Size = 0
+  for done, store in all_stores {
+    invariant every i, stop in book.stops {
+      terms.meets_no_terms(stop, all_stores[..done], book.measures()) == (i >= reached)
+    }
+
+    index = choose(book, store) else continue
+    prove every i in 0..index + 1 { meets_terms(book.stops[i], store, book.measures()) }
+    reached = max(reached, index + 1)
+  }
+
+  reached
+}
+
 // Returns the sample in pieces.
 pub fn pieces(book: Book, stop: Stop) -> List<[u8]> {
   proved require book.stops.has(stop)
