@@ -45,7 +45,7 @@ Where a sample may end
 - Straight quotes open and close in turn, and a sample never ends just before one. If a paragraph ends inside a straight double quotation, no sample ends in it after its first straight double quote.
 - A straight quote after a number, as in 12", may be a unit. Unless it closes a quotation, a sample doesn't end between it and the paragraph's last straight quote.
 - A ’ or ' is an apostrophe if it's between two letters that have case, with or without accents, as in Xī’ān. No tag may come between them. A ' after such a letter never opens a quotation.
-- If the whole book fits, the sample still ends at its last sentence.
+- If the whole book fits, the sample still ends at its last sentence. For the warning, that's the last place where a sample may end.
 
 Quotations that are left open
 - The quotes that may span paragraphs are “ ”, ‘ ’, " ", 「 」, 『 』, 〝 〞, « », ‹ ›, ❝ ❞ and ❛ ❜, in all their forms.

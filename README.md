@@ -1,6 +1,6 @@
 # cut-samples
 
-Cuts a free sample from a marked-up Chinese book for each storefront, under that store's own limit and counting rules. A sample ends on a sentence, closes every tag, and has the notes that it refers to.
+Cuts a free sample from a marked-up Chinese book for each storefront, under that store's own terms and counting rules. A sample ends on a sentence, closes every tag, and has the notes that it refers to.
 
     stet build -o tmp/cut-samples
     tmp/cut-samples example/book.xml example/stores.json tmp/samples
@@ -92,7 +92,7 @@ These are the times and peak memory for 40 stores with limits up to 200,000, on 
 
 Some books are still scanned whole, on one core, which takes about 2.5 s and 2.3 GB for each GB. That's so if any store has `percent`, which needs the book's size. It's also so if a book is bad, comes through a pipe, has no `<p>`, or leaves a quotation within a sample's reach open to its end.
 
-For 40 stores with `percent` from 1 to 10, a 30 MB novel takes 57 ms and 73 MB, the classic 59 ms and 60 MB, and the learner's edition 40 ms and 39 MB. That's on four cores of an AMD EPYC, where the same books take 10, 15 and 24 ms with the limits above.
+For 40 stores with `percent` from 1 to 10, a 30 MB novel takes 68 ms and 73 MB, the classic 80 ms and 60 MB, and the learner's edition 52 ms and 39 MB. That's on four cores of an AMD EPYC, where the same books take 10, 16 and 25 ms with the limits above.
 
     python3 bench/time_load.py tmp/load/percent.json tmp/cut-samples
 
@@ -104,17 +104,21 @@ Proved, for a whole book and for an excerpt:
 | What's proved | Where the proof stops, and tests take over |
 |-|-|
 | The plain reader, given a sample's own bytes, gets the count that's reported. That's within the store's limit, and every tag is closed | This is for valid UTF-8. A whole scan is proved to refuse anything else, but an excerpt relies on the check. The reader shares the program's table of entities. Writing those bytes to the right file, and printing the count, are only tested |
+| A book's size is the count that the plain reader gets from the whole book, and no sample counts more than its store's share of that | Reading the terms from the list, and printing the limit and the size, are only tested |
+| A sample's stop comes before the end tag of the last chapter that its store allows, as the plain reader finds chapters. A book is refused for having none just if a store counts them, and the scan got to the root's end without finding one | Which refusal comes first, and which store it names, are only tested |
+| The stores that are picked for the warning about the last sentence are just those whose stop is the last in the whole book, in order. An excerpt's last stop is never taken for the book's, and none is picked until the samples are saved | Printing those warnings is only tested |
 | A sample is the scanned text up to a stop, unchanged but for the unneeded notes. Only end tags, later notes that it needs and line breaks are added | That an excerpt's text is the file's, with the right far notes, is only tested |
 | The needed notes leave none of the sample's references dangling, and none of them could be left out | This is about the references and ids that the scan recorded. Reading those from the tags is only tested |
 | No stop is inside a character, a tag, a ruby, a note or a reference. So no character loses its guide | That stops are the ends of sentences, and that none is missed, is only tested |
 | A closing quote or bracket, such as 」 or ）, withdraws every stop since the opener that it's paired with. An opening quote makes no stop before it while one of its kind is open | Which marks open, close and pair is only tested, as are straight quotes |
 | Of the quotations that the scan found left open, those that are picked to report are just the ones before the first stop that fits no store, in the book's order | Finding them is only tested, as are the warning or the refusal, and its line and column |
-| Of the stops that the scan found, each store gets the latest that fits. A run is refused for lack of room only if some store has none | |
-| An excerpt goes on to the root's end tag, or to a stop that's over every limit and that no later text can withdraw. Scanning further would keep the stops that fit, and add no other | That a scan in windows finds the same stops as a scan of the whole is only tested |
+| Of the stops that the scan found, each store gets the latest that fits. A run is refused for lack of room only if some store has none | The message that says why is only tested |
+| An excerpt goes on to the root's end tag, or to a stop that fits no store and that no later text can withdraw. Scanning further would keep the stops that fit, and add no other | That a scan in windows finds the same stops as a scan of the whole is only tested |
 | No bytes can crash the scan, the fetching of far notes or the putting together of a sample | That the check on all cores and its index of notes can't crash is only tested, as is that these all finish |
 
 The tests cover the rest:
 - Generated books are cut at every stop, and read by a second plain reader that shares no code with the program. Large ones are read by Python's XML parser.
+- Runs with any mix of terms, on books with chapters of many shapes, are compared with that reader and a plain model of the terms.
 - Excerpts are compared with whole scans, for several stores at once and with far notes of many shapes.
 - The check is compared with a whole scan, on sound books and on damaged ones.
 - Warnings and refusals for open quotations are compared with a plain model's. Long books have to give the same messages from a file and from a pipe.
