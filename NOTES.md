@@ -1,11 +1,10 @@
 # Notes
 
 ## Open questions
-- **If the root is `<chapter>`, are the `<chapter>` elements in it chapters?** I assumed so. The root isn't a chapter, so they aren't inside one.
-- **Is having no sentence a fault that's reported ahead of having no chapters?** I assumed not, since it's exit 1 and no refusal. So a book with neither is refused for its chapters, if a store has that term.
+- **May a closing line take a sample over its store's limit or share?** I assumed not. The ticket says to cut as before and to count the line, but rules 1 and 11 outrank it. So where the line wouldn't fit after the usual cut, the sample ends at the latest sentence that leaves room for it. If none does, that store has no room for a sample.
 
 ## Rules that must always hold
-1. No sample is over its store's limit, with the notes that it brings along.
+1. No sample is over its store's limit, with its closing line and the notes that it brings along.
 2. The count that I'm told is the one that I'd get by reading the sample a character at a time.
 3. A sample is the start of my book, unchanged, and ends on the latest sentence that fits, which means that it meets all of its store's terms.
 4. No character loses its pronunciation guide, and no sentence loses its closing quote.
@@ -18,6 +17,8 @@
 11. No sample counts more than its store's share of the book, and the size that I'm told is what I'd get by reading the book a character at a time.
 12. No sample has text from beyond the chapters that its store allows, except the notes that it needs.
 13. I'm told whenever a sample reaches the book's last sentence, and only then.
+14. A store's closing line is added to its sample exactly once, and to no other store's.
+15. A store without `closing` gets the sample and the line of the report that it would if no store had one.
 
 ## Other rules
 Counting
@@ -28,8 +29,12 @@ Counting
 - Titles and other front matter count as body text, and the brackets in `<rp>` as part of a guide.
 - A book's size, for `percent`, has its front matter, the text after its last sentence, and every note once, even one that nothing refers to. A share is rounded down.
 
+Closing lines
+- A closing line counts toward `limit` and `percent`, so a stop fits only if it leaves room for the line. That also goes for how far the stores reach, in rule 8. The line is no part of the book's size, or of a chapter.
+- Its `&`, `<` and `>` are written as entities, so nothing in it is taken for markup. Its white space is kept, even at its ends.
+
 Chapters
-- A chapter is a `<chapter>`, even an empty one, that isn't the root and isn't inside another chapter or a note. One inside a ruby or a reference counts.
+- A chapter is a `<chapter>`, even an empty one, that isn't the root and isn't inside another chapter or a note. One inside a ruby, a reference or a root that's `<chapter>` counts.
 - A sample ends before the end tag of the last chapter that its store allows. If the book has fewer chapters, that term holds nothing back.
 - A chapter's end isn't a place to stop, so a speech that runs on past it is left out whole.
 - A book with no chapter is refused if any store has `chapters`, and the first such store is named.
@@ -54,16 +59,17 @@ Quotations that are left open
 - A heading or other text between paragraphs neither continues a quotation nor leaves it open. So in a book with no `<p>`, only a quotation that the book ends inside is reported.
 
 Messages
-- A book is refused for any other fault ahead of having no chapters, and for that ahead of an open straight quotation.
+- A book is refused for any other fault ahead of having no chapters, and for that ahead of an open straight quotation or having no sentence.
 - A refused book gets no warnings. Otherwise those about quotations come before any other message.
 - The warnings about the book's last sentence come once all the samples are saved, in the list's order.
-- A store that nothing fits is told that no sentence ends within its chapters if that's so, and otherwise the limit that applied. But if the book has no sentence at all and no store has `percent` or `chapters`, one message says so for them all.
+- A store that nothing fits is told that no sentence ends within its chapters if that's so, and otherwise the limit that applied, and what the shortest sample counts with any closing line. But if the book has no sentence at all and no store has `percent` or `chapters`, one message says so for them all.
 
 Notes and files
 - A needed note stays in place if it's before the cut. Later ones go at the end of the root element, in the book's order. A note also needs the notes that it refers to.
 - The whole book is checked, even past the last cut. Broken nesting, a repeated note id or a reference to no note is refused, with its line and column. It isn't a full XML validator.
 - CDATA, DTD declarations and named entities beyond XML's five are refused, but an attribute's value is copied without a look at its entities. Names, ids and the values of `xmlns` and `epub:type` are compared as they're written.
 - A note inside an element that declares another namespace is refused even if it doesn't use it, declares it again, or is in no sample.
+- A term is written as a plain integer, so 10.0 and 1e1 make a bad list.
 - A store's name is made of letters, digits, - and _, and no two may differ only in case.
 - Each sample replaces OUT/NAME.xml whole. If saving fails partway, the stores after it keep their old samples. Other files in OUT are left alone.
 - Hidden drafts may appear in OUT while a long book is still being checked. If it's refused they're removed, and so is OUT if this run made it. A run that's killed may leave them.
