@@ -36,7 +36,7 @@ pub fn Tally.is_within(self, other: Tally) -> Bool {
   @body.is_within(other.body) and @notes.is_within(other.notes)
 }
 
-fn Characters.count(self, policy: Policy) -> Int {
+pub fn Characters.count(self, policy: Policy) -> Int {
   @letters + if policy.punctuation { @punctuation } else { 0 }
 }
 
