@@ -28,7 +28,7 @@ fn outcome(book: Book, store: Store) -> (Int?, Text?) {
     samples.choose(book, store) else return (book.stops.first()?.tally.count(store.policy()), none)
 
   stop = book.stops[index]
-  (stop.tally.count(store.policy()), concat(samples.pieces(book, stop)).utf8_lossy())
+  (stop.tally.count(store.policy()), concat(samples.pieces(book, stop, store.closing)).utf8_lossy())
 }
 
 fn reaches_last_stop(book: Book, store: Store) -> Bool {

@@ -18,7 +18,7 @@ fn all_policies() -> List<Policy> {
 
 // Checks the sample that ends at a stop, and returns its count under each policy.
 fn checked_counts(book: Book, stop: Stop, all_notes: [Text]) -> List<Int> {
-  bytes = concat(samples.pieces(book, stop))
+  bytes = concat(samples.pieces(book, stop, none))
   sample = plain_reader.read(bytes.utf8() else panic("a cut split a character"))
   expect sample.open.is_empty()
   reachable = sample.reachable_notes()
@@ -109,6 +109,6 @@ test "a damaged book is refused or cut, without a panic" (seed: u32, byte: u8?) 
 
   expect byte is not none
   for stop in book.stops {
-    expect samples.pieces(book, stop).all(piece => piece.utf8() is not none)
+    expect samples.pieces(book, stop, none).all(piece => piece.utf8() is not none)
   }
 }

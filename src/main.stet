@@ -22,9 +22,10 @@ import ./verdicts { Acceptance, Verdict }
 
 // Cuts a free sample from a book for each store, and prints each sample's count.
 data Options {
-  book: cli.File,    // the book, as XML in UTF-8
-  stores: cli.File,  // a JSON list of {name, limit, percent, chapters, punctuation, notes, guides}
-  out: cli.File,     // the folder that gets a NAME.xml for each store
+  book: cli.File,  // the book, as XML in UTF-8
+  // a JSON list of {name, limit, percent, chapters, closing, punctuation, notes, guides}
+  stores: cli.File,
+  out: cli.File,  // the folder that gets a NAME.xml for each store
 }
 
 Options is cli.Cli { book as "BOOK", stores as "STORES", out as "OUT" }
@@ -43,7 +44,7 @@ type Cut { book: read Book, store: Store, stop: Stop }
   claim @book.stops.has(@stop)
   claim @book.measures().can_judge(@store) and meets_terms(@stop, @store, @book.measures())
 
-fn Cut.count(self) -> Int { @stop.tally.count(@store.policy()) }
+fn Cut.count(self) -> Int { terms.count_at(@stop, @store) }
 
 fn Cut.book_size(self) -> Int {
   claim result == reading.count_of(@book.text, @store.policy())
@@ -77,7 +78,7 @@ fn Cut.sample(self) -> List<[u8]> {
       and reading.chapter_ends_to(@book.text, @stop.at).size < allowed
   }
 
-  samples.pieces(@book, @stop)
+  samples.pieces(@book, @stop, @store.closing)
 }
 
 spec fn has_no_room(stops: [Stop], store: Store, measures: Measures) -> Bool {
@@ -148,11 +149,9 @@ fn why_nothing_fits(book: Book, store: Store) -> Text {
   }
 
   limit = terms.limit_for(store, measures) else panic("only a limit can have ruled it out")
-  match first {
-    some(stop) =>
-      "the limit is {limit}, but the shortest sample counts {stop.tally.count(store.policy())}"
-    none => "the limit is {limit}, but the book has no sentence to end on"
-  }
+  stop = first else return "the limit is {limit}, but the book has no sentence to end on"
+  reason = "the limit is {limit}, but the shortest sample counts {terms.count_at(stop, store)}"
+  if store.closing is none { reason } else { "{reason} with its closing line" }
 }
 
 fn check_chapters(options: Options, book: Book, all_stores: [Store]) {

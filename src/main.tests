@@ -20,12 +20,14 @@ fn store_with(
   limit: Int? = none,
   percent: Int? = none,
   chapters: Int? = none,
+  closing: Str? = none,
   counts_all: Bool = true,
 ) -> Text {
   var entry = json.object().put("name", name)
   if limit is some(number) { entry = entry.put("limit", number) }
   if percent is some(number) { entry = entry.put("percent", number) }
   if chapters is some(number) { entry = entry.put("chapters", number) }
+  if closing is some(line) { entry = entry.put("closing", line) }
   entry.put("punctuation", counts_all).put("notes", counts_all).put("guides", counts_all).finish()
 }
 
@@ -386,6 +388,105 @@ test "a book with no chapter is refused, after any fault but an open straight qu
   )
 }
 
+const buy_it = "试读结束，请购买全书。"
+const dawn = `<chapter><p>天亮了。<noteref to="1"/>`
+const dawn_note = `<note id="1">指卯时。</note>`
+
+const journey = """
+  <book>
+  {dawn}他背起行李沿着河边的小路一直走到了很远很远的山脚下。</p></chapter>
+  {dawn_note}
+  </book>
+  """
+
+test "a closing line goes before the moved notes, in its own store's sample" with scenarios {
+  entries = [
+    store_with("a", 25, closing: buy_it),
+    store_with("b", 20, closing: buy_it, counts_all: false),
+    store_with("c", 25),
+  ]
+  with_stores(entries, () => {
+    expect run_on(journey) == CommandResult { stdout: "{heading}a\t19\t25\nb\t12\t20\nc\t8\t25\n" }
+    (start, end) = ("<book>\n{dawn}</p></chapter>\n", "{dawn_note}\n</book>\n")
+    expect read_file("out/a.xml") == "{start}<p>{buy_it}</p>\n{end}"
+    expect read_file("out/b.xml") == read_file("out/a.xml")
+    expect read_file("out/c.xml") == start + end
+  })
+}
+
+test "a closing line is no part of the book's size" with scenarios {
+  with_stores(
+    [store_with("a", percent: 50, closing: "试读结束"), store_with("b", percent: 50)],
+    () => {
+      expect run_on(journey)
+        == CommandResult { stdout: "{sized_heading}a\t12\t17\t34\nb\t8\t17\t34\n" }
+    },
+  )
+}
+
+test "a closing line is plain text, whatever marks or markup it has" with scenarios {
+  entries = [
+    store_with("a", chapters: 1, closing: "全书 ¥12\u{3000}Buy now!"),
+    store_with("b", chapters: 1, closing: "……", counts_all: false),
+    store_with("c", chapters: 2, closing: "“未完待续"),
+    store_with("d", chapters: 1, closing: ` "<note>&lt; `),
+  ]
+  with_stores(entries, () => {
+    expect run_on(two_chapters("一。"))
+      == CommandResult { stdout: "{heading}a\t14\t-\nb\t1\t-\nc\t9\t-\nd\t13\t-\n" }
+    expect read_file("out/d.xml")
+      == "<book>\n<chapter><p>一。</p></chapter>\n<p> \"&lt;note&gt;&amp;lt; </p>\n</book>\n"
+  })
+}
+
+test "a sample that reaches the last sentence gets its closing line and its warning"
+    with scenarios {
+  with_stores(
+    [
+      store_with("a", chapters: 2, closing: "试读结束。"),
+      store_with("b", 100, closing: "试读结束。"),
+    ],
+    () => {
+      expect run_on(two_chapters("一。"))
+        == CommandResult { stdout: "{heading}a\t9\t-\nb\t12\t100\n", stderr: giveaway("b") }
+    },
+  )
+}
+
+test "a sample ends sooner just if its closing line would pass its limit or share" with scenarios {
+  entries = [
+    store_with("a", 45, closing: buy_it),
+    store_with("b", 44, closing: buy_it),
+    store_with("c", percent: 100, closing: "完"),
+    store_with("d", percent: 100, closing: "……", counts_all: false),
+  ]
+  with_stores(entries, () => {
+    lines = "a\t45\t45\t34\nb\t19\t44\t34\nc\t9\t34\t34\nd\t28\t28\t28\n"
+    expect run_on(journey)
+      == CommandResult { stdout: sized_heading + lines, stderr: giveaway("a") + giveaway("d") }
+  })
+}
+
+test "a store with no room for its closing line can't have a sample" with scenarios {
+  with_stores([store_with("a", 18), store_with("b", 18, closing: buy_it)], () => {
+    expect run_on(journey)
+      == refused(1, "b: the limit is 18, but the shortest sample counts 19 with its closing line")
+    expect read_file("out/a.xml") is none
+    expect run_on("<book>无题</book>") == refused(1, no_sentence)
+  })
+}
+
+test "a bad closing line makes a bad list, and so does one without a term" with scenarios {
+  with_stores([store_with("a", 100, closing: each(" \u{3000}", "试读结束\n请购买全书"))], () => {
+    rule = "must be a string with something besides white space, and no control character"
+    expect run_on(two_chapters("一。")) == refused(2, "stores.json: \"[0].closing\": {rule}")
+
+    write_file("stores.json", "[{store_with("a", closing: "试读结束")}]")
+    expect run_on(two_chapters("一。"))
+      == refused(2, `stores.json: "[0]": a store needs a limit, a percent or chapters`)
+  })
+}
+
 const no_sentence = "the book has no sentence to end on"
 
 // Checks a run against the plain reader. It takes the stops and the open quotations from the scan.
@@ -400,7 +501,7 @@ fn check_run(source: Str, all_stores: [Store]) {
     return
   }
 
-  texts = book.stops.map(stop => concat(samples.pieces(book, stop)).utf8_lossy())
+  texts = book.stops.map(stop => concat(samples.pieces(book, stop, none)).utf8_lossy())
   readings = texts.map(text => plain_reader.read(text))
   fits = List.filled_by(texts.size, i => {
     all_stores.map(store => plain_terms.fits(plain, store, book.stops[i].at, readings[i]))

@@ -1,6 +1,7 @@
 // Chooses where a store's sample ends, and writes it.
 part proofs/samples
 
+import ./closings { Closing }
 import ./counts { Policy }
 import ./notes { Note }
 import ./outline { ElementId }
@@ -59,7 +60,7 @@ pub fn reach(book: Book, all_stores: [Store]) -> Size {
 }
 
 // Returns the sample in pieces.
-pub fn pieces(book: Book, stop: Stop) -> List<[u8]> {
+pub fn pieces(book: Book, stop: Stop, closing: Closing?) -> List<[u8]> {
   proved require book.stops.has(stop)
   claim never panics
   claim joined(result) == sample_at(book, stop)
@@ -75,6 +76,7 @@ pub fn pieces(book: Book, stop: Stop) -> List<[u8]> {
   proof splits_notes(book, stop, notes_before)
   var sample = start_of(book.text, book.notes[..notes_before], stop)
   root = close_all_but_root(edit sample, book, stop.innermost)
+  if closing is some(line) { add_closing(edit sample, line) }
   add_notes(edit sample, book.text, book.notes[notes_before..], stop)
   add_newline(edit sample)
   add_end_tag(edit sample, book, root)
@@ -163,6 +165,15 @@ fn add_newline(edit sample: List<[u8]>) {
 
   proof if place.markup.is_empty() { splicing.adds_newline(joined(sample)) }
   sample.push("\n".bytes)
+}
+
+fn add_closing(edit sample: List<[u8]>, closing: Closing) {
+  from closing
+
+  add_newline(edit sample)
+  sample.push("<p>".bytes)
+  sample.push(closing.escaped)
+  sample.push("</p>".bytes)
 }
 
 fn add_notes(edit sample: List<[u8]>, text: [u8], later: [Note], stop: Stop) {

@@ -10,7 +10,7 @@ fn sample(source: Str, limit: Size, policy: Policy = letters_only) -> Text? {
     guides: policy.guides,
   }
 
-  bytes = concat(pieces(book, book.stops[try choose(book, store)]))
+  bytes = concat(pieces(book, book.stops[try choose(book, store)], none))
   bytes.into_text() else panic("a sample is valid UTF-8")
 }
 

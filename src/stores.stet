@@ -1,6 +1,7 @@
 // Reads the list of stores.
 import json { Json }
 import unicode
+import ./closings { Closing }
 import ./counts { Policy }
 
 // A name becomes a file's name, and a column of the report.
@@ -20,6 +21,7 @@ pub data Store {
   limit: Size? = none,
   percent: Percent? = none,
   chapters: ChapterCount? = none,
+  closing: Closing? = none,
   punctuation: Bool,
   notes: Bool,
   guides: Bool,
@@ -33,6 +35,8 @@ pub fn Store.policy(self) -> Policy {
   Policy { punctuation: @punctuation, notes: @notes, guides: @guides }
 }
 
+pub fn Store.closing_count(self) -> Int { @closing?.count(@policy()) else 0 }
+
 pub fn Store.has_only_limit(self) -> Bool { @percent is none and @chapters is none }
 
 pub fn Store.file_name(self) -> Text { "{@name}.xml" }
@@ -42,7 +46,12 @@ pub fn any_has_percent(stores: [Store]) -> Bool { stores.any(store => store.perc
 pub data InvalidStores { message: Text }
 
 pub fn parse(source: [u8]) -> List<Store> {
-  stores = json.decode_strict<List<Store>>(source) catch e { fail InvalidStores { message: "{e}" } }
+  stores = json.decode_strict<List<Store>>(source) catch e {
+    // The error's own text leaves out the path if a string has half of a surrogate pair.
+    message = if e.path.ends_with(".closing") { "\"{e.path}\": {e.reason}" } else { "{e}" }
+    fail InvalidStores { message }
+  }
+
   if stores.is_empty() { fail InvalidStores { message: "it lists no store" } }
 
   // On some disks, two names that differ only in case would share one file.

@@ -45,3 +45,13 @@ test "a term with any other value is refused, even beside a sound one" {
 expect refusal(list_with(`"percent":0,`)).contains("percent")
 expect refusal(list_with(`"percent":101,`)).contains("percent")
 expect refusal(list_with(`"chapters":0,`)).contains("chapters")
+
+test "a closing line with any other value is refused by name" {
+  value =
+    each("null", "1", "true", `["完"]`, `{"typed":"完"}`, `""`, `"完\t"`, `"完\u0085"`, `"\ud800"`)
+  expect refusal(list_with("\"limit\":9,\"closing\":{value},")).contains("closing")
+}
+
+// With a raw tab in a string, the file isn't JSON at all.
+expect refusal(list_with("\"limit\":9,\"closing\":\"完\t\","))
+  == "must be JSON, but has a syntax error at byte 37"

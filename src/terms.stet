@@ -15,8 +15,13 @@ pub spec fn Measures.can_judge_all(self, all_stores: [Store]) -> Bool {
   every store in all_stores { @can_judge(store) }
 }
 
+// Counts the store's sample if it ends at this stop, with its notes and its closing line.
+pub fn count_at(stop: Stop, store: Store) -> Int {
+  stop.tally.count(store.policy()) + store.closing_count()
+}
+
 pub spec fn meets_terms(stop: Stop, store: Store, measures: Measures) -> Bool {
-  count = stop.tally.count(store.policy())
+  count = count_at(stop, store)
   (if store.limit is some(limit) { count <= limit })
     and (if store.percent is some(percent) and measures.size is some(size) {
       100 * count <= percent * size.count(store.policy())
@@ -36,7 +41,7 @@ pub fn fits(stop: Stop, store: Store, measures: Measures) -> Bool {
 
   if not is_within_chapters(stop, store, measures) { return false }
   limit = limit_for(store, measures) else return true
-  stop.tally.count(store.policy()) <= limit
+  count_at(stop, store) <= limit
 }
 
 pub fn is_within_chapters(stop: Stop, store: Store, measures: Measures) -> Bool {
