@@ -501,10 +501,18 @@ fn check_run(source: Str, all_stores: [Store]) {
     return
   }
 
-  texts = book.stops.map(stop => concat(samples.pieces(book, stop, none)).utf8_lossy())
-  readings = texts.map(text => plain_reader.read(text))
+  // These have a row for each stop, and a column for each store.
+  texts = book.stops.map(stop => {
+    bare = concat(samples.pieces(book, stop, none)).utf8_lossy()
+    all_stores.map(store => plain_terms.with_closing(bare, source[..stop.at], store))
+  })
+
+  readings = texts.map(row => row.map(text => plain_reader.read(text)))
   fits = List.filled_by(texts.size, i => {
-    all_stores.map(store => plain_terms.fits(plain, store, book.stops[i].at, readings[i]))
+    List.filled_by(
+      all_stores.size,
+      j => plain_terms.fits(plain, all_stores[j], book.stops[i].at, readings[i][j]),
+    )
   })
 
   reach = fits.find_where(row => not row.has(true)).map(i => book.stops[i].at) else source.size
@@ -523,15 +531,16 @@ fn check_run(source: Str, all_stores: [Store]) {
     limit = plain_terms.limit(plain, store).map(most => "{most}") else "-"
     if fits.find_last_where(row => row[j]) is some(i) {
       size = if shows_size { "\t{plain_terms.count(plain, store)}" } else { "" }
-      lines.add("{store.name}\t{plain_terms.count(readings[i], store)}\t{limit}{size}\n")
+      lines.add("{store.name}\t{plain_terms.count(readings[i][j], store)}\t{limit}{size}\n")
       if i == texts.size - 1 { warnings.add(giveaway(store.name)) }
-      saved.push(("out/{store.name}.xml", texts[i]))
+      saved.push(("out/{store.name}.xml", texts[i][j]))
     } else if store.chapters is not none
         and not book.stops.any(stop => plain_terms.is_within_chapters(plain, store, stop.at)) {
       failures.add("cut-samples: {store.name}: no sentence ends within its chapters\n")
     } else {
-      least = readings.map(sample => plain_terms.count(sample, store)).min()
-      reason = least.map(n => "the shortest sample counts {n}") else no_sentence
+      least = readings.map(row => plain_terms.count(row[j], store)).min()
+      line = if store.closing is none { "" } else { " with its closing line" }
+      reason = least.map(n => "the shortest sample counts {n}{line}") else no_sentence
       failures.add("cut-samples: {store.name}: the limit is {limit}, but {reason}\n")
     }
   }

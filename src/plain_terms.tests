@@ -1,7 +1,15 @@
 // Draws stores with any terms, and works out slowly what those allow.
 import random { Rng }
+import ./closings { Closing }
 import ./plain_reader { Reading }
 import ./stores { Store }
+
+const closing_lines: List<Text> = [
+  "试读结束，请购买全书。",
+  "……",
+  " “¥12\u{3000}𠮷",
+  `"</p><note>&lt;`,
+]
 
 pub fn any_store(edit rng: Rng, name: Str, may_have_percent: Bool) -> Store {
   loop {
@@ -11,8 +19,25 @@ pub fn any_store(edit rng: Rng, name: Str, may_have_percent: Bool) -> Store {
     if limit is none and percent is none and chapters is none { continue }
 
     (punctuation, notes, guides) = (rng.below(2) == 0, rng.below(2) == 0, rng.below(2) == 0)
-    return Store { name, limit, percent, chapters, punctuation, notes, guides }
+    closing = if closing_lines.get(rng.below(2 * closing_lines.size)) is some(line) {
+      Closing.of(line)
+    } else {
+      none
+    }
+
+    return Store { name, limit, percent, chapters, closing, punctuation, notes, guides }
   }
+}
+
+// Adds the store's closing line, if it has one, to a sample of the book's `start`.
+pub fn with_closing(sample: Str, start: Str, store: Store) -> Text {
+  closing = store.closing else return sample
+  line = closing.typed.replace("&", "&amp;").replace("<", "&lt;").replace(">", "&gt;")
+
+  // The first character that a sample adds is the line break after its other end tags.
+  body = plain_reader.read(sample).shown.filter(shown => not shown.in_note)
+  at = body[plain_reader.read(start).body().char_count()].end
+  "{sample[..at]}<p>{line}</p>\n{sample[at..]}"
 }
 
 pub fn count(reading: Reading, store: Store) -> Int {

@@ -9,6 +9,7 @@ import random
 import subprocess
 import unicodedata
 from pathlib import Path
+from xml.etree import ElementTree
 from xml.parsers import expat
 
 
@@ -178,6 +179,22 @@ for store, row in zip(stores, report[1:]):
     count, size = read_sample(store), read("book.xml", store)[0]
     limit = size * store["percent"] // 100
     assert row == f"{store['name']}\t{count}\t{limit}\t{size}" and limit - 48 < count <= limit, row
+
+# A closing line of any length reads as it was typed, and its sample makes room for it.
+for closing in [" “试读结束 <b>&amp;]]> ¥12　", "请购买<全书>。" * 200_000]:
+    stores = [
+        dict(name=f"closed{p:d}", limit=len(closing) + 5000, closing=closing, punctuation=p, notes=p, guides=p)
+        for p in [False, True]
+    ]
+    write_stores(stores)
+    code, report, messages = cut(novel(16_000))
+    assert (code, len(report), messages) == (0, 3, []), messages[:3]
+    for store, row in zip(stores, report[1:]):
+        name, limit, count = store["name"], store["limit"], read_sample(store)
+        assert row == f"{name}\t{count}\t{limit}" and limit - 84 < count <= limit, row
+        paragraphs = [p.text for p in ElementTree.parse(f"out/{name}.xml").findall("p")]
+        assert paragraphs.index(closing) == len(paragraphs) - 1, name
+        assert filecmp.cmp(f"out/{name}.xml", f"whole/{name}.xml", shallow=False), name
 
 # Chapters are counted alike from a file and a pipe, however many there are and however deep.
 flags = dict(punctuation=True, notes=True, guides=True)
