@@ -72,10 +72,12 @@ fn Cut.sample(self) -> List<[u8]> {
       <= percent * reading.count_of(@book.text, policy)
   }
 
-  // It's the book's start up to the stop, and the last chapter that's allowed hasn't ended by then.
+  // It's the book's start up to the stop, with this store's closing line and no other.
+  claim samples.joined(result) == plain_samples.sample_at(@book, @stop, @store.closing)
+
+  // The last chapter that's allowed hasn't ended by then.
   claim if @store.chapters is some(allowed) {
-    samples.joined(result) == plain_samples.sample_at(@book, @stop)
-      and reading.chapter_ends_to(@book.text, @stop.at).size < allowed
+    reading.chapter_ends_to(@book.text, @stop.at).size < allowed
   }
 
   samples.pieces(@book, @stop, @store.closing)
@@ -223,7 +225,17 @@ fn giveaways(book: Book, cuts: [Cut]) -> List<Text> {
     .filter(cut => book.is_whole and book.stops.last() == cut.stop)
     .map(cut => cut.store.name)
 
+  prove every cut in cuts { book.is_whole or book.stops.last() != cut.stop } by {
+    excerpt_ends_past_cut(book, cut.store, cut.stop)
+  }
+
   cuts.filter(cut => book.stops.last() == cut.stop).map(cut => cut.store.name)
+}
+
+// Some stop of an excerpt doesn't fit, and no count ever falls.
+proof fn excerpt_ends_past_cut(book: Book, store: Store, stop: Stop) {
+  require is_long_enough(book, [store]), meets_terms(stop, store, book.measures())
+  claim book.is_whole or book.stops.last() != stop
 }
 
 fn refusal(options: Options, text: [u8], invalid: InvalidBook) -> Failure {

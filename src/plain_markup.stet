@@ -56,3 +56,13 @@ pub spec fn effect_of(markup: [u8]) -> Effect {
 pub spec fn first_name(text: [u8]) -> [u8] {
   text[..text.find_where(byte => byte is ' ' | '\t' | '\r' | '\n' | '/' | '>') else text.size]
 }
+
+// Writes plain text so that none of it is taken for markup.
+pub spec fn escaped(text: [u8]) -> [u8] {
+  text.flat_map(byte => match byte {
+    '&' => "&amp;".bytes
+    '<' => "&lt;".bytes
+    '>' => "&gt;".bytes
+    else => [byte]
+  })
+}

@@ -5,7 +5,7 @@ import ./closings { Closing }
 import ./counts { Policy }
 import ./notes { Note }
 import ./outline { ElementId }
-import ./plain_samples { end_tags, needed_notes, sample_at, without_unneeded }
+import ./plain_samples { closing_paragraph, end_tags, needed_notes, sample_at, without_unneeded }
 import ./reading { Place, count_of, count_to, end_of, place_at }
 import ./scanner { Book }
 import ./sentences { Stop }
@@ -63,12 +63,14 @@ pub fn reach(book: Book, all_stores: [Store]) -> Size {
 pub fn pieces(book: Book, stop: Stop, closing: Closing?) -> List<[u8]> {
   proved require book.stops.has(stop)
   claim never panics
-  claim joined(result) == sample_at(book, stop)
+  claim joined(result) == sample_at(book, stop, closing)
 
-  // The plain reader finds every tag closed, and gets the count that was recorded for the stop.
+  // The plain reader finds every tag closed, and gets the counts of the stop and the closing line.
   claim if is_utf8(book.text) { end_of(joined(result)) == Place {} }
   claim if is_utf8(book.text) {
-    every policy: Policy { count_of(joined(result), policy) == stop.tally.count(policy) }
+    every policy: Policy {
+      count_of(joined(result), policy) == stop.tally.count(policy) + (closing?.count(policy) else 0)
+    }
   }
 
   notes_before = book.notes.partition_point(note => note.start < stop.at)
@@ -169,8 +171,14 @@ fn add_newline(edit sample: List<[u8]>) {
 
 fn add_closing(edit sample: List<[u8]>, closing: Closing) {
   from closing
+  claim joined(sample) == joined(old sample) + closing_paragraph(closing)
+  claim adds_closing(joined(old sample), joined(sample), closing)
 
   add_newline(edit sample)
+  proof if end_of(joined(sample)).allows_cut() {
+    splicing.adds_paragraph(joined(sample), closing.typed.bytes)
+  }
+
   sample.push("<p>".bytes)
   sample.push(closing.escaped)
   sample.push("</p>".bytes)

@@ -1,6 +1,10 @@
 // What the plain reader makes of a sample, as each piece is added to it.
+import ./closings
 import ./counts { Policy }
-import ./reading { Place, class_at, count_of, count_to, end_of, is_seam, place_at }
+import ./plain_markup { escaped }
+import ./reading {
+  Class, Place, class_at, count_as_body, count_of, count_to, end_of, is_seam, place_at,
+}
 import ./tags
 
 // Says that the piece counts as much at the sample's end as it does in the book.
@@ -82,6 +86,107 @@ pub proof fn adds_newline(sample: [u8]) {
   claim every policy: Policy { count_of(longer, policy) == count_of(sample, policy) }
 
   reading.reads_alike(sample, longer, sample.size)
+}
+
+pub proof fn adds_paragraph(sample: [u8], line: [u8]) {
+  spec opened = sample + "<p>".bytes
+  spec longer = opened + escaped(line) + "</p>".bytes
+
+  require end_of(sample).allows_cut(), is_utf8(line)
+
+  claim end_of(longer) == end_of(sample)
+  claim every policy: Policy {
+    count_of(longer, policy) == count_of(sample, policy) + count_as_body(line, line.size, policy)
+  }
+
+  reading.reads_alike(sample, opened, sample.size)
+  reading.reads_bare_tag(opened, sample.size, "p".bytes, false)
+  prove end_of(opened).allows_cut()
+  adds_escaped(opened, line, 0)
+  adds_end_tag(opened + escaped(line), "p".bytes)
+  prove longer == opened + escaped(line) + "</".bytes + "p".bytes + ">".bytes
+}
+
+proof fn adds_escaped(sample: [u8], line: [u8], at: Int) {
+  spec longer = sample + escaped(line[at..])
+
+  require end_of(sample).allows_cut(), 0 <= at <= line.size, is_utf8(line[at..])
+
+  decreases line.size - at
+
+  claim end_of(longer) == end_of(sample)
+  claim every policy: Policy {
+    count_of(longer, policy) - count_of(sample, policy)
+      == count_as_body(line, line.size, policy) - count_as_body(line, at, policy)
+  }
+
+  if at == line.size { return }
+  utf8_rest(line[at..])
+  end = at + utf8_width(line[at])
+  adds_character(sample, line, at)
+  reading.counts_character(line, at)
+  adds_escaped(sample + escaped(line[at..end]), line, end)
+  prove line[at..] == line[at..end] + line[end..]
+  prove longer == sample + escaped(line[at..end]) + escaped(line[end..])
+}
+
+// Says that at the sample's end, the piece reads as one character of this class.
+spec fn shows(sample: [u8], piece: [u8], class: Class) -> Bool {
+  end_of(sample + piece) == end_of(sample) and every policy: Policy {
+    count_of(sample + piece, policy)
+      == count_of(sample, policy) + Int(end_of(sample).counts(class, policy))
+  }
+}
+
+proof fn adds_character(sample: [u8], line: [u8], at: Int) {
+  require end_of(sample).markup.is_empty(), 0 <= at < line.size, utf8_whole(line, at)
+
+  spec piece = escaped(line[at..at + utf8_width(line[at])])
+  claim shows(sample, piece, class_at(line, at))
+
+  closings.escapes_character(line, at)
+  if line[at] is '&' | '<' | '>' {
+    name = if line[at] == '&' { "amp" } else if line[at] == '<' { "lt" } else { "gt" }
+    prove piece == "&".bytes + name.bytes + ";".bytes
+    prove reading.class_of_entity(name.bytes) == class_at(line, at)
+    adds_entity(sample, name.bytes)
+  } else {
+    adds_plain_character(sample, line, at, utf8_width(line[at]))
+  }
+}
+
+proof fn adds_entity(sample: [u8], name: [u8]) {
+  spec entity = "&".bytes + name + ";".bytes
+
+  require end_of(sample).markup.is_empty(), not name.has(';')
+
+  claim shows(sample, entity, reading.class_of_entity(name))
+
+  longer = sample + entity
+  reading.reads_alike(sample, longer, sample.size)
+  reading.reads_markup(longer, sample.size, longer.size)
+  prove longer[sample.size + 1..longer.size - 1] == name
+}
+
+proof fn adds_plain_character(sample: [u8], text: [u8], at: Int, size: Int) {
+  require end_of(sample).markup.is_empty(), 0 <= at < text.size, text[at] is not '<' | '&'
+  require utf8_whole(text, at), size == utf8_width(text[at])
+  claim shows(sample, text[at..at + size], class_at(text, at))
+
+  (longer, class) = (sample + text[at..at + size], class_at(text, at))
+  reading.reads_alike(sample, longer, sample.size)
+  has_same_class(text, at, longer, sample.size, size)
+  prove every end in sample.size + 1..longer.size + 1 {
+    reading.is_run(longer, sample.size, end, Int(class is :letter), Int(class is :punctuation))
+  }
+
+  reading.reads_run(
+    longer,
+    sample.size,
+    longer.size,
+    Int(class is :letter),
+    Int(class is :punctuation),
+  )
 }
 
 spec fn looks_alike(place: Place, other: Place) -> Bool {

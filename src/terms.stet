@@ -21,7 +21,7 @@ pub fn count_at(stop: Stop, store: Store) -> Int {
 }
 
 pub spec fn meets_terms(stop: Stop, store: Store, measures: Measures) -> Bool {
-  count = count_at(stop, store)
+  count = stop.tally.count(store.policy()) + (store.closing?.count(store.policy()) else 0)
   (if store.limit is some(limit) { count <= limit })
     and (if store.percent is some(percent) and measures.size is some(size) {
       100 * count <= percent * size.count(store.policy())

@@ -12,6 +12,12 @@ pub spec fn class_count(text: [u8], from: Int, to: Int, class: Class) -> Int {
   }
 }
 
+// Counts plain text as far as `end`, as if it were in the body.
+pub spec fn count_as_body(text: [u8], end: Int, policy: Policy) -> Int {
+  class_count(text, 0, end, :letter)
+    + if policy.punctuation { class_count(text, 0, end, :punctuation) } else { 0 }
+}
+
 // Says that these bytes hold no markup, and so many characters of each class.
 pub spec fn is_run(text: [u8], from: Int, to: Int, letters: Int, punctuation: Int) -> Bool {
   0 <= from <= to <= text.size
@@ -103,6 +109,16 @@ pub proof fn reads_character(text: [u8], at: Size) {
     }
 
     reads_run(text, at, at + size, Int(class is :letter), Int(class is :punctuation))
+  }
+}
+
+pub proof fn counts_character(text: [u8], at: Int) {
+  require 0 <= at < text.size, utf8_whole(text, at)
+  claim every class: Class {
+    if class is not :nothing {
+      class_count(text, 0, at + utf8_width(text[at]), class)
+        == class_count(text, 0, at, class) + Int(class_at(text, at) == class)
+    }
   }
 }
 

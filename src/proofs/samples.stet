@@ -25,6 +25,14 @@ spec fn leads(before: [u8], from: Place, after: [u8], to: Place) -> Bool {
   }
 }
 
+spec fn adds_closing(before: [u8], after: [u8], closing: Closing) -> Bool {
+  if end_of(before).allows_cut() {
+    end_of(after) == end_of(before) and every policy: Policy {
+      count_of(after, policy) == count_of(before, policy) + closing.count(policy)
+    }
+  }
+}
+
 spec fn adds_notes(before: [u8], after: [u8], later: [Note], stop: Stop) -> Bool {
   if end_of(before).allows_cut() {
     end_of(after) == end_of(before) and every policy: Policy {
