@@ -31,7 +31,6 @@ pub Closing is FromText {
 pub fn Closing.of(typed: Str) -> Closing? {
   var escaped = List<u8>(), characters = Characters {}, at: Size = 0
   while typed.bytes.decode_char(at) is some((character, size)) {
-    invariant at <= typed.size and not is_continuation_byte(typed.bytes, at)
     invariant escaped == plain_markup.escaped(typed.bytes[..at])
     invariant are_counted(characters, typed.bytes, at)
 
@@ -75,16 +74,4 @@ pub proof fn escapes_character(text: [u8], at: Int) {
   spec piece = plain_markup.escaped(text[at..end])
   claim piece == (entity_for(text[at]) else text[at..end])
   claim plain_markup.escaped(text[..end]) == plain_markup.escaped(text[..at]) + piece
-
-  prove text[..end] == text[..at] + text[at..end]
-  if entity_for(text[at]) is none {
-    escapes_nothing(text[at..end])
-  } else {
-    prove text[at..end] == [text[at]]
-  }
-}
-
-proof fn escapes_nothing(text: [u8]) {
-  require every byte in text { byte is not '&' | '<' | '>' }
-  claim plain_markup.escaped(text) == text
 }

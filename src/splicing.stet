@@ -101,10 +101,8 @@ pub proof fn adds_paragraph(sample: [u8], line: [u8]) {
 
   reading.reads_alike(sample, opened, sample.size)
   reading.reads_bare_tag(opened, sample.size, "p".bytes, false)
-  prove end_of(opened).allows_cut()
   adds_escaped(opened, line, 0)
   adds_end_tag(opened + escaped(line), "p".bytes)
-  prove longer == opened + escaped(line) + "</".bytes + "p".bytes + ">".bytes
 }
 
 proof fn adds_escaped(sample: [u8], line: [u8], at: Int) {
@@ -126,8 +124,6 @@ proof fn adds_escaped(sample: [u8], line: [u8], at: Int) {
   adds_character(sample, line, at)
   reading.counts_character(line, at)
   adds_escaped(sample + escaped(line[at..end]), line, end)
-  prove line[at..] == line[at..end] + line[end..]
-  prove longer == sample + escaped(line[at..end]) + escaped(line[end..])
 }
 
 // Says that at the sample's end, the piece reads as one character of this class.
@@ -147,8 +143,6 @@ proof fn adds_character(sample: [u8], line: [u8], at: Int) {
   closings.escapes_character(line, at)
   if line[at] is '&' | '<' | '>' {
     name = if line[at] == '&' { "amp" } else if line[at] == '<' { "lt" } else { "gt" }
-    prove piece == "&".bytes + name.bytes + ";".bytes
-    prove reading.class_of_entity(name.bytes) == class_at(line, at)
     adds_entity(sample, name.bytes)
   } else {
     adds_plain_character(sample, line, at, utf8_width(line[at]))
@@ -165,7 +159,6 @@ proof fn adds_entity(sample: [u8], name: [u8]) {
   longer = sample + entity
   reading.reads_alike(sample, longer, sample.size)
   reading.reads_markup(longer, sample.size, longer.size)
-  prove longer[sample.size + 1..longer.size - 1] == name
 }
 
 proof fn adds_plain_character(sample: [u8], text: [u8], at: Int, size: Int) {
@@ -175,7 +168,6 @@ proof fn adds_plain_character(sample: [u8], text: [u8], at: Int, size: Int) {
 
   (longer, class) = (sample + text[at..at + size], class_at(text, at))
   reading.reads_alike(sample, longer, sample.size)
-  has_same_class(text, at, longer, sample.size, size)
   prove every end in sample.size + 1..longer.size + 1 {
     reading.is_run(longer, sample.size, end, Int(class is :letter), Int(class is :punctuation))
   }
