@@ -33,13 +33,32 @@ A stopping place *fits* a store if it meets all of that store's terms, and the s
 
 | Term | Value | What it allows |
 |-|-|-|
-| `limit` | A whole number, 0 or more | The sample, with its notes, counts at most this many characters |
+| `limit` | A whole number, 0 or more | The sample, with its notes and its closing line, counts at most this many characters |
 | `percent` | A whole number from 1 to 100 | It counts at most this share of the book's size, rounded down |
 | `chapters` | A whole number, 1 or more | It ends before the end tag of that many chapters. Front matter uses up none, and its notes may come from anywhere |
 
 The flags say whether punctuation, notes and pronunciation guides count. They change the count, and never the text. Tags and white space never count. A book's *size* is its whole count under the store's flags, with its front matter and every note once.
 
 The report's `limit` is the smaller of `limit` and what `percent` allows, or `-` if the store has neither. If any store has `percent`, every line gets a fourth column, `book`, with the size under that line's flags.
+
+### A closing line
+A store may have `closing`, a line of plain text for the end of its sample. It isn't a term, so the store still needs one.
+
+    [{"name": "strict", "limit": 24, "closing": "试读结束，请购买全书。",
+      "punctuation": true, "notes": true, "guides": true}]
+
+The line is a paragraph directly inside the root, after the other end tags and before any notes that were moved to the end:
+
+    <book>
+    <p><ruby>春<rt>chūn</rt></ruby>天来了。<noteref to="1"/></p>
+    <p>试读结束，请购买全书。</p>
+    <note id="1">指立春。</note>
+    </book>
+
+- The reader sees it just as you typed it, since its `&`, `<` and `>` are written as entities. It needn't be a sentence, and its quotation marks are never warned of or refused.
+- It counts as body text under the store's flags, so this sample counts 24. The report's `limit` and `book` don't change.
+- It never takes a sample over its `limit` or `percent`. If it would, the sample ends at the latest sentence that leaves room for it. If none does, the exit code is 1.
+- It must be a string with something besides white space, and no control character, such as a tab or a line feed. Any other value, even `null`, makes a bad list.
 
 ## The book
 A book is XML in UTF-8, with one root element. These elements have a meaning, and any others are copied through.
@@ -69,6 +88,7 @@ If one of those has straight quotes, the book is refused instead.
 - Slips that happen to pair up go unnoticed. One is a missing ” when the next paragraph starts with “. Others are two missing straight quotes in a paragraph, or one that's missing after a measurement such as 12" or 6'.
 - The marks in James’, 1990’s and 12” are taken for closing quotes, and may cost their paragraph's earlier stops.
 - A note that's moved to a sample's end may lose an `xml:lang` that it inherited.
+- U+FFFE and U+FFFF are copied from a book or a closing line, though XML forbids them.
 
 ## How it works
 One scan serves all the stores. src/blocks.stet turns each 64 bytes into SIMD masks of tags, character starts and sentence endings. src/scanner.stet counts runs of text from those masks, and records the counts at each *stop*, a place where a sample may end. Each store then needs only a binary search, in src/samples.stet.
@@ -103,11 +123,12 @@ Proved, for a whole book and for an excerpt:
 
 | What's proved | Where the proof stops, and tests take over |
 |-|-|
-| The plain reader, given a sample's own bytes, gets the count that's reported. That's within the store's limit, and every tag is closed | This is for valid UTF-8. A whole scan is proved to refuse anything else, but an excerpt relies on the check. The reader shares the program's table of entities. Writing those bytes to the right file, and printing the count, are only tested |
+| The plain reader, given a sample's own bytes with any closing line, gets the count that's reported. That's within the store's limit, and every tag is closed | This is for valid UTF-8. A whole scan is proved to refuse anything else, but an excerpt relies on the check. The reader shares the program's table of entities. Writing those bytes to the right file, and printing the count, are only tested |
 | A book's size is the count that the plain reader gets from the whole book, and no sample counts more than its store's share of that | Reading the terms from the list, and printing the limit and the size, are only tested |
 | A sample's stop comes before the end tag of the last chapter that its store allows, as the plain reader finds chapters. A book is refused for having none just if a store counts them, and the scan got to the root's end without finding one | Which refusal comes first, and which store it names, are only tested |
 | The stores that are picked for the warning about the last sentence are just those whose stop is the last in the whole book, in order. An excerpt's last stop is never taken for the book's, and none is picked until the samples are saved | Printing those warnings is only tested |
-| A sample is the scanned text up to a stop, unchanged but for the unneeded notes. Only end tags, later notes that it needs and line breaks are added | That an excerpt's text is the file's, with the right far notes, is only tested |
+| A sample is the scanned text up to a stop, unchanged but for the unneeded notes. Only end tags, its closing line, later notes that it needs and line breaks are added | That an excerpt's text is the file's, with the right far notes, is only tested |
+| A sample gets its own store's closing line, once, escaped and in its place, and none if the store has none. The line counts as body text | Reading the line from the list, and refusing a bad one, are only tested |
 | The needed notes leave none of the sample's references dangling, and none of them could be left out | This is about the references and ids that the scan recorded. Reading those from the tags is only tested |
 | No stop is inside a character, a tag, a ruby, a note or a reference. So no character loses its guide | That stops are the ends of sentences, and that none is missed, is only tested |
 | A closing quote or bracket, such as 」 or ）, withdraws every stop since the opener that it's paired with. An opening quote makes no stop before it while one of its kind is open | Which marks open, close and pair is only tested, as are straight quotes |
@@ -118,7 +139,7 @@ Proved, for a whole book and for an excerpt:
 
 The tests cover the rest:
 - Generated books are cut at every stop, and read by a second plain reader that shares no code with the program. Large ones are read by Python's XML parser.
-- Runs with any mix of terms, on books with chapters of many shapes, are compared with that reader and a plain model of the terms.
+- Runs with any mix of terms and closing lines, on books with chapters of many shapes, are compared with that reader and a plain model of the terms.
 - Excerpts are compared with whole scans, for several stores at once and with far notes of many shapes.
 - The check is compared with a whole scan, on sound books and on damaged ones.
 - Warnings and refusals for open quotations are compared with a plain model's. Long books have to give the same messages from a file and from a pipe.
