@@ -117,27 +117,30 @@ For 40 stores with `percent` from 1 to 10, a 30 MB novel takes 68 ms and 73 MB, 
     python3 bench/time_load.py tmp/load/percent.json tmp/cut-samples
 
 ## What's proved and what's tested
-The claims compare the program with a *plain reader*, which goes a byte at a time. It's in src/reading.stet and src/plain_markup.stet, and src/plain_samples.stet says what a sample is made of. The lemmas are in src/proofs/ and src/splicing.stet.
+The proofs compare the program with a *plain reader*, which goes a byte at a time. It's in src/reading.stet and src/plain_markup.stet, and src/plain_samples.stet says what a sample is made of. The lemmas are in src/proofs/ and src/splicing.stet.
 
-Proved, for a whole book and for an excerpt:
+They hold for a whole book and for an excerpt, with these gaps in common:
+- **They take the stops that the scan found.** That each stop ends a sentence and is outside every quotation, and that none is missed, is only tested. REVIEWS.md has books whose samples do end inside a quotation.
+- **They don't say that an XML parser will accept a sample.** The plain reader takes every file for UTF-8, whatever encoding it declares, and allows characters that XML forbids. REVIEWS.md has a case of each. It also decodes entities with the program's own code.
+- **They leave out input and output.** Reading the list of stores and refusing a bad one, writing each sample to the right file, and printing the report and the messages are only tested. So is that an excerpt is valid UTF-8 and has the file's own text, with the right notes from further on.
 
-| What's proved | Where the proof stops, and tests take over |
+| What's proved | What else is only tested |
 |-|-|
-| The plain reader, given a sample's own bytes with any closing line, gets the count that's reported. That's within the store's limit, and every tag is closed | This is for valid UTF-8. A whole scan is proved to refuse anything else, but an excerpt relies on the check. The reader shares the program's table of entities. Writing those bytes to the right file, and printing the count, are only tested |
-| A book's size is the count that the plain reader gets from the whole book, and no sample counts more than its store's share of that | Reading the terms from the list, and printing the limit and the size, are only tested |
-| A sample's stop comes before the end tag of the last chapter that its store allows, as the plain reader finds chapters. A book is refused for having none just if a store counts them, and the scan got to the root's end without finding one | Which refusal comes first, and which store it names, are only tested |
-| The stores that are picked for the warning about the last sentence are just those whose stop is the last in the whole book, in order. An excerpt's last stop is never taken for the book's, and none is picked until the samples are saved | Printing those warnings is only tested |
-| A sample is the scanned text up to a stop, unchanged but for the unneeded notes. Only end tags, its closing line, later notes that it needs and line breaks are added | That an excerpt's text is the file's, with the right far notes, is only tested |
-| A sample gets its own store's closing line, once, escaped and in its place, and none if the store has none. The line counts as body text | Reading the line from the list, and refusing a bad one, are only tested |
-| The needed notes leave none of the sample's references dangling, and none of them could be left out | This is about the references and ids that the scan recorded. Reading those from the tags is only tested |
-| No stop is inside a character, a tag, a ruby, a note or a reference. So no character loses its guide | That stops are the ends of sentences, and that none is missed, is only tested |
-| A closing quote or bracket, such as 」 or ）, withdraws every stop since the opener that it's paired with. An opening quote makes no stop before it while one of its kind is open | Which marks open, close and pair is only tested, as are straight quotes |
-| Of the quotations that the scan found left open, those that are picked to report are just the ones before the first stop that fits no store, in the book's order | Finding them is only tested, as are the warning or the refusal, and its line and column |
-| Of the stops that the scan found, each store gets the latest that fits. A run is refused for lack of room only if some store has none | The message that says why is only tested |
-| An excerpt goes on to the root's end tag, or to a stop that fits no store and that no later text can withdraw. Scanning further would keep the stops that fit, and add no other | That a scan in windows finds the same stops as a scan of the whole is only tested |
-| No bytes can crash the scan, the fetching of far notes or the putting together of a sample | That the check on all cores and its index of notes can't crash is only tested, as is that these all finish |
+| A sample's count is the one that the plain reader gets from it, with its notes and closing line. That's within the store's limit, and every tag is closed | |
+| A book's size is the count that the plain reader gets from the whole book, and no sample counts more than its store's share of that | |
+| A sample stops before the end tag of the last chapter that its store allows. A book is refused for lack of chapters exactly when a store counts them and the whole book has none | Which refusal comes first, and which store it names |
+| A store is picked for the warning about the last sentence exactly when its sample ends at the whole book's last stop. They're picked in order, once the samples are saved | |
+| A sample is the book's text up to a stop, unchanged but for the unneeded notes. Only end tags, its closing line, later notes that it needs and line breaks are added | |
+| A sample gets its own store's closing line, once, escaped and in its place, and none if the store has none. The line counts as body text | |
+| Every reference in a sample has its note, and no note could be left out | Finding the references, and reading their ids and the notes' from the tags |
+| No stop is inside a character, a tag, a ruby, a note or a reference. So no character loses its guide | |
+| Once a closing quote or bracket is paired with its opener, the stops between them are dropped. No stop is made just before an opening quote while one of its kind is open | Which marks open, close or continue a quotation, and which pair up. That includes all straight quotes |
+| Of the quotations that were found left open, those picked to report are exactly the ones before the first stop that fits no store, in the book's order | Finding them, and whether to warn or to refuse |
+| Each store gets the latest stop that fits. A run is refused for lack of room only if some store has none | |
+| An excerpt is long enough: scanning further would keep the stops that fit, and add no other that does | That a scan in windows finds the same stops as a scan of the whole |
+| Given enough memory, no book can crash the scan, the fetching of later notes or the putting together of a sample | That these finish, and that the rest can't crash, such as choosing the cuts, the check on all cores and its index of notes |
 
-The tests cover the rest:
+These are the main tests:
 - Generated books are cut at every stop, and read by a second plain reader that shares no code with the program. Large ones are read by Python's XML parser.
 - Runs with any mix of terms and closing lines, on books with chapters of many shapes, are compared with that reader and a plain model of the terms.
 - Excerpts are compared with whole scans, for several stores at once and with far notes of many shapes.
