@@ -180,6 +180,19 @@ test "just the quotations that are left open within the stores' reach are report
   })
 }
 
+test "a book that declares another encoding is refused" with scenarios {
+  with_stores([store_with("a", 6, closing: "试读结束"), store("b", 2, true)], () => {
+    for book in [
+      "<?xml version='1.0' encoding='us-ascii'?>\n<book><p>&#22909;&#12290;</p><p>&#26159;&#12290;</p></book>\n",
+      "<?xml version=\"1.0\" encoding=\"GBK\"?>\n<book><p>好。</p><p>是。</p></book>\n",
+    ] {
+      expect run_on(book)
+        == refused(2, "book.xml:1:1: this declaration names an encoding other than UTF-8")
+      expect read_file("out/a.xml") is none
+    }
+  })
+}
+
 test "a book with EPUB's links to notes is refused" with scenarios {
   with_stores([store("a", 8, true)], () => {
     book = """
