@@ -65,10 +65,10 @@ def run(command):
     return done.returncode, done.stdout.splitlines(), done.stderr.splitlines()
 
 
-def cut(content):
+def cut(content, prolog="", encoding="utf-8"):
     """Cuts a book into out/. It also goes through a pipe, and so is scanned whole, into whole/."""
-    with open("book.xml", "w", encoding="utf-8") as file:
-        file.write(f"<book>{content}</book>")
+    with open("book.xml", "w", encoding=encoding) as file:
+        file.write(f"{prolog}<book>{content}</book>")
 
     outcome = run('"$PROGRAM" book.xml stores.json out')
     piped = run('cd pipe; cat ../book.xml > book.xml & "$PROGRAM" book.xml ../stores.json ../whole')
@@ -80,9 +80,9 @@ def samples():
     return {path: path.read_bytes() for out in ["out", "whole"] for path in Path(out).iterdir()}
 
 
-def check_refused(content, message):
+def check_refused(content, message, **how_written):
     before = samples()
-    code, report, messages = cut(content)
+    code, report, messages = cut(content, **how_written)
     assert (code, report, len(messages)) == (2, [], 1) and message in messages[0], messages[:3]
     assert samples() == before
 
@@ -212,3 +212,18 @@ write_stores([dict(name="a", limit=2, chapters=1, **flags)])
 check_refused(f'<p>"</p>{filler}', "book.xml: a counts chapters")
 check_refused(f'<p>"</p>{filler}&', "book.xml:200001:1: expected &amp;")
 check_refused(f'<p>"</p>{filler}<chapter/>', "book.xml:1:10: this quotation must be closed")
+
+# A book that declares another encoding is told so, whether or not it has been converted to UTF-8.
+store = dict(name="a", limit=8, closing="试读结束", **flags)
+write_stores([store])
+for content, mark in itertools.product(["<p>一。</p>" * 3, filler], ["", "\ufeff"]):
+    for name in ["UTF-8", "utf-8", "us-ascii", "ISO-8859-1", "GBK", "UTF-16"]:
+        prolog = f"{mark}<?xml version='1.0' encoding='{name}'?>"
+        if name.upper() == "UTF-8":
+            assert cut(content, prolog) == (0, ["store\tcount\tlimit", "a\t8\t8"], [])
+            assert read_sample(store) == 8
+        else:
+            check_refused(content, f"book.xml:1:{1 + len(mark)}: this declaration", prolog=prolog)
+
+for name in ["GBK", "Big5"]:
+    check_refused(filler, "book.xml:1:1: this declaration", prolog=f"<?xml version='1.0' encoding='{name}'?>", encoding=name)
