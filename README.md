@@ -61,7 +61,9 @@ The line is a paragraph directly inside the root, after the other end tags and b
 - It must be a string with something besides white space, and no control character, such as a tab or a line feed. Any other value, even `null`, makes a bad list.
 
 ## The book
-A book is XML in UTF-8, with one root element. These elements have a meaning, and any others are copied through.
+A book is XML in UTF-8, with one root element. It's refused if its XML declaration names any encoding but `UTF-8`, in upper or lower case. One that names none is fine.
+
+These elements have a meaning, and any others are copied through.
 
 | Element | Meaning |
 |-|-|

@@ -61,6 +61,7 @@ fn check_content(book: BookFile, namespaces: Namespaces, content_at: Size) -> Pa
 // Returns the root's name, its namespaces, and the end of its start tag.
 fn read_root(book: BookFile) -> (List<u8>, Namespaces, Size) {
   text = book.read(0, book.window_size)
+  tags.check_declaration(text)
   :start(tag) = tags.read_tag(text, tags.find_root(text)) else fail Doubt {}
   is_misplaced = outline.role_of(tag.name) is not :paragraph | :other
   if is_misplaced or tag.is_self_closing or text[..tag.end].utf8() is none { fail Doubt {} }

@@ -74,6 +74,7 @@ pub fn scan(text: [u8]) -> Book {
     result.chapter_ends == reading.chapter_ends_to(text, text.size)
   }
 
+  tags.check_declaration(text)
   if text.utf8() is none {
     fail InvalidBook { problem: :not_utf8, at: valid_size(text) }
   }
