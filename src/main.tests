@@ -193,6 +193,26 @@ test "a book that declares another encoding is refused" with scenarios {
   })
 }
 
+fn forbidden_at(place: Str) -> CommandResult {
+  refused(2, "book.xml:{place}: XML forbids this character, which may be invisible")
+}
+
+test "a book with a character that XML forbids is refused, even past the cut" with scenarios {
+  with_stores([store("a", each(2, 4), true)], () => {
+    expect run_on(book_with(["一。", "二。三\u{b}四。"])) == forbidden_at("3:7")
+    expect run_on(book_with(["一&#9;二&#0;。", "三。"])) == forbidden_at("2:10")
+    expect read_file("out/a.xml") is none
+  })
+}
+
+test "so is a list whose closing line has one" with scenarios {
+  with_stores([store_with("a", 4, closing: "完\u{ffff}")], () => {
+    outcome = run_on(book_with(["一。二。"]))
+    expect outcome.exit_code == 2 and outcome.stdout == ""
+    expect outcome.stderr.starts_with(`cut-samples: stores.json: "[0].closing": must be`)
+  })
+}
+
 test "a book with EPUB's links to notes is refused" with scenarios {
   with_stores([store("a", 8, true)], () => {
     book = """
