@@ -2,6 +2,7 @@ import random
 import system { FakeDisk }
 import ./any_book
 import ./fake_files { book_file }
+import ./plain_reader
 import ./scanner
 
 with Fs, Disk, FileInfo, FileControl = FakeDisk.new()
@@ -132,6 +133,50 @@ test "a book is refused at its declaration just if that names an encoding but UT
     source.add("{["", " "][rng.below(2)]}?>{remark}<b encoding='GBK'>encoding='GBK'。</b>")
     expect refused_at(source, 300) == expected
   }
+}
+
+// Returns a control character, or one whose bytes are like those of U+FFFE and U+FFFF.
+fn any_odd_character(edit rng: random.Rng) -> Char {
+  near = [0x7f, 0x85, 0xfdd0, 0xffbe, 0xfffd, 0xfffe, 0xffff, 0xeffe, 0xfffe, 0x1_fffe, 0x10_ffff]
+  Char(u32(if rng.below(2) == 0 { rng.below(0x21) } else { near[rng.below(near.size)] }))
+}
+
+test "a character that XML forbids is refused at its place, wherever that is" (
+  seed: u32,
+  window_size: RoomyWindowSize,
+) {
+  var rng = random.new(seed)
+  for content in [any_book.jumbled(edit rng), any_book.with_far_notes(edit rng, "")] {
+    sound = "<?xml version='1.0'?>{content}<!--完-->\n"
+    for _ in 0..4 {
+      character = any_odd_character(edit rng)
+      if plain_reader.xml_allows(Int(character)) { continue }
+      near = [rng.below(30), rng.below(sound.size), sound.size - rng.below(12)][rng.below(3)]
+      at = sound.first_bytes(near).size
+      expect refused_at("{sound[..at]}{character}{sound[at..]}", window_size) == at
+    }
+  }
+}
+
+test "a book's text may have just the characters that XML allows, however they're written" (
+  seed: u32,
+  window_size: RoomyWindowSize,
+) {
+  var rng = random.new(seed)
+  sound = any_book.jumbled(edit rng)
+  places = plain_reader.read(sound).shown.map(shown => shown.end)
+  for _ in 0..6 {
+    character = any_odd_character(edit rng)
+    code = Int(character)
+    written = copy ["{character}", "&#{code};", "&#x{code.hex(8)};"][rng.below(3)]
+    at = rng.choice(places) else panic("its notes have text")
+    expected: Size? = if plain_reader.xml_allows(code) { none } else { at }
+    expect refused_at("{sound[..at]}{written}{sound[at..]}", window_size) == expected
+  }
+}
+
+test "a forbidden character's number is no entity in an attribute or a comment" {
+  expect refused_at("<b a='&#0;'><i a='&#11;'/><!--&#xffff;--><?a &#0;?>&amp;#0;</b>", 64) is none
 }
 
 data Element { name: Text, declarations: List<Text> }

@@ -11,16 +11,21 @@ test written {
 
 expect Closing.of(each("", " ", " \u{3000}", "\u{a0}\u{2028}")) is none
 
-test "of the first characters, just the controls are refused" {
-  for code in 0..0x100 {
-    expect (Closing.of("完{Char(u8(code))}") is none) == (code is 0..=0x1f | 0x7f..=0x9f)
+fn is_allowed(code: Int) -> Bool {
+  plain_reader.xml_allows(code) and code is not 0..=0x1f | 0x7f..=0x9f
+}
+
+test "just the controls and the characters that XML forbids are refused" {
+  for code in 0..0x2_0000 {
+    character = Char.of(u32(code)) else continue
+    expect (Closing.of("完{character}") is not none) == is_allowed(code)
   }
 }
 
 test "a line reads back as it was typed, with the plain reader's count" (text: Text) {
   var typed = "……<¥𠮷&"
   for character in text.chars {
-    if Int(character) is not 0..=0x1f | 0x7f..=0x9f { typed.push_char(character) }
+    if is_allowed(Int(character)) { typed.push_char(character) }
   }
 
   closing = Closing.of(typed) else panic("it's a sound line")

@@ -51,6 +51,11 @@ pub fn read(source: Str) -> Reading {
   reading
 }
 
+// This is the rule for Char in XML 1.0.
+pub fn xml_allows(code: Int) -> Bool {
+  code is 0x9 | 0xa | 0xd | 0x20..=0xd7ff | 0xe000..=0xfffd | 0x1_0000..=0x10_ffff
+}
+
 fn entity(name: Str) -> Char {
   match name {
     "amp" => '&'

@@ -1,3 +1,5 @@
+import ./plain_reader
+
 fn entry(name: Str, limit: Int = 9) -> Text {
   "\{\"name\":\"{name}\",\"limit\":{limit},\"punctuation\":true,\"notes\":false,\"guides\":false}"
 }
@@ -50,6 +52,16 @@ test "a closing line with any other value is refused by name" {
   value =
     each("null", "1", "true", `["完"]`, `{"typed":"完"}`, `""`, `"完\t"`, `"完\u0085"`, `"\ud800"`)
   expect refusal(list_with("\"limit\":9,\"closing\":{value},")).contains("closing")
+}
+
+test "so is one with a character that XML forbids, whether or not that's escaped" {
+  for code in 0..0x1_0000 {
+    character = Char.of(u32(code)) else continue
+    if plain_reader.xml_allows(code) { continue }
+    for written in ["\\u{code.hex(4)}", "{character}", "{character}完{character}"] {
+      expect refusal(list_with("\"limit\":9,\"closing\":\"完{written}\",")).contains("closing")
+    }
+  }
 }
 
 // With a raw tab in a string, the file isn't JSON at all.

@@ -227,3 +227,14 @@ for content, mark in itertools.product(["<p>一。</p>" * 3, filler], ["", "\ufe
 
 for name in ["GBK", "Big5"]:
     check_refused(filler, "book.xml:1:1: this declaration", prolog=f"<?xml version='1.0' encoding='{name}'?>", encoding=name)
+
+# Just the characters that expat rejects are refused, in a short book and at the end of a long one.
+for code, before in itertools.product([0, 8, 9, 11, 13, 31, 0x7F, 0xFFFD, 0xFFFE, 0xFFFF], ["", filler]):
+    for written in [chr(code), f"&#{code};"]:
+        content = f"{before}<p>一{written}。</p><p>二。</p><p>三。</p>"
+        try:
+            expat.ParserCreate().Parse(f"<book>{content}</book>", True)
+        except expat.ExpatError as error:
+            check_refused(content, f"book.xml:{error.lineno}:{error.offset + 1}: XML forbids")
+        else:
+            assert cut(content)[::2] == (0, []) and read_sample(store) <= 8, code
