@@ -19,7 +19,7 @@
 13. I'm told whenever a sample reaches the book's last sentence, and only then.
 14. A store's closing line is added to its sample exactly once, and to no other store's.
 15. A store without `closing` gets the sample and the line of the report that it would if no store had one.
-16. No sample declares an encoding other than UTF-8.
+16. No sample declares an encoding other than UTF-8, or has a character that XML forbids.
 
 ## Other rules
 Counting
@@ -61,6 +61,7 @@ Quotations that are left open
 
 Messages
 - A book's declared encoding is judged first, so one that's still in GBK is told of its declaration. A declaration is any `<?xml …?>` before the root, even after white space or a comment.
+- Next come bytes that aren't UTF-8, and then the first forbidden character that's written as itself. A forbidden entity takes its turn among the faults of markup, and its place is that of its `&`.
 - A book is refused for any other fault ahead of having no chapters, and for that ahead of an open straight quotation or having no sentence.
 - A refused book gets no warnings. Otherwise those about quotations come before any other message.
 - The warnings about the book's last sentence come once all the samples are saved, in the list's order.

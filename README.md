@@ -58,10 +58,12 @@ The line is a paragraph directly inside the root, after the other end tags and b
 - The reader sees it just as you typed it, since its `&`, `<` and `>` are written as entities. It needn't be a sentence, and its quotation marks are never warned of or refused.
 - It counts as body text under the store's flags, so this sample counts 24. The report's `limit` and `book` don't change.
 - It never takes a sample over its `limit` or `percent`. If it would, the sample ends at the latest sentence that leaves room for it. If none does, the exit code is 1.
-- It must be a string with something besides white space, and no control character, such as a tab or a line feed. Any other value, even `null`, makes a bad list.
+- It must be a string with something besides white space, and no U+FFFE, U+FFFF or control character, such as a tab or a line feed. Any other value, even `null`, makes a bad list.
 
 ## The book
 A book is XML in UTF-8, with one root element. It's refused if its XML declaration names any encoding but `UTF-8`, in upper or lower case. One that names none is fine.
+
+It's also refused if it has a character that XML forbids anywhere, even past the last cut, or has one's number as an entity in its text, such as `&#0;`. Those are U+FFFE, U+FFFF and all below U+0020 but tab, line feed and carriage return. Word's line break, U+000B, is one.
 
 These elements have a meaning, and any others are copied through.
 
@@ -90,14 +92,14 @@ If one of those has straight quotes, the book is refused instead.
 - Slips that happen to pair up go unnoticed. One is a missing ” when the next paragraph starts with “. Others are two missing straight quotes in a paragraph, or one that's missing after a measurement such as 12" or 6'.
 - The marks in James’, 1990’s and 12” are taken for closing quotes, and may cost their paragraph's earlier stops.
 - A note that's moved to a sample's end may lose an `xml:lang` that it inherited.
-- U+FFFE and U+FFFF are copied from a book or a closing line, though XML forbids them.
+- The entities in an attribute's value aren't checked, so `alt="&#0;"` is copied, though a parser will reject it.
 
 ## How it works
 One scan serves all the stores. src/blocks.stet turns each 64 bytes into SIMD masks of tags, character starts and sentence endings. src/scanner.stet counts runs of text from those masks, and records the counts at each *stop*, a place where a sample may end. Each store then needs only a binary search, in src/samples.stet.
 
 For a long book, three jobs overlap:
 - **The excerpt** (src/excerpts.stet). The scan ends once it's past every store's terms, and no closing quote can still withdraw a stop. If a store has `chapters`, it goes at least to the first chapter's end. Notes from further on are fetched by their ids.
-- **The check** (src/checker.stet). All the cores go through the whole file in windows of 128 KB, looking only at its UTF-8, its markup and its notes' ids. If they have any doubt, the whole book is scanned, which says what's wrong and where.
+- **The check** (src/checker.stet). All the cores go through the whole file in windows of 128 KB, looking only at its UTF-8, any forbidden characters, its markup and its notes' ids. If they have any doubt, the whole book is scanned, which says what's wrong and where.
 - **The saves** (src/saving.stet). The samples are written and synced side by side as hidden drafts, and take their names in order once the check has passed.
 
 These are the times and peak memory for 40 stores with limits up to 200,000, on four cores of a Xeon with AVX-512, with the book in the page cache. Up to 30 MB, most of the time goes on writing and syncing the samples.

@@ -3,6 +3,7 @@
 import cores
 import ./blocks { block_size }
 import ./book_files { BookFile }
+import ./forbidden
 import ./markup { Finder, padding }
 import ./namespaces { Namespaces }
 import ./nesting { Nesting }
@@ -65,6 +66,7 @@ fn read_root(book: BookFile) -> (List<u8>, Namespaces, Size) {
   :start(tag) = tags.read_tag(text, tags.find_root(text)) else fail Doubt {}
   is_misplaced = outline.role_of(tag.name) is not :paragraph | :other
   if is_misplaced or tag.is_self_closing or text[..tag.end].utf8() is none { fail Doubt {} }
+  if forbidden.find(text[..tag.end]) is not none { fail Doubt {} }
   if outline.is_epub_reference(tag) { fail Doubt {} }
   (tag.name.list(), Namespaces.of(tag), tag.end)
 }

@@ -1,6 +1,7 @@
 // A store's closing line. It's escaped and counted once, as the list of stores is read.
 import unicode
 import ./counts { Characters, Policy }
+import ./forbidden
 import ./plain_markup
 import ./reading { class_count, class_of }
 
@@ -22,12 +23,12 @@ pub Closing is Shown {
 }
 
 pub Closing is FromText {
-  misfit = "must be a string with something besides white space, and no control character"
+  misfit = "must be a string with something besides white space, and no control character, U+FFFE or U+FFFF"
 
   fn read(text: Str) -> Closing? { Closing.of(text) }
 }
 
-// Returns none if the line is blank, or has a control character.
+// Returns none if the line is blank, or has a control character or any other that XML forbids.
 pub fn Closing.of(typed: Str) -> Closing? {
   var escaped = List<u8>(), characters = Characters {}, at: Size = 0
   while typed.bytes.decode_char(at) is some((character, size)) {
@@ -43,7 +44,7 @@ pub fn Closing.of(typed: Str) -> Closing? {
       utf8_rest(typed.bytes[at..])
     }
 
-    if unicode.category(character) is :control { return none }
+    if unicode.category(character) is :control or forbidden.includes(character) { return none }
     escaped.extend(entity_for(typed[at]) else typed.bytes[at..at + size])
     characters.letters += Int(class_of(character) is :letter)
     characters.punctuation += Int(class_of(character) is :punctuation)

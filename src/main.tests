@@ -511,7 +511,7 @@ test "a store with no room for its closing line can't have a sample" with scenar
 
 test "a bad closing line makes a bad list, and so does one without a term" with scenarios {
   with_stores([store_with("a", 100, closing: each(" \u{3000}", "试读结束\n请购买全书"))], () => {
-    rule = "must be a string with something besides white space, and no control character"
+    rule = "must be a string with something besides white space, and no control character, U+FFFE or U+FFFF"
     expect run_on(two_chapters("一。")) == refused(2, "stores.json: \"[0].closing\": {rule}")
 
     write_file("stores.json", "[{store_with("a", closing: "试读结束")}]")

@@ -1,6 +1,8 @@
-// Finds where the tags and entities in a text start, and checks its UTF-8, 64 bytes at a time.
+// Finds where the tags and entities in a text start, 64 bytes at a time. It also checks that the
+// text is UTF-8, and has no character that XML forbids.
 import masks
 import ./blocks { block_size }
+import ./forbidden
 import ./problems { Doubt }
 import ./utf8
 
@@ -81,6 +83,7 @@ inline fn Finder.find(edit self, text: [u8], wanted_in: fn([u8]) -> u64) {
     view = text[at..at + view_size]
     for k in 0..block_size {
       faults[k] |= utf8.faults(view[k], view[k + 1], view[k + 2], view[k + 3])
+      faults[k] |= u8(forbidden.starts(view[k], view[k + 1], view[k + 2]))
     }
 
     // A branch here would be hard to predict, so a block with no markup is written over instead.

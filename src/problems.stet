@@ -3,6 +3,7 @@
 pub table Problem     | message: Str {
   not_utf8            | "this isn't UTF-8"
   other_encoding      | "this declaration names an encoding other than UTF-8"
+  forbidden_character | "XML forbids this character, which may be invisible"
   malformed_tag       | "this tag is malformed or unfinished"
   unsupported_markup  | "CDATA sections and DTD declarations aren't supported"
   unknown_entity      | "expected &amp; &lt; &gt; &quot; &apos; or a character's number"

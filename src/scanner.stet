@@ -7,6 +7,7 @@ import ./blocks { block_size }
 import ./chapters { Chapters }
 import ./characters
 import ./counts { Passage, Policy, Tally, counts_all }
+import ./forbidden
 import ./namespaces { Namespaces }
 import ./neighbors
 import ./notes { Note, Notes }
@@ -78,6 +79,8 @@ pub fn scan(text: [u8]) -> Book {
   if text.utf8() is none {
     fail InvalidBook { problem: :not_utf8, at: valid_size(text) }
   }
+
+  if forbidden.find(text) is some(at) { fail InvalidBook { problem: :forbidden_character, at } }
 
   var scanner = Scanner(text)
   scanner.read(text)

@@ -3,6 +3,7 @@ import json { Json }
 import unicode
 import ./closings { Closing }
 import ./counts { Policy }
+import ./forbidden
 
 // A name becomes a file's name, and a column of the report.
 type Name = Text where is_name(it), "must be made of letters, digits, - and _"
@@ -47,9 +48,7 @@ pub data InvalidStores { message: Text }
 
 pub fn parse(source: [u8]) -> List<Store> {
   stores = json.decode_strict<List<Store>>(source) catch e {
-    // The error's own text leaves out the path if a string has half of a surrogate pair.
-    message = if e.path.ends_with(".closing") { "\"{e.path}\": {e.reason}" } else { "{e}" }
-    fail InvalidStores { message }
+    fail InvalidStores { message: fault_in_closing(source) else "{e}" }
   }
 
   if stores.is_empty() { fail InvalidStores { message: "it lists no store" } }
@@ -66,4 +65,17 @@ pub fn parse(source: [u8]) -> List<Store> {
   }
 
   stores
+}
+
+// Returns a message that names `closing`, if that's where a bad list is at fault.
+fn fault_in_closing(source: [u8]) -> Text? {
+  // A raw control character is a syntax error, which has no path. JSON allows U+007F, though a
+  // closing line doesn't.
+  readable = source.map(byte => if forbidden.includes(Char(byte)) { u8(0x7f) } else { byte })
+  _ = json.decode_strict<List<Store>>(readable) catch e {
+    // The error's own text leaves out the path if a string has half of a surrogate pair.
+    if e.path.ends_with(".closing") { return "\"{e.path}\": {e.reason}" }
+  }
+
+  none
 }

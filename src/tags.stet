@@ -3,6 +3,7 @@ must not panic
 
 part proofs/tags
 
+import ./forbidden
 import ./problems { InvalidBook }
 import ./plain_markup { effect_of, first_name, has_no_element, is_markup, open_quote }
 
@@ -297,6 +298,7 @@ pub fn read_entity(text: [u8], at: Size) -> (Char, Size) {
 
   semicolon = text.skip(at + 1, entity_bytes)
   if text.get(semicolon) == ';' and entity_named(text[at + 1..semicolon]) is some(character) {
+    if forbidden.includes(character) { fail InvalidBook { problem: :forbidden_character, at } }
     return (character, semicolon + 1)
   }
 
