@@ -143,6 +143,33 @@ test "a straight quotation that's left open is refused" with scenarios {
   })
 }
 
+// Cuts a book for a store with each limit, and expects these counts and no message.
+fn expect_counts(book: Str, limits_and_counts: [(Int, Int)]) {
+  entries = limits_and_counts.map(((limit, _)) => store("s{limit}", limit, true))
+  lines = limits_and_counts.map(((limit, count)) => "s{limit}\t{count}\t{limit}\n")
+  write_file("stores.json", "[{entries.join(",")}]")
+  expect run_on(book) == CommandResult { stdout: heading + lines.join("") }
+}
+
+test "a speech stays whole if a later paragraph starts with an inner quotation" with scenarios {
+  book = """
+    <?xml version='1.0' encoding='utf-8'?>
+    <book>
+    <p>起。</p>
+    <p>他说：“甲。</p>
+    <p>“《“友邦惊诧”论》很好。去读吧。</p>
+    <p>“乙。”</p>
+    <p>「甲。</p>
+    <p>「『「仁」是愛人。』去讀吧。</p>
+    <p>「乙。」</p>
+    <p>“甲‘乙“丙。</p>
+    <p>“‘“丁。”’”</p>
+    <p>完。</p>
+    </book>
+    """
+  with_stores([], () => expect_counts(book, [(22, 2), (29, 29), (49, 29), (64, 50), (65, 65)]))
+}
+
 test "just the quotations that are left open within the stores' reach are reported" (seed: u32)
     with scenarios {
   with_stores([], () => {
