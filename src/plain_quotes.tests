@@ -61,20 +61,23 @@ pub data Quote {
 
 pub fn left_open(lines: [Line]) -> List<Quote> {
   var open = List<Quote>(), found = List<Quote>(), line_at = first_line.size
-  var start_line = 0, is_at_start = true
+  var start_line = 0, is_at_start = true, repeats = List<Text>()
   for i, line in lines {
     number = i + 2
 
     // Only <p> makes a paragraph, so one heading runs on into the next.
     if i == 0 or line.name == "p" or lines[i - 1].name == "p" {
       (start_line, is_at_start) = (number, true)
+      repeats.clear()
     }
 
     var before = "<{line.name}>"
     for piece in line.pieces {
       opener = pairs.first_where(pair => pair.1 == piece)?.0 else piece
       latest = open.find_last_where(quote => quote.opener == opener)
-      if piece == opener and is_at_start and latest is some(j) and open[j].line < start_line {
+      earlier_count = open.count(quote => quote.opener == opener and quote.line < start_line)
+      if piece == opener and is_at_start and repeats.count(one => one == opener) < earlier_count {
+        repeats.push(opener)
         for edit quote in open {
           if quote.opener == opener and line.name == "p" { quote.awaits_repeat = false }
         }

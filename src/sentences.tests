@@ -241,6 +241,59 @@ test "a quotation from an earlier paragraph rules out the stop before its opener
   expect_stops("<p>{opener}一。|</p><p>{opener}二。{opener}他说。|</p>")
 }
 
+fn pick(edit rng: Rng, choices: [Text]) -> Text { choices[rng.below(choices.size)] }
+
+// Writes some text that's quoted up to three deep, and perhaps in brackets too.
+fn any_quoted(edit rng: Rng, kinds: [Text]) -> Text {
+  var quoted = pick(edit rng, ["仁", "仁。义？"])
+  for _ in 0..1 + rng.below(3) {
+    quoted = pick(edit rng, kinds).replace("_", quoted)
+    quoted = pick(edit rng, ["_", "_", "《_论》", "论_", "_好。"]).replace("_", quoted)
+  }
+
+  quoted
+}
+
+// Writes a speech that has no mark missing. Each later paragraph repeats every opener.
+fn any_speech(edit rng: Rng, kinds: [Text]) -> Text {
+  var speech = "", openers = List<Text>(), closers = List<Text>()
+  for step in 0..1 + rng.below(12) {
+    match if step == 0 { 0 } else { rng.below(5) } {
+      0 => {
+        (opener, some(closer)) = kinds[rng.below(kinds.size)].cut('_') else panic("each has a _")
+        speech.add(opener)
+        openers.push(opener)
+        closers.push(closer)
+      }
+      1 => if closers.size > 1 and closers.pop() is some(closer) {
+        speech.add("甲。{closer}")
+        _ = openers.pop()
+      }
+      2 => speech.add(any_quoted(edit rng, kinds))
+      else => speech.add("乙。</p><p>{spelled(edit rng, openers.join(""))}")
+    }
+  }
+
+  "{speech}丙。{closers.reversed().join("")}"
+}
+
+// Expects the stops to be just those around the speeches, and no quotation to be left open.
+fn expect_whole(speeches: [Text]) {
+  marked = "<p>起。|</p>{speeches.map(speech => "<p>{speech}|</p>").join("")}<p>完。|</p>"
+  expect_stops(marked)
+  expect scanner.scan("<book>{marked}</book>").left_open == []
+}
+
+test "a speech of many paragraphs is kept whole, whatever it quotes and wherever" (seed: u32) {
+  var rng = random.new(seed)
+  kinds = List.filled_by(2, _ => pick(edit rng, long_quotations))
+  expect_whole(List.filled_by(4, _ => any_speech(edit rng, kinds)))
+}
+
+test "one repeat continues every quotation of its kind" {
+  expect_whole(["“一‘二“三。</p><p>“‘四。</p><p>“‘“五。”六。’七。”"])
+}
+
 const measurements: List<Text> = [`12"`, `3½"`, "５\u{ff02}", "6'", `5'10"`, `39°54'20.5"N`]
 
 test "a measurement puts no stop in a quotation, and costs none outside its paragraph" (seed: u32) {
