@@ -20,6 +20,7 @@
 14. A store's closing line is added to its sample exactly once, and to no other store's.
 15. A store without `closing` gets the sample and the line of the report that it would if no store had one.
 16. No sample declares an encoding other than UTF-8, or has a character that XML forbids.
+17. A curly or corner quotation after all of a paragraph's repeated openers never lets a sample end inside the speech around it.
 
 ## Other rules
 Counting
@@ -46,7 +47,7 @@ Where a sample may end
 - An ellipsis by itself, or ！ or ？ before a closing mark, ends a sentence only at the end of a paragraph. So 「救命！」他喊道。 is never cut in two.
 - A sample never ends inside `<ruby>`, a reference, a note, a quotation, or brackets that close in the same paragraph.
 - The marks that pair are all of Unicode's brackets and quotation marks. Like brackets, „ “, ‚ ‘ and ' ' pair only inside a paragraph. The ornaments ❝ ❞ and ❛ ❜ pair as 「 」 do, each as its own kind, but they're symbols and always count.
-- A quote that starts a paragraph while one of its kind is open continues that quotation. A quote that nothing later closes rules out only what the next two lines say, and one that was never opened is taken to start with its paragraph.
+- A paragraph that repeats an opener, as below, continues that quotation. A quote that nothing later closes rules out only what the next two lines say, and one that was never opened is taken to start with its paragraph.
 - A sample never ends in mid-paragraph just before an opening quote while a quotation of that kind is open, as in “好。“他说。
 - Straight quotes open and close in turn, and a sample never ends just before one. If a paragraph ends inside a straight double quotation, no sample ends in it after its first straight double quote.
 - A straight quote after a number, as in 12", may be a unit. Unless it closes a quotation, a sample doesn't end between it and the paragraph's last straight quote.
@@ -55,7 +56,7 @@ Where a sample may end
 
 Quotations that are left open
 - The quotes that may span paragraphs are “ ”, ‘ ’, " ", 「 」, 『 』, 〝 〞, « », ‹ ›, ❝ ❞ and ❛ ❜, in all their forms.
-- A paragraph repeats an opener if it has it before anything but other opening marks. One repeat continues every open quotation of that kind, even one that was already left open, so that's still reported just once.
+- A paragraph repeats an opener if it has it before anything but other opening marks. It repeats no more openers of a kind than there are quotations of that kind open, and any further one acts as it would in mid-paragraph. One repeat continues every open quotation of that kind, even one that was already left open, so that's still reported just once.
 - White space, guides, notes and references' labels aren't a paragraph's text, and a missing quote in one isn't reported.
 - A heading or other text between paragraphs neither continues a quotation nor leaves it open. So in a book with no `<p>`, only a quotation that the book ends inside is reported.
 

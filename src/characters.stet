@@ -26,6 +26,8 @@ pub table Pair           | spans_paragraphs: Bool | is_quote: Bool {
   other_brackets         | false                  | false
 }
 
+pub const pair_count = Pair.all.size
+
 pub type Kind =
   | space
   | letter

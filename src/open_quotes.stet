@@ -1,11 +1,9 @@
 // Finds the quotations that are left open. One is if a paragraph or the book ends inside it, and
 // the next paragraph that has any text doesn't repeat its opener.
-import ./characters { Pair }
+import ./characters { Pair, pair_count }
 
 // `at` is the offset of its opener.
 pub data OpenQuote { at: Size, pair: Pair }
-
-const pair_count = Pair.all.size
 
 // A *break* for a Pair is a paragraph's end after which its opener wasn't repeated. A quotation is
 // judged only when it closes, so a paragraph costs the same however many are open.

@@ -1,5 +1,5 @@
 // Finds the places where a sample may end, from the characters of the book's prose in order.
-import ./characters { Kind, Pair }
+import ./characters { Kind, Pair, pair_count }
 import ./counts { Tally }
 import ./open_quotes { Continuity, OpenQuote }
 import ./outline { ElementId }
@@ -31,8 +31,9 @@ pub type Sentences {
   openers: List<List<Size>>,
   continuity: Continuity = Continuity(),
   paragraph_at: Size = 0,
-  // These two are about the paragraph so far.
+  // These three are about the paragraph so far.
   has_only_openers: Bool = true,
+  repeats: [Size; pair_count] = [0; pair_count],  // This many openers of each Pair were repeated.
   first_straight_quote: Size? = none,
 }
   claim if @first_straight_quote is some(at) { at >= @paragraph_at }
@@ -207,6 +208,7 @@ fn Sentences.break_paragraph(edit self, at: Size) {
   @ending = :unfinished
   @paragraph_at = at
   @has_only_openers = true
+  @repeats = [0; pair_count]
 }
 
 // Returns the stops that no closing mark can withdraw any more. They're those before this
@@ -288,13 +290,22 @@ fn Sentences.open(edit self, pair: Pair, at: Size) {
   if pair.is_quote and @is_open(pair) { @ending = :unfinished }
   @begin_text()
   @continuity.add_text()
-  if @continues_quotation(pair) { @continuity.repeat(pair) } else { @openers[Int(pair)].push(at) }
+  if @continues_quotation(pair) {
+    @repeats[Int(pair)] += 1
+    @continuity.repeat(pair)
+  } else {
+    @openers[Int(pair)].push(at)
+  }
 }
 
-// A quotation of several paragraphs repeats its opener in each, and is closed only once.
+// A quotation of several paragraphs repeats its opener in each, and is closed only once. Once each
+// that's open has had its repeat, a further opener starts an inner quotation.
 fn Sentences.continues_quotation(self, pair: Pair) -> Bool {
   opener = @openers[Int(pair)].last() else return false
-  pair.spans_paragraphs and @has_only_openers and opener < @paragraph_at
+  pair.spans_paragraphs
+    and @has_only_openers
+    and opener < @paragraph_at
+    and @repeats[Int(pair)] < @openers[Int(pair)].size
 }
 
 // The stops inside a pair are withdrawn here, and not refused as they come, so that an opener which
