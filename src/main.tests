@@ -170,6 +170,22 @@ test "a speech stays whole if a later paragraph starts with an inner quotation" 
   with_stores([], () => expect_counts(book, [(22, 2), (29, 29), (49, 29), (64, 50), (65, 65)]))
 }
 
+test "so it does if it runs past a heading with a quoted word" with scenarios {
+  book = """
+    <book>
+    <p>起。</p>
+    <p>“甲。</p>
+    <h2>“海鸥”去哪了？</h2>
+    <p>“乙。”</p>
+    <p>"甲。</p>
+    <h2>论"海鸥"</h2>
+    <p>"乙。"</p>
+    <p>完。</p>
+    </book>
+    """
+  with_stores([], () => expect_counts(book, [(13, 2), (17, 17), (28, 17), (29, 29)]))
+}
+
 test "just the quotations that are left open within the stores' reach are reported" (seed: u32)
     with scenarios {
   with_stores([], () => {
