@@ -32,7 +32,9 @@ test "so is one that the book ends inside" {
 test "only <p> makes a paragraph, and one with no text is passed over" {
   expect_left_open("<p>“一。</p><p/><p> <img/></p><h2>题</h2><p>“二。”</p>")
   expect_left_open("<div>“一。</div><div>二。<br/>三。”</div>")
-  expect_left_open("<p>^“一。</p><div>“二。”</div><p>“三。”</p>")
+  expect_left_open("<p>“一。</p><div>“二。”</div><p>“三。”</p>")
+  expect_left_open("<p>^“一。</p><div>二。”</div><p>“三。”</p>")
+  expect_left_open(`<p>^"一。</p><div>二。"</div><p>"三。"</p><p>"四。"</p>`)
   expect_left_open("<p>^“一。</p><p>二。<p>“三。”</p></p>")
   expect_left_open("<p><p>“一。</p>“二。”</p>")
 }

@@ -57,6 +57,8 @@ pub data Quote {
   column: Size,
   // A paragraph has ended inside it, and no later one has continued it.
   awaits_repeat: Bool = false,
+  // It starts a heading, and only repeats an earlier opener unless that heading closes it.
+  may_be_repeat: Bool = false,
 }
 
 pub fn left_open(lines: [Line]) -> List<Quote> {
@@ -76,18 +78,28 @@ pub fn left_open(lines: [Line]) -> List<Quote> {
       opener = pairs.first_where(pair => pair.1 == piece)?.0 else piece
       latest = open.find_last_where(quote => quote.opener == opener)
       earlier_count = open.count(quote => quote.opener == opener and quote.line < start_line)
-      if piece == opener and is_at_start and repeats.count(one => one == opener) < earlier_count {
-        repeats.push(opener)
+      is_repeat =
+        piece == opener and is_at_start and repeats.count(one => one == opener) < earlier_count
+      if is_repeat { repeats.push(opener) }
+      if is_repeat and line.name == "p" {
         for edit quote in open {
-          if quote.opener == opener and line.name == "p" { quote.awaits_repeat = false }
+          if quote.opener == opener { quote.awaits_repeat = false }
         }
-      } else if latest is some(j) and (piece != opener or piece == straight.0) {
+      } else if latest is some(j)
+          and (piece != opener
+            or (piece == straight.0 and (line.name == "p" or open[j].line >= start_line))) {
         quote = open.remove(j)
         if quote.awaits_repeat { found.push(quote) }
         is_at_start = false
       } else if piece == straight.0 or pairs.any(pair => pair.0 == piece) {
         column = 1 + before.char_count()
-        open.push(Quote { opener, at: line_at + before.size, line: number, column })
+        open.push(Quote {
+          opener,
+          at: line_at + before.size,
+          line: number,
+          column,
+          may_be_repeat: is_repeat,
+        })
       } else if not asides.has(piece) {
         is_at_start = false
       }
@@ -96,7 +108,19 @@ pub fn left_open(lines: [Line]) -> List<Quote> {
     }
 
     line_at += "{before}</{line.name}>\n".size
-    if line.name != "p" { continue }
+    if line.name != "p" {
+      next = lines.get(i + 1)?.name
+      if next != "h2" { open.retain(quote => not quote.may_be_repeat) }
+
+      // A heading's straight quote that has no partner there closes the speech, too late.
+      if next == "p" and open.filter(quote => quote.opener == straight.0) is [speech, _] {
+        found.push(speech)
+        open.retain(quote => quote.opener != straight.0)
+      }
+
+      continue
+    }
+
     for edit quote in open {
       if quote.awaits_repeat and not line.pieces.all(piece => asides.has(piece)) {
         found.push(quote)

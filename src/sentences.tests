@@ -254,13 +254,29 @@ fn any_quoted(edit rng: Rng, kinds: [Text]) -> Text {
   quoted
 }
 
+const straight = `"_"`
+
+// Writes what may come between two paragraphs of a speech. Its verse repeats the speech's openers.
+fn any_interlude(edit rng: Rng, kinds: [Text], openers: Str) -> Text {
+  var interlude = pick(edit rng, ["", "", "", "<l>{openers}诗。</l>".replace(`"`, "")])
+  for _ in 0..rng.below(3) {
+    quoted = any_quoted(edit rng, kinds + [straight])
+    heading = pick(edit rng, ["<h2>_</h2>", "<h2>_去哪了？</h2>", "<h2>论_</h2><p/>", "_"])
+    interlude.add(heading.replace("_", spelled(edit rng, quoted)))
+  }
+
+  interlude
+}
+
 // Writes a speech that has no mark missing. Each later paragraph repeats every opener.
 fn any_speech(edit rng: Rng, kinds: [Text]) -> Text {
+  outermost = pick(edit rng, kinds + [straight])
   var speech = "", openers = List<Text>(), closers = List<Text>()
   for step in 0..1 + rng.below(12) {
     match if step == 0 { 0 } else { rng.below(5) } {
       0 => {
-        (opener, some(closer)) = kinds[rng.below(kinds.size)].cut('_') else panic("each has a _")
+        kind = if step == 0 { outermost } else { pick(edit rng, kinds) }
+        (opener, some(closer)) = kind.cut('_') else panic("each has a _")
         speech.add(opener)
         openers.push(opener)
         closers.push(closer)
@@ -270,7 +286,12 @@ fn any_speech(edit rng: Rng, kinds: [Text]) -> Text {
         _ = openers.pop()
       }
       2 => speech.add(any_quoted(edit rng, kinds))
-      else => speech.add("乙。</p><p>{spelled(edit rng, openers.join(""))}")
+      else => {
+        repeated = openers.join("")
+        speech.add(
+          "乙。</p>{any_interlude(edit rng, kinds, repeated)}<p>{spelled(edit rng, repeated)}"
+        )
+      }
     }
   }
 
@@ -292,6 +313,15 @@ test "a speech of many paragraphs is kept whole, whatever it quotes and wherever
 
 test "one repeat continues every quotation of its kind" {
   expect_whole(["“一‘二“三。</p><p>“‘四。</p><p>“‘“五。”六。’七。”"])
+}
+
+test "a repeated opener or a measurement between paragraphs has no effect on a speech" {
+  between = each(`<l>"诗。</l>`, `<h2>12"唱片</h2>`, `<h2>12"的"海鸥"</h2>`, `<h2>"1984"</h2>`)
+  expect_whole([`"甲。</p>` + between + `<p>"乙。"`])
+}
+
+test "a heading's quotation is kept whole inside a speech that's never closed" {
+  expect_stops("<p>“甲。|</p><h2>“海。鸥。”|去哪了？|</h2><p>乙。|</p>")
 }
 
 const measurements: List<Text> = [`12"`, `3½"`, "５\u{ff02}", "6'", `5'10"`, `39°54'20.5"N`]
