@@ -20,7 +20,7 @@
 14. A store's closing line is added to its sample exactly once, and to no other store's.
 15. A store without `closing` gets the sample and the line of the report that it would if no store had one.
 16. No sample declares an encoding other than UTF-8, or has a character that XML forbids.
-17. A curly or corner quotation after all of a paragraph's repeated openers never lets a sample end inside the speech around it.
+17. A curly or corner quotation in a heading, or after all of a paragraph's repeated openers, never lets a sample end inside the speech around it.
 
 ## Other rules
 Counting
@@ -59,6 +59,8 @@ Quotations that are left open
 - A paragraph repeats an opener if it has it before anything but other opening marks. It repeats no more openers of a kind than there are quotations of that kind open, and any further one acts as it would in mid-paragraph. One repeat continues every open quotation of that kind, even one that was already left open, so that's still reported just once.
 - White space, guides, notes and references' labels aren't a paragraph's text, and a missing quote in one isn't reported.
 - A heading or other text between paragraphs neither continues a quotation nor leaves it open. So in a book with no `<p>`, only a quotation that the book ends inside is reported.
+- A quotation that opens and closes between two paragraphs has no effect on a speech that runs past it, and straight quotes there pair with each other.
+- A quote there that has no partner acts on the speech. At the very start, an opener is a repeat that changes nothing. A closer closes the speech, which is then reported, and so does any later straight quote but one after a number, as in 12".
 
 Messages
 - A book's declared encoding is judged first, so one that's still in GBK is told of its declaration. A declaration is any `<?xml …?>` before the root, even after white space or a comment.

@@ -19,6 +19,8 @@ pub type Continuity {
 
 pub fn Continuity.new() -> Continuity { Continuity {} }
 
+pub fn Continuity.is_in_paragraph(self) -> Bool { @paragraph_at is not none }
+
 pub inline fn Continuity.add_text(edit self) { @has_text = true }
 
 pub fn Continuity.start_paragraph(edit self, at: Size) {
@@ -34,12 +36,12 @@ pub fn Continuity.end_paragraph(edit self, start: Size, at: Size) {
 
 // A heading or other text between paragraphs neither breaks a quotation nor continues it.
 fn Continuity.settle(edit self) {
-  if @has_text and @paragraph_at is not none { @settled_breaks = @breaks }
+  if @has_text and @is_in_paragraph() { @settled_breaks = @breaks }
   @has_text = false
 }
 
 pub fn Continuity.repeat(edit self, pair: Pair) {
-  if @paragraph_at is not none { @breaks[Int(pair)] = @settled_breaks[Int(pair)] }
+  if @is_in_paragraph() { @breaks[Int(pair)] = @settled_breaks[Int(pair)] }
 }
 
 pub fn Continuity.close(edit self, quote: OpenQuote) {

@@ -31,7 +31,7 @@ pub type Sentences {
   openers: List<List<Size>>,
   continuity: Continuity = Continuity(),
   paragraph_at: Size = 0,
-  // These three are about the paragraph so far.
+  // These three are about the paragraph so far, or the text since the last one.
   has_only_openers: Bool = true,
   repeats: [Size; pair_count] = [0; pair_count],  // This many openers of each Pair were repeated.
   first_straight_quote: Size? = none,
@@ -117,7 +117,7 @@ pub fn Sentences.add(edit self, kind: Kind, at: Size, after: Stop?) {
 
   // A closing quote leaves no stop inside its quotation, and a sentence that has ended takes it in.
   claim if kind is :closer(pair) and pair.spans_paragraphs {
-    start = (old @openers)[Int(pair)].last() else old @paragraph_at
+    start = (old self).start_of(pair)
     @stops.all(stop => stop.at <= start) and (@ending is :unfinished or @candidate == after)
   }
 
@@ -203,6 +203,12 @@ fn Sentences.break_paragraph(edit self, at: Size) {
   // One of the paragraph's straight quotes may have no partner, and any of them could be that one.
   if @first_straight_quote.take() is some(first) and @is_open(:straight_quotes) {
     @withdraw_stops_after(first)
+  }
+
+  // A heading's straight quote that found no partner there must have closed the speech around it.
+  if @openers[Int(Pair.straight_quotes)].size > 1 {
+    @close(:straight_quotes)
+    @close(:straight_quotes)
   }
 
   @ending = :unfinished
@@ -308,20 +314,41 @@ fn Sentences.continues_quotation(self, pair: Pair) -> Bool {
     and @repeats[Int(pair)] < @openers[Int(pair)].size
 }
 
+// Says whether the latest opener that's still open is in this paragraph or heading.
+fn Sentences.has_own_opener(self, pair: Pair) -> Bool {
+  @openers[Int(pair)].last() is some(opener) and opener >= @paragraph_at
+}
+
+// An opener that starts a heading is taken for a repeat, unless a closer there pairs with it.
+fn Sentences.would_close_repeat(self, pair: Pair) -> Bool {
+  @repeats[Int(pair)] > 0 and not @continuity.is_in_paragraph() and not @has_own_opener(pair)
+}
+
+// Returns where the quotation that a closer would end has its start.
+spec fn Sentences.start_of(self, pair: Pair) -> Int {
+  if @would_close_repeat(pair) {
+    @paragraph_at
+  } else {
+    @openers[Int(pair)].last() else @paragraph_at
+  }
+}
+
 // The stops inside a pair are withdrawn here, and not refused as they come, so that an opener which
 // is never closed doesn't rule out the rest of the book.
 fn Sentences.close(edit self, pair: Pair) {
   claim @follows(old self, none, 0)
   claim if pair.spans_paragraphs or (old self).is_open(pair) {
-    start = (old @openers)[Int(pair)].last() else old @paragraph_at
-    @stops.all(stop => stop.at <= start)
+    @stops.all(stop => stop.at <= (old self).start_of(pair))
   }
 
-  opener = @openers[Int(pair)].pop()
-  if pair.spans_paragraphs {
+  if @would_close_repeat(pair) {
+    @repeats[Int(pair)] -= 1
+    @withdraw_stops_after(@paragraph_at)
+  } else if pair.spans_paragraphs {
+    opener = @openers[Int(pair)].pop()
     @withdraw_stops_after(opener else @paragraph_at)
     if opener is some(at) { @continuity.close(OpenQuote { at, pair }) }
-  } else if opener is some(at) and at >= @paragraph_at {
+  } else if @openers[Int(pair)].pop() is some(at) and at >= @paragraph_at {
     @withdraw_stops_after(at)
   }
 
@@ -334,7 +361,15 @@ fn Sentences.add_straight_quote(edit self, pair: Pair, at: Size, opens: Pair) {
   claim @follows(old self, none, at)
 
   if pair is :straight_quotes and @first_straight_quote is none { @first_straight_quote = at }
-  if @is_open(pair) and not @continues_quotation(pair) {
+
+  // Between paragraphs, straight quotes pair with each other, and not with a speech's.
+  closes = if @continuity.is_in_paragraph() {
+    @is_open(pair) and not @continues_quotation(pair)
+  } else {
+    @has_own_opener(pair) or @would_close_repeat(pair)
+  }
+
+  if closes {
     @close(pair)
   } else if @is_open(:units_or_quotes) {
     // The marks in the rest of this paragraph could pair either way, so each both closes and opens.
