@@ -186,6 +186,14 @@ test "so it does if it runs past a heading with a quoted word" with scenarios {
   with_stores([], () => expect_counts(book, [(13, 2), (17, 17), (28, 17), (29, 29)]))
 }
 
+test "a sample may end at ⋯⋯, which always counts" with scenarios {
+  book = book_with(["起。", "他走了⋯⋯", "好。⋯⋯她⋯⋯來了。", "乙⋯⋯"])
+  with_stores([store("e", 6, false)], () => {
+    expect run_on(book) == CommandResult { stdout: "{heading}e\t6\t6\n" }
+    expect_counts(book, [(7, 7), (10, 7), (16, 11), (19, 17)])
+  })
+}
+
 test "just the quotations that are left open within the stores' reach are reported" (seed: u32)
     with scenarios {
   with_stores([], () => {
