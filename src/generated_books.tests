@@ -95,6 +95,19 @@ test "however jumbled the book, a stop follows an ending, and no closing mark fo
   }
 }
 
+test "a book has the same stops however its ellipses are written, and is counted right" (
+  seed: u32,
+) {
+  var rng = random.new(seed)
+  usual = any_book.jumbled(edit rng).replace("︙", "…").replace("、", "…")
+  for form in ["︙", "⋯"] {
+    source = usual.replace("…", form)  // They all take three bytes.
+    book = scanner.scan(source)
+    expect book.stops.map(stop => stop.at) == scanner.scan(usual).stops.map(stop => stop.at)
+    check_samples(book)
+  }
+}
+
 test "a damaged book is refused or cut, without a panic" (seed: u32, byte: u8?) {
   var rng = random.new(seed)
   parts = List.filled_by(3, _ => jumble(edit rng, 3))
