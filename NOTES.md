@@ -43,6 +43,7 @@ Chapters
 
 Where a sample may end
 - A sentence ends at 。！？ or their small and vertical forms, or at ｡. ASCII `.!?`, ． and ﹒ end nothing, and nor does the end of a heading or a paragraph by itself.
+- The ellipses are …, ︙ and ⋯. The last is a symbol, and always counts.
 - Further endings, ellipses, closing marks and note references that follow in the same paragraph belong to the sentence. Any other punctuation but an opening mark means that the sentence goes on.
 - An ellipsis by itself, or ！ or ？ before a closing mark, ends a sentence only at the end of a paragraph. So 「救命！」他喊道。 is never cut in two.
 - A sample never ends inside `<ruby>`, a reference, a note, a quotation, or brackets that close in the same paragraph.

@@ -34,6 +34,7 @@ pub type Kind =
   | full_stop
   | question_or_exclamation
   | ellipsis
+  | midline_ellipsis  // This is ⋯, which is a symbol.
   | opener(Pair)
   | closer(Pair)
   | straight_quote(Pair)  // It looks the same at both ends of a quotation.
@@ -45,6 +46,7 @@ pub fn kind_of(character: Char) -> Kind {
     '。' | '｡' | '︒' => :full_stop
     '！' | '？' | '﹗' | '﹖' | '︕' | '︖' => :question_or_exclamation
     '…' | '︙' => :ellipsis
+    '⋯' => :midline_ellipsis
     '"' | '\u{ff02}' => :straight_quote(:straight_quotes)
     '\'' | '\u{ff07}' => :straight_quote(:straight_single_quotes)
     '„' | '⹂' => :opener(:low_double_quotes)
@@ -91,7 +93,7 @@ pub fn kind_of(character: Char) -> Kind {
 pub inline fn Kind.class(self) -> Class {
   match self {
     :space => :nothing
-    :letter => :letter
+    :letter | :midline_ellipsis => :letter
     :opener(pair) | :closer(pair) if pair is :double_ornaments | :single_ornaments => :letter
     else => :punctuation
   }

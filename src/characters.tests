@@ -16,13 +16,14 @@ test kind_of {
   '》'       => :closer(:title_marks)
 }
 
-test "every mark but an ornament is punctuation to Unicode, and opens or closes as it does there" {
+test "every mark but an ornament or ⋯ is punctuation to Unicode, and opens or closes as it does there" {
   for code in 0..0x1_0000 {
     character = Char.of(u32(code)) else continue
     label = unicode.category(character).label
     expect match kind_of(character) {
       :space | :letter => not label.starts_with("P")
       _ if code is 0x275b..=0x275e => label == "So"
+      :midline_ellipsis => character == '⋯' and label == "Sm"
       :opener(_) => label is "Ps" | "Pi"
       :closer(_) => label is "Pe" | "Pf"
       :full_stop | :question_or_exclamation | :ellipsis | :straight_quote(_) => label == "Po"

@@ -139,7 +139,8 @@ pub fn Sentences.add(edit self, kind: Kind, at: Size, after: Stop?) {
     :pause => @add_pause()
     :full_stop => @advance(:full_stop)
     :question_or_exclamation => @advance(:question_or_exclamation)
-    :ellipsis => @advance(if @ending is :unfinished { :doubtful } else { @ending })
+    :ellipsis | :midline_ellipsis =>
+      @advance(if @ending is :unfinished { :doubtful } else { @ending })
     :opener(pair) => @open(pair, at)
     :closer(pair) => @close(pair)
     :straight_quote(pair) => @add_straight_quote(pair, at, opens: pair)
