@@ -12,6 +12,7 @@ pub type Closing {
 }
   claim @escaped == plain_markup.escaped(@typed.bytes)
   claim are_counted(@characters, @typed.bytes, @typed.size)
+  claim plain_markup.has_no_forbidden(@typed.bytes)
 
 spec fn are_counted(characters: Characters, text: [u8], end: Int) -> Bool {
   characters.letters == class_count(text, 0, end, :letter)
@@ -34,6 +35,7 @@ pub fn Closing.of(typed: Str) -> Closing? {
   while typed.bytes.decode_char(at) is some((character, size)) {
     invariant escaped == plain_markup.escaped(typed.bytes[..at])
     invariant are_counted(characters, typed.bytes, at)
+    invariant every i in 0..at { not plain_markup.has_forbidden_at(typed.bytes, i) }
 
     proof {
       prove Int(character) == utf8_point(typed.bytes, at)

@@ -2,9 +2,13 @@
 must not panic
 
 import masks
-import ./blocks { block_size }
+import ./plain_markup { has_forbidden_at, xml_allows }
+
+const lanes = 64
 
 pub fn includes(character: Char) -> Bool {
+  claim result == not xml_allows(Int(character))
+
   character is '\u{0}'..='\u{1f}' | '\u{fffe}' | '\u{ffff}' and character is not '\t' | '\n' | '\r'
 }
 
@@ -17,10 +21,15 @@ pub inline fn starts(first: u8, second: u8, third: u8) -> Bool {
 
 // Returns the offset of the first one in some UTF-8.
 pub simd fn find(text: [u8]) -> Size? {
+  claim if result is some(at) { has_forbidden_at(text, at) }
+  claim every i in 0..(result else text.size) { not has_forbidden_at(text, i) }
+
   var at: Size = 0
-  while text.slice(at, at + block_size + 2) is some(view) {
+  while text.slice(at, at + lanes + 2) is some(view) {
+    invariant every i in 0..at { not has_forbidden_at(text, i) }
+
     if masks.bitmask_x64(k => starts(view[k], view[k + 1], view[k + 2])) != 0 { break }
-    at += block_size
+    at += lanes
   }
 
   for i in at..text.size {

@@ -1,5 +1,5 @@
-// Says plainly where a tag, a comment or an entity ends, and what it opens or closes. This is for
-// the claims to speak of, and is never run.
+// Says plainly where a tag, a comment or an entity ends, what it opens or closes, and which
+// characters XML allows. This is for the claims to speak of, and is never run.
 
 // Says that these bytes are one tag, comment or entity.
 pub spec fn is_markup(text: [u8], from: Int, to: Int) -> Bool {
@@ -65,4 +65,17 @@ pub spec fn escaped(text: [u8]) -> [u8] {
     '>' => "&gt;".bytes
     else => [byte]
   })
+}
+
+// This is the rule for Char in XML 1.0.
+pub spec fn xml_allows(code: Int) -> Bool {
+  code is 0x9 | 0xa | 0xd | 0x20..=0xd7ff | 0xe000..=0xfffd | 0x1_0000..=0x10_ffff
+}
+
+pub spec fn has_forbidden_at(text: [u8], at: Int) -> Bool {
+  0 <= at < text.size and utf8_whole(text, at) and not xml_allows(utf8_point(text, at))
+}
+
+pub spec fn has_no_forbidden(text: [u8]) -> Bool {
+  every at in 0..text.size { not has_forbidden_at(text, at) }
 }

@@ -13,6 +13,7 @@ import ./neighbors
 import ./notes { Note, Notes }
 import ./open_quotes { OpenQuote }
 import ./outline { Outline }
+import ./plain_markup
 import ./problems { InvalidBook }
 import ./reading { Place, count_to, is_seam, passes, place_at }
 import ./rubies
@@ -71,6 +72,7 @@ pub fn scan(text: [u8]) -> Book {
   claim never panics
   claim if succeeds { result.is_whole and result.text == text and is_utf8(text) }
   claim if succeeds { result.size is not none }
+  claim if succeeds { plain_markup.has_no_forbidden(text) }
   claim if succeeds {
     result.chapter_ends == reading.chapter_ends_to(text, text.size)
   }

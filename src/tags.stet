@@ -5,7 +5,7 @@ part proofs/tags
 
 import ./forbidden
 import ./problems { InvalidBook }
-import ./plain_markup { effect_of, first_name, has_no_element, is_markup, open_quote }
+import ./plain_markup { effect_of, first_name, has_no_element, is_markup, open_quote, xml_allows }
 
 const blank = ascii_set(" \t\r\n")
 
@@ -295,6 +295,7 @@ pub fn read_entity(text: [u8], at: Size) -> (Char, Size) {
   proved require text[at] == '&'
   claim if succeeds { is_markup(text, at, result.1) and at + 1 < result.1 }
   claim if succeeds { entity_named(text[at + 1..result.1 - 1]) == result.0 }
+  claim if succeeds { xml_allows(Int(result.0)) }
 
   semicolon = text.skip(at + 1, entity_bytes)
   if text.get(semicolon) == ';' and entity_named(text[at + 1..semicolon]) is some(character) {
