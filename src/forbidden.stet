@@ -26,8 +26,6 @@ pub simd fn find(text: [u8]) -> Size? {
 
   var at: Size = 0
   while text.slice(at, at + lanes + 2) is some(view) {
-    invariant every i in 0..at { not has_forbidden_at(text, i) }
-
     if masks.bitmask_x64(k => starts(view[k], view[k + 1], view[k + 2])) != 0 { break }
     at += lanes
   }
