@@ -1,7 +1,7 @@
 # Notes
 
 ## Open questions
-- **May a closing line take a sample over its store's limit or share?** I assumed not. The ticket says to cut as before and to count the line, but rules 1 and 11 outrank it. So where the line wouldn't fit after the usual cut, the sample ends at the latest sentence that leaves room for it. If none does, that store has no room for a sample.
+None.
 
 ## Rules that must always hold
 1. No sample is over its store's limit, with its closing line and the notes that it brings along.
@@ -19,7 +19,7 @@
 13. I'm told whenever a sample reaches the book's last sentence, and only then.
 14. A store's closing line is added to its sample exactly once, and to no other store's.
 15. A store without `closing` gets the sample and the line of the report that it would if no store had one.
-16. No sample declares an encoding other than UTF-8, or has a character that XML forbids.
+16. No sample declares an encoding other than UTF-8, or has a character that XML forbids. The entities in attributes aren't checked.
 17. A curly or corner quotation in a heading, or after all of a paragraph's repeated openers, never lets a sample end inside the speech around it.
 
 ## Other rules
@@ -32,7 +32,7 @@ Counting
 - A book's size, for `percent`, has its front matter, the text after its last sentence, and every note once, even one that nothing refers to. A share is rounded down.
 
 Closing lines
-- A closing line counts toward `limit` and `percent`, so a stop fits only if it leaves room for the line. That also goes for how far the stores reach, in rule 8. The line is no part of the book's size, or of a chapter.
+- A closing line never takes a sample over its `limit` or `percent`, so a stop fits only if it leaves room for the line. That also goes for how far the stores reach, in rule 8. The line is no part of the book's size, or of a chapter.
 - Its `&`, `<` and `>` are written as entities, so nothing in it is taken for markup. Its white space is kept, even at its ends.
 
 Chapters

@@ -79,7 +79,7 @@ Only `<p>` makes a paragraph. An EPUB's notes have to be converted to this marku
 
 A note may be moved to the end of a sample, so declare its namespaces on the root or on the note. A book is refused if an element around a note has an `xmlns` or `xmlns:…` that the root doesn't have with the same value.
 
-A sample never ends inside a quotation, however long. NOTES.md says exactly where it may end.
+A sample never ends inside a quotation, however long, apart from the limits below. A speech may run past a heading or other text between paragraphs, and a quotation that opens and closes there has no effect on it. NOTES.md says exactly where a sample may end.
 
 ### Quotations that are left open
 A quotation is *left open* if a paragraph or the book ends inside it, and the next paragraph that has any text doesn't repeat its opener. That can leave a sample chapters short. So each one that opens before the first stopping place that fits no store gets a warning on standard error, which changes no cut and no exit code:
@@ -91,6 +91,10 @@ If one of those has straight quotes, the book is refused instead.
 ### Limits
 - Slips that happen to pair up go unnoticed. One is a missing ” when the next paragraph starts with “. Others are two missing straight quotes in a paragraph, or one that's missing after a measurement such as 12" or 6'.
 - The marks in James’, 1990’s and 12” are taken for closing quotes, and may cost their paragraph's earlier stops.
+- Even with no mark missing, 12", James’, 1）, [0,1) and nested straight quotes can let a sample end inside a quotation or brackets, with no warning.
+- If two quotations of one kind are open and a paragraph repeats only one opener, an inner quotation that comes straight after it is taken for the second repeat.
+- Comments before the cut are copied into the sample, uncounted.
+- Text that no reader sees, such as a picture in base64, counts toward a book's size, and so makes its shares larger.
 - A note that's moved to a sample's end may lose an `xml:lang` that it inherited.
 - The entities in an attribute's value aren't checked, so `alt="&#0;"` is copied, though a parser will reject it.
 
@@ -125,7 +129,7 @@ The proofs compare the program with a *plain reader*, which goes a byte at a tim
 
 They hold for a whole book and for an excerpt, with these gaps in common:
 - **They take the stops that the scan found.** That each stop ends a sentence and is outside every quotation, and that none is missed, is only tested. REVIEWS.md has books whose samples do end inside a quotation.
-- **They don't say that an XML parser will accept a sample.** The plain reader takes every file for UTF-8, whatever encoding it declares, and allows characters that XML forbids. REVIEWS.md has a case of each. It also decodes entities with the program's own code.
+- **They don't say that an XML parser will accept a sample.** The plain reader takes every file for UTF-8, and refusing a book that declares another encoding is only tested. It also decodes entities with the program's own code.
 - **They leave out input and output.** Reading the list of stores and refusing a bad one, writing each sample to the right file, and printing the report and the messages are only tested. So is that an excerpt is valid UTF-8 and has the file's own text, with the right notes from further on.
 
 | What's proved | What else is only tested |
@@ -136,6 +140,7 @@ They hold for a whole book and for an excerpt, with these gaps in common:
 | A store is picked for the warning about the last sentence exactly when its sample ends at the whole book's last stop. They're picked in order, once the samples are saved | |
 | A sample is the book's text up to a stop, unchanged but for the unneeded notes. Only end tags, its closing line, later notes that it needs and line breaks are added | |
 | A sample gets its own store's closing line, once, escaped and in its place, and none if the store has none. The line counts as body text | |
+| A book that's scanned whole is refused if it has a character that XML forbids, and no entity that's decoded stands for one. No closing line has one | That the check on all cores refuses them too, which is what a long book relies on. The place that's reported, and that no other character is refused |
 | Every reference in a sample has its note, and no note could be left out | Finding the references, and reading their ids and the notes' from the tags |
 | No stop is inside a character, a tag, a ruby, a note or a reference. So no character loses its guide | |
 | Once a closing quote or bracket is paired with its opener, the stops between them are dropped. No stop is made just before an opening quote while one of its kind is open | Which marks open, close or continue a quotation, and which pair up. That includes all straight quotes |
@@ -149,6 +154,8 @@ These are the main tests:
 - Runs with any mix of terms and closing lines, on books with chapters of many shapes, are compared with that reader and a plain model of the terms.
 - Excerpts are compared with whole scans, for several stores at once and with far notes of many shapes.
 - The check is compared with a whole scan, on sound books and on damaged ones.
+- Generated speeches of many paragraphs, with inner quotations and headings, have to be kept whole with no warning.
+- Declarations of many spellings, and odd characters anywhere in a book, have to be refused at the right place or accepted. Python's parser has to agree about the characters.
 - Warnings and refusals for open quotations are compared with a plain model's. Long books have to give the same messages from a file and from a pipe.
 - A bad book changes no sample, samples are replaced in order whatever fails, and a crash leaves none half written.
 

@@ -208,7 +208,7 @@ fn Sentences.break_paragraph(edit self, at: Size) {
 
   // A heading's straight quote that found no partner there must have closed the speech around it.
   if @openers[Int(Pair.straight_quotes)].size > 1 {
-    @close(:straight_quotes)
+    @close(:straight_quotes)  // This ends the quotation that it was taken to open.
     @close(:straight_quotes)
   }
 
