@@ -186,6 +186,88 @@ test "so it does if it runs past a heading with a quoted word" with scenarios {
   with_stores([], () => expect_counts(book, [(13, 2), (17, 17), (28, 17), (29, 29)]))
 }
 
+test "a measurement in a heading doesn't close the straight speech around it" with scenarios {
+  book = """
+    <book>
+    <p>起。</p>
+    <p>"甲。</p>
+    <h2>12"唱片</h2>
+    <p>"乙。"</p>
+    <p>完。</p>
+    </book>
+    """
+  with_stores([], () => expect_counts(book, [(13, 2), (15, 14)]))
+}
+
+test "a heading's closer that has no partner there closes the speech, which is reported"
+    with scenarios {
+  book = """
+    <book>
+    <p>起。</p>
+    <p>“甲。</p>
+    <h2>乙”</h2>
+    <p>丙。</p>
+    <p>完。</p>
+    </book>
+    """
+  with_stores([store("a", 8, true), store("b", 10, true)], () => {
+    expect run_on(book)
+      == CommandResult { stdout: "{heading}a\t2\t8\nb\t9\t10\n", stderr: warning("3:4") }
+  })
+}
+
+test "no sample ends at a quoted cry, inside brackets or at an ASCII full stop" with scenarios {
+  book = book_with(["起。「救命！」他喊道。（甲。乙。）No. 3好。", "完。"])
+  with_stores([], () => expect_counts(book, [(10, 2), (16, 11), (22, 17), (24, 23)]))
+}
+
+test "notes that refer to each other come once each, in order, and an unused one doesn't"
+    with scenarios {
+  start = `<p>一。<noteref to="a"/>`
+  needed = """
+    <note id="a">甲<noteref to="b"/></note>
+    <note id="b"><ruby>乙<rt>yǐ</rt></ruby>。<noteref to="a"/></note>
+    """
+  book = """
+    <book>
+    <note id="u">无人引。</note>
+    {start}二。<noteref to="b"/>三。</p>
+    {needed}
+    </book>
+    """
+  entries = [
+    store("all", 10, true),
+    store("no-guides", 6, true).replace(`"guides":true`, `"guides":false`),
+    store("no-notes", 5, true).replace(`"notes":true`, `"notes":false`),
+    store("no-marks", 6, true).replace(`"punctuation":true`, `"punctuation":false`),
+  ]
+  with_stores(entries, () => {
+    lines = "all\t9\t10\nno-guides\t5\t6\nno-notes\t4\t5\nno-marks\t6\t6\n"
+    expect run_on(book) == CommandResult { stdout: heading + lines }
+    expect read_file("out/no-guides.xml") == "<book>\n\n{start}</p>\n{needed}\n</book>\n"
+    for name in ["all", "no-notes", "no-marks"] {
+      expect read_file("out/{name}.xml")
+        == "<book>\n\n{start}二。<noteref to=\"b\"/></p>\n{needed}\n</book>\n"
+    }
+  })
+}
+
+test "a reference to no note is refused, even past the cut" with scenarios {
+  book = book_with(["一。二。", `三。<noteref to="x"/>`])
+  with_stores([store("a", 2, true)], () => {
+    expect run_on(book) == refused(2, "book.xml:3:6: this refers to a note that isn't in the book")
+    expect read_file("out/a.xml") is none and read_file("book.xml") == book
+  })
+}
+
+test "two stores whose names differ only in case make a bad list" with scenarios {
+  book = book_with(["一。二。"])
+  with_stores([store("Kindle", 2, true), store("kindle", 3, true)], () => {
+    expect run_on(book) == refused(2, "stores.json: kindle is listed twice")
+    expect read_file("out/Kindle.xml") is none and read_file("book.xml") == book
+  })
+}
+
 test "a sample may end at ⋯⋯, which always counts" with scenarios {
   book = book_with(["起。", "他走了⋯⋯", "好。⋯⋯她⋯⋯來了。", "乙⋯⋯"])
   with_stores([store("e", 6, false)], () => {
@@ -523,6 +605,19 @@ test "a closing line is plain text, whatever marks or markup it has" with scenar
   })
 }
 
+test "a closing line counts as it reads, and not as it's escaped" with scenarios {
+  entries = [
+    store_with("a", 7, closing: "<完>"),
+    store_with("b", 6, closing: "<完>"),
+    store_with("c", percent: 100, closing: "<完>"),
+  ]
+  with_stores(entries, () => {
+    expect run_on(book_with(["一。二。三。四。"]))
+      == CommandResult { stdout: "{sized_heading}a\t7\t7\t8\nb\t5\t6\t8\nc\t7\t8\t8\n" }
+    expect read_file("out/b.xml") == "<book>\n<p>一。</p>\n<p>&lt;完&gt;</p>\n</book>\n"
+  })
+}
+
 test "a sample that reaches the last sentence gets its closing line and its warning"
     with scenarios {
   with_stores(
@@ -762,6 +857,16 @@ test "an input is never overwritten" with scenarios {
 
     write_file("b.xml", "[{store("b", 99, true)}]")
     expect run_command("book.xml b.xml .") == refused(2, "b: its sample would overwrite an input")
+  })
+}
+
+test "no sample is saved if a later one would overwrite the book" with scenarios {
+  book = book_with(["一。二。"])
+  with_stores([store("a", 2, true), store("book", 2, true)], () => {
+    write_file("book.xml", book)
+    expect run_command("book.xml stores.json .")
+      == refused(2, "book: its sample would overwrite an input")
+    expect read_file("a.xml") is none and read_file("book.xml") == book
   })
 }
 
