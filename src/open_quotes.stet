@@ -8,7 +8,7 @@ pub data OpenQuote { at: Size, pair: Pair }
 // A *break* for a Pair is a paragraph's end after which its opener wasn't repeated. A quotation is
 // judged only when it closes, so a paragraph costs the same however many are open.
 pub type Continuity {
-  paragraph_at: Size? = none,  // This is the outermost <p> that's open.
+  outermost_paragraph_at: Size? = none,  // This is none between paragraphs.
   has_text: Bool = false,
   // For each Pair, this is its latest break unless a repeat is still to come.
   breaks: [Size; pair_count] = [0; pair_count],
@@ -19,19 +19,19 @@ pub type Continuity {
 
 pub fn Continuity.new() -> Continuity { Continuity {} }
 
-pub fn Continuity.is_in_paragraph(self) -> Bool { @paragraph_at is not none }
+pub fn Continuity.is_in_paragraph(self) -> Bool { @outermost_paragraph_at is not none }
 
 pub inline fn Continuity.add_text(edit self) { @has_text = true }
 
 pub fn Continuity.start_paragraph(edit self, at: Size) {
   @settle()
-  if @paragraph_at is none { @paragraph_at = at }
+  if @outermost_paragraph_at is none { @outermost_paragraph_at = at }
 }
 
 pub fn Continuity.end_paragraph(edit self, start: Size, at: Size) {
   @settle()
   @breaks = [at; pair_count]
-  if @paragraph_at == start { @paragraph_at = none }
+  if @outermost_paragraph_at == start { @outermost_paragraph_at = none }
 }
 
 // A heading or other text between paragraphs neither breaks a quotation nor continues it.
@@ -40,9 +40,8 @@ fn Continuity.settle(edit self) {
   @has_text = false
 }
 
-pub fn Continuity.repeat(edit self, pair: Pair) {
-  if @is_in_paragraph() { @breaks[Int(pair)] = @settled_breaks[Int(pair)] }
-}
+// The paragraph that's being read has repeated this opener.
+pub fn Continuity.repeat(edit self, pair: Pair) { @breaks[Int(pair)] = @settled_breaks[Int(pair)] }
 
 pub fn Continuity.close(edit self, quote: OpenQuote) {
   if quote.at < @breaks[Int(quote.pair)] { @closed_too_late.push(quote) }

@@ -198,7 +198,7 @@ pub fn Scanner.finish(take self, text: [u8]) -> Book {
   }
 
   is_whole: ProofOnly<Bool> = proof_only(@is_done())
-  left_open = @sentences.left_open()
+  left_open = @sentences.marks.left_open()
   chapter_ends = copy @chapters.ends
   spec scanned = self
   var stops = (take @sentences).finish(@at)
@@ -341,7 +341,7 @@ fn Scanner.read_character(edit self, text: [u8], at: Size) -> Size {
   }
 
   if @outline.context.is_prose() {
-    @sentences.add(@sentences.meaning_of(kind), at, @stop_at(end))
+    @sentences.add(@sentences.marks.meaning_of(kind), at, @stop_at(end))
   }
 
   end

@@ -1,7 +1,8 @@
 // Finds the places where a sample may end, from the characters of the book's prose in order.
-import ./characters { Kind, Pair, pair_count }
+// src/marks.stet says which of its quotes and brackets pair up.
+import ./characters { Kind, Pair }
 import ./counts { Tally }
-import ./open_quotes { Continuity, OpenQuote }
+import ./marks { Marks, Turn }
 import ./outline { ElementId }
 
 // A place where a sample may end, with all that's needed to count and to write that sample.
@@ -27,20 +28,8 @@ pub type Sentences {
   pub readonly stops: List<Stop> = [],
   ending: Ending = :unfinished,
   candidate: Stop? = none,
-  // For each Pair, these are the offsets of the marks that are still open.
-  openers: List<List<Size>>,
-  continuity: Continuity = Continuity(),
-  paragraph_at: Size = 0,
-  // These three are about the paragraph so far, or the text since the last one.
-  has_only_openers: Bool = true,
-  repeats: [Size; pair_count] = [0; pair_count],  // This many openers of each Pair were repeated.
-  first_straight_quote: Size? = none,
+  pub readonly marks: Marks = Marks(),
 }
-  claim if @first_straight_quote is some(at) { at >= @paragraph_at }
-  claim @openers.size == Pair.all.size
-  claim every marks in @openers {
-    every at in marks { marks[0] <= at }
-  }
   claim every j, later in @stops {
     every i in 0..j { @stops[i].is_behind(later.at, later.tally) }
   }
@@ -50,14 +39,7 @@ pub type Sentences {
   // Whatever text comes next, a firm stop is never withdrawn.
   claim every pub method except [forget_after] { @keeps_firm_stops_of(old self) }
 
-// A closing mark reaches back no further than its paragraph, or a quote that's open.
-pub spec fn Sentences.is_firm(self, at: Int) -> Bool {
-  at <= @paragraph_at and every pair: Pair {
-    if pair.spans_paragraphs {
-      every opener in @openers[Int(pair)] { at <= opener }
-    }
-  }
-}
+pub spec fn Sentences.is_firm(self, at: Int) -> Bool { @marks.is_firm(at) }
 
 pub spec fn Sentences.keeps_firm_stops_of(self, earlier: Sentences) -> Bool {
   every i, stop in earlier.stops {
@@ -68,11 +50,7 @@ pub spec fn Sentences.keeps_firm_stops_of(self, earlier: Sentences) -> Bool {
 // Says whether this is a stop, or may yet become one.
 pub spec fn Sentences.holds(self, stop: Stop) -> Bool { @stops.has(stop) or @candidate == stop }
 
-pub spec fn Sentences.has_no_mark_after(self, at: Int) -> Bool {
-  @paragraph_at <= at and every marks in @openers {
-    every opener in marks { opener <= at }
-  }
-}
+pub spec fn Sentences.has_no_mark_after(self, at: Int) -> Bool { @marks.has_none_after(at) }
 
 spec fn Sentences.may_reach(self, place: Stop?) -> Bool {
   if place is some(next) {
@@ -92,44 +70,26 @@ pub spec fn Sentences.follows(self, earlier: Sentences, place: Stop?, mark: Int)
     }
 }
 
-pub fn Sentences.new() -> Sentences { Sentences { openers: Pair.all.map(_ => List<Size>()) } }
-
-// Returns what a mark means after the text so far. A low quote is closed by a high one that faces
-// either way, as in „Sein“ and „byt”.
-pub fn Sentences.meaning_of(self, kind: Kind) -> Kind {
-  low: Pair = match kind {
-    :opener(:double_quotes) | :closer(:double_quotes) => :low_double_quotes
-    :opener(:single_quotes) | :closer(:single_quotes) => :low_single_quotes
-    else => return kind
-  }
-
-  if @is_open(low) { :closer(low) } else { kind }
-}
-
-fn Sentences.is_open(self, pair: Pair) -> Bool {
-  @openers[Int(pair)].last() is some(opener) and (pair.spans_paragraphs or opener >= @paragraph_at)
-}
+pub fn Sentences.new() -> Sentences { Sentences {} }
 
 // `after` is the place just after the character, or none if no sample may end there.
-pub fn Sentences.add(edit self, kind: Kind, at: Size, after: Stop?) {
+pub inline fn Sentences.add(edit self, kind: Kind, at: Size, after: Stop?) {
   proved require @has_no_mark_after(at), @may_reach(after)
   claim @follows(old self, after, at)
 
   // A closing quote leaves no stop inside its quotation, and a sentence that has ended takes it in.
   claim if kind is :closer(pair) and pair.spans_paragraphs {
-    start = (old self).start_of(pair)
+    start = (old @marks).start_of(pair)
     @stops.all(stop => stop.at <= start) and (@ending is :unfinished or @candidate == after)
   }
 
   // So does a bracket, or any other mark whose opener is in this paragraph.
-  claim if kind is :closer(pair)
-      and (old @openers)[Int(pair)].last() is some(start)
-      and start >= old @paragraph_at {
+  claim if kind is :closer(pair) and (old @marks).opener_in_stretch(pair) is some(start) {
     @stops.all(stop => stop.at <= start) and (@ending is :unfinished or @candidate == after)
   }
 
   // No sentence stops just before an opening quote while one of its kind is open.
-  claim if kind is :opener(pair) and pair.is_quote and (old self).is_open(pair) {
+  claim if kind is :opener(pair) and pair.is_quote and (old @marks).is_open(pair) {
     @stops == old @stops and @ending is :unfinished
   }
 
@@ -142,9 +102,9 @@ pub fn Sentences.add(edit self, kind: Kind, at: Size, after: Stop?) {
     :ellipsis | :midline_ellipsis =>
       @advance(if @ending is :unfinished { :doubtful } else { @ending })
     :opener(pair) => @open(pair, at)
-    :closer(pair) => @close(pair)
-    :straight_quote(pair) => @add_straight_quote(pair, at, opens: pair)
-    :unit_or_quote(pair) => @add_straight_quote(pair, at, opens: :units_or_quotes)
+    :closer(pair) => @close(@marks.close(pair))
+    :straight_quote(pair) => @take_turn(@marks.add_straight_quote(pair, at, opens: pair))
+    :unit_or_quote(pair) => @take_turn(@marks.add_straight_quote(pair, at, opens: :units_or_quotes))
   }
 
   @extend_to(after)
@@ -181,7 +141,7 @@ pub fn Sentences.start_paragraph(edit self, at: Size) {
   claim @follows(old self, none, at)
 
   @break_paragraph(at)
-  @continuity.start_paragraph(at)
+  @marks.start_paragraph(at)
 }
 
 pub fn Sentences.end_paragraph(edit self, start: Size, at: Size) {
@@ -189,33 +149,20 @@ pub fn Sentences.end_paragraph(edit self, start: Size, at: Size) {
   claim @follows(old self, none, at)
 
   @break_paragraph(at)
-  @continuity.end_paragraph(start, at)
+  @marks.end_paragraph(start, at)
 }
 
 fn Sentences.break_paragraph(edit self, at: Size) {
   proved require @has_no_mark_after(at)
   claim @follows(old self, none, at) and @keeps_firm_stops_of(old self)
-  claim if (old self).is_open(:straight_quotes) and old @first_straight_quote is some(first) {
+  claim if (old @marks).is_open(:straight_quotes)
+      and (old @marks).first_straight_quote() is some(first) {
     @stops.all(stop => stop.at <= first)
   }
 
   if @ending is not :unfinished { @accept_candidate() }
-
-  // One of the paragraph's straight quotes may have no partner, and any of them could be that one.
-  if @first_straight_quote.take() is some(first) and @is_open(:straight_quotes) {
-    @withdraw_stops_after(first)
-  }
-
-  // A heading's straight quote that found no partner there must have closed the speech around it.
-  if @openers[Int(Pair.straight_quotes)].size > 1 {
-    @close(:straight_quotes)  // This ends the quotation that it was taken to open.
-    @close(:straight_quotes)
-  }
-
+  if @marks.end_stretch(at) is some(quoted_from) { @withdraw_stops_after(quoted_from) }
   @ending = :unfinished
-  @paragraph_at = at
-  @has_only_openers = true
-  @repeats = [0; pair_count]
 }
 
 // Returns the stops that no closing mark can withdraw any more. They're those before this
@@ -224,13 +171,7 @@ pub fn Sentences.firm_stops(self) -> [Stop] {
   claim result.is_prefix_of(@stops)
   claim every stop in result { @is_firm(stop.at) }
 
-  var end = @paragraph_at
-  for pair in Pair.all {
-    if pair.spans_paragraphs and @openers[Int(pair)].first() is some(opener) {
-      end = min(end, opener)
-    }
-  }
-
+  end = @marks.firm_end()
   @stops[..@stops.partition_point(stop => stop.at <= end)]
 }
 
@@ -244,17 +185,6 @@ pub fn Sentences.forget_after(edit self, at: Size) {
 
   @withdraw_stops_after(at)
   @ending = :unfinished
-}
-
-// Returns the quotations that are left open if the book ends here, in no particular order.
-pub fn Sentences.left_open(self) -> List<OpenQuote> {
-  var quotes = copy @continuity.closed_too_late
-  for pair in Pair.all {
-    if not pair.spans_paragraphs { continue }
-    for at in @openers[Int(pair)] { quotes.push(OpenQuote { at, pair }) }
-  }
-
-  quotes
 }
 
 pub fn Sentences.finish(take self, end: Size) -> List<Stop> {
@@ -275,8 +205,7 @@ pub fn Sentences.finish(take self, end: Size) -> List<Stop> {
 // Takes in any character but an opener or a space.
 inline fn Sentences.advance(edit self, ending: Ending) {
   @ending = ending
-  @has_only_openers = false
-  @continuity.add_text()
+  @marks.add_text()
 }
 
 // A letter or an opener begins a new sentence, if the last one has ended beyond doubt.
@@ -294,92 +223,31 @@ fn Sentences.open(edit self, pair: Pair, at: Size) {
   claim @follows(old self, none, at)
 
   // This may be a closing quote that was typed the wrong way round, so don't stop just before it.
-  if pair.is_quote and @is_open(pair) { @ending = :unfinished }
+  if pair.is_quote and @marks.is_open(pair) { @ending = :unfinished }
   @begin_text()
-  @continuity.add_text()
-  if @continues_quotation(pair) {
-    @repeats[Int(pair)] += 1
-    @continuity.repeat(pair)
-  } else {
-    @openers[Int(pair)].push(at)
-  }
+  @marks.open(pair, at)
 }
 
-// A quotation of several paragraphs repeats its opener in each, and is closed only once. Once each
-// that's open has had its repeat, a further opener starts an inner quotation.
-fn Sentences.continues_quotation(self, pair: Pair) -> Bool {
-  opener = @openers[Int(pair)].last() else return false
-  pair.spans_paragraphs
-    and @has_only_openers
-    and opener < @paragraph_at
-    and @repeats[Int(pair)] < @openers[Int(pair)].size
-}
-
-// Says whether the latest opener that's still open is in this paragraph or heading.
-fn Sentences.has_own_opener(self, pair: Pair) -> Bool {
-  @openers[Int(pair)].last() is some(opener) and opener >= @paragraph_at
-}
-
-// An opener that starts a heading is taken for a repeat, unless a closer there pairs with it.
-fn Sentences.would_close_repeat(self, pair: Pair) -> Bool {
-  @repeats[Int(pair)] > 0 and not @continuity.is_in_paragraph() and not @has_own_opener(pair)
-}
-
-// Returns where the quotation that a closer would end has its start.
-spec fn Sentences.start_of(self, pair: Pair) -> Int {
-  if @would_close_repeat(pair) {
-    @paragraph_at
-  } else {
-    @openers[Int(pair)].last() else @paragraph_at
-  }
-}
-
-// The stops inside a pair are withdrawn here, and not refused as they come, so that an opener which
-// is never closed doesn't rule out the rest of the book.
-fn Sentences.close(edit self, pair: Pair) {
+// Takes in a closing mark that encloses the text from `start`. The stops there are withdrawn now,
+// and not refused as they come, so that an opener which is never closed doesn't rule out the rest
+// of the book.
+fn Sentences.close(edit self, start: Size?) {
   claim @follows(old self, none, 0)
-  claim if pair.spans_paragraphs or (old self).is_open(pair) {
-    @stops.all(stop => stop.at <= (old self).start_of(pair))
-  }
+  claim if start is some(at) { @stops.all(stop => stop.at <= at) }
 
-  if @would_close_repeat(pair) {
-    @repeats[Int(pair)] -= 1
-    @withdraw_stops_after(@paragraph_at)
-  } else if pair.spans_paragraphs {
-    opener = @openers[Int(pair)].pop()
-    @withdraw_stops_after(opener else @paragraph_at)
-    if opener is some(at) { @continuity.close(OpenQuote { at, pair }) }
-  } else if @openers[Int(pair)].pop() is some(at) and at >= @paragraph_at {
-    @withdraw_stops_after(at)
-  }
+  if start is some(at) { @withdraw_stops_after(at) }
 
   // A quoted cry or question is often part of a longer sentence, as in 「救命！」他喊道。
-  @advance(if @ending is :question_or_exclamation { :doubtful } else { @ending })
+  if @ending is :question_or_exclamation { @ending = :doubtful }
 }
 
-fn Sentences.add_straight_quote(edit self, pair: Pair, at: Size, opens: Pair) {
-  proved require @has_no_mark_after(at)
-  claim @follows(old self, none, at)
+fn Sentences.take_turn(edit self, turn: Turn) {
+  claim @follows(old self, none, 0)
 
-  if pair is :straight_quotes and @first_straight_quote is none { @first_straight_quote = at }
-
-  // Between paragraphs, straight quotes pair with each other, and not with a speech's.
-  closes = if @continuity.is_in_paragraph() {
-    @is_open(pair) and not @continues_quotation(pair)
-  } else {
-    @has_own_opener(pair) or @would_close_repeat(pair)
-  }
-
-  if closes {
-    @close(pair)
-  } else if @is_open(:units_or_quotes) {
-    // The marks in the rest of this paragraph could pair either way, so each both closes and opens.
-    @close(:units_or_quotes)
-    @openers[Int(Pair.units_or_quotes)].push(at)
-  } else {
+  match turn {
+    :closed(start) => @close(start)
     // One missing mark makes every later closer look like an opener, so don't stop just before one.
-    @ending = :unfinished
-    @open(opens, at)
+    :opened => @ending = :unfinished
   }
 }
 
