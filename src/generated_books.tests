@@ -116,7 +116,7 @@ test "a damaged book is refused or cut, without a panic" (seed: u32, byte: u8?) 
   if byte is some(new_byte) { source[at] = new_byte } else { source.truncate(at) }
 
   book = scanner.scan(source) catch e {
-    expect e.describe(source).ends_with(e.problem.message)
+    expect e.describe("book.xml", source).ends_with(e.problem.message)
     return
   }
 

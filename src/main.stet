@@ -49,8 +49,7 @@ fn Cut.count(self) -> Int { terms.count_at(@stop, @store) }
 fn Cut.book_size(self) -> Int {
   claim result == reading.count_of(@book.text, @store.policy())
 
-  size = @book.size else panic("a book is scanned whole if a store has a percent")
-  size.count(@store.policy())
+  @book.measures().book_size(@store)
 }
 
 fn Cut.sample(self) -> List<[u8]> {
@@ -207,8 +206,7 @@ fn check_quotes(options: Options, book: Book, all_stores: [Store]) -> List<Text>
   var warnings = List<Text>(), position = Position {}
   for quote in quotes {
     position = position.advanced_to(book.text, quote.at)
-    place = "{options.book.text()}:{position.line}:{position.column}"
-    warnings.push("{place}: warning: this quotation is left open")
+    warnings.push(position.describe(options.book.text(), "warning: this quotation is left open"))
   }
 
   warnings
@@ -239,7 +237,7 @@ proof fn excerpt_ends_past_cut(book: Book, store: Store, stop: Stop) {
 }
 
 fn refusal(options: Options, text: [u8], invalid: InvalidBook) -> Failure {
-  failure(:bad_input, "{options.book.text()}:{invalid.describe(text)}")
+  failure(:bad_input, invalid.describe(options.book.text(), text))
 }
 
 fn sample_path(options: Options, store: Store) -> Path {

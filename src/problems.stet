@@ -26,12 +26,10 @@ pub table Problem     | message: Str {
 // `at` is an offset in bytes.
 pub data InvalidBook { problem: Problem, at: Size }
 
-// Returns "line:column: message".
-pub fn InvalidBook.describe(self, source: [u8]) -> Text {
+pub fn InvalidBook.describe(self, book_name: Str, source: [u8]) -> Text {
   require @at <= source.size
 
-  position = Position {}.advanced_to(source, @at)
-  "{position.line}:{position.column}: {@problem.message}"
+  Position {}.advanced_to(source, @at).describe(book_name, @problem.message)
 }
 
 // Lines and columns start at 1, and a column counts characters.
@@ -55,8 +53,15 @@ pub fn Position.advanced_to(self, source: [u8], at: Size) -> Position {
   }
 }
 
-expect InvalidBook { problem: :not_utf8, at: 0 }.describe("") == "1:1: this isn't UTF-8"
-expect InvalidBook { problem: :not_utf8, at: 8 }.describe("一\n二a三") == "2:3: this isn't UTF-8"
+// Every message about a place in a book has this form.
+pub fn Position.describe(self, book_name: Str, message: Str) -> Text {
+  "{book_name}:{@line}:{@column}: {message}"
+}
+
+expect InvalidBook { problem: :not_utf8, at: 0 }.describe("b", "") == "b:1:1: this isn't UTF-8"
+
+expect InvalidBook { problem: :not_utf8, at: 8 }.describe("b", "一\n二a三")
+  == "b:2:3: this isn't UTF-8"
 
 // The quick check fails with this. It leaves it to a scan of the whole book to say what's wrong.
 pub data Doubt {}

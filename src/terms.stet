@@ -15,6 +15,12 @@ pub spec fn Measures.can_judge_all(self, all_stores: [Store]) -> Bool {
   every store in all_stores { @can_judge(store) }
 }
 
+// Counts the whole book under the store's flags.
+pub fn Measures.book_size(self, store: Store) -> Int {
+  size = @size else panic("a book is scanned whole if a store has a percent")
+  size.count(store.policy())
+}
+
 // Counts the store's sample if it ends at this stop, with its notes and its closing line.
 pub fn count_at(stop: Stop, store: Store) -> Int {
   stop.tally.count(store.policy()) + store.closing_count()
@@ -62,8 +68,7 @@ pub fn limit_for(store: Store, measures: Measures) -> Int? {
   proved require measures.can_judge(store)
 
   percent = store.percent else return store.limit
-  size = measures.size else panic("a book is scanned whole if a store has a percent")
-  share = size.count(store.policy()) * percent / 100
+  share = measures.book_size(store) * percent / 100
   if store.limit is some(limit) { min(limit, share) } else { share }
 }
 
