@@ -3,6 +3,7 @@ import json
 import random
 import server/scenarios { CommandResult, check_all_or_nothing, read_file, run_command, write_file }
 import ./any_book
+import ./counts
 import ./plain_quotes
 import ./plain_reader
 import ./plain_terms
