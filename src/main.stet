@@ -9,14 +9,12 @@ import ./checker
 import ./cutting { Cut, giveaways, is_long_enough, plan }
 import ./excerpts
 import ./failures { Failure, failure, refusal }
-import ./open_quotes { OpenQuote }
-import ./problems { Doubt, InvalidBook, Position }
+import ./objections { check_chapters, check_quotes }
+import ./problems { Doubt, InvalidBook }
 import ./reports
-import ./samples
 import ./saving
 import ./scanner { Book }
 import ./stores { Store }
-import ./terms { meets_no_terms }
 import ./verdicts { Acceptance, Verdict }
 
 // Cuts a free sample from a book for each store, and prints each sample's count.
@@ -28,66 +26,6 @@ data Options {
 }
 
 Options is cli.Cli { book as "BOOK", stores as "STORES", out as "OUT" }
-
-fn check_chapters(options: Options, book: Book, all_stores: [Store]) {
-  proved require is_long_enough(book, all_stores)
-  claim fails
-    == (book.chapter_ends.is_empty() and any store in all_stores { store.chapters is not none })
-
-  // No book is refused because an excerpt ended too soon.
-  claim if fails { book.is_whole }
-
-  store = terms.store_without_chapters(all_stores, book.measures()) else return
-  problem =
-    "{store.name} counts chapters, but the book has none: chapters are marked with <chapter>"
-  fail failure(:bad_input, "{options.book.text()}: {problem}")
-}
-
-// Returns those that are left open, and open before the first stop that fits no store.
-fn quotes_that_matter(book: Book, all_stores: [Store]) -> List<OpenQuote> {
-  proved require is_long_enough(book, all_stores)
-  claim every quote in book.left_open {
-    if is_within_reach(book, all_stores, quote.at) { result.has(quote) }
-  }
-
-  claim every quote in result {
-    book.left_open.has(quote) and is_within_reach(book, all_stores, quote.at)
-  }
-
-  claim every i in 1..result.size { result[i - 1].at <= result[i].at }
-
-  too_far = book.stops.get(samples.reach(book, all_stores))?.at
-  var quotes = book.left_open.filter(quote => not (too_far is some(at) and at <= quote.at))
-  quotes.sort_by_int(quote => quote.at)
-  quotes
-}
-
-spec fn is_within_reach(book: Book, all_stores: [Store], at: Int) -> Bool {
-  every stop in book.stops {
-    if meets_no_terms(stop, all_stores, book.measures()) { at < stop.at }
-  }
-}
-
-// Returns a warning for each quotation that matters, or refuses the book if one is straight.
-fn check_quotes(options: Options, book: Book, all_stores: [Store]) -> List<Text> {
-  proved require is_long_enough(book, all_stores)
-
-  quotes = quotes_that_matter(book, all_stores)
-  if quotes.first_where(quote => quote.pair is :straight_quotes) is some(first) {
-    fail refusal(options.book.text(), book.text, InvalidBook {
-      problem: :open_straight_quote,
-      at: first.at,
-    })
-  }
-
-  var warnings = List<Text>(), position = Position {}
-  for quote in quotes {
-    position = position.advanced_to(book.text, quote.at)
-    warnings.push(position.describe(options.book.text(), "warning: this quotation is left open"))
-  }
-
-  warnings
-}
 
 fn sample_path(options: Options, store: Store) -> Path {
   "{options.out.path()}/{store.file_name()}"
@@ -148,8 +86,8 @@ fn cut_and_save<E>(
   claim before save { check_chapters returned _ and check_quotes returned _ }
   claim before giveaways { save returned _ }
 
-  check_chapters(options, book, all_stores)
-  warnings = check_quotes(options, book, all_stores)
+  check_chapters(options.book.text(), book, all_stores)
+  warnings = check_quotes(options.book.text(), book, all_stores)
   {
     cuts = plan(book, all_stores)
     save(options, cuts, confirm_book) catch io.Error(e) { fail failure(:lost_output, "{e}") }

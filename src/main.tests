@@ -7,6 +7,7 @@ import ./counts
 import ./plain_quotes
 import ./plain_reader
 import ./plain_terms
+import ./samples
 
 const first_sentence = "<book><p><ruby>春<rt>chūn</rt></ruby>来了。<noteref to='1'/>"
 const note = "<note id='1'>立春。</note>"
