@@ -8,7 +8,7 @@ import ./chapters { Chapters }
 import ./characters
 import ./counts { Passage, Policy, Tally, counts_all }
 import ./forbidden
-import ./namespaces { Namespaces }
+import ./namespaces { Scope }
 import ./neighbors
 import ./notes { Note, Notes }
 import ./open_quotes { OpenQuote }
@@ -113,8 +113,7 @@ pub type Scanner {
   chapters: Chapters = Chapters(),
   passage: Passage = Passage {},  // This counts the open note, or else the body.
   body_before_note: Passage = Passage {},
-  namespaces: Namespaces = Namespaces(),
-  namespaces_changed_at: Size? = none,  // This is the outermost open element that changes them.
+  namespaces: Scope = Scope(),
 }
   // However the book goes on, a firm stop is never withdrawn.
   claim every method except [forget_after] { @sentences.keeps_firm_stops_of(old @sentences) }
@@ -182,7 +181,7 @@ pub fn Scanner.forget_after(edit self, last: Stop) {
 
   @sentences.forget_after(last.at)
   @notes.forget_references_from(last.at)
-  @namespaces_changed_at = none  // In the book, those notes aren't in the elements that are open.
+  @namespaces.return_to_root()  // In the book, those notes aren't in the elements that are open.
 }
 
 pub fn Scanner.finish(take self, text: [u8]) -> Book {
@@ -409,20 +408,15 @@ fn Scanner.open(edit self, _text: [u8], tag: StartTag, at: Size) {
   claim never fails InvalidBook { problem: :malformed_tag, .. }
 
   if outline.is_epub_reference(tag) { fail InvalidBook { problem: :epub_reference, at } }
-  if @outline.innermost is none {
-    @namespaces = Namespaces.of(tag)
-  } else {
-    @chapters.open(tag.name)
-  }
-
-  has_other_namespaces = @namespaces_changed_at is not none
-  if not has_other_namespaces and @namespaces.are_changed_by(tag) { @namespaces_changed_at = at }
+  is_root = @outline.innermost is none
+  if not is_root { @chapters.open(tag.name) }
+  @namespaces.open(tag, at, is_root)
 
   match @outline.open(tag.name, at) {
     :paragraph => if @outline.context.is_prose() { @sentences.start_paragraph(at) }
     :note => {
       @notes.open(tag.attribute("id") else fail InvalidBook { problem: :missing_id, at }, at)
-      if has_other_namespaces { fail InvalidBook { problem: :lost_namespace, at } }
+      @namespaces.check_note(at)
       @body_before_note = replace(edit @passage, Passage {})
     }
     :reference => {
@@ -452,7 +446,7 @@ fn Scanner.close(edit self, text: [u8], name: [u8], at: Size, end: Size) {
   prove @chapters.ends == reading.chapter_ends_to(text, end)
   prove @chapters.depth == chapters.depth_in(@outline.place().open)
   proof if element.role is not :note { @may_stop(text, end) }
-  if @namespaces_changed_at == element.at { @namespaces_changed_at = none }
+  @namespaces.close(element.at)
   is_prose = @outline.context.is_prose()
   match element.role {
     :paragraph => if is_prose { @sentences.end_paragraph(element.at, at) }
