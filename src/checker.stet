@@ -9,6 +9,7 @@ import ./namespaces { Namespaces }
 import ./nesting { Nesting }
 import ./note_ids { Ids, Index }
 import ./outline
+import ./outside_root
 import ./problems { Doubt, InvalidBook }
 import ./survey { Survey, Window }
 import ./tags
@@ -62,8 +63,9 @@ fn check_content(book: BookFile, namespaces: Namespaces, content_at: Size) -> Pa
 // Returns the root's name, its namespaces, and the end of its start tag.
 fn read_root(book: BookFile) -> (List<u8>, Namespaces, Size) {
   text = book.read(0, book.window_size)
-  tags.check_declaration(text)
-  :start(tag) = tags.read_tag(text, tags.find_root(text)) else fail Doubt {}
+  root_at = outside_root.read_prolog(text)
+  if text.get(root_at) != '<' { fail Doubt {} }
+  :start(tag) = tags.read_tag(text, root_at) else fail Doubt {}
   is_misplaced = outline.role_of(tag.name) is not :paragraph | :other
   if is_misplaced or tag.is_self_closing or text[..tag.end].utf8() is none { fail Doubt {} }
   if forbidden.find(text[..tag.end]) is not none { fail Doubt {} }
@@ -73,7 +75,8 @@ fn read_root(book: BookFile) -> (List<u8>, Namespaces, Size) {
 
 fn check_epilog(book: BookFile, root_end: Size) {
   text = book.read(root_end, book.size)
-  if text.utf8() is none or tags.skip_remarks(text, 0) < text.size { fail Doubt {} }
+  if text.utf8() is none { fail Doubt {} }
+  outside_root.check_epilog(text, 0)
 }
 
 fn Part.join(edit self, later: Part) {

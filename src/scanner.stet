@@ -13,6 +13,7 @@ import ./neighbors
 import ./notes { Note, Notes }
 import ./open_quotes { OpenQuote }
 import ./outline { Outline }
+import ./outside_root
 import ./plain_markup
 import ./problems { InvalidBook }
 import ./reading { Place, count_to, is_seam, passes, place_at }
@@ -77,22 +78,21 @@ pub fn scan(text: [u8]) -> Book {
     result.chapter_ends == reading.chapter_ends_to(text, text.size)
   }
 
-  tags.check_declaration(text)
+  root_at = outside_root.read_prolog(text)
   if text.utf8() is none {
     fail InvalidBook { problem: :not_utf8, at: valid_size(text) }
   }
 
   if forbidden.find(text) is some(at) { fail InvalidBook { problem: :forbidden_character, at } }
 
-  var scanner = Scanner(text)
+  var scanner = Scanner.from_root(text, root_at)
   scanner.read(text)
   if scanner.outline.innermost is some(open) {
     fail InvalidBook { problem: :unclosed_element, at: scanner.outline.element(open).at }
   }
 
-  end = tags.skip_remarks(text, scanner.at)
-  if end < text.size { fail InvalidBook { problem: :after_root, at: end } }
-  proof reading.reads_outside_root(text, scanner.at, end)
+  outside_root.check_epilog(text, scanner.at)
+  proof reading.reads_outside_root(text, scanner.at, text.size)
   size = Tally { body: scanner.passage, notes: scanner.notes.total() }
   Book { ..scanner.finish(text), size }
 }
@@ -140,8 +140,19 @@ pub fn Scanner.new(text: [u8]) -> Scanner {
     result.has_read(text, result.at) and text.get(result.at - 1) == '>'
   }
 
+  Scanner.from_root(text, outside_root.read_prolog(text))
+}
+
+// Does the same for a caller that has already read the prolog, which ends at `root_at`.
+fn Scanner.from_root(text: [u8], root_at: Size) -> Scanner {
+  proved require plain_markup.has_no_element(text, 0, root_at)
+  claim never panics
+  claim if succeeds {
+    result.has_read(text, result.at) and text.get(result.at - 1) == '>'
+  }
+
+  if text.get(root_at) != '<' { fail InvalidBook { problem: :no_root, at: root_at } }
   var scanner = Scanner {}
-  root_at = tags.find_root(text)
   proof reading.reads_outside_root(text, 0, root_at)
   scanner.at = scanner.read_tag(text, root_at)
   scanner

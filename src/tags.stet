@@ -5,9 +5,9 @@ part proofs/tags
 
 import ./forbidden
 import ./problems { InvalidBook }
-import ./plain_markup { effect_of, first_name, has_no_element, is_markup, open_quote, xml_allows }
+import ./plain_markup { effect_of, first_name, is_markup, open_quote, xml_allows }
 
-const blank = ascii_set(" \t\r\n")
+pub const blank = ascii_set(" \t\r\n")
 
 // In each case, `end` is the offset after the closing `>`.
 pub type Tag =
@@ -196,61 +196,6 @@ pub inline fn StartTag.each_xmlns(self, visit: fn([u8], [u8])) {
     if attribute.is_xmlns() { visit(attribute.name, attribute.value) }
     at = attribute.end
   }
-}
-
-const byte_order_mark = "\u{feff}"
-
-fn after_byte_order_mark(text: [u8]) -> Size {
-  if text.starts_with(byte_order_mark) { byte_order_mark.size } else { 0 }
-}
-
-// Fails if an XML declaration before the root names any encoding but UTF-8.
-pub fn check_declaration(text: [u8]) {
-  var at = text.skip(after_byte_order_mark(text), blank)
-  while at < text.size {
-    end = remark_end(text, at) catch _ { return }  // It's the root, or `find_root` will refuse it.
-    if names_other_encoding(text[at..end]) { fail InvalidBook { problem: :other_encoding, at } }
-    at = text.skip(end, blank)
-  }
-}
-
-fn names_other_encoding(remark: [u8]) -> Bool {
-  if remark.words().first() != "<?xml".bytes { return false }
-  rest = remark.cut_bytes("encoding").1 else return false
-  value = rest.trim_start().strip_prefix("=") else return false
-  not [`"UTF-8"`, "'UTF-8'"].any(name => value.trim_start().starts_with_no_case_ascii(name))
-}
-
-// Returns the offset of the book's first tag that isn't a remark.
-pub fn find_root(text: [u8]) -> Size {
-  claim if succeeds { has_no_element(text, 0, result) and text.get(result) == '<' }
-
-  at = skip_remarks(text, after_byte_order_mark(text))
-  if text.get(at) != '<' { fail InvalidBook { problem: :no_root, at } }
-  at
-}
-
-// Passes over what may come before and after the root element.
-pub fn skip_remarks(text: [u8], from: Size) -> Size {
-  require from <= text.size
-  claim if succeeds {
-    every start in 0..from + 1 {
-      if has_no_element(text, start, from) { has_no_element(text, start, result) }
-    }
-  }
-
-  var at = text.skip(from, blank)
-  proof passes_text(text, from, at)
-  while text.get(at) == '<' and read_tag(text, at) is :remark(end) {
-    invariant from <= at and every start in 0..from + 1 {
-      if has_no_element(text, start, from) { has_no_element(text, start, at) }
-    }
-
-    at = text.skip(end, blank)
-    proof passes_text(text, end, at)
-  }
-
-  at
 }
 
 fn remark_end(text: [u8], at: Size) -> Size {

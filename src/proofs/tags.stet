@@ -41,16 +41,6 @@ proof fn ends_at_bracket(text: [u8], at: Int, from: Int, bracket: Int) {
   passes_unquoted(text, at, from, bracket)
 }
 
-proof fn passes_text(text: [u8], from: Int, to: Int) {
-  require 0 <= from <= to <= text.size, every i in from..to { text[i] is not '<' | '&' }
-  decreases to
-  claim every start in 0..from + 1 {
-    if has_no_element(text, start, from) { has_no_element(text, start, to) }
-  }
-
-  if from < to { passes_text(text, from, to - 1) }
-}
-
 pub proof fn bare_tag_is_markup(text: [u8], at: Int, end: Int, is_end: Bool) {
   spec name_at = at + 1 + Int(is_end)
 
