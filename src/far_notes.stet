@@ -1,9 +1,9 @@
 // Fetches notes from anywhere in a book that the checker has accepted.
 import ./book_files { BookFile }
 import ./note_ids { Run }
+import ./outline
 import ./problems { Doubt }
 import ./tags
-import ./outline
 
 // `at` is its offset in the book.
 data FarNote { id: List<u8>, at: Size, bytes: List<u8> = [], references: List<List<u8>> = [] }
@@ -59,7 +59,7 @@ fn read_run(book: BookFile, run: Run) -> List<FarNote> {
 
 // Returns at most `count` notes from a text that starts with one, at `origin` in the book.
 fn first_notes(text: [u8], origin: Size, count: Size) -> List<FarNote> {
-  proved require origin + text.size <= 1 << 56
+  proved require origin + text.size <= Size.largest()  // Each note's offset has to be a Size.
   claim never panics
 
   var notes = List<FarNote>(), open: FarNote? = none, from: Size = 0

@@ -288,8 +288,9 @@ fn Notes.mark_all(edit self, references: [Reference]) -> List<Passage> {
     result.size == references.size and only_marks(old @notes, @notes)
   }
 
+  // A mark may be at any offset, but a note's targets are needed as soon as it is.
   claim if succeeds {
-    @has_whole_marks(1 << 56)
+    @has_whole_marks(Size.largest())
       and every reference in references { @is_marked(reference, reference.at) }
   }
 

@@ -20,7 +20,7 @@ pub fn role_of(name: [u8]) -> Role {
 
 // A sample wouldn't have the note that such a link leads to.
 pub inline fn is_epub_reference(tag: tags.StartTag) -> Bool {
-  tag.has_noteref_type and role_of(tag.name) is not :reference
+  tag.has_epub_noteref_type and role_of(tag.name) is not :reference
 }
 
 // What kinds of element a piece of text is inside.

@@ -18,7 +18,7 @@ test "a sample may reach its limit exactly" {
   source = "<b>一二。三四。五</b>"
   expect sample(source, 1) is none
   expect sample(source, each(2, 3)) == "<b>一二。\n</b>\n"
-  expect sample(source, each(4, 1 << 56)) == "<b>一二。三四。\n</b>\n"
+  expect sample(source, each(4, Size.largest())) == "<b>一二。三四。\n</b>\n"
   expect sample("<b>没有句号</b>", 99) is none
 }
 

@@ -67,15 +67,21 @@ pub fn parse(source: [u8]) -> List<Store> {
   stores
 }
 
-// Returns a message that names `closing`, if that's where a bad list is at fault.
+// Returns a message that names `closing`, if that's where a list that failed to decode is at fault.
+// The decoder's own message doesn't name it in two cases:
+// - A control character that's pasted raw into a string is a syntax error, which has no path. So
+//   the list is decoded again without that error, just to find which field had the character.
+// - An error about half of a surrogate pair has a path, but its text leaves that out.
 fn fault_in_closing(source: [u8]) -> Text? {
-  // A raw control character is a syntax error, which has no path. JSON allows U+007F, though a
-  // closing line doesn't.
-  readable = source.map(byte => if forbidden.includes(Char(byte)) { u8(0x7f) } else { byte })
-  _ = json.decode_strict<List<Store>>(readable) catch e {
-    // The error's own text leaves out the path if a string has half of a surrogate pair.
+  _ = json.decode_strict<List<Store>>(with_controls_disguised(source)) catch e {
     if e.path.ends_with(".closing") { return "\"{e.path}\": {e.reason}" }
   }
 
   none
+}
+
+// Turns each control character that XML forbids into U+007F. JSON allows that one raw in a string,
+// but a closing line is still refused for it. Tabs and line breaks stay, as they lay out the list.
+fn with_controls_disguised(source: [u8]) -> List<u8> {
+  source.map(byte => if forbidden.includes(Char(byte)) { u8(0x7f) } else { byte })
 }

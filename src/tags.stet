@@ -19,7 +19,7 @@ pub type Tag =
 pub data StartTag {
   name: [u8],
   attributes: [u8],
-  has_noteref_type: Bool,
+  has_epub_noteref_type: Bool,  // One of the words of its epub:type is noteref.
   has_xmlns: Bool,
   is_self_closing: Bool,
   end: Size,
@@ -73,13 +73,13 @@ inline fn read_start_tag(text: [u8], at: Size) -> StartTag? {
 
   after_name = try name_end(text, at + 1)
   proof passes_unquoted(text, at, at, after_name)
-  var after_attributes = after_name, has_noteref_type = false, has_xmlns = false
+  var after_attributes = after_name, has_epub_noteref_type = false, has_xmlns = false
   while text.get(after_attributes) != '>'
       and read_attribute(text, after_attributes) is some(attribute) {
     invariant text[after_attributes - 1] != '/'
     invariant after_attributes == after_name or blank.has(text[after_name])
 
-    if attribute.is_noteref_type() { has_noteref_type = true }
+    if attribute.is_epub_noteref_type() { has_epub_noteref_type = true }
     if attribute.is_xmlns() { has_xmlns = true }
     after_attributes = attribute.end
   }
@@ -93,7 +93,7 @@ inline fn read_start_tag(text: [u8], at: Size) -> StartTag? {
   StartTag {
     name: text[at + 1..after_name],
     attributes: text[after_name..after_attributes],
-    has_noteref_type,
+    has_epub_noteref_type,
     has_xmlns,
     is_self_closing,
     end: bracket + 1,
@@ -140,7 +140,7 @@ fn is_name_byte(byte: u8) -> Bool {
 
 data Attribute { name: [u8], value: [u8], end: Size }
 
-inline fn Attribute.is_noteref_type(self) -> Bool {
+inline fn Attribute.is_epub_noteref_type(self) -> Bool {
   @name == "epub:type".bytes and @value.words().has("noteref".bytes)
 }
 

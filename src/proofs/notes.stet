@@ -113,7 +113,8 @@ spec fn accounts_for(references: [Reference], added: [Passage], notes: [Note]) -
 // No list is longer than this, so no sum of a text's counts can overflow.
 const longest_text = 1 << 48
 
-const past_all_references = (1 << 56) + 1
+// A reference's offset is a Size, so every note that's needed at all is needed before this.
+const past_all_references = Size.largest() + 1
 
 spec fn fit_in_a_text(notes: [Note]) -> Bool { total_count(notes, counts_all) <= longest_text }
 
