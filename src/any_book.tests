@@ -1,5 +1,6 @@
 // Writes random books, for the tests of several modules.
 import random { Rng }
+import ./drawing { pick }
 import ./plain_reader
 
 const words: List<Text> = [
@@ -80,8 +81,6 @@ const enclosures: List<Text> = [
   "\u{275d}_\u{275e}",
   "\u{275b}_\u{275c}",
 ]
-
-fn pick(edit rng: Rng, choices: [Text]) -> Text { choices[rng.below(choices.size)] }
 
 fn phrase(edit rng: Rng) -> Text {
   pick(edit rng, words) + pick(edit rng, pauses) + pick(edit rng, words)
@@ -164,7 +163,7 @@ fn numbered_ids(edit rng: Rng) -> List<Text> {
   var ids = Set<Text>()
   for _ in 0..4 {
     shape = pick(edit rng, id_shapes)
-    first = [0, 85, 985, 1985, 9985][rng.below(5)] + rng.below(10)
+    first = pick(edit rng, [0, 85, 985, 1985, 9985]) + rng.below(10)
     ids.add(shape.replace("#", "").replace("%", ""))
     for n in first..first + rng.below(30) {
       ids.add(shape.replace("#", "{n}").replace("%", n.zero_pad(4)))
@@ -202,7 +201,7 @@ pub fn with_far_notes(edit rng: Rng, filler: Str) -> Text {
 
 // Puts an attribute in one of a book's start tags, and returns that tag.
 pub fn add_attribute(edit rng: Rng, edit source: Text, attribute: Str) -> plain_reader.StartTag {
-  tag = rng.choice(plain_reader.read(source).start_tags) else panic("a book has a root")
+  tag = pick(edit rng, plain_reader.read(source).start_tags)
   source.insert(tag.at + 1 + tag.name.size, " {attribute}")
   tag
 }

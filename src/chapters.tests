@@ -1,14 +1,13 @@
 import random
 import ./any_book
+import ./marking { with_marks }
 import ./plain_reader
 import ./scanner
 
 // Expects a | after just those tags that end a chapter.
 fn expect_ends(marked: Str) {
-  var source = marked.replace("|", "")
-  ends = copy scanner.scan(source).chapter_ends
-  for end in reverse ends { source.insert(end, "|") }
-  expect source == marked
+  source = marked.replace("|", "")
+  expect with_marks(source, "|", scanner.scan(source).chapter_ends) == marked
 }
 
 test "a chapter may be empty, and inside other elements" {

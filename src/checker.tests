@@ -1,6 +1,7 @@
 import random
 import system { FakeDisk }
 import ./any_book
+import ./drawing { pick }
 import ./fake_files { book_file }
 import ./plain_reader
 import ./scanner
@@ -83,8 +84,7 @@ test "any element but <noteref> that EPUB takes for a note's link is refused, an
   var rng = random.new(seed)
   for sound in [any_book.jumbled(edit rng), any_book.with_far_notes(edit rng, "")] {
     for is_link in [true, false] {
-      attribute =
-        rng.choice(if is_link { note_links } else { lookalikes }) else panic("there are some")
+      attribute = pick(edit rng, if is_link { note_links } else { lookalikes })
       var source = copy sound
       tag = any_book.add_attribute(edit rng, edit source, attribute)
       expected: Size? = if is_link and tag.name != "noteref" { tag.at } else { none }
@@ -111,16 +111,17 @@ const other_remarks: List<Text> = [
 
 // Writes an attribute in any of the ways that XML allows.
 fn any_spelling(edit rng: random.Rng, name: Str, value: Str) -> Text {
-  blanks = List.filled_by(3, i => [" ", "\t", "\r\n  ", ""][rng.below(if i == 0 { 3 } else { 4 })])
-  quote = ["'", `"`][rng.below(2)]
+  spaces: List<Text> = [" ", "\t", "\r\n  "]
+  blanks = List.filled_by(3, i => pick(edit rng, if i == 0 { spaces } else { spaces + [""] }))
+  quote = pick(edit rng, ["'", `"`])
   "{blanks[0]}{name}{blanks[1]}={blanks[2]}{quote}{value}{quote}"
 }
 
 test "a book is refused at its declaration just if that names an encoding but UTF-8" (seed: u32) {
   var rng = random.new(seed)
   for _ in 0..10 {
-    remark = other_remarks[rng.below(other_remarks.size)]
-    var source = "{["", "\u{feff}"][rng.below(2)]}{["", "", "\n", remark][rng.below(4)]}"
+    remark = pick(edit rng, other_remarks)
+    var source = "{pick(edit rng, ["", "\u{feff}"])}{pick(edit rng, ["", "", "\n", remark])}"
     var expected: Size? = none
     at = source.size
     source.add("<?xml{any_spelling(edit rng, "version", "1.0")}")
@@ -130,7 +131,7 @@ test "a book is refused at its declaration just if that names an encoding but UT
     }
 
     if rng.below(2) == 0 { source.add(any_spelling(edit rng, "standalone", "yes")) }
-    source.add("{["", " "][rng.below(2)]}?>{remark}<b encoding='GBK'>encoding='GBK'。</b>")
+    source.add("{pick(edit rng, ["", " "])}?>{remark}<b encoding='GBK'>encoding='GBK'。</b>")
     expect refused_at(source, 300) == expected
   }
 }
@@ -138,7 +139,7 @@ test "a book is refused at its declaration just if that names an encoding but UT
 // Returns a control character, or one whose bytes are like those of U+FFFE and U+FFFF.
 fn any_odd_character(edit rng: random.Rng) -> Char {
   near = [0x7f, 0x85, 0xfdd0, 0xffbe, 0xfffd, 0xfffe, 0xffff, 0xeffe, 0xfffe, 0x1_fffe, 0x10_ffff]
-  Char(u32(if rng.below(2) == 0 { rng.below(0x21) } else { near[rng.below(near.size)] }))
+  Char(u32(if rng.below(2) == 0 { rng.below(0x21) } else { pick(edit rng, near) }))
 }
 
 test "a character that XML forbids is refused at its place, wherever that is" (
@@ -151,8 +152,8 @@ test "a character that XML forbids is refused at its place, wherever that is" (
     for _ in 0..4 {
       character = any_odd_character(edit rng)
       if plain_reader.xml_allows(Int(character)) { continue }
-      near = [rng.below(30), rng.below(sound.size), sound.size - rng.below(12)][rng.below(3)]
-      at = sound.first_bytes(near).size
+      places = [rng.below(30), rng.below(sound.size), sound.size - rng.below(12)]
+      at = sound.first_bytes(pick(edit rng, places)).size
       expect refused_at("{sound[..at]}{character}{sound[at..]}", window_size) == at
     }
   }
@@ -168,8 +169,8 @@ test "a book's text may have just the characters that XML allows, however they'r
   for _ in 0..6 {
     character = any_odd_character(edit rng)
     code = Int(character)
-    written = copy ["{character}", "&#{code};", "&#x{code.hex(8)};"][rng.below(3)]
-    at = rng.choice(places) else panic("its notes have text")
+    written = pick(edit rng, ["{character}", "&#{code};", "&#x{code.hex(8)};"])
+    at = pick(edit rng, places)
     expected: Size? = if plain_reader.xml_allows(code) { none } else { at }
     expect refused_at("{sound[..at]}{written}{sound[at..]}", window_size) == expected
   }
@@ -187,7 +188,7 @@ fn start_element(edit rng: random.Rng, edit source: Text, name: Str) -> Element 
   source.add(if name == "note" { "<note id='{source.count("<note")}'" } else { "<{name}" })
   for attribute in ["xmlns", "xmlnsm", "xmlns:m", "m:xmlns"] {
     if rng.below(if name == "book" { 2 } else { 10 }) > 0 { continue }
-    (value, quote) = (["a", "a", "b", ""][rng.below(4)], ["'", `"`][rng.below(2)])
+    (value, quote) = (pick(edit rng, ["a", "a", "b", ""]), pick(edit rng, ["'", `"`]))
     source.add(" {attribute}={quote}{value}{quote}")
     if attribute is "xmlns" | "xmlns:m" { declarations.push("{attribute}={value}") }
   }
@@ -211,13 +212,13 @@ test "a note is refused just if something around it declares what the root doesn
             open.any(outer => not outer.declarations.all(one => root.declarations.has(one)))
           if is_cut_off and expected is none { expected = source.size }
           _ = start_element(edit rng, edit source, "note")
-          source.add(["注</note>", "<i xmlns='c'>注</i></note>"][rng.below(2)])
+          source.add(pick(edit rng, ["注</note>", "<i xmlns='c'>注</i></note>"]))
         }
         1 | 2 => {
-          name = ["p", "p", "div"][rng.below(3)]
+          name = pick(edit rng, ["p", "p", "div"])
           open.push(start_element(edit rng, edit source, name))
         }
-        3 => source.add(["天地玄黄宇宙洪荒。", "<svg xmlns='c'/>"][rng.below(2)])
+        3 => source.add(pick(edit rng, ["天地玄黄宇宙洪荒。", "<svg xmlns='c'/>"]))
         else => if open.pop() is some(element) { source.add("</{element.name}>") }
       }
     }

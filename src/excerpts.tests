@@ -1,26 +1,19 @@
 import random { Rng }
 import system { FakeDisk }
 import ./any_book { book_of, jumble, prose }
+import ./counts { counts_all }
+import ./drawing { pick }
 import ./fake_files { book_file }
 import ./open_quotes { OpenQuote }
 import ./plain_quotes
 import ./plain_terms
+import ./policies { all_policies, store_with }
 import ./samples
 import ./scanner { Book }
 
 with Fs, Disk, FileInfo, FileControl = FakeDisk.new()
 
 type WindowSize = Int where 8 <= it <= 200
-
-fn store_with(limit: Size, policy: Int = 0) -> Store {
-  Store {
-    name: "a",
-    limit,
-    punctuation: policy % 2 == 1,
-    notes: policy / 2 % 2 == 1,
-    guides: policy >= 4,
-  }
-}
 
 // Returns the count and the sample, or else the count of the shortest sample.
 fn outcome(book: Book, store: Store) -> (Int?, Text?) {
@@ -64,7 +57,7 @@ fn checked_size(source: Str, stores: [Store], window_size: Size) -> Size {
 }
 
 fn any_stores(edit rng: Rng) -> List<Store> {
-  List.filled_by(2 + rng.below(4), _ => store_with(rng.below(120), rng.below(8)))
+  List.filled_by(2 + rng.below(4), _ => store_with(rng.below(120), pick(edit rng, all_policies)))
 }
 
 test "an excerpt gives the sample that the whole book does" (seed: u32, window_size: WindowSize) {
@@ -74,7 +67,7 @@ test "an excerpt gives the sample that the whole book does" (seed: u32, window_s
   })
 
   source = book_of(edit rng, paragraphs)
-  for policy in 0..8 {
+  for policy in all_policies {
     _ = checked_size(source, [store_with(rng.below(120), policy)], window_size)
   }
 
@@ -107,7 +100,7 @@ test "an excerpt has the open quotations that matter" (seed: u32, window_size: W
 
 test "the store that reads furthest needn't have the highest limit" {
   source = "<b>{"<p><ruby>装<rt>zhuāng</rt></ruby>。</p>".repeat(100)}</b>"
-  var stores: List<Store> = [store_with(100, policy: 7), store_with(0)]
+  var stores: List<Store> = [store_with(100, counts_all), store_with(0)]
   stores.insert(each(0..3), store_with(40))
   expect checked_size(source, stores, 32) < source.size / 2
 }
@@ -131,7 +124,7 @@ test "far notes are fetched from the ends and the middles of the longest runs" {
   references = wanted.reversed().map(n => "<noteref to='n{n}'/>").join("")
   notes = List.filled_by(2100, n => "<note id='n{n}'>{n}</note>").join("")
   source = "<b><p>一{references}。</p>{filler.repeat(100)}{notes}</b>"
-  expect checked_size(source, [store_with(9), store_with(50, policy: 7)], 32 * 1024)
+  expect checked_size(source, [store_with(9), store_with(50, counts_all)], 32 * 1024)
     < 100 * filler.size
 }
 

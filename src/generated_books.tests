@@ -1,20 +1,12 @@
 // Cuts generated books at every stop, and has the plain reader check each sample.
 import random
 import ./any_book { book_of, jumble, prose }
-import ./counts { Policy }
+import ./marking { with_marks }
 import ./plain_reader
+import ./policies { all_policies, store_with }
 import ./samples
 import ./scanner { Book }
 import ./sentences { Stop }
-import ./stores { Store }
-
-fn all_policies() -> List<Policy> {
-  List.filled_by(8, i => Policy {
-    punctuation: i % 2 == 1,
-    notes: i / 2 % 2 == 1,
-    guides: i / 4 == 1,
-  })
-}
 
 // Checks the sample that ends at a stop, and returns its count under each policy.
 fn checked_counts(book: Book, stop: Stop, all_notes: [Text]) -> List<Int> {
@@ -33,7 +25,7 @@ fn checked_counts(book: Book, stop: Stop, all_notes: [Text]) -> List<Int> {
     closer => book.text[stop.at..].starts_with("{closer}")
   )
 
-  all_policies().map(policy => {
+  all_policies.map(policy => {
     count = sample.count(policy.punctuation, policy.notes, policy.guides)
     expect stop.tally.count(policy) == count
     count
@@ -43,13 +35,12 @@ fn checked_counts(book: Book, stop: Stop, all_notes: [Text]) -> List<Int> {
 fn check_samples(book: Book) {
   whole = plain_reader.read(book.text.utf8_lossy())
   counts_by_stop = book.stops.map(stop => checked_counts(book, stop, whole.notes))
-  for i, policy in all_policies() {
+  for i, policy in all_policies {
     expect book.size?.count(policy) == whole.count(policy.punctuation, policy.notes, policy.guides)
     plain_counts = counts_by_stop.map(row => row[i])
     for count in plain_counts {
       for limit in max(count - 1, 0)..=count {
-        Policy { punctuation, notes, guides } = policy
-        expect samples.choose(book, Store { name: "a", limit, punctuation, notes, guides })
+        expect samples.choose(book, store_with(limit, policy))
           == plain_counts.find_last_where(other => other <= limit)
       }
     }
@@ -62,10 +53,7 @@ test "the stops of ordinary prose are where its author put them" (seed: u32) {
   marked = book_of(edit rng, paragraphs)
   source = marked.replace("|", "")
   book = scanner.scan(source)
-
-  var found = copy source
-  for stop in reverse book.stops { found.insert(stop.at, "|") }
-  expect found == marked
+  expect with_marks(source, "|", book.stops.map(stop => stop.at)) == marked
   check_samples(book)
 }
 

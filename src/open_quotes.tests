@@ -1,13 +1,13 @@
 import random
+import ./marking { with_marks }
 import ./plain_quotes
 import ./scanner
 
 // Expects a ^ before the opener of just those quotations that are left open.
 fn expect_left_open(marked: Str) {
-  var source = "<book>{marked.replace("^", "")}</book>"
+  source = "<book>{marked.replace("^", "")}</book>"
   openers = scanner.scan(source).left_open.map(quote => quote.at)
-  for at in reverse openers.sorted() { source.insert(at, "^") }
-  expect source == "<book>{marked}</book>"
+  expect with_marks(source, "^", openers.sorted()) == "<book>{marked}</book>"
 }
 
 test "a quotation that's closed or continued isn't left open" {

@@ -1,6 +1,7 @@
 // Writes books whose quotes come at random, and works out slowly which of them are left open. It
 // shares no code with the program.
 import random { Rng }
+import ./drawing { pick }
 
 const pairs: List<(Text, Text)> = [
   ("“", "”"),
@@ -33,9 +34,9 @@ pub fn any_lines(edit rng: Rng) -> List<Line> {
       (opener, closer) = kinds[rng.below(3) / 2]
       copy match rng.below(if i == 0 { 5 } else { 9 }) {
         0 | 1 => if i == 0 or rng.below(2) == 0 { opener } else { closer }
-        2 => asides[rng.below(asides.size)]
+        2 => pick(edit rng, asides)
         5 => closer
-        else => texts[rng.below(texts.size)]
+        else => pick(edit rng, texts)
       }
     })
 

@@ -1,16 +1,8 @@
-const letters_only = Policy { punctuation: false, notes: false, guides: false }
+import ./policies { letters_only, store_with }
 
 fn sample(source: Str, limit: Size, policy: Policy = letters_only) -> Text? {
   book = scanner.scan(source)
-  store = Store {
-    name: "a",
-    limit,
-    punctuation: policy.punctuation,
-    notes: policy.notes,
-    guides: policy.guides,
-  }
-
-  bytes = concat(pieces(book, book.stops[try choose(book, store)], none))
+  bytes = concat(pieces(book, book.stops[try choose(book, store_with(limit, policy))], none))
   bytes.into_text() else panic("a sample is valid UTF-8")
 }
 

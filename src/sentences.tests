@@ -1,13 +1,14 @@
 import random { Rng }
 import unicode
+import ./drawing { pick }
+import ./marking { with_marks }
 import ./scanner
 
 // Removes each | from the content, and puts one at each stop.
 fn with_stops(marked: Str) -> Text {
-  var source = "<book>{marked.replace("|", "")}</book>"
+  source = "<book>{marked.replace("|", "")}</book>"
   stops = scanner.scan(source).stops.map(stop => stop.at)
-  for at in reverse stops { source.insert(at, "|") }
-  source.trim_prefix("<book>").trim_suffix("</book>")
+  with_marks(source, "|", stops).trim_prefix("<book>").trim_suffix("</book>")
 }
 
 // Expects a stop at exactly the places that have a |.
@@ -189,11 +190,11 @@ test "those quotations use every quotation mark in Unicode" {
 test "any quotation is kept whole, and costs no stop outside it" (seed: u32) {
   var rng = random.new(seed), marked = ""
   for _ in 0..6 {
-    quotation = quotations[rng.below(quotations.size)]
-    speech = ["二。三。", "二。It's Xī'ān。三。", "Sein"][rng.below(3)]
+    quotation = pick(edit rng, quotations)
+    speech = pick(edit rng, ["二。三。", "二。It's Xī'ān。三。", "Sein"])
     marked.add("一。|说{spelled(edit rng, quotation.replace("_", speech))}")
     marked.add(if speech.ends_with("。") { "|" } else { "四。|" })
-    marked.add(["", "</p><p>", "</p><p>“五。”|", "</p><p>‘五。’|"][rng.below(4)])
+    marked.add(pick(edit rng, ["", "</p><p>", "</p><p>“五。”|", "</p><p>‘五。’|"]))
   }
 
   expect_stops("<p>{marked}</p>")
@@ -241,11 +242,9 @@ test "a quotation from an earlier paragraph rules out the stop before its opener
   expect_stops("<p>{opener}一。|</p><p>{opener}二。{opener}他说。|</p>")
 }
 
-fn pick(edit rng: Rng, choices: [Text]) -> Text { choices[rng.below(choices.size)] }
-
 // Writes some text that's quoted up to three deep, and perhaps in brackets too.
 fn any_quoted(edit rng: Rng, kinds: [Text]) -> Text {
-  var quoted = pick(edit rng, ["仁", "仁。义？"])
+  var quoted: Text = pick(edit rng, ["仁", "仁。义？"])
   for _ in 0..1 + rng.below(3) {
     quoted = pick(edit rng, kinds).replace("_", quoted)
     quoted = pick(edit rng, ["_", "_", "《_论》", "论_", "_好。"]).replace("_", quoted)
@@ -258,7 +257,7 @@ const straight = `"_"`
 
 // Writes what may come between two paragraphs of a speech. Its verse repeats the speech's openers.
 fn any_interlude(edit rng: Rng, kinds: [Text], openers: Str) -> Text {
-  var interlude = pick(edit rng, ["", "", "", "<l>{openers}诗。</l>".replace(`"`, "")])
+  var interlude: Text = pick(edit rng, ["", "", "", "<l>{openers}诗。</l>".replace(`"`, "")])
   for _ in 0..rng.below(3) {
     quoted = any_quoted(edit rng, kinds + [straight])
     heading = pick(edit rng, ["<h2>_</h2>", "<h2>_去哪了？</h2>", "<h2>论_</h2><p/>", "_"])
@@ -331,9 +330,9 @@ test "a measurement puts no stop in a quotation, and costs none outside its para
   for _ in 0..6 {
     var marked = ""
     for _ in 0..rng.below(5) {
-      quotation = rng.choice([`"_"`, "'_'", "“_”"]) else panic("it isn't empty")
+      quotation = pick(edit rng, [`"_"`, "'_'", "“_”"])
       marked.add(match rng.below(6) {
-        0 => "长{spelled(edit rng, measurements[rng.below(measurements.size)])}的。|"
+        0 => "长{spelled(edit rng, pick(edit rng, measurements))}的。|"
         1 => "在2020{quotation.replace("_", "一。二。")}|"
         2 => "说{quotation.replace("_", "一。共20")}个。|"
         else => "说{quotation.replace("_", "一。二。")}|"
@@ -355,9 +354,9 @@ fn with_straight_quotes(edit rng: Rng, count: Size, starts_inside: Bool) -> Text
   var text = ""
   for i in 0..count {
     is_closer = starts_inside == (i % 2 == 0)
-    text.add(if is_closer { ["好。", "长12", "好"][rng.below(3)] } else { "说" })
-    text.add(spelled(edit rng, [`"`, "\u{ff02}"][rng.below(2)]))
-    text.add(["二。", "二。三……", "二“三。”", "<i>二。</i>三"][rng.below(4)])
+    text.add(if is_closer { pick(edit rng, ["好。", "长12", "好"]) } else { "说" })
+    text.add(spelled(edit rng, pick(edit rng, [`"`, "\u{ff02}"])))
+    text.add(pick(edit rng, ["二。", "二。三……", "二“三。”", "<i>二。</i>三"]))
   }
 
   text
