@@ -1,4 +1,4 @@
-import ./scanner
+import ./judging { scanner_accepts }
 import ./tags
 
 const names: List<Text> = ["p", "i", "ruby", "rt", "note", "noteref"]
@@ -43,15 +43,9 @@ fn is_accepted(written: [Text], stretch_size: Size) -> Bool {
   true
 }
 
-fn scanner_accepts(written: [Text]) -> Bool {
-  source = "<b><note id='a'/>{written.join("")}"
-  _ = scanner.scan(source) catch _ { return false }
-  true
-}
-
 fn expect_agreement(steps: [u8]) {
   written = tags_of(steps)
-  expected = scanner_accepts(written)
+  expected = scanner_accepts("<b><note id='a'/>{written.join("")}")
   for size in 1..=written.size { expect is_accepted(written, size) == expected }
 }
 
