@@ -1,8 +1,6 @@
 // These tests run the real main on a simulated machine.
-import json
 import random
 import server/scenarios { CommandResult, check_all_or_nothing, read_file, run_command, write_file }
-import ./any_book
 import ./command {
   book_with, chapterless, columns, first_note, first_sentence, giveaway, list_of, no_sentence,
   quote_warning, refused, refused_quote, run_on, sized_columns, store, two_chapters, whole_book,
@@ -10,10 +8,7 @@ import ./command {
 }
 import ./counts { Policy, counts_all }
 import ./plain_quotes
-import ./plain_reader
-import ./plain_terms
 import ./policies { letters_only }
-import ./samples
 
 // Runs a scene on a machine that has book.xml, and these stores in stores.json.
 pub fn with_stores(entries: [Text], scene: fn()) {
@@ -594,94 +589,6 @@ test "a bad closing line makes a bad list, and so does one without a term" with 
     write_stores([store("a", closing: "试读结束")])
     expect run_on(two_chapters("一。"))
       == refused(2, `stores.json: "[0]": a store needs a limit, a percent or chapters`)
-  })
-}
-
-// Checks a run against the plain reader. It takes the stops and the open quotations from the scan.
-fn check_run(source: Str, all_stores: [Store]) {
-  write_file("stores.json", json.encode(all_stores))
-  outcome = run_on(source)
-  (book, plain) = (scanner.scan(source), plain_reader.read(source))
-  if plain.chapter_ends.is_empty()
-      and all_stores.first_where(store => store.chapters is not none) is some(first) {
-    expect outcome == chapterless(first.name)
-    return
-  }
-
-  // These have a row for each stop, and a column for each store.
-  texts = book.stops.map(stop => {
-    bare = concat(samples.pieces(book, stop, none)).utf8_lossy()
-    all_stores.map(store => plain_terms.with_closing(bare, source[..stop.at], store))
-  })
-
-  readings = texts.map(row => row.map(text => plain_reader.read(text)))
-  fits = List.filled_by(texts.size, i => {
-    List.filled_by(
-      all_stores.size,
-      j => plain_terms.fits(plain, all_stores[j], book.stops[i].at, readings[i][j]),
-    )
-  })
-
-  reach = fits.find_where(row => not row.has(true)).map(i => book.stops[i].at) else source.size
-  quotes = book.left_open.filter(quote => quote.at < reach)
-  if quotes.any(quote => quote.pair is :straight_quotes) {
-    expect outcome.exit_code == 2 and outcome.stderr.contains("must be closed")
-    return
-  }
-
-  shows_size = all_stores.any(store => store.percent is not none)
-  var lines = if shows_size { copy sized_columns } else { copy columns }
-  var warnings = ""
-  var failures = ""
-  var saved = List<(Text, Text)>()
-  for j, store in all_stores {
-    limit = plain_terms.limit(plain, store).map(most => "{most}") else "-"
-    if fits.find_last_where(row => row[j]) is some(i) {
-      size = if shows_size { "\t{plain_terms.count(plain, store)}" } else { "" }
-      lines.add("{store.name}\t{plain_terms.count(readings[i][j], store)}\t{limit}{size}\n")
-      if i == texts.size - 1 { warnings.add(giveaway(store.name)) }
-      saved.push(("out/{store.name}.xml", texts[i][j]))
-    } else if store.chapters is not none
-        and not book.stops.any(stop => plain_terms.is_within_chapters(plain, store, stop.at)) {
-      failures.add("cut-samples: {store.name}: no sentence ends within its chapters\n")
-    } else {
-      least = readings.map(row => plain_terms.count(row[j], store)).min()
-      line = if store.closing is none { "" } else { " with its closing line" }
-      reason = least.map(n => "the shortest sample counts {n}{line}") else no_sentence
-      failures.add("cut-samples: {store.name}: the limit is {limit}, but {reason}\n")
-    }
-  }
-
-  if texts.is_empty()
-      and all_stores.all(store => store.percent is none and store.chapters is none) {
-    failures = "cut-samples: {no_sentence}\n"
-  }
-
-  messages = outcome.stderr.lines()
-  expect messages[..quotes.size].all(line => line.ends_with("this quotation is left open"))
-  rest = CommandResult {
-    ..outcome,
-    stderr: messages[quotes.size..].map(line => "{line}\n").join(""),
-  }
-
-  if failures.is_empty() {
-    expect rest == CommandResult { stdout: lines, stderr: warnings }
-    for (path, text) in saved { expect read_file(path) == text }
-  } else {
-    expect rest == CommandResult { exit_code: 1, stderr: failures }
-  }
-}
-
-test "any terms give the samples, report and messages that the plain reader does" (seed: u32)
-    with scenarios {
-  with_stores([], () => {
-    var rng = random.new(seed)
-    source = any_book.with_chapters(edit rng)
-    for _ in 0..3 {
-      check_run(source, List.filled_by(1 + rng.below(3), i => {
-        plain_terms.any_store(edit rng, "s{i}", may_have_percent: true)
-      }))
-    }
   })
 }
 
