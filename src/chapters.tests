@@ -15,19 +15,19 @@ test "a chapter may be empty, and inside other elements" {
   expect_ends("<b><ruby><chapter/>|</ruby><noteref to='a'><chapter/>|</noteref><note id='a'/></b>")
 }
 
-test "one that's inside a chapter or a note is no chapter" {
+test "a <chapter> inside a chapter or a note is no chapter" {
   expect_ends("<b><chapter><i><chapter>一。</chapter></i><chapter/></chapter>|<chapter/>|</b>")
   expect_ends(
     "<b><note id='a'><chapter/></note><chapter><note id='b'><chapter/></note></chapter>|</b>"
   )
 }
 
-test "nor is the root, so those in it are chapters" {
+test "a root that's <chapter> is no chapter, so those in it are chapters" {
   expect_ends(each("<chapter/>", "<chapter>一。</chapter>"))
   expect_ends("<chapter><chapter><chapter/></chapter>|<chapter/>|</chapter>")
 }
 
-test "nothing else makes a chapter" {
+test "nothing but a <chapter> element makes a chapter" {
   expect_ends("<b><chapters/><Chapter/><m:chapter/><!-- <chapter/> --><i class='chapter'/></b>")
 }
 

@@ -48,7 +48,7 @@ test "a comment may hold tags, and be longer than a part" {
   expect not checker_accepts("<b>{comment}一<!--</b>", each(8, 100, 512))
 }
 
-test "what's around the root is checked too" {
+test "the checker judges what's around the root as the scanner does" {
   source = each(
     "\u{feff}<?xml version='1.0'?>\n<!DOCTYPE b><b></b> <!-- </b> -->\n",
     "",

@@ -15,14 +15,14 @@ fn is_allowed(code: Int) -> Bool {
   plain_reader.xml_allows(code) and code is not 0..=0x1f | 0x7f..=0x9f
 }
 
-test "just the controls and the characters that XML forbids are refused" {
+test "a closing line is refused for just the controls and the characters that XML forbids" {
   for code in 0..0x2_0000 {
     character = Char.of(u32(code)) else continue
     expect (Closing.of("完{character}") is not none) == is_allowed(code)
   }
 }
 
-test "a line reads back as it was typed, with the plain reader's count" (text: Text) {
+test "a closing line reads back as it was typed, with the plain reader's count" (text: Text) {
   var typed = "……<¥𠮷&"
   for character in text.chars {
     if is_allowed(Int(character)) { typed.push_char(character) }

@@ -78,7 +78,10 @@ test "an excerpt gives the sample that the whole book does" (seed: u32, window_s
 // <chapter>.
 type ChapterWindowSize = Int where 9 <= it <= 200
 
-test "so it does for stores that count chapters" (seed: u32, window_size: ChapterWindowSize) {
+test "an excerpt gives the whole book's samples to stores that count chapters" (
+  seed: u32,
+  window_size: ChapterWindowSize,
+) {
   var rng = random.new(seed)
   source = any_book.with_chapters(edit rng)
   for count in [1, 1, 2, 3] {
@@ -165,7 +168,7 @@ test "a book that ends inside a note has no excerpt" {
   expect not try_unchecked("<b>一<noteref to='a'/>。<note id='a'>甲", 9, 8)
 }
 
-test "a damaged book causes no panic" (seed: u32, window_size: WindowSize) {
+test "reading an excerpt of a damaged book causes no panic" (seed: u32, window_size: WindowSize) {
   var rng = random.new(seed)
   sound = any_book.jumbled(edit rng)
   for _ in 0..10 {

@@ -53,6 +53,6 @@ type Steps = List<u8> where it.size <= 32
 
 test "joined stretches accept what the scanner does" (steps: Steps) { expect_agreement(steps) }
 
-test "they do so for every three steps" {
+test "joined stretches accept what the scanner does, for every three steps" {
   expect_agreement([u8(each(0..7)), u8(each(0..7)), u8(each(0..7))])
 }

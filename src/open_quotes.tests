@@ -16,7 +16,7 @@ test "a quotation that's closed or continued isn't left open" {
   expect_left_open(`<p>"一。</p><p>&quot;二。"</p>`)
 }
 
-test "one that the next paragraph doesn't continue is, even if it's closed later" {
+test "a quotation that the next paragraph doesn't continue is left open, even if it's closed later" {
   expect_left_open("<p>^「一。</p><p>二。」</p>")
   expect_left_open("<p>^「一。</p><p>」</p>")
   expect_left_open("<p>^「一。</p><p>「二。</p><p>三。</p><p>「四。</p><p>五。</p><p>「六。」</p>")
@@ -24,7 +24,7 @@ test "one that the next paragraph doesn't continue is, even if it's closed later
   expect_left_open("<p>^“一。</p><p>（</p><p>“二。”</p>")
 }
 
-test "so is one that the book ends inside" {
+test "a quotation that the book ends inside is left open" {
   expect_left_open("^“一^“二“三”")
   expect_left_open("<p>^“一。</p><p>“二。</p><p> </p>")
 }
@@ -44,7 +44,7 @@ test "brackets, quotes that pair inside a paragraph and quotes in notes are neve
   expect_left_open("<p>“一。</p><note id='a'><p>「注。</p></note><p>“二。”</p>")
 }
 
-test "those that are left open are the ones that the plain model finds" (seed: u32) {
+test "the quotations that are left open are the ones that the plain model finds" (seed: u32) {
   var rng = random.new(seed)
   for _ in 0..20 {
     lines = plain_quotes.any_lines(edit rng)

@@ -120,12 +120,12 @@ test "brackets pair only inside a paragraph" {
   expect_stops("<p>:(一。|</p><p>1)二。|</p>")
 }
 
-test "rarer quotes and brackets keep their sentences too" {
+test "rarer quotes and brackets keep their sentences" {
   expect_stops("一︒|︻二︒三︒︼|﹙四﹗五。﹚|〘六。七。〙|\u{ff5b}八。九。\u{ff5d}|")
   expect_stops("一。|他说：‹二。三。›|四")
 }
 
-test "other angle brackets, and those of mathematics, keep their sentences too" {
+test "Western angle brackets, and those of mathematics, keep their sentences" {
   expect_stops("一。|\u{2329}二。三。\u{232a}|四。|")
   expect_stops("<p>一。|⟨二。三。⟩|</p><p>⟦四。五。⟧|</p>")
 }
@@ -180,7 +180,7 @@ const quotations: List<Text> = [
   "\u{275b}_\u{275c}",
 ]
 
-test "those quotations use every quotation mark in Unicode" {
+test "the quotations that these tests draw use every quotation mark in Unicode" {
   ranges = unicode.property_ranges("Quotation_Mark") else panic("Unicode has that property")
   for range in ranges.chunks(2) {
     for code in range[0]..=range[1] { expect quotations.join("").contains("{Char(u32(code))}") }

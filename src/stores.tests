@@ -37,7 +37,7 @@ test "a store needs a term, and any one will do" {
     == "accepted"
 }
 
-test "a term with any other value is refused, even beside a sound one" {
+test "a term that's negative or no whole number is refused, even beside a sound one" {
   value = each("null", "-1", "1.5", `"10"`, "true", "[]")
   expect refusal(list_with("\"percent\":9,\"limit\":{value},")).contains("limit")
   expect refusal(list_with("\"limit\":9,\"percent\":{value},")).contains("percent")
@@ -48,13 +48,13 @@ expect refusal(list_with(`"percent":0,`)).contains("percent")
 expect refusal(list_with(`"percent":101,`)).contains("percent")
 expect refusal(list_with(`"chapters":0,`)).contains("chapters")
 
-test "a closing line with any other value is refused by name" {
+test "a closing line that isn't a line of text is refused by name" {
   value =
     each("null", "1", "true", `["完"]`, `{"typed":"完"}`, `""`, `"完\t"`, `"完\u0085"`, `"\ud800"`)
   expect refusal(list_with("\"limit\":9,\"closing\":{value},")).contains("closing")
 }
 
-test "so is one with a character that XML forbids, whether or not that's escaped" {
+test "a closing line with a character that XML forbids is refused by name, escaped or not" {
   for code in 0..0x1_0000 {
     character = Char.of(u32(code)) else continue
     if plain_reader.xml_allows(code) { continue }

@@ -58,7 +58,7 @@ test "a speech stays whole if a later paragraph starts with an inner quotation" 
   with_stores([], () => expect_counts(book, [(22, 2), (29, 29), (49, 29), (64, 50), (65, 65)]))
 }
 
-test "so it does if it runs past a heading with a quoted word" with scenarios {
+test "a speech stays whole if it runs past a heading with a quoted word" with scenarios {
   book = """
     <book>
     <p>起。</p>

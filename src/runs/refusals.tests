@@ -79,7 +79,8 @@ test "a note that would lose its namespace is refused" with scenarios {
   })
 }
 
-test "other declarations are fine, and so is an open quotation that's out of reach" with scenarios {
+test "namespaces that no note would lose are fine, and so is an open quotation out of reach"
+    with scenarios {
   with_stores([store("a", 4)], () => {
     book = """
       <book xmlns:m="m">
@@ -139,7 +140,7 @@ test "a bad closing line makes a bad list, and so does one without a term" with 
   })
 }
 
-test "so is a list whose closing line has one" with scenarios {
+test "a list is refused if a closing line has a character that XML forbids" with scenarios {
   with_stores([store("a", 4, closing: "完\u{ffff}")], () => {
     outcome = run_on(book_with(["一。二。"]))
     expect outcome.exit_code == 2 and outcome.stdout == ""
