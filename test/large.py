@@ -1,16 +1,29 @@
 #!/usr/bin/env python3
-"""Cuts large books with the built program, $PROGRAM, and reads the samples with Python's expat."""
+"""Cuts large books with the built program, $PROGRAM, and reads the samples with Python's expat.
+
+Each check makes its own books and stores, in a folder of its own. To run only some, name them.
+"""
 import collections
-import filecmp
 import itertools
 import json
 import os
 import random
 import subprocess
+import sys
+import tempfile
 import unicodedata
 from pathlib import Path
 from xml.etree import ElementTree
 from xml.parsers import expat
+
+POLICIES = [
+    dict(punctuation=punctuation, notes=notes, guides=guides)
+    for punctuation, notes, guides in itertools.product([False, True], repeat=3)
+]
+LETTERS_ONLY, COUNTS_ALL = POLICIES[0], POLICIES[-1]
+
+# This takes 200,000 lines, and makes a book so long that only an excerpt of it is scanned.
+FILLER = "<p>一。</p>\n" * 200_000
 
 
 def read(path, store):
@@ -65,42 +78,40 @@ def run(command):
     return done.returncode, done.stdout.splitlines(), done.stderr.splitlines()
 
 
-def cut(content, prolog="", encoding="utf-8"):
+def cut(content, stores, prolog="", encoding="utf-8"):
     """Cuts a book into out/. It also goes through a pipe, and so is scanned whole, into whole/."""
-    with open("book.xml", "w", encoding=encoding) as file:
-        file.write(f"{prolog}<book>{content}</book>")
-
+    Path("book.xml").write_bytes(f"{prolog}<book>{content}</book>".encode(encoding))
+    Path("stores.json").write_text(json.dumps(stores))
     outcome = run('"$PROGRAM" book.xml stores.json out')
     piped = run('cd pipe; cat ../book.xml > book.xml & "$PROGRAM" book.xml ../stores.json ../whole')
     assert piped == outcome, [(code, messages[:3]) for code, _, messages in [outcome, piped]]
     return outcome
 
 
+def assert_same_from_pipe(store):
+    name = f"{store['name']}.xml"
+    assert Path("out", name).read_bytes() == Path("whole", name).read_bytes(), name
+
+
 def samples():
     return {path: path.read_bytes() for out in ["out", "whole"] for path in Path(out).iterdir()}
 
 
-def check_refused(content, message, **how_written):
+def assert_refused(content, stores, message, **how_written):
+    """The refusal has to leave each store's old sample as it was."""
+    for out, store in itertools.product(["out", "whole"], stores):
+        Path(out).mkdir(exist_ok=True)
+        Path(out, f"{store['name']}.xml").write_text("old")
+
     before = samples()
-    code, report, messages = cut(content, **how_written)
+    code, report, messages = cut(content, stores, **how_written)
     assert (code, report, len(messages)) == (2, [], 1) and message in messages[0], messages[:3]
     assert samples() == before
 
 
-def write_stores(stores):
-    with open("stores.json", "w") as file:
-        json.dump(stores, file)
-
-
-def check(content, limit, longest_step, warnings=0):
+def assert_cut_at_limits(content, stores, longest_step, warnings=0):
     """`longest_step` is the most that this book can add to a count between two stops."""
-    stores = [
-        dict(name=f"store{i}-{share}", limit=limit // share, punctuation=p, notes=n, guides=g)
-        for i, (p, n, g) in enumerate(itertools.product([False, True], repeat=3))
-        for share in [1, 2 + i]
-    ]
-    write_stores(stores)
-    code, report, messages = cut(content)
+    code, report, messages = cut(content, stores)
     assert code == 0 and len(messages) == warnings, messages[:3]
     rows = report[1:]
     assert len(rows) == len(stores)
@@ -108,8 +119,16 @@ def check(content, limit, longest_step, warnings=0):
         count = read_sample(store)
         assert row == f"{store['name']}\t{count}\t{store['limit']}", (row, count)
         assert store["limit"] - longest_step < count <= store["limit"], row
-        name = f"{store['name']}.xml"
-        assert filecmp.cmp(f"out/{name}", f"whole/{name}", shallow=False), store
+        assert_same_from_pipe(store)
+
+
+def stores_up_to(limit):
+    """Returns two stores for each policy: one with this limit, and one with a fraction of it."""
+    return [
+        dict(name=f"store{i}-{share}", limit=limit // share, **policy)
+        for i, policy in enumerate(POLICIES)
+        for share in [1, 2 + i]
+    ]
 
 
 def novel(paragraph_count):
@@ -141,100 +160,142 @@ def annotated(paragraph_count):
     return "".join(body) + "".join(notes)
 
 
-os.mkdir("pipe")
-os.mkfifo("pipe/book.xml")
-check(annotated(6000), limit=5000, longest_step=48)
+def check_rare_markup_and_far_notes():
+    assert_cut_at_limits(annotated(6000), stores_up_to(5000), longest_step=48)
 
-# This has about 20 million characters.
-check(novel(400_000), limit=300_000, longest_step=84)
 
-# Neither deep nesting nor a long chain of notes may exhaust the stack.
-check("<i>" * 100_000 + "一。" * 100 + "</i>" * 100_000, limit=50, longest_step=2)
-chain = "".join(f"<note id='{i}'><noteref to='{(i + 1) % 100_000}'/></note>" for i in range(100_000))
-check("一。<noteref to='0'/>" * 100 + chain, limit=50, longest_step=2)
+def check_novel_of_20_million_characters():
+    assert_cut_at_limits(novel(400_000), stores_up_to(300_000), longest_step=84)
 
-# Marks without partners mustn't take quadratic time.
-closers = "<p>" + "二。”" * 500_000 + "</p>"
-check("<p>" + "一「。" * 500_000 + "</p>" + closers, limit=50, longest_step=3, warnings=51)
-code, _, messages = cut("<p>" + "「一。" * 500_000 + "</p>" + closers)
-assert code == 1 and sum(": warning: " in message for message in messages) == 500_000
-assert messages[499_999].startswith("cut-samples: book.xml:1:1500007: warning: ")
 
-# An open quotation matters only within reach, but these faults of markup do anywhere.
-filler = "<p>一。</p>\n" * 200_000
-check(f'<p>“</p>{filler}<p>"「</p>', limit=50, longest_step=2, warnings=1)
-check_refused(f'<p>“"</p>{filler}', "book.xml:1:11: this quotation must be closed")
-check_refused(f'<p>“"</p>{filler}<a epub:type="noteref"/>', "book.xml:200001:1: EPUB's")
-check_refused(f'<p>“</p><p>”</p><i xmlns="a">{filler}<note id="a"/></i>', "book.xml:200001:1: this note")
+def check_deep_nesting_does_not_exhaust_the_stack():
+    content = "<i>" * 100_000 + "一。" * 100 + "</i>" * 100_000
+    assert_cut_at_limits(content, stores_up_to(50), longest_step=2)
 
-# A share is of the whole book, as expat reads it.
-stores = [
-    dict(name=f"share{i}", percent=1 + 3 * i, punctuation=p, notes=n, guides=g)
-    for i, (p, n, g) in enumerate(itertools.product([False, True], repeat=3))
-]
-write_stores(stores)
-code, report, messages = cut(annotated(6000))
-assert (code, len(report), messages) == (0, 9, []), messages[:3]
-for store, row in zip(stores, report[1:]):
-    count, size = read_sample(store), read("book.xml", store)[0]
-    limit = size * store["percent"] // 100
-    assert row == f"{store['name']}\t{count}\t{limit}\t{size}" and limit - 48 < count <= limit, row
 
-# A closing line of any length reads as it was typed, and its sample makes room for it.
-for closing in [" “试读结束 <b>&amp;]]> ¥12　", "请购买<全书>。" * 200_000]:
+def check_long_chain_of_notes_does_not_exhaust_the_stack():
+    chain = (f"<note id='{i}'><noteref to='{(i + 1) % 100_000}'/></note>" for i in range(100_000))
+    content = "一。<noteref to='0'/>" * 100 + "".join(chain)
+    assert_cut_at_limits(content, stores_up_to(50), longest_step=2)
+
+
+def check_marks_without_partners_do_not_take_quadratic_time():
+    stores = stores_up_to(50)
+    closers = "<p>" + "二。”" * 500_000 + "</p>"
+    content = "<p>" + "一「。" * 500_000 + "</p>" + closers
+    assert_cut_at_limits(content, stores, longest_step=3, warnings=51)
+
+    code, _, messages = cut("<p>" + "「一。" * 500_000 + "</p>" + closers, stores)
+    assert code == 1 and sum(": warning: " in message for message in messages) == 500_000
+    assert messages[499_999].startswith("cut-samples: book.xml:1:1500007: warning: ")
+
+
+def check_open_quotation_matters_only_within_reach():
+    stores = stores_up_to(50)
+    assert_cut_at_limits(f'<p>“</p>{FILLER}<p>"「</p>', stores, longest_step=2, warnings=1)
+    assert_refused(f'<p>“"</p>{FILLER}', stores, "book.xml:1:11: this quotation must be closed")
+
+
+def check_faults_of_markup_matter_anywhere():
+    stores = stores_up_to(50)
+    epub_link = f'<p>“"</p>{FILLER}<a epub:type="noteref"/>'
+    assert_refused(epub_link, stores, "book.xml:200001:1: EPUB's")
+    lost_namespace = f'<p>“</p><p>”</p><i xmlns="a">{FILLER}<note id="a"/></i>'
+    assert_refused(lost_namespace, stores, "book.xml:200001:1: this note")
+
+
+def check_share_is_of_the_whole_book_as_expat_reads_it():
     stores = [
-        dict(name=f"closed{p:d}", limit=len(closing) + 5000, closing=closing, punctuation=p, notes=p, guides=p)
-        for p in [False, True]
+        dict(name=f"share{i}", percent=1 + 3 * i, **policy) for i, policy in enumerate(POLICIES)
     ]
-    write_stores(stores)
-    code, report, messages = cut(novel(16_000))
-    assert (code, len(report), messages) == (0, 3, []), messages[:3]
+    code, report, messages = cut(annotated(6000), stores)
+    assert (code, len(report), messages) == (0, 9, []), messages[:3]
     for store, row in zip(stores, report[1:]):
-        name, limit, count = store["name"], store["limit"], read_sample(store)
-        assert row == f"{name}\t{count}\t{limit}" and limit - 84 < count <= limit, row
-        paragraphs = [p.text for p in ElementTree.parse(f"out/{name}.xml").findall("p")]
-        assert paragraphs.index(closing) == len(paragraphs) - 1, name
-        assert filecmp.cmp(f"out/{name}.xml", f"whole/{name}.xml", shallow=False), name
+        count, size = read_sample(store), read("book.xml", store)[0]
+        limit = size * store["percent"] // 100
+        assert row == f"{store['name']}\t{count}\t{limit}\t{size}", row
+        assert limit - 48 < count <= limit, row
 
-# Chapters are counted alike from a file and a pipe, however many there are and however deep.
-flags = dict(punctuation=True, notes=True, guides=True)
-chapters = "<i>" * 100_000 + "<chapter><p>一。</p><chapter/></chapter>" * 200_000 + "</i>" * 100_000
-giveaway = "cut-samples: a: warning: this sample reaches the book's last sentence"
-for allowed in [3, 100_000, 199_999, 200_000, 2**63 - 1]:
-    write_stores([dict(name="a", chapters=allowed, **flags)])
-    count = 2 * min(allowed, 200_000)
-    warnings = [giveaway] if allowed >= 200_000 else []
-    assert cut(chapters) == (0, ["store\tcount\tlimit", f"a\t{count}\t-"], warnings), allowed
-    assert filecmp.cmp("out/a.xml", "whole/a.xml", shallow=False), allowed
 
-# Having no chapter comes after every other fault but an open straight quotation.
-write_stores([dict(name="a", limit=2, chapters=1, **flags)])
-check_refused(f'<p>"</p>{filler}', "book.xml: a counts chapters")
-check_refused(f'<p>"</p>{filler}&', "book.xml:200001:1: expected &amp;")
-check_refused(f'<p>"</p>{filler}<chapter/>', "book.xml:1:10: this quotation must be closed")
+def check_closing_line_of_any_length_has_room_and_reads_as_typed():
+    for closing in [" “试读结束 <b>&amp;]]> ¥12\u3000", "请购买<全书>。" * 200_000]:
+        stores = [
+            dict(name=f"closed{i}", limit=len(closing) + 5000, closing=closing, **policy)
+            for i, policy in enumerate([LETTERS_ONLY, COUNTS_ALL])
+        ]
+        assert_cut_at_limits(novel(16_000), stores, longest_step=84)
+        for name in [store["name"] for store in stores]:
+            paragraphs = [p.text for p in ElementTree.parse(f"out/{name}.xml").findall("p")]
+            assert paragraphs.index(closing) == len(paragraphs) - 1, name
 
-# A book that declares another encoding is told so, whether or not it has been converted to UTF-8.
-store = dict(name="a", limit=8, closing="试读结束", **flags)
-write_stores([store])
-for content, mark in itertools.product(["<p>一。</p>" * 3, filler], ["", "\ufeff"]):
-    for name in ["UTF-8", "utf-8", "us-ascii", "ISO-8859-1", "GBK", "UTF-16"]:
-        prolog = f"{mark}<?xml version='1.0' encoding='{name}'?>"
-        if name.upper() == "UTF-8":
-            assert cut(content, prolog) == (0, ["store\tcount\tlimit", "a\t8\t8"], [])
-            assert read_sample(store) == 8
-        else:
-            check_refused(content, f"book.xml:1:{1 + len(mark)}: this declaration", prolog=prolog)
 
-for name in ["GBK", "Big5"]:
-    check_refused(filler, "book.xml:1:1: this declaration", prolog=f"<?xml version='1.0' encoding='{name}'?>", encoding=name)
+def check_chapters_are_counted_however_many_and_however_deep():
+    chapters = "<chapter><p>一。</p><chapter/></chapter>" * 200_000
+    content = "<i>" * 100_000 + chapters + "</i>" * 100_000
+    giveaway = "cut-samples: a: warning: this sample reaches the book's last sentence"
+    for allowed in [3, 100_000, 199_999, 200_000, 2**63 - 1]:
+        store = dict(name="a", chapters=allowed, **COUNTS_ALL)
+        report = ["store\tcount\tlimit", f"a\t{2 * min(allowed, 200_000)}\t-"]
+        warnings = [giveaway] if allowed >= 200_000 else []
+        assert cut(content, [store]) == (0, report, warnings), allowed
+        assert_same_from_pipe(store)
 
-# Just the characters that expat rejects are refused, in a short book and at the end of a long one.
-for code, before in itertools.product([0, 8, 9, 11, 13, 31, 0x7F, 0xFFFD, 0xFFFE, 0xFFFF], ["", filler]):
-    for written in [chr(code), f"&#{code};"]:
-        content = f"{before}<p>一{written}。</p><p>二。</p><p>三。</p>"
-        try:
-            expat.ParserCreate().Parse(f"<book>{content}</book>", True)
-        except expat.ExpatError as error:
-            check_refused(content, f"book.xml:{error.lineno}:{error.offset + 1}: XML forbids")
-        else:
-            assert cut(content)[::2] == (0, []) and read_sample(store) <= 8, code
+
+def check_having_no_chapter_comes_after_every_fault_but_an_open_straight_quotation():
+    stores = [dict(name="a", limit=2, chapters=1, **COUNTS_ALL)]
+    start = f'<p>"</p>{FILLER}'
+    assert_refused(start, stores, "book.xml: a counts chapters")
+    assert_refused(f"{start}&", stores, "book.xml:200001:1: expected &amp;")
+    assert_refused(f"{start}<chapter/>", stores, "book.xml:1:10: this quotation must be closed")
+
+
+def check_book_in_utf8_may_declare_no_other_encoding():
+    store = dict(name="a", limit=8, closing="试读结束", **COUNTS_ALL)
+    for content, mark in itertools.product(["<p>一。</p>" * 3, FILLER], ["", "\ufeff"]):
+        for name in ["UTF-8", "utf-8", "us-ascii", "ISO-8859-1", "GBK", "UTF-16"]:
+            prolog = f"{mark}<?xml version='1.0' encoding='{name}'?>"
+            if name.upper() == "UTF-8":
+                assert cut(content, [store], prolog) == (0, ["store\tcount\tlimit", "a\t8\t8"], [])
+                assert read_sample(store) == 8
+            else:
+                message = f"book.xml:1:{1 + len(mark)}: this declaration"
+                assert_refused(content, [store], message, prolog=prolog)
+
+
+def check_book_still_in_another_encoding_is_told_of_its_declaration():
+    stores = [dict(name="a", limit=8, closing="试读结束", **COUNTS_ALL)]
+    for name in ["GBK", "Big5"]:
+        prolog = f"<?xml version='1.0' encoding='{name}'?>"
+        assert_refused(FILLER, stores, "book.xml:1:1: this declaration", prolog=prolog, encoding=name)
+
+
+def check_just_the_characters_that_expat_rejects_are_refused():
+    store = dict(name="a", limit=8, closing="试读结束", **COUNTS_ALL)
+    codes = [0, 8, 9, 11, 13, 31, 0x7F, 0xFFFD, 0xFFFE, 0xFFFF]
+    for code, before in itertools.product(codes, ["", FILLER]):
+        for written in [chr(code), f"&#{code};"]:
+            content = f"{before}<p>一{written}。</p><p>二。</p><p>三。</p>"
+            try:
+                expat.ParserCreate().Parse(f"<book>{content}</book>", True)
+            except expat.ExpatError as error:
+                place = f"book.xml:{error.lineno}:{error.offset + 1}"
+                assert_refused(content, [store], f"{place}: XML forbids")
+            else:
+                assert cut(content, [store])[::2] == (0, []) and read_sample(store) <= 8, code
+
+
+def run_alone(check):
+    start = os.getcwd()
+    with tempfile.TemporaryDirectory(dir=start) as folder:
+        os.chdir(folder)
+        os.mkdir("pipe")
+        os.mkfifo("pipe/book.xml")
+        check()
+        os.chdir(start)
+
+
+if __name__ == "__main__":
+    checks = {name: check for name, check in globals().items() if name.startswith("check_")}
+    for name in sys.argv[1:] or checks:
+        print(name, flush=True)
+        run_alone(checks[name])
