@@ -88,15 +88,29 @@ A quotation is *left open* if a paragraph or the book ends inside it, and the ne
 
 If one of those has straight quotes, the book is refused instead.
 
-### Limits
-- Slips that happen to pair up go unnoticed. One is a missing ” when the next paragraph starts with “. Others are two missing straight quotes in a paragraph, or one that's missing after a measurement such as 12" or 6'.
-- The marks in James’, 1990’s and 12” are taken for closing quotes, and may cost their paragraph's earlier stops.
-- Even with no mark missing, 12", James’, 1）, [0,1) and nested straight quotes can let a sample end inside a quotation or brackets, with no warning.
-- If two quotations of one kind are open and a paragraph repeats only one opener, an inner quotation that comes straight after it is taken for the second repeat.
+## Limits
+A sample can end inside a quotation or brackets in these cases, mostly with no warning:
+- The marks are reversed, as in ”甲。“, or the quotation is written with `<q>` or »…«, or the brackets close in a later paragraph.
+- Two slips happen to pair up. One is a missing ” when the next paragraph starts with “. Others are two missing straight quotes in a paragraph, or one that's missing after a measurement such as 12" or 6'.
+- No mark is missing, but the text has 12", James’, '98, 1）, [0,1) or straight quotes inside straight quotes.
+- Two quotations of one kind are open, and a paragraph repeats only one opener. An inner quotation that comes straight after it is taken for the second repeat.
+- A speech's last part is outside `<p>`, as in `<p>“甲。</p><l>“乙。”</l>`. The speech is warned of as left open, and a sample may end at 甲。
+
+A sample can end too soon, or in mid-sentence:
+- The marks in James’, 1990’s and 12” are taken for closing quotes, so a sample may be unable to end earlier in their paragraph. The ‘ in Ch‘ing is taken to open a quotation.
+- Outside `<p>`, an element's end is no break. A sentence runs on into the next `<li>`, and two stray brackets can pair up and rule out all the text between them.
+- A sample can end before 就 in 他说“好。”就走了。
+- A sentence can lose its note reference if a bracket comes between them, as in `甲。[<noteref to="1">1</noteref>]`.
+
+Some markup isn't understood, or isn't checked:
+- An element with a prefix has no meaning, so `<h:ruby>` can be cut before its guide. An `<x:noteref>` is kept without its note, and so is a link with `role="doc-noteref"`.
+- An attribute that's repeated, or has a bare `&`, is copied as it is, and so is `alt="&#0;"`. An XML parser will reject that sample.
+- A note that's moved to a sample's end may lose an `xml:lang` that it inherited.
+
+A sample can give away more than you meant:
+- Back matter such as `<p>版权所有。</p>` has the book's last sentence, so a sample of the whole story gets no warning.
 - Comments before the cut are copied into the sample, uncounted.
 - Text that no reader sees, such as a picture in base64, counts toward a book's size, and so makes its shares larger.
-- A note that's moved to a sample's end may lose an `xml:lang` that it inherited.
-- The entities in an attribute's value aren't checked, so `alt="&#0;"` is copied, though a parser will reject it.
 
 ## How it works
 One scan serves all the stores. src/blocks.stet turns each 64 bytes into SIMD masks of tags, character starts and sentence endings. src/scanner.stet counts runs of text from those masks, and records the counts at each *stop*, a place where a sample may end. Each store then needs only a binary search, in src/samples.stet.
@@ -128,7 +142,7 @@ For 40 stores with `percent` from 1 to 10, a 30 MB novel takes 68 ms and 73 MB, 
 The proofs compare the program with a *plain reader*, which goes a byte at a time. It's in src/reading.stet and src/plain_markup.stet, and src/plain_samples.stet says what a sample is made of. The lemmas are in src/proofs/ and src/splicing.stet.
 
 They hold for a whole book and for an excerpt, with these gaps in common:
-- **They take the stops that the scan found.** That each stop ends a sentence and is outside every quotation, and that none is missed, is only tested. REVIEWS.md has books whose samples do end inside a quotation.
+- **They take the stops that the scan found.** That each stop ends a sentence and is outside every quotation, and that none is missed, is only tested.
 - **They don't say that an XML parser will accept a sample.** The plain reader takes every file for UTF-8, and refusing a book that declares another encoding is only tested. It also decodes entities with the program's own code.
 - **They leave out input and output.** Reading the list of stores and refusing a bad one, writing each sample to the right file, and printing the report and the messages are only tested. So is that an excerpt is valid UTF-8 and has the file's own text, with the right notes from further on.
 
