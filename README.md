@@ -1,6 +1,9 @@
 # cut-samples
 
-Cuts a free sample from a marked-up Chinese book for each storefront, under that store's own terms and counting rules. A sample ends on a sentence, closes every tag, and has the notes that it refers to.
+A publisher gives previews of a book to many stores, and each store has its own limit and its own view of whether punctuation, notes and pronunciation guides count. This command takes a Chinese book in XML and a list of stores, and cuts the longest free sample that each store allows. Every sample ends on a sentence, closes every tag, and has the notes that it refers to.
+
+## Running it
+From the top of this project, build the command. Then give it a book, a list of stores and a folder for the samples:
 
     stet build -o tmp/cut-samples
     tmp/cut-samples example/book.xml example/stores.json tmp/samples
@@ -20,7 +23,7 @@ It also writes a file for each store. This is tmp/samples/strict.xml:
 
 The exit code is 1 if some store has no room for any sample, and 2 for a bad input. In both cases no sample is written. It's 3 if output couldn't be saved.
 
-If a sample ends at the book's last stopping place, you're told on standard error once the samples are saved. That changes no cut and no exit code.
+If a sample ends at the last place in the book where one could, you're told on standard error once the samples are saved. That changes no cut and no exit code.
 
     cut-samples: NAME: warning: this sample reaches the book's last sentence
 
@@ -29,7 +32,7 @@ The file is a JSON list. A store needs its name, its three flags and at least on
 
     [{"name": "strict", "limit": 16, "punctuation": true, "notes": true, "guides": true}]
 
-A stopping place *fits* a store if it meets all of that store's terms, and the store gets the latest that fits.
+A *stopping place* is the end of a sentence where a sample may end. It *fits* a store if it meets all of that store's terms, and the store gets the latest that fits.
 
 | Term | Value | What it allows |
 |-|-|-|
@@ -112,65 +115,67 @@ A sample can give away more than you meant:
 - Comments before the cut are copied into the sample, uncounted.
 - Text that no reader sees, such as a picture in base64, counts toward a book's size, and so makes its shares larger.
 
+## What's proved and what's only tested
+`stet prove` checks the proofs, and `stet test --scripts` runs the tests.
+
+### What's proved
+These hold for every book that's accepted, and every list of stores. They take the stopping places as the program found them. For a long book that's read only in part, they also take it that those parts are the file's own text, and are UTF-8. Both of those are only tested.
+- **A sample's count is right.** It's what you'd get by reading the sample a character at a time, with its notes and its closing line. The same goes for a book's size.
+- **No sample goes beyond its store's terms.** It's within the limit and the share, and it ends before the last allowed chapter does.
+- **Each store gets the latest stopping place that fits.** A run fails for lack of room only if some store has none. When only the start of a long book is scanned, scanning further would have given no store a later one.
+- **A sample is the start of the book, unchanged** but for the notes that it doesn't need. Only end tags, line breaks, the later notes that it needs and its own store's closing line are added. That line comes once, escaped and in its place.
+- **Every tag is closed.** No sample ends inside a character, a tag, a ruby, a note or a reference, so no character loses its guide.
+- **Every reference that was found has its note,** and no note could be left out. Finding the references and reading the ids are only tested.
+- **Once a closing quote or bracket is paired with its opener, no sample ends between them.** Nor does one end in mid-paragraph just before an opening quote while one of its kind is open. Which marks pair up is only tested, and so are straight quotes.
+- **Of the quotations that were found left open, just those within the stores' reach are picked to report,** in the book's order. Finding them, and whether to warn or to refuse, are only tested.
+- **A store is picked for the warning about the last sentence** exactly when its sample ends at the book's last stopping place.
+
+These are proved too:
+- A book that's otherwise sound is refused for lack of chapters exactly when a store counts them and the book has none.
+- A book that's scanned whole is refused if it has a character that XML forbids, no entity that's read stands for one, and no closing line has one. That the quicker check of a long book refuses them too is only tested.
+- Given enough memory, no book can crash the scan, the fetching of later notes or the putting together of a sample.
+
+That no sample would overwrite the book or the list of stores is checked on every run. It's proved that nothing is saved until that check has passed.
+
+### What's only tested
+- **Where sentences end.** That each stopping place ends a sentence and is outside every quotation, and that none is missed, is tested on examples and on generated prose and speeches. The limits above give the known exceptions.
+- **That an XML parser accepts a sample.** The proofs take every file for UTF-8, and read entities with the program's own code. So the tests cut generated books at every stopping place, and read each sample with a reader that shares no code with the program. Python's XML parser reads the samples of large books.
+- **The shortcuts for a long book.** Reading it in pieces, checking it on all cores and fetching its later notes have to give what a whole scan does, for sound books and for damaged ones. A file and a pipe have to give the same samples and messages.
+- **The other refusals.** Generated books with odd encodings, characters, namespaces and EPUB links have to be refused at the right place, or accepted. Which fault is reported first is tested on examples.
+- **The list of stores, the report and the messages.** Whole runs with any mix of terms and closing lines are compared with a slow, simple version of the rules.
+- **Saving.** Each sample goes to the right file, a bad book changes none, they're replaced in order whatever fails, and a crash leaves none half written.
+- **That every run finishes,** and that the rest of the program can't crash.
+
+## Speed
+These are the times and peak memory for 40 stores, on four cores of a Xeon with AVX-512, with the book in the page cache. With limits of up to 200,000, only the start of a long book is scanned, and up to 30 MB most of the time goes on writing and syncing the samples.
+
+| Book | 3 MB | 30 MB | 1 GB |
+|-|-|-|-|
+| A novel | 15 ms, 7 MB | 19 ms, 8 MB | 0.10 s, 11 MB |
+| A classic with a note on every paragraph | 28 ms, 9 MB | 33 ms, 10 MB | 0.13 s, 11 MB |
+| A learner's edition with a guide on every character | 41 ms, 8 MB | 51 ms, 12 MB | 0.12 s, 12 MB |
+
+A book is scanned whole, on one core, if any store has `percent`, which needs the book's size. That's also so if the book is bad, comes through a pipe, has no `<p>`, or leaves a quotation within a sample's reach open to its end. These are from the same machine, with `percent` from 1 to 10:
+
+| Book | 3 MB | 30 MB | 1 GB |
+|-|-|-|-|
+| The novel | 21 ms, 10 MB | 0.14 s, 73 MB | 4.2 s, 2.3 GB |
+| The classic | 22 ms, 10 MB | 0.15 s, 60 MB | 5.2 s, 1.8 GB |
+| The learner's edition | 15 ms, 7 MB | 0.10 s, 38 MB | 2.7 s, 1.1 GB |
+
+To measure them yourself, with 3 GB of disk to spare for the books:
+
+    mkdir -p tmp/load
+    python3 bench/make_load.py tmp/load 3 30 1000
+    python3 bench/time_load.py tmp/load/stores.json tmp/cut-samples
+    python3 bench/time_load.py tmp/load/percent.json tmp/cut-samples
+
 ## How it works
-One scan serves all the stores. src/blocks.stet turns each 64 bytes into SIMD masks of tags, character starts and sentence endings. src/scanner.stet counts runs of text from those masks, and records the counts at each *stop*, a place where a sample may end. Each store then needs only a binary search, in src/samples.stet.
+One scan serves all the stores. src/blocks.stet turns each 64 bytes into SIMD masks of tags, character starts and sentence endings. src/scanner.stet counts runs of text from those masks, and records the counts at each *stop*, as the code calls a stopping place. src/sentences.stet finds those, and src/marks.stet pairs the quotes and brackets. Each store then needs only a binary search, in src/samples.stet.
 
 For a long book, three jobs overlap:
 - **The excerpt** (src/excerpts.stet). The scan ends once it's past every store's terms, and no closing quote can still withdraw a stop. If a store has `chapters`, it goes at least to the first chapter's end. Notes from further on are fetched by their ids.
 - **The check** (src/checker.stet). All the cores go through the whole file in windows of 128 KB, looking only at its UTF-8, any forbidden characters, its markup and its notes' ids. If they have any doubt, the whole book is scanned, which says what's wrong and where.
 - **The saves** (src/saving.stet). The samples are written and synced side by side as hidden drafts, and take their names in order once the check has passed.
 
-These are the times and peak memory for 40 stores with limits up to 200,000, on four cores of a Xeon with AVX-512, with the book in the page cache. Up to 30 MB, most of the time goes on writing and syncing the samples.
-
-| Book | 3 MB | 30 MB | 1 GB |
-|-|-|-|-|
-| A novel | 14 ms, 8 MB | 19 ms, 8 MB | 0.10 s, 11 MB |
-| A classic with a note on every paragraph | 24 ms, 9 MB | 27 ms, 10 MB | 0.10 s, 11 MB |
-| A learner's edition with a guide on every character | 38 ms, 8 MB | 48 ms, 11 MB | 0.10 s, 13 MB |
-
-    mkdir -p tmp/load
-    python3 bench/make_load.py tmp/load 3 30 1000
-    python3 bench/time_load.py tmp/load/stores.json tmp/cut-samples
-
-Some books are still scanned whole, on one core, which takes about 2.5 s and 2.3 GB for each GB. That's so if any store has `percent`, which needs the book's size. It's also so if a book is bad, comes through a pipe, has no `<p>`, or leaves a quotation within a sample's reach open to its end.
-
-For 40 stores with `percent` from 1 to 10, a 30 MB novel takes 68 ms and 73 MB, the classic 80 ms and 60 MB, and the learner's edition 52 ms and 39 MB. That's on four cores of an AMD EPYC, where the same books take 10, 16 and 25 ms with the limits above.
-
-    python3 bench/time_load.py tmp/load/percent.json tmp/cut-samples
-
-## What's proved and what's tested
-The proofs compare the program with a *plain reader*, which goes a byte at a time. It's in src/reading.stet and src/plain_markup.stet, and src/plain_samples.stet says what a sample is made of. The lemmas are in src/proofs/ and src/splicing.stet.
-
-They hold for a whole book and for an excerpt, with these gaps in common:
-- **They take the stops that the scan found.** That each stop ends a sentence and is outside every quotation, and that none is missed, is only tested.
-- **They don't say that an XML parser will accept a sample.** The plain reader takes every file for UTF-8, and refusing a book that declares another encoding is only tested. It also decodes entities with the program's own code.
-- **They leave out input and output.** Reading the list of stores and refusing a bad one, writing each sample to the right file, and printing the report and the messages are only tested. So is that an excerpt is valid UTF-8 and has the file's own text, with the right notes from further on.
-
-| What's proved | What else is only tested |
-|-|-|
-| A sample's count is the one that the plain reader gets from it, with its notes and closing line. That's within the store's limit, and every tag is closed | |
-| A book's size is the count that the plain reader gets from the whole book, and no sample counts more than its store's share of that | |
-| A sample stops before the end tag of the last chapter that its store allows. A book is refused for lack of chapters exactly when a store counts them and the whole book has none | Which refusal comes first, and which store it names |
-| A store is picked for the warning about the last sentence exactly when its sample ends at the whole book's last stop. They're picked in order, once the samples are saved | |
-| A sample is the book's text up to a stop, unchanged but for the unneeded notes. Only end tags, its closing line, later notes that it needs and line breaks are added | |
-| A sample gets its own store's closing line, once, escaped and in its place, and none if the store has none. The line counts as body text | |
-| A book that's scanned whole is refused if it has a character that XML forbids, and no entity that's decoded stands for one. No closing line has one | That the check on all cores refuses them too, which is what a long book relies on. The place that's reported, and that no other character is refused |
-| Every reference in a sample has its note, and no note could be left out | Finding the references, and reading their ids and the notes' from the tags |
-| No stop is inside a character, a tag, a ruby, a note or a reference. So no character loses its guide | |
-| Once a closing quote or bracket is paired with its opener, the stops between them are dropped. No stop is made just before an opening quote while one of its kind is open | Which marks open, close or continue a quotation, and which pair up. That includes all straight quotes |
-| Of the quotations that were found left open, those picked to report are exactly the ones before the first stop that fits no store, in the book's order | Finding them, and whether to warn or to refuse |
-| Each store gets the latest stop that fits. A run is refused for lack of room only if some store has none | |
-| An excerpt is long enough: scanning further would keep the stops that fit, and add no other that does | That a scan in windows finds the same stops as a scan of the whole |
-| Given enough memory, no book can crash the scan, the fetching of later notes or the putting together of a sample | That these finish, and that the rest can't crash, such as choosing the cuts, the check on all cores and its index of notes |
-
-These are the main tests:
-- Generated books are cut at every stop, and read by a second plain reader that shares no code with the program. Large ones are read by Python's XML parser.
-- Runs with any mix of terms and closing lines, on books with chapters of many shapes, are compared with that reader and a plain model of the terms.
-- Excerpts are compared with whole scans, for several stores at once and with far notes of many shapes.
-- The check is compared with a whole scan, on sound books and on damaged ones.
-- Generated speeches of many paragraphs, with inner quotations and headings, have to be kept whole with no warning.
-- Declarations of many spellings, and odd characters anywhere in a book, have to be refused at the right place or accepted. Python's parser has to agree about the characters.
-- Warnings and refusals for open quotations are compared with a plain model's. Long books have to give the same messages from a file and from a pipe.
-- A bad book changes no sample, samples are replaced in order whatever fails, and a crash leaves none half written.
-
-Checked on every run: that no sample's path leads to an input. It's proved that no sample is saved before that has passed.
+The proofs compare the program with a *plain reader*, which goes a byte at a time. It's in src/reading.stet and src/plain_markup.stet, and src/plain_samples.stet says what a sample is made of. Most lemmas are in src/proofs/ and src/splicing.stet. A module's tests are beside it, those of the whole command are in src/main.tests and src/runs/, and the scripts in test/ try the built program.
