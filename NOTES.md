@@ -1,7 +1,7 @@
 # Notes
 
 ## Open questions
-None.
+Should a repeated attribute be refused? It isn't today, and one such book breaks rule 11. If the root has `xmlns` twice with different values, a whole scan refuses the book at its first note, but a long file whose notes all lie far past the cuts is accepted.
 
 ## Rules that must always hold
 1. No sample goes beyond its store's terms. With its closing line and its notes, it counts no more than the store's limit or its share of the book. It has no text from beyond the chapters that the store allows, except the notes that it needs.
